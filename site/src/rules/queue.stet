@@ -1,0 +1,147 @@
+// One line and its windows. The claims on Queue are the study's rules, and nothing outside this
+// file can change a Queue.
+import ./tap { Line, Refusal, Second, WindowIndex, max_windows }
+
+// One visitor's time in one line. Its durations are in seconds, and grow until the stay is over.
+pub data Stay {
+  visitor: Int,
+  line: Line,
+  // The lines that this visitor had already been through, in order.
+  earlier: List<Line>,
+  joined: Second,
+  waited: Int = 0,
+  // The last part of the wait, when they were at the front and their window was already free.
+  pause: Int = 0,
+  service: Int = 0,
+  is_estimate: Bool = false,
+}
+
+pub type Window = closed | free(since: Second) | serving(Stay)
+
+pub fn Window.waited(self) -> Int {
+  if self is :serving(stay) { stay.waited } else { 0 }
+}
+
+// A stretch of time in which nothing was tapped, and how the line stood during it.
+pub data Span { from: Second, until: Second, arrivals: Int, waiting: Int, busy: Int, idle: Int }
+
+pub fn Span.seconds(self) -> Int { @until - @from }
+
+pub type Queue {
+  pub readonly now: Second = 0,
+  pub readonly arrivals: Int = 0,
+  // The front of the line comes first.
+  pub readonly waiting: List<Stay> = [],
+  pub readonly windows: List<Window> = List.filled(max_windows, Window.closed),
+  pub readonly served: List<Stay> = [],
+  pub readonly walkouts: List<Stay> = [],
+  pub readonly spans: List<Span> = [],
+  // When the person at the front got there.
+  pub readonly front_since: Second = 0,
+} where windows.size == max_windows
+  // Arrivals equal those served, those who left and those still there.
+  claim @arrivals
+    == @served.size
+      + @walkouts.size
+      + @waiting.size
+      + @windows.count(window => window is :serving(_))
+  // The individual waits add up to the total from the queue lengths, even if some are estimates.
+  claim @spans.sum(span => span.waiting * span.seconds())
+    == @waiting.sum(stay => stay.waited)
+      + @windows.sum(window => window.waited())
+      + @served.sum(stay => stay.waited)
+      + @walkouts.sum(stay => stay.waited)
+  // The spans account for all of the time so far.
+  claim @spans.sum(span => span.seconds()) == @now
+
+pub fn Queue.new() -> Queue { Queue {} }
+
+pub fn Queue.busy(self) -> Int { @windows.count(window => window is :serving(_)) }
+pub fn Queue.idle(self) -> Int { @windows.count(window => window is :free(_)) }
+pub fn Queue.still_there(self) -> Int { @waiting.size + @busy() }
+
+// Total waiting is each recorded queue length times how long it lasted. It doesn't ask who was who.
+pub fn Queue.total_wait(self) -> Int { @spans.sum(span => span.waiting * span.seconds()) }
+
+pub fn Queue.pass_until(edit self, until: Second) {
+  require until >= @now
+  claim @now == until
+  claim @total_wait() == old @total_wait() + old @waiting.size * (until - old @now)
+
+  seconds = until - @now
+  if seconds == 0 { return }
+  span = Span {
+    from: @now,
+    until,
+    arrivals: @arrivals,
+    waiting: @waiting.size,
+    busy: @busy(),
+    idle: @idle(),
+  }
+
+  @spans.push(span)
+  for edit stay in @waiting { stay.waited += seconds }
+  for edit window in @windows {
+    if edit window is :serving(stay) { stay.service += seconds }
+  }
+
+  @now = until
+}
+
+pub fn Queue.join(edit self, visitor: Int, line: Line, take earlier: List<Line>) {
+  if @waiting.is_empty() { @front_since = @now }
+  @waiting.push(Stay { visitor, line, earlier, joined: @now })
+  @arrivals += 1
+}
+
+// Whoever is at the front of the line steps up to a free window.
+pub fn Queue.reach(edit self, window: WindowIndex) {
+  claim succeeds == (old @waiting.size > 0 and old @windows[window] is :free(_))
+  claim if fails { identical(self, old self) } else { @waiting == (old @waiting)[1..] }
+
+  if @waiting.is_empty() { fail Refusal.nobody_there }
+  :free(since) = @windows[window] else fail Refusal.window_not_free
+  stay = @waiting.remove(0)
+  @windows[window] = :serving(Stay { ..stay, pause: @now - max(since, @front_since) })
+  @front_since = @now
+}
+
+pub fn Queue.leave(edit self, window: WindowIndex) -> Stay {
+  claim succeeds == (old @windows[window] is :serving(_))
+  claim if fails { identical(self, old self) } else { old @windows[window] == :serving(result) }
+
+  :serving(stay) = copy @windows[window] else fail Refusal.window_not_serving
+  @served.push(stay)
+  @windows[window] = :free(@now)
+  stay
+}
+
+// If nobody saw who left, the person in the middle is assumed to have. That may be wrong, so the
+// wait of everyone who was in the line becomes an estimate.
+pub fn Queue.give_up(edit self, place: Int?) {
+  claim succeeds == (0 <= (place else 0) < old @waiting.size)
+  claim if fails { identical(self, old self) }
+  claim if succeeds and place is none {
+    @waiting.all(stay => stay.is_estimate) and @walkouts[@walkouts.size - 1].is_estimate
+  }
+
+  leaver = place else (@waiting.size / 2)
+  if not 0 <= leaver < @waiting.size { fail Refusal.nobody_there }
+  if place is none {
+    for edit stay in @waiting { stay.is_estimate = true }
+  }
+
+  @walkouts.push(@waiting.remove(leaver))
+  if leaver == 0 { @front_since = @now }
+}
+
+pub fn Queue.open(edit self, window: WindowIndex) {
+  if @windows[window] != :closed { fail Refusal.window_not_closed }
+  @windows[window] = :free(@now)
+}
+
+// A window can't close on someone who is being served.
+pub fn Queue.close(edit self, window: WindowIndex) {
+  if @windows[window] is not :free(_) { fail Refusal.window_not_free }
+  @windows[window] = :closed
+}
