@@ -16,6 +16,16 @@ pub data Stay {
   is_estimate: Bool = false,
 }
 
+// The lines that the visitor has been through, up to and including this one.
+pub fn Stay.route(self) -> List<Line> { @earlier + [@line] }
+
+pub fn Stay.wait_ended(self) -> Int { @joined + @waited }
+
+// Taps within one second have an order too. The claims on `give_up` cover those.
+spec fn Stay.is_labeled_for(self, unseen_walkouts: [Second]) -> Bool {
+  @is_estimate or every at in unseen_walkouts { not @joined < at < @joined + @waited }
+}
+
 pub type Window = closed | free(since: Second) | serving(Stay)
 
 pub fn Window.waited(self) -> Int {
@@ -36,6 +46,8 @@ pub type Queue {
   pub readonly served: List<Stay> = [],
   pub readonly walkouts: List<Stay> = [],
   pub readonly spans: List<Span> = [],
+  // The times at which someone gave up, and nobody saw who it was.
+  pub readonly unseen_walkouts: List<Second> = [],
   // When the person at the front got there.
   pub readonly front_since: Second = 0,
 } where windows.size == max_windows
@@ -51,6 +63,23 @@ pub type Queue {
       + @windows.sum(window => window.waited())
       + @served.sum(stay => stay.waited)
       + @walkouts.sum(stay => stay.waited)
+  // Nobody's wait is passed off as exact if someone unidentified left the line during it.
+  claim every stay in @waiting {
+    stay.wait_ended() == @now
+      and (stay.is_estimate or every at in @unseen_walkouts { at <= stay.joined })
+  }
+  claim every window in @windows {
+    if window is :serving(stay) {
+      stay.wait_ended() <= @now and stay.is_labeled_for(@unseen_walkouts)
+    }
+  }
+  claim every stay in @served {
+    stay.wait_ended() <= @now and stay.is_labeled_for(@unseen_walkouts)
+  }
+  claim every stay in @walkouts {
+    stay.wait_ended() <= @now and stay.is_labeled_for(@unseen_walkouts)
+  }
+  claim every at in @unseen_walkouts { at <= @now }
   // The spans account for all of the time so far.
   claim @spans.sum(span => span.seconds()) == @now
 
@@ -59,6 +88,12 @@ pub fn Queue.new() -> Queue { Queue {} }
 pub fn Queue.busy(self) -> Int { @windows.count(window => window is :serving(_)) }
 pub fn Queue.idle(self) -> Int { @windows.count(window => window is :free(_)) }
 pub fn Queue.still_there(self) -> Int { @waiting.size + @busy() }
+
+pub fn Queue.at_windows(self) -> List<Stay> {
+  @windows.filter_map(window => if window is :serving(stay) { some(stay) } else { none })
+}
+
+pub fn Queue.stays(self) -> List<Stay> { @served + @walkouts + @at_windows() + @waiting }
 
 // Total waiting is each recorded queue length times how long it lasted. It doesn't ask who was who.
 pub fn Queue.total_wait(self) -> Int { @spans.sum(span => span.waiting * span.seconds()) }
@@ -121,6 +156,8 @@ pub fn Queue.leave(edit self, window: WindowIndex) -> Stay {
 pub fn Queue.give_up(edit self, place: Int?) {
   claim succeeds == (0 <= (place else 0) < old @waiting.size)
   claim if fails { identical(self, old self) }
+  claim if succeeds { @walkouts.size == old @walkouts.size + 1 }
+  claim if succeeds and place is none { @unseen_walkouts == old @unseen_walkouts + [@now] }
   claim if succeeds and place is none {
     @waiting.all(stay => stay.is_estimate) and @walkouts[@walkouts.size - 1].is_estimate
   }
@@ -129,6 +166,7 @@ pub fn Queue.give_up(edit self, place: Int?) {
   if not 0 <= leaver < @waiting.size { fail Refusal.nobody_there }
   if place is none {
     for edit stay in @waiting { stay.is_estimate = true }
+    @unseen_walkouts.push(@now)
   }
 
   @walkouts.push(@waiting.remove(leaver))

@@ -29,6 +29,15 @@ pub type Act =
 pub data Tap { at: Second, line: Line, act: Act }
 pub Tap is Json
 
+// People arrive at a line from the street, or by being sent there from a window.
+pub fn Tap.arrives_at(self, line: Line) -> Bool {
+  match @act {
+    :join => @line == line
+    :leave(_, next) => next == line
+    else => false
+  }
+}
+
 // Why a tap can't have happened.
 pub table Refusal    | reason: Str {
   out_of_order       | "it is earlier than the tap before it"

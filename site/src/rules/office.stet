@@ -1,0 +1,104 @@
+// The three lines together, as they're reconstructed from the taps. Visitors have no names. They're
+// numbered as they come in, and followed from line to line by the order of each queue.
+import ./queue { Queue, Stay }
+import ./tap { Line, Refusal, Second, Tap }
+
+pub type Office {
+  pub readonly now: Second = 0,
+  pub readonly taps: List<Tap> = [],
+  pub readonly visitors: Int = 0,
+  queues: List<Queue> = [Queue(), Queue(), Queue()],
+} where queues.size == 3
+  claim every queue in @queues { queue.now == @now }
+  // Each line's counts are just what was tapped, so no tap is lost or counted twice.
+  claim every line: Line {
+    @queues[Int(line)].arrivals == @taps.count(tap => tap.arrives_at(line))
+  }
+  claim every line: Line {
+    @queues[Int(line)].served.size
+      == @taps.count(tap => tap.line == line and tap.act is :leave(_, _))
+  }
+  claim every line: Line {
+    @queues[Int(line)].walkouts.size
+      == @taps.count(tap => tap.line == line and tap.act is :give_up(_))
+  }
+  claim every line: Line {
+    @queues[Int(line)].busy() + @queues[Int(line)].served.size
+      == @taps.count(tap => tap.line == line and tap.act is :reach(_))
+  }
+
+// `number` counts from 1.
+pub data BadTap { number: Int, refusal: Refusal }
+
+pub fn Office.new() -> Office { Office {} }
+
+// Fails at the first tap that can't have happened.
+pub fn Office.of(taps: [Tap]) -> Office {
+  claim if succeeds { result.taps == taps }
+
+  var office = Office()
+  for index, tap in taps {
+    office.record(tap) catch refusal { fail BadTap { number: index + 1, refusal } }
+  }
+
+  office
+}
+
+pub fn Office.queue(self, line: Line) -> read Queue { @queues[Int(line)] }
+
+// A time that has already passed changes nothing.
+pub fn Office.pass_until(edit self, until: Second) {
+  claim @now == max(old @now, until) and @taps == old @taps
+
+  if until <= @now { return }
+  @queues[0].pass_until(until)
+  @queues[1].pass_until(until)
+  @queues[2].pass_until(until)
+  @now = until
+}
+
+// The clock moves on to the tap's time, even if the tap is then refused.
+pub fn Office.record(edit self, tap: Tap) {
+  claim @taps == if succeeds { old @taps + [tap] } else { old @taps }
+  claim if tap.act is :join and tap.at >= old @now { never fails }
+
+  if tap.at < @now { fail Refusal.out_of_order }
+  @pass_until(tap.at)
+  here = Int(tap.line)
+  match tap.act {
+    :join => {
+      @visitors += 1
+      @queues[here].join(@visitors, tap.line, [])
+    }
+    :reach(window) => @queues[here].reach(window)
+    :leave(window, next) => {
+      stay = @queues[here].leave(window)
+      if next is some(line) { @queues[Int(line)].join(stay.visitor, line, stay.route()) }
+    }
+    :give_up(place) => @queues[here].give_up(place)
+    :open(window) => @queues[here].open(window)
+    :close(window) => @queues[here].close(window)
+  }
+
+  @taps.push(tap)
+}
+
+pub fn Office.total_wait(self) -> Int { @queues.sum(queue => queue.total_wait()) }
+pub fn Office.walkouts(self) -> Int { @queues.sum(queue => queue.walkouts.size) }
+pub fn Office.still_there(self) -> Int { @queues.sum(queue => queue.still_there()) }
+
+// The visitors who were served at their last window and went home.
+pub fn Office.finished(self) -> Int { @taps.count(tap => tap.act is :leave(_, none)) }
+
+// Every stay at every line, whether or not it's over.
+pub fn Office.stays(self) -> List<Stay> { @queues.flat_map(queue => queue.stays()) }
+
+// How the office stood at an earlier time.
+pub fn Office.as_of(self, at: Second) -> Office {
+  var earlier = Office.of(@taps[..@taps.partition_point(tap => tap.at <= at)]) catch _ {
+    panic("these taps were accepted before")
+  }
+
+  earlier.pass_until(at)
+  earlier
+}

@@ -1,0 +1,99 @@
+import random
+import ./scenes { half_hour, half_hour_office, random_office, tap_at }
+
+fn counts(queue: Queue) -> (Int, Int, Int, Int) {
+  (queue.arrivals, queue.served.size, queue.walkouts.size, queue.still_there())
+}
+
+test "each line's arrivals are served, gone or still there" {
+  office = half_hour_office()
+  expect Line.all.map(line => counts(office.queue(line)))
+    == [(2, 2, 0, 0), (3, 2, 1, 0), (5, 3, 0, 2)]
+  expect (office.visitors, office.finished(), office.walkouts(), office.still_there())
+    == (5, 2, 1, 2)
+}
+
+test "a visitor is followed from line to line" {
+  stays =
+    half_hour_office().stays().filter(stay => stay.visitor == 1).sorted_by(stay => stay.joined)
+  expect stays.map(stay => (stay.waited / 60, stay.service / 60))
+    == [(0, 2), (0, 4), (3, 5), (2, 7)]
+  expect stays[3].route() == [:reception, :filing, :cashier, :filing]
+}
+
+test "total waiting is the same whether or not the walkout was seen" {
+  place = each(some(0), some(1), none)
+  office = half_hour_office(place: place)
+  expect Line.all.map(line => office.queue(line).total_wait()) == [60, 6 * 60, 9 * 60]
+}
+
+test "an earlier time has just the taps up to then" {
+  earlier = half_hour_office().as_of(7 * 60)
+  expect earlier.queue(:cashier).waiting.map(stay => (stay.visitor, stay.waited))
+    == [(3, 120), (1, 60)]
+  expect half_hour_office().as_of(8 * 60).walkouts() == 1
+}
+
+test "a bad tap is named by its number" {
+  expect Office.of(half_hour() + [tap_at(25, :filing, :join)]) fails BadTap {
+    number: 26,
+    refusal: :out_of_order,
+  }
+
+  expect Office.of([tap_at(0, :filing, :reach(0))]) fails BadTap {
+    number: 1,
+    refusal: :nobody_there,
+  }
+}
+
+// Counts the people in a line second by second, from the taps alone.
+fn slow_total_wait(taps: [Tap], line: Line, until: Int) -> Int {
+  var total = 0, length = 0, next = 0
+  for second in 0..until {
+    while next < taps.size and taps[next].at == second {
+      tap = taps[next]
+      if tap.line == line and tap.act is :join { length += 1 }
+      if tap.act is :leave(_, some(to)) and to == line { length += 1 }
+      if tap.line == line and tap.act is :reach(_) | :give_up(_) { length -= 1 }
+      next += 1
+    }
+
+    total += length
+  }
+
+  total
+}
+
+test "total waiting matches a count of the queue at every second" {
+  seed = each(0..30)
+  office = random_office(seed)
+  for line in Line.all {
+    expect office.queue(line).total_wait() == slow_total_wait(office.taps, line, office.now)
+  }
+}
+
+// The same taps, but someone is picked at random for each walkout who wasn't seen.
+fn one_possible_truth(office: Office, seed: Int) -> Office {
+  var rng = random.new(seed), truth = Office()
+  for tap in office.taps {
+    length = truth.queue(tap.line).waiting.size
+    truth.record(
+      if tap.act is :give_up(none) { Tap { ..tap, act: :give_up(rng.below(length)) } } else { tap }
+    )
+  }
+
+  truth.pass_until(office.now)
+  truth
+}
+
+test "a wait that isn't called an estimate is right, whoever it was that left" {
+  seed = each(0..60)
+  office = random_office(seed)
+  truth = one_possible_truth(office, seed)
+  for line in Line.all {
+    true_waits = truth.queue(line).stays().map(stay => (stay.joined, stay.waited))
+    for index, stay in office.queue(line).stays() {
+      expect stay.is_estimate or true_waits[index] == (stay.joined, stay.waited)
+    }
+  }
+}

@@ -1,0 +1,83 @@
+// Tallies that several tests share.
+import random
+import ./office { Office }
+import ./tap { Act, Line, Tap }
+
+pub fn tap_at(minute: Int, line: Line, act: Act) -> Tap { Tap { at: minute * 60, line, act } }
+
+// Half an hour that's small enough to work out by hand. These are its stays, in minutes.
+//
+//   visitor  line       joined  waited  service  then
+//   1        reception  0       0       2        filing
+//   1        filing     2       0       4        cashier
+//   1        cashier    6       3       5        filing
+//   1        filing     14      2       7        home
+//   2        reception  1       1       2        cashier
+//   2        cashier    4       0       5        filing
+//   2        filing     9       0       7        home
+//   3        cashier    5       3                gave up, while 1 was in line too
+//   4        filing     20      3       7        still at the window
+//   5        filing     26      4                still waiting
+//
+// Reception has two windows, of which the second is never used. Visitors 3 and 1 were both in the
+// cashier's line at the walkout, and the page assumes that the later of two has left. So the test
+// passes `place` 0 to get the table above, or none to see the other reading.
+pub fn half_hour(place: Int? = 0) -> List<Tap> {
+  [
+    tap_at(0, :reception, :open(0)),
+    tap_at(0, :reception, :open(1)),
+    tap_at(0, :cashier, :open(0)),
+    tap_at(0, :filing, :open(0)),
+    tap_at(0, :reception, :join),
+    tap_at(0, :reception, :reach(0)),
+    tap_at(1, :reception, :join),
+    tap_at(2, :reception, :leave(0, :filing)),
+    tap_at(2, :reception, :reach(0)),
+    tap_at(2, :filing, :reach(0)),
+    tap_at(4, :reception, :leave(0, :cashier)),
+    tap_at(4, :cashier, :reach(0)),
+    tap_at(5, :cashier, :join),
+    tap_at(6, :filing, :leave(0, :cashier)),
+    tap_at(8, :cashier, :give_up(place)),
+    tap_at(9, :cashier, :leave(0, :filing)),
+    tap_at(9, :cashier, :reach(0)),
+    tap_at(9, :filing, :reach(0)),
+    tap_at(14, :cashier, :leave(0, :filing)),
+    tap_at(16, :filing, :leave(0, none)),
+    tap_at(16, :filing, :reach(0)),
+    tap_at(20, :filing, :join),
+    tap_at(23, :filing, :leave(0, none)),
+    tap_at(23, :filing, :reach(0)),
+    tap_at(26, :filing, :join),
+  ]
+}
+
+pub fn half_hour_office(place: Int? = 0) -> Office {
+  var office = Office.of(half_hour(place: place))
+  office.pass_until(30 * 60)
+  office
+}
+
+// A long tally in which every kind of tap is made, and those that can't have happened are dropped.
+// If `is_spaced`, no two taps are in the same second.
+pub fn random_office(seed: Int, windows: Int = 2, is_spaced: Bool = false) -> Office {
+  var rng = random.new(seed), office = Office()
+  for _ in 0..200 {
+    line = Line.all[rng.below(3)]
+    window = rng.below(windows)
+    act: Act = match rng.below(20) {
+      0..=3 => :join
+      4..=8 => :reach(window)
+      9..=13 => :leave(window, Line.all.get(rng.below(5)))
+      14 => :give_up(none)
+      15 => :give_up(rng.below(3))
+      16..=18 => :open(window)
+      else => :close(window)
+    }
+
+    gap = rng.below(4) * rng.below(30) + (if is_spaced { 1 } else { 0 })
+    office.record(Tap { at: office.now + gap, line, act }) catch _ { continue }
+  }
+
+  office
+}
