@@ -83,7 +83,10 @@ pub fn Office.record(edit self, tap: Tap) {
   @taps.push(tap)
 }
 
-pub fn Office.total_wait(self) -> Int { @queues.sum(queue => queue.total_wait()) }
+pub fn Office.total_wait(self) -> Int {
+  @queues[0].total_wait() + @queues[1].total_wait() + @queues[2].total_wait()
+}
+
 pub fn Office.walkouts(self) -> Int { @queues.sum(queue => queue.walkouts.size) }
 pub fn Office.still_there(self) -> Int { @queues.sum(queue => queue.still_there()) }
 
@@ -91,7 +94,11 @@ pub fn Office.still_there(self) -> Int { @queues.sum(queue => queue.still_there(
 pub fn Office.finished(self) -> Int { @taps.count(tap => tap.act is :leave(_, none)) }
 
 // Every stay at every line, whether or not it's over.
-pub fn Office.stays(self) -> List<Stay> { @queues.flat_map(queue => queue.stays()) }
+pub fn Office.stays(self) -> List<Stay> {
+  claim result.sum(stay => stay.waited) == @total_wait()
+
+  @queues[0].stays() + @queues[1].stays() + @queues[2].stays()
+}
 
 // How the office stood at an earlier time.
 pub fn Office.as_of(self, at: Second) -> Office {

@@ -16,6 +16,9 @@ pub data Stay {
   is_estimate: Bool = false,
 }
 
+// No two stays have the same visitor and the same number of earlier lines.
+pub fn Stay.id(self) -> (Int, Int) { (@visitor, @earlier.size) }
+
 // The lines that the visitor has been through, up to and including this one.
 pub fn Stay.route(self) -> List<Line> { @earlier + [@line] }
 
@@ -90,10 +93,23 @@ pub fn Queue.idle(self) -> Int { @windows.count(window => window is :free(_)) }
 pub fn Queue.still_there(self) -> Int { @waiting.size + @busy() }
 
 pub fn Queue.at_windows(self) -> List<Stay> {
-  @windows.filter_map(window => if window is :serving(stay) { some(stay) } else { none })
+  claim result.size == @busy()
+  claim result.sum(stay => stay.waited) == @windows.sum(window => window.waited())
+
+  var found = List<Stay>()
+  for window in @windows {
+    if window is :serving(stay) { found.push(stay) }
+  }
+
+  found
 }
 
-pub fn Queue.stays(self) -> List<Stay> { @served + @walkouts + @at_windows() + @waiting }
+pub fn Queue.stays(self) -> List<Stay> {
+  claim result.size == @arrivals
+  claim result.sum(stay => stay.waited) == @total_wait()
+
+  @served + @walkouts + @at_windows() + @waiting
+}
 
 // Total waiting is each recorded queue length times how long it lasted. It doesn't ask who was who.
 pub fn Queue.total_wait(self) -> Int { @spans.sum(span => span.waiting * span.seconds()) }

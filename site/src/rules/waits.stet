@@ -1,0 +1,60 @@
+// What one line's record says about its waits and its idle windows.
+import ./office { Office }
+import ./queue { Queue }
+import ./tap { Line }
+
+// A length of time that depends on who was who, and so may only be an estimate.
+pub data Figure { seconds: Int, is_estimate: Bool }
+
+pub fn median(numbers: [Int]) -> Int? {
+  if numbers.is_empty() { return none }
+  in_order = numbers.sorted()
+  (in_order[(in_order.size - 1) / 2] + in_order[in_order.size / 2]) / 2
+}
+
+// This is exact, since it needs only the queue lengths and the number of arrivals.
+pub fn average_wait(queue: Queue) -> Int? {
+  if queue.arrivals == 0 { none } else { queue.total_wait() / queue.arrivals }
+}
+
+// This counts only the people who reached a window.
+pub fn median_wait(queue: Queue) -> Figure? {
+  claim if result is some(figure) { figure.is_estimate == (queue.unseen_walkouts.size > 0) }
+
+  seconds = try median((queue.served + queue.at_windows()).map(stay => stay.waited))
+  Figure { seconds, is_estimate: not queue.unseen_walkouts.is_empty() }
+}
+
+// This counts everyone, including those who gave up or are still waiting.
+pub fn longest_wait(queue: Queue) -> Figure? {
+  claim if result is some(figure) { figure.is_estimate == (queue.unseen_walkouts.size > 0) }
+
+  seconds = try queue.stays().map(stay => stay.waited).max()
+  Figure { seconds, is_estimate: not queue.unseen_walkouts.is_empty() }
+}
+
+pub fn longest_queue(queue: Queue) -> Int {
+  max(queue.spans.map(span => span.waiting).max() else 0, queue.waiting.size)
+}
+
+// How a line's windows spent the time that they were open. Two windows for a minute make 120
+// seconds. `idle_while_needed` is the part of `idle` when people were waiting in another line.
+pub data WindowTime { busy: Int = 0, idle: Int = 0, idle_while_needed: Int = 0 }
+
+pub fn window_time(office: Office, line: Line) -> WindowTime {
+  var time = WindowTime {}
+  for index, span in office.queue(line).spans {
+    time.busy += span.busy * span.seconds()
+    time.idle += span.idle * span.seconds()
+    if is_needed_elsewhere(office, line, index) {
+      time.idle_while_needed += span.idle * span.seconds()
+    }
+  }
+
+  time
+}
+
+// The lines share one clock, so their spans line up.
+pub fn is_needed_elsewhere(office: Office, line: Line, span_index: Int) -> Bool {
+  Line.all.any(other => other != line and office.queue(other).spans[span_index].waiting > 0)
+}
