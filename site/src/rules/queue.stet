@@ -90,7 +90,18 @@ pub fn Queue.new() -> Queue { Queue {} }
 
 pub fn Queue.busy(self) -> Int { @windows.count(window => window is :serving(_)) }
 pub fn Queue.idle(self) -> Int { @windows.count(window => window is :free(_)) }
+pub fn Queue.clerks(self) -> Int { @busy() + @idle() }
 pub fn Queue.still_there(self) -> Int { @waiting.size + @busy() }
+
+// Each free window, after the time that it came free.
+pub fn Queue.free_windows(self) -> List<(Second, WindowIndex)> {
+  var found = List<(Second, WindowIndex)>()
+  for index, window in @windows {
+    if window is :free(since) { found.push((since, index)) }
+  }
+
+  found
+}
 
 pub fn Queue.at_windows(self) -> List<Stay> {
   claim result.size == @busy()

@@ -59,8 +59,8 @@ pub fn half_hour_office(place: Int? = 0) -> Office {
 }
 
 // A long tally in which every kind of tap is made, and those that can't have happened are dropped.
-// If `is_spaced`, no two taps are in the same second.
-pub fn random_office(seed: Int, windows: Int = 2, is_spaced: Bool = false) -> Office {
+// In a plain one, nobody gives up, no window closes, and no two taps are in the same second.
+pub fn random_office(seed: Int, windows: Int = 2, is_plain: Bool = false) -> Office {
   var rng = random.new(seed), office = Office()
   for _ in 0..200 {
     line = Line.all[rng.below(3)]
@@ -75,7 +75,8 @@ pub fn random_office(seed: Int, windows: Int = 2, is_spaced: Bool = false) -> Of
       else => :close(window)
     }
 
-    gap = rng.below(4) * rng.below(30) + (if is_spaced { 1 } else { 0 })
+    if is_plain and act is :give_up(_) | :close(_) { continue }
+    gap = rng.below(4) * rng.below(30) + (if is_plain { 1 } else { 0 })
     office.record(Tap { at: office.now + gap, line, act }) catch _ { continue }
   }
 

@@ -1,0 +1,107 @@
+// Acts out a script under a roster. A replay only proposes taps, and an Office records them as it
+// would the observer's, so a replay keeps the same rules and is measured in the same way.
+import ./office { Office }
+import ./queue { Queue }
+import ./roster { Clerks, Shift }
+import ./script { Script }
+import ./tap { Act, Line, Tap }
+
+pub fn run(script: Script, shifts: [Shift]) -> Office {
+  require script.arrivals.all(tap => tap.act is :join)
+
+  // The same people come in, at the same times and to the same lines.
+  claim result.taps.filter(tap => tap.act is :join) == script.arrivals
+
+  var office = Office()
+  for index, arrival in script.arrivals {
+    invariant office.taps.filter(tap => tap.act is :join) == script.arrivals[..index]
+
+    work_until(edit office, script, shifts, arrival.at)
+    office.record(arrival) catch _ { panic("a script's arrivals are in order") }
+  }
+
+  work_until(edit office, script, shifts, script.until)
+  office.pass_until(script.until)
+  office
+}
+
+fn work_until(edit office: Office, script: Script, shifts: [Shift], until: Int) {
+  claim office.taps.filter(tap => tap.act is :join)
+    == old office.taps.filter(tap => tap.act is :join)
+
+  loop {
+    invariant office.taps.filter(tap => tap.act is :join)
+      == old office.taps.filter(tap => tap.act is :join)
+
+    next = next_step(office, script, shifts) else return
+    if next.at > until { return }
+    office.record(Tap { at: next.at, line: next.line, act: next.act }) catch _ {
+      panic("a replay only proposes what's possible")
+    }
+  }
+}
+
+// What would happen next if nobody came in. Unlike a tap, it may be after the end of the day.
+data Step { at: Int, line: Line, act: Act } where act is not :join
+
+// Of two steps in the same second, the one that's listed first happens first.
+fn next_step(office: Office, script: Script, shifts: [Shift]) -> Step? {
+  var steps = List<Step>()
+  if next_change_of_staff(office, shifts) is some(step) { steps.push(step) }
+  for line in Line.all { add_departures(edit steps, line, office.queue(line), script) }
+  for line in Line.all {
+    if next_call(line, office.queue(line), script) is some(step) { steps.push(step) }
+    add_walkouts(edit steps, line, office.queue(line), script)
+  }
+
+  steps.min_by(step => step.at)
+}
+
+fn add_departures(edit steps: List<Step>, line: Line, queue: Queue, script: Script) {
+  for index, window in queue.windows {
+    :serving(stay) = window else continue
+    at = stay.wait_ended() + script.errand(stay).service
+    steps.push(Step { at, line, act: :leave(index, script.line_after(stay)) })
+  }
+}
+
+// The window that has been free the longest takes the next person.
+fn next_call(line: Line, queue: Queue, script: Script) -> Step? {
+  front = try queue.waiting.first()
+  (since, window) = try queue.free_windows().min()
+  at = max(since, queue.front_since) + script.errand(front).pause
+  Step { at, line, act: :reach(window) }
+}
+
+fn add_walkouts(edit steps: List<Step>, line: Line, queue: Queue, script: Script) {
+  for place, stay in queue.waiting {
+    patience = script.errand(stay).patience else continue
+    steps.push(Step { at: stay.joined + patience, line, act: :give_up(place) })
+  }
+}
+
+fn next_change_of_staff(office: Office, shifts: [Shift]) -> Step? {
+  for shift in shifts {
+    if shift.until <= office.now { continue }
+    if change_toward(office, shift.clerks, max(shift.from, office.now)) is some(step) {
+      return step
+    }
+  }
+
+  none
+}
+
+// A clerk finishes with their visitor before they go, and no window opens until there's a clerk to
+// sit at it. So nobody is ever at two windows at once.
+fn change_toward(office: Office, wanted: Clerks, at: Int) -> Step? {
+  for line in Line.all {
+    queue = office.queue(line)
+    if queue.clerks() > wanted[Int(line)] and queue.free_windows().max() is some((_, window)) {
+      return Step { at, line, act: :close(window) }
+    }
+  }
+
+  if Line.all.sum(line => office.queue(line).clerks()) >= wanted.sum() { return none }
+  line = try Line.all.first_where(it => office.queue(it).clerks() < wanted[Int(it)])
+  Step { at, line, act: :open(try office.queue(line).windows.find(:closed)) }
+}

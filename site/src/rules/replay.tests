@@ -1,0 +1,85 @@
+import ./roster { Move, Period }
+import ./scenes { half_hour_office, random_office, tap_at }
+
+fn script_of(office: Office) -> Script { Script.of(office) else panic("every line was measured") }
+
+fn replayed(office: Office, move: Move, from: Int = 0) -> Office {
+  run(
+    script_of(office),
+    roster.with_move(roster.recorded(office), move, Period { from, until: office.now }),
+  )
+}
+
+fn minutes_waited(office: Office) -> List<Int> {
+  Line.all.map(line => office.queue(line).total_wait() / 60)
+}
+
+test "with nobody moved, the replay differs only by using reception's spare window" {
+  office = half_hour_office()
+  again = run(script_of(office), roster.recorded(office))
+
+  // Visitor 2 no longer waits at reception, and so gets through the cashier a minute earlier. That
+  // brings visitor 3 to the window just as they were about to give up, ahead of visitor 1.
+  expect again.queue(:reception).total_wait() == 0
+  expect again.queue(:cashier).served.map(stay => (stay.visitor, stay.waited / 60))
+    == [(2, 0), (3, 3), (1, 7)]
+  expect again.walkouts() == 0
+}
+
+test "a second cashier serves the visitor who gave up" {
+  moved = replayed(half_hour_office(), Move { from: :reception, to: :cashier })
+
+  // At the cashier, only visitor 1 waits, from 6 to 9. The rest is as it was recorded.
+  expect minutes_waited(moved) == [1, 3, 9]
+  expect (moved.walkouts(), moved.finished(), moved.still_there()) == (0, 3, 2)
+}
+
+test "a second filing clerk clears that line, and the walkout still gives up" {
+  moved = replayed(half_hour_office(), Move { from: :reception, to: :filing })
+  expect minutes_waited(moved) == [1, 6, 0]
+  expect (moved.walkouts(), moved.finished(), moved.still_there()) == (1, 3, 1)
+}
+
+test "a clerk finishes with their visitor before they move" {
+  office = Office.of([
+    tap_at(0, :reception, :open(0)),
+    tap_at(0, :reception, :open(1)),
+    tap_at(0, :reception, :join),
+    tap_at(0, :reception, :reach(0)),
+    tap_at(0, :reception, :join),
+    tap_at(0, :reception, :reach(1)),
+    tap_at(5, :reception, :leave(1, none)),
+    tap_at(9, :reception, :leave(0, none)),
+  ])
+
+  moved = replayed(office, Move { from: :reception, to: :filing }, from: 60)
+  expect moved.taps.filter(tap => tap.line == :filing) == [tap_at(5, :filing, :open(0))]
+}
+
+// This needs a plain tally. A replay can't know how long a walkout would have stood at the front,
+// or that a clerk who was about to close would call nobody else.
+test "with one window to a line and nobody moved, the replay gives back the taps that were made" {
+  office = random_office(each(0..40), windows: 1, is_plain: true)
+  again = run(script_of(office), roster.recorded(office))
+
+  // The two may part once someone who's still waiting at the end could have been called.
+  last_sure = Line.all.filter_map(line => front_since(office, line)).min() else office.now
+  expect again.as_of(last_sure).taps == office.as_of(last_sure).taps
+}
+
+fn front_since(office: Office, line: Line) -> Int? {
+  queue = office.queue(line)
+  if queue.waiting.is_empty() { none } else { queue.front_since }
+}
+
+test "any move can be replayed, and never puts more clerks to work than there ever were" {
+  office = random_office(each(0..25), windows: 3)
+  shifts = roster.recorded(office)
+  most = shifts.map(shift => shift.clerks.sum()).max() else 0
+  for move in roster.possible_moves(shifts, Period { from: 0, until: office.now }) {
+    moved = replayed(office, move, from: office.now / 3)
+    expect moved.visitors == office.visitors and moved.now == office.now
+    extra = if move.from is none { 1 } else { 0 }
+    expect roster.recorded(moved).all(shift => shift.clerks.sum() <= most + extra)
+  }
+}
