@@ -90,6 +90,11 @@ pub fn Office.total_wait(self) -> Int {
 pub fn Office.walkouts(self) -> Int { @queues.sum(queue => queue.walkouts.size) }
 pub fn Office.still_there(self) -> Int { @queues.sum(queue => queue.still_there()) }
 
+// If so, whatever follows visitors from line to line is an estimate.
+pub fn Office.has_unseen_walkouts(self) -> Bool {
+  @queues.any(queue => not queue.unseen_walkouts.is_empty())
+}
+
 // The visitors who were served at their last window and went home.
 pub fn Office.finished(self) -> Int { @taps.count(tap => tap.act is :leave(_, none)) }
 

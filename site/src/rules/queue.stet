@@ -125,14 +125,8 @@ pub fn Queue.stays(self) -> List<Stay> {
 // Total waiting is each recorded queue length times how long it lasted. It doesn't ask who was who.
 pub fn Queue.total_wait(self) -> Int { @spans.sum(span => span.waiting * span.seconds()) }
 
-pub fn Queue.pass_until(edit self, until: Second) {
-  require until >= @now
-  claim @now == until
-  claim @total_wait() == old @total_wait() + old @waiting.size * (until - old @now)
-
-  seconds = until - @now
-  if seconds == 0 { return }
-  span = Span {
+pub fn Queue.span_until(self, until: Second) -> Span {
+  Span {
     from: @now,
     until,
     arrivals: @arrivals,
@@ -140,8 +134,16 @@ pub fn Queue.pass_until(edit self, until: Second) {
     busy: @busy(),
     idle: @idle(),
   }
+}
 
-  @spans.push(span)
+pub fn Queue.pass_until(edit self, until: Second) {
+  require until >= @now
+  claim @now == until
+  claim @total_wait() == old @total_wait() + old @waiting.size * (until - old @now)
+
+  seconds = until - @now
+  if seconds == 0 { return }
+  @spans.push(@span_until(until))
   for edit stay in @waiting { stay.waited += seconds }
   for edit window in @windows {
     if edit window is :serving(stay) { stay.service += seconds }

@@ -1,0 +1,41 @@
+// How times and figures are put into words.
+import ./rules/tap { seconds_in_a_day }
+import ./rules/waits { Figure }
+
+// From an hour up, this rounds to the nearest minute.
+pub fn duration(seconds: Int) -> Text {
+  if seconds < 60 { return "{seconds} s" }
+  if seconds < 3600 { return in_two_units(seconds, "min", "s") }
+  in_two_units((seconds + 30) / 60, "h", "min")
+}
+
+fn in_two_units(count: Int, large: Str, small: Str) -> Text {
+  if count % 60 == 0 { "{count / 60} {large}" } else { "{count / 60} {large} {count % 60} {small}" }
+}
+
+// Every figure that may be an estimate is written by this, so that they're all marked alike.
+pub fn marked(text: Str, is_estimate: Bool) -> Text {
+  if is_estimate { "≈ {text}" } else { text }
+}
+
+pub fn figure(value: Figure?) -> Text {
+  known = value else return "–"
+  marked(duration(known.seconds), known.is_estimate)
+}
+
+// The time of day, from the seconds after midnight.
+pub fn clock(seconds: Int) -> Text {
+  "{(seconds % seconds_in_a_day / 3600).zero_pad(2)}:{(seconds / 60 % 60).zero_pad(2)}"
+}
+
+pub fn exact_clock(seconds: Int) -> Text { "{clock(seconds)}:{(seconds % 60).zero_pad(2)}" }
+
+pub fn percent(part: Int, whole: Int) -> Text {
+  if whole == 0 { "0%" } else { "{(part * 200 + whole) / (whole * 2)}%" }
+}
+
+expect [0, 59, 60, 61, 3599].map(duration) == ["0 s", "59 s", "1 min", "1 min 1 s", "59 min 59 s"]
+expect [3600, 3629, 3630, 7190, 90_000].map(duration) == ["1 h", "1 h", "1 h 1 min", "2 h", "25 h"]
+expect figure(Figure { seconds: 90, is_estimate: true }) == "≈ 1 min 30 s" and figure(none) == "–"
+expect exact_clock(8 * 3600 + 65) == "08:01:05" and clock(25 * 3600) == "01:00"
+expect percent(1, 3) == "33%" and percent(2, 3) == "67%" and percent(0, 0) == "0%"
