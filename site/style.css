@@ -15,7 +15,8 @@
 
 body { background: var(--paper); font-variant-numeric: tabular-nums }
 h1 { font-size: 2rem }
-h2 { font-size: 1.4rem }
+h2, h3 { font-family: var(--font-heading) }
+h2 { font-size: 1.5rem }
 h3 { font-size: 1.25rem }
 h3 small { font: italic 400 0.8125rem var(--font-sans); color: var(--muted-foreground) }
 

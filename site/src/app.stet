@@ -1,13 +1,53 @@
+import locale
 import ./rules/office { Office }
-import ./rules/sample
+import ./shelf
 import ./views/findings { Findings }
+import ./views/new_study { NewStudy }
+import ./views/top_bar { TopBar }
+import ./wording
 
 view Page() {
-  live study = sample.morning()
-  live office = Office.of(@study.taps) catch _ { panic("the sample is possible") }
+  var is_starting = false
 
   <main class="page">
-    <h1>{@study.name}</h1>
-    <Findings office={@office} start_of_day={@study.start_of_day()}/>
+    <TopBar on.start={@is_starting = true}/>
+    if shelf.is_loading {
+      <p class="muted" aria-busy="true">"Opening your studies…"</p>
+    } else if shelf.at_present is some(office) {
+      <OpenStudy key={shelf.open_id} office={office}/>
+    } else {
+      <p class="alert danger" role="alert">
+        "“{shelf.current.name}” is damaged: its saved taps can't have happened in that order."
+      </p>
+    }
+    if @is_starting { <NewStudy on.close={@is_starting = false}/> }
   </main>
+}
+
+view OpenStudy(office: Office) {
+  live start_of_day = shelf.current.start_of_day()
+
+  <Heading length={office.now}/>
+  <Findings office={office} start_of_day={@start_of_day}/>
+}
+
+view Heading(length: Int) {
+  study = shelf.current
+  from = wording.clock(study.start_of_day())
+
+  <hgroup class="study-heading">
+    <h1>{study.name}</h1>
+    if shelf.is_running {
+      <p class="status success">"Running since {from}"</p>
+    } else {
+      <p>"{locale.date(study.day())}, {from} to {wording.clock(study.start_of_day() + length)}"</p>
+    }
+  </hgroup>
+  if shelf.open_id == shelf.sample_id {
+    <p class="welcome">
+      "A made-up morning at a land registry in Peru. An observer tapped each time that someone joined, reached, left or gave up on a line, and took no names. Press "
+      <b>"New tally"</b>
+      " to keep your own."
+    </p>
+  }
 }

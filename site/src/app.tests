@@ -1,7 +1,34 @@
-import test_tabs { css, open_tab }
+import test_tabs { css, open_tab, wait }
+import ./observer { start_tally }
 
-test "the page opens on the sample's findings" with test_tabs {
+with test_tabs
+
+test "the page opens on the sample's findings" {
   tab = open_tab("/")
   expect tab.texts(css("h1")) == ["Sample morning"]
+  expect tab.is_visible("Nov 16, 2026, 08:15 to 12:15")
   expect tab.count(css(".line-card")) == 3
+}
+
+test "a new tally keeps running through a reload, and through a look at the sample" {
+  tab = start_tally()
+  wait(1m)
+  tab.reload()
+  expect tab.texts(css("h1")) == ["Tuesday"]
+  tab.click("Studies")
+  tab.click("Sample morning")
+  wait(1m)
+  tab.click("Studies")
+  tab.click(css("[role=menuitemradio][aria-checked=false]"))
+  expect tab.texts(css(".totals dd:nth-child(2)")) == ["0", "0 s", "0 s", "8 min"]
+}
+
+test "a tally with no name gets one, and a canceled one isn't kept" {
+  tab = start_tally(name: "  ")
+  tab.click("New tally")
+  tab.type("Name", "Never started")
+  tab.click("Cancel")
+  expect tab.texts(css("h1")) == ["Registry visit"]
+  tab.click("Studies")
+  expect tab.count(css("[role=menuitemradio]")) == 2
 }

@@ -1,0 +1,3 @@
+.study-heading { display: flex; flex-wrap: wrap; align-items: baseline; gap: 0 1rem }
+.study-heading h1 { min-width: 0; overflow-wrap: anywhere }
+.welcome { max-width: 48rem; margin-top: -0.75rem; color: var(--muted-foreground) }

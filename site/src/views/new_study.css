@@ -1,0 +1,1 @@
+.counts { display: grid; grid-template-columns: repeat(3, 1fr); gap: 0.75rem }
