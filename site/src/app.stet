@@ -1,10 +1,18 @@
 import locale
+import widgets/tabs
+import widgets/toasts
 import ./rules/office { Office }
 import ./shelf
 import ./views/findings { Findings }
 import ./views/new_study { NewStudy }
+import ./views/tally { Tally }
 import ./views/top_bar { TopBar }
 import ./wording
+
+table Screen | label: Str {
+  tally      | "Tally"
+  findings   | "Findings"
+}
 
 view Page() {
   var is_starting = false
@@ -21,14 +29,30 @@ view Page() {
       </p>
     }
     if @is_starting { <NewStudy on.close={@is_starting = false}/> }
+    <toasts.ToastList/>
   </main>
 }
 
 view OpenStudy(office: Office) {
+  var screen: Screen = if shelf.is_running { :tally } else { :findings }
   live start_of_day = shelf.current.start_of_day()
 
   <Heading length={office.now}/>
-  <Findings office={office} start_of_day={@start_of_day}/>
+  <tabs.Tabs
+    id="screens"
+    aria-label="Screens"
+    items={Screen.all}
+    selected={@screen}
+    on.select={@screen = value}
+  >
+    view label(item) { {item.label} }
+  </tabs.Tabs>
+  <tabs.Panel id="screens" class="screen">
+    match @screen {
+      :tally => <Tally office={office}/>
+      :findings => <Findings office={office} start_of_day={@start_of_day}/>
+    }
+  </tabs.Panel>
 }
 
 view Heading(length: Int) {

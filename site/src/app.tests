@@ -20,6 +20,7 @@ test "a new tally keeps running through a reload, and through a look at the samp
   wait(1m)
   tab.click("Studies")
   tab.click(css("[role=menuitemradio][aria-checked=false]"))
+  tab.click("Findings")
   expect tab.texts(css(".totals dd:nth-child(2)")) == ["0", "0 s", "0 s", "8 min"]
 }
 

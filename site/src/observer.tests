@@ -1,5 +1,7 @@
 // Steps that several page tests share.
-import test_tabs { BrowserTab, open_tab }
+import test_tabs { BrowserTab, open_tab, wait }
+import ./rules/scenes
+import ./rules/tap { Tap }
 
 // Starts a tally with two windows at reception, and one at each of the other lines.
 pub fn start_tally(name: Str = "Tuesday") -> BrowserTab {
@@ -9,4 +11,31 @@ pub fn start_tally(name: Str = "Tuesday") -> BrowserTab {
   tab.type("Reception", "2")
   tab.click("Start the clock")
   tab
+}
+
+// Taps in the half hour that rules/scenes.tests works out by hand, as an observer would.
+pub fn tally_half_hour(place: Int? = 0) -> BrowserTab {
+  tab = start_tally()
+  var now = 0
+  for tap in scenes.half_hour(place: place)[4..] {
+    wait(1s * (tap.at - now))
+    now = tap.at
+    tab.click(button_for(tap))
+  }
+
+  wait(30m - 1s * now)
+  tab
+}
+
+fn button_for(tap: Tap) -> Text {
+  line = tap.line.label
+  match tap.act {
+    :join => "{line}: someone joins"
+    :reach(window) => "{line} window {window + 1}: next person reaches it"
+    :leave(window, some(next)) => "{line} window {window + 1}: sent to {next.label}"
+    :leave(window, none) => "{line} window {window + 1}: done"
+    :give_up(some(place)) => "{line}: number {place + 1} in line gave up"
+    :give_up(none) => "{line}: someone unidentified gave up"
+    :open(_) | :close(_) => panic("windows are opened and closed from a menu")
+  }
 }

@@ -1,10 +1,11 @@
 // The studies that are kept in this browser, which of them is open, and the clock that it runs by.
 import page
 import storage
+import widgets/toasts
 import ./rules/office { Office }
 import ./rules/sample
 import ./rules/study { Name, Study }
-import ./rules/tap { Second }
+import ./rules/tap { Act, Line, Second }
 
 pub const sample_id = "sample"
 
@@ -63,4 +64,14 @@ fn add(take fresh: Study) {
   id = page.uuid()
   @saved.set(id, fresh)
   open(id)
+}
+
+// The buttons only offer what's possible, but another tab may have tapped first.
+pub fn tap(line: Line, act: Act) {
+  at = Clock.now()
+  @now = at
+  @saved.change(@open_id, it => it.add(line, act, at)) catch _ {
+    toasts.show("That tap no longer fits the tally, so it wasn't recorded.", kind: :warning)
+    return
+  }
 }

@@ -30,6 +30,16 @@ pub fn clock(seconds: Int) -> Text {
 
 pub fn exact_clock(seconds: Int) -> Text { "{clock(seconds)}:{(seconds % 60).zero_pad(2)}" }
 
+// Time as a stopwatch shows it.
+pub fn stopwatch(seconds: Int) -> Text {
+  rest = (seconds % 60).zero_pad(2)
+  if seconds < 3600 {
+    "{seconds / 60}:{rest}"
+  } else {
+    "{seconds / 3600}:{(seconds / 60 % 60).zero_pad(2)}:{rest}"
+  }
+}
+
 pub fn percent(part: Int, whole: Int) -> Text {
   if whole == 0 { "0%" } else { "{(part * 200 + whole) / (whole * 2)}%" }
 }
@@ -39,3 +49,4 @@ expect [3600, 3629, 3630, 7190, 90_000].map(duration) == ["1 h", "1 h", "1 h 1 m
 expect figure(Figure { seconds: 90, is_estimate: true }) == "≈ 1 min 30 s" and figure(none) == "–"
 expect exact_clock(8 * 3600 + 65) == "08:01:05" and clock(25 * 3600) == "01:00"
 expect percent(1, 3) == "33%" and percent(2, 3) == "67%" and percent(0, 0) == "0%"
+expect [5, 754, 3725].map(stopwatch) == ["0:05", "12:34", "1:02:05"]
