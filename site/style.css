@@ -14,6 +14,7 @@
 }
 
 body { background: var(--paper); font-variant-numeric: tabular-nums }
+h1, h2, h3, p, header { margin-block: 0 }
 h1 { font-size: 2rem }
 h2, h3 { font-family: var(--font-heading) }
 h2 { font-size: 1.5rem }

@@ -1,4 +1,5 @@
 import locale
+import widgets/dialog
 import widgets/tabs
 import widgets/toasts
 import ./rules/office { Office }
@@ -29,6 +30,7 @@ view Page() {
       </p>
     }
     if @is_starting { <NewStudy on.close={@is_starting = false}/> }
+    <dialog.ConfirmDialog/>
     <toasts.ToastList/>
   </main>
 }
@@ -49,7 +51,7 @@ view OpenStudy(office: Office) {
   </tabs.Tabs>
   <tabs.Panel id="screens" class="screen">
     match @screen {
-      :tally => <Tally office={office}/>
+      :tally => <Tally office={office} on.end={@screen = :findings}/>
       :findings => <Findings office={office} start_of_day={@start_of_day}/>
     }
   </tabs.Panel>

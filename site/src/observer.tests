@@ -18,13 +18,20 @@ pub fn tally_half_hour(place: Int? = 0) -> BrowserTab {
   tab = start_tally()
   var now = 0
   for tap in scenes.half_hour(place: place)[4..] {
-    wait(1s * (tap.at - now))
+    look_away(tab, 1s * (tap.at - now))
     now = tap.at
     tab.click(button_for(tap))
   }
 
-  wait(30m - 1s * now)
+  look_away(tab, 30m - 1s * now)
   tab
+}
+
+// The screen is off meanwhile, so the page isn't drawn every second, and has to catch up afterward.
+pub fn look_away(tab: BrowserTab, length: Duration) {
+  tab.hide()
+  wait(length)
+  tab.show()
 }
 
 fn button_for(tap: Tap) -> Text {

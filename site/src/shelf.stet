@@ -1,19 +1,23 @@
 // The studies that are kept in this browser, which of them is open, and the clock that it runs by.
 import page
 import storage
+import tab
 import widgets/toasts
 import ./rules/office { Office }
 import ./rules/sample
 import ./rules/study { Name, Study }
-import ./rules/tap { Act, Line, Second }
+import ./rules/tap { Act, Line, Second, Tap }
 
 pub const sample_id = "sample"
 
-live saved = storage.records<Study>("studies")
-live last_opened = storage.slot<Text>("open-study", sample_id)
+live saved = storage.records<Study>("studies", on.outside_change: @undone.clear())
+live last_opened = storage.slot<Text>("open-study", sample_id, on.outside_change: @undone.clear())
 live sample_study = sample.morning()
 
 var now = Clock.now()
+
+// The taps that Undo has taken back from the open study, and that Redo can restore.
+var undone: List<Tap> = []
 
 pub live is_loading = @saved.is_loading
 
@@ -25,6 +29,9 @@ pub live open_id: Text = if @saved.all.has(@last_opened.value) {
 
 pub live current: Study = @saved.all.get(@open_id) else @sample_study
 pub live is_running = @current.running_at(@now) is not none
+
+pub live can_undo = @current.taps.size > @current.first_observed()
+pub live can_redo = not @undone.is_empty()
 
 // The newest comes first.
 pub live studies: List<(Text, Study)> =
@@ -42,7 +49,7 @@ fn passed_until(take office: Office, at: Second) -> Office {
 }
 
 task keep_time {
-  run while @is_running
+  run while @is_running and tab.visible
   restart on @open_id
 
   loop {
@@ -53,6 +60,7 @@ task keep_time {
 
 pub fn open(id: Str) {
   @now = Clock.now()
+  @undone.clear()
   @last_opened.set(id)
 }
 
@@ -70,8 +78,45 @@ fn add(take fresh: Study) {
 pub fn tap(line: Line, act: Act) {
   at = Clock.now()
   @now = at
+  @undone.clear()
   @saved.change(@open_id, it => it.add(line, act, at)) catch _ {
     toasts.show("That tap no longer fits the tally, so it wasn't recorded.", kind: :warning)
     return
   }
+}
+
+pub fn undo() {
+  if not @can_undo { return }
+  index = @current.taps.size - 1
+  last = copy @current.taps[index]
+  @saved.change(@open_id, it => it.remove(index)) catch _ {
+    panic("no tap depends on the last one")
+  }
+
+  @undone.push(last)
+}
+
+pub fn redo() {
+  again = @undone.pop() else return
+  @saved.change(@open_id, it => it.append(again)) catch _ {
+    panic("nothing has changed since the undo")
+  }
+}
+
+// This names the tap as well as its place, since the tally may have changed while a question was
+// up.
+pub fn remove(index: Int, expected: Tap) {
+  if @current.taps.get(index) != expected { return }
+  @saved.change(@open_id, it => it.remove(index)) catch _ {
+    toasts.show("That tap has to stay, because a later one depends on it.", kind: :warning)
+    return
+  }
+
+  @undone.clear()
+}
+
+pub fn end(is_at_last_tap: Bool) {
+  length = if is_at_last_tap { @current.last_tap_at() } else { @current.length(Clock.now()) }
+  @undone.clear()
+  @saved.change(@open_id, it => it.ended = length)
 }

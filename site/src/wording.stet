@@ -1,5 +1,5 @@
 // How times and figures are put into words.
-import ./rules/tap { seconds_in_a_day }
+import ./rules/tap { Act, seconds_in_a_day }
 import ./rules/waits { Figure }
 
 // From an hour up, this rounds to the nearest minute.
@@ -42,6 +42,19 @@ pub fn stopwatch(seconds: Int) -> Text {
 
 pub fn percent(part: Int, whole: Int) -> Text {
   if whole == 0 { "0%" } else { "{(part * 200 + whole) / (whole * 2)}%" }
+}
+
+pub fn act(done: Act) -> Text {
+  match done {
+    :join => "Someone joined"
+    :reach(window) => "Reached window {window + 1}"
+    :leave(window, some(next)) => "Left window {window + 1}, sent to {next.label}"
+    :leave(window, none) => "Left window {window + 1}, done"
+    :give_up(some(place)) => "Number {place + 1} in line gave up"
+    :give_up(none) => "Someone unidentified gave up"
+    :open(window) => "Window {window + 1} opened"
+    :close(window) => "Window {window + 1} closed"
+  }
 }
 
 expect [0, 59, 60, 61, 3599].map(duration) == ["0 s", "59 s", "1 min", "1 min 1 s", "59 min 59 s"]

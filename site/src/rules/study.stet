@@ -50,7 +50,13 @@ pub fn Study.length(self, now: Moment) -> Second {
 pub fn Study.add(edit self, line: Line, act: Act, now: Moment) {
   claim if fails { identical(self, old self) }
 
-  tap = Tap { at: @running_at(now) else fail HasEnded {}, line, act }
+  @append(Tap { at: @running_at(now) else fail HasEnded {}, line, act })
+}
+
+pub fn Study.append(edit self, tap: Tap) {
+  claim @taps == if succeeds { old @taps + [tap] } else { old @taps }
+
+  if @ended is not none { fail HasEnded {} }
   _ = Office.of(@taps + [tap])
   @taps.push(tap)
 }

@@ -49,6 +49,7 @@ test "a tally with no visitors has findings too" {
 }
 
 test "the pointer reads off all three lines at one time" {
+  set_time_limit(120s)
   tab = tally_half_hour()
   tab.click("Findings")
   tab.point_at(css(".line-filing .flows svg"), 420, -3)

@@ -1,13 +1,82 @@
 // The observer's screen.
+import icons { Icon }
+import widgets/dialog
 import ../rules/office { Office }
 import ../rules/tap { Line }
 import ../shelf
+import ../wording
 import ./pad { Pad }
+import ./tap_log { TapLog }
 
-pub view Tally(office: Office) {
+pub view Tally(office: Office, on.end) {
+  var is_ending = false
+
   if shelf.is_running {
-    <div class="pads">
-      for line in Line.all { <Pad queue={office.queue(line)} line={line}/> }
-    </div>
+    <section class="stack live">
+      <LastTap/>
+      <div class="pads">
+        for line in Line.all { <Pad queue={office.queue(line)} line={line}/> }
+      </div>
+      <footer>
+        <p class="muted">
+          "If you saw who gave up, tap that person, and every wait stays exact. If you didn't, tap "
+          <b>"Gave up"</b>
+          ". The front of each line is on the left, and someone in red has been through it before."
+        </p>
+        <button on.click={@is_ending = true}>
+          <Icon name={icons.flag}/>"End the tally · {wording.stopwatch(office.now)}"
+        </button>
+      </footer>
+    </section>
+    if @is_ending {
+      <Ending office={office} on.close={@is_ending = false} on.end={on.end()}/>
+    }
   }
+  <TapLog/>
+}
+
+view LastTap() {
+  <div class="last-tap">
+    <p role="status">
+      if shelf.can_undo and shelf.current.taps.last() is some(tap) {
+        <b>"{tap.line.label}: "</b> "{wording.act(tap.act)} "
+        <small class="muted">{wording.exact_clock(shelf.current.start_of_day() + tap.at)}</small>
+      } else {
+        "Tap " <b>"Joins"</b> " for each person who comes in."
+      }
+    </p>
+    <button disabled={not shelf.can_undo} on.click={shelf.undo()}>
+      <Icon name={icons.undo_2}/>"Undo"
+    </button>
+    <button class="icon" aria-label="Redo" disabled={not shelf.can_redo} on.click={shelf.redo()}>
+      <Icon name={icons.redo_2}/>
+    </button>
+  </div>
+}
+
+view Ending(office: Office, on.close, on.end) {
+  fn end(is_at_last_tap: Bool) {
+    on.end()
+    shelf.end(is_at_last_tap)
+  }
+
+  quiet = office.now - shelf.current.last_tap_at()
+
+  <dialog.Dialog class="stack" aria-label="End the tally?" on.close={on.close()}>
+    <h2>"End the tally?"</h2>
+    <p>
+      "The clock stops for good."
+      if office.still_there() > 0 {
+        " {office.still_there().with_noun("person", "people")} will be counted as still there."
+      }
+      if quiet >= 60 { " Your last tap was {wording.duration(quiet)} ago." }
+    </p>
+    <footer class="row">
+      <button on.click={on.close()}>"Keep going"</button>
+      if quiet >= 60 {
+        <button on.click={end(true)}>"End at the last tap"</button>
+      }
+      <button class="primary" on.click={end(false)}>"End now"</button>
+    </footer>
+  </dialog.Dialog>
 }

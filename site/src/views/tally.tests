@@ -1,0 +1,80 @@
+import test_tabs { css, open_tab, wait }
+import ../observer { look_away, start_tally }
+
+with test_tabs
+
+test "undo takes back a tap, and redo restores it at its own time" {
+  tab = start_tally()
+  expect tab.is_disabled("Undo") and tab.is_disabled("Redo")
+  tab.click("Cashier: someone joins")
+  wait(10s)
+  tab.click("Cashier window 1: next person reaches it")
+  expect tab.texts(css(".last-tap p")) == ["Cashier: Reached window 1 09:00:10"]
+  wait(20s)
+  tab.click("Undo")
+  expect tab.texts(css(".person")) == ["0:30"]
+  tab.click("Undo")
+  expect tab.is_disabled("Undo")
+  tab.click("Redo")
+  tab.click("Redo")
+  expect tab.texts(css(".serving .reach")) == ["Window 1 Serving 0:20"]
+}
+
+test "a new tap, in this tab or another, leaves nothing to redo" {
+  tab = start_tally()
+  tapper = if each(true, false) { tab } else { open_tab("/") }
+  tab.click("Cashier: someone joins")
+  tab.click("Undo")
+  expect not tab.is_disabled("Redo")
+  tapper.click("Filing: someone joins")
+  expect tab.is_disabled("Redo")
+}
+
+test "an old tap can be removed, unless a later one depends on it" {
+  tab = start_tally()
+  tab.click("Cashier: someone joins")
+  tab.click("Cashier: someone joins")
+  wait(5s)
+  tab.click("Cashier window 1: next person reaches it")
+  expect tab.texts(css("tbody tr:first-child td"))[..3]
+    == ["09:00:05", "Cashier", "Reached window 1"]
+  tab.click("Remove tap 5")
+  tab.click("Cancel")
+  expect tab.count(css(".person")) == 1
+  tab.click("Remove tap 5")
+  tab.click("Remove")
+  expect tab.count(css(".person")) == 0
+  wait(1s)
+  tab.click("Remove tap 5")
+  tab.click("Remove")
+  expect tab.is_visible("That tap has to stay, because a later one depends on it.")
+  expect tab.count(css(".serving")) == 1
+}
+
+test "ending stops the clock, either now or at the last tap" {
+  (choice, total) = each(("End now", "7 min"), ("End at the last tap", "2 min"))
+  tab = start_tally()
+  tab.click("Filing: someone joins")
+  look_away(tab, 2m)
+  tab.click("Reception: open or close windows")
+  tab.click("Close window 2")
+  look_away(tab, 5m)
+  tab.click("End the tally · 7:00")
+  expect tab.has_text(
+    css("dialog"),
+    "1 person will be counted as still there. Your last tap was 5 min ago.",
+  )
+  tab.click(choice)
+  wait(10m)
+  expect tab.texts(css(".line-filing .total strong")) == [total]
+  tab.reload()
+  expect tab.texts(css(".line-filing .total strong")) == [total]
+  tab.click("Tally")
+  expect tab.count(css(".pad")) == 0
+}
+
+test "the sample's taps can be read but not removed" {
+  tab = open_tab("/")
+  tab.click("Tally")
+  expect tab.count(css("tbody tr")) > 0 and tab.count(css("tbody button")) == 0
+}
