@@ -31,6 +31,7 @@ h3 small { font: italic 400 0.8125rem var(--font-sans); color: var(--muted-foreg
 .loss { color: var(--loss) }
 .estimate-note { font-size: 0.8125rem; font-style: italic; color: var(--muted-foreground) }
 .section-heading { display: flex; flex-wrap: wrap; justify-content: space-between; align-items: end; gap: 0.5rem 2rem }
+.pair { display: grid; grid-template-columns: repeat(auto-fit, minmax(min(24rem, 100%), 1fr)); gap: 1rem }
 
 .legend { display: flex; flex-wrap: wrap; gap: 0.25rem 1rem; margin: 0; padding: 0; list-style: none; font-size: 0.8125rem; color: var(--muted-foreground) }
 .legend li { margin: 0 }

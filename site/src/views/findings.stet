@@ -5,6 +5,7 @@ import ../rules/trips
 import ../rules/waits
 import ../wording { duration, marked }
 import ./line_card { LineCard }
+import ./runaround { Runaround }
 
 pub view Findings(office: Office, start_of_day: Int) {
   var cursor: Int? = none
@@ -30,6 +31,7 @@ pub view Findings(office: Office, start_of_day: Int) {
       }
     </div>
   </section>
+  <Runaround office={office}/>
 }
 
 view Totals(office: Office) {
