@@ -8,11 +8,13 @@ import ./views/findings { Findings }
 import ./views/new_study { NewStudy }
 import ./views/tally { Tally }
 import ./views/top_bar { TopBar }
+import ./views/wait_table { WaitTable }
 import ./wording
 
 table Screen | label: Str {
   tally      | "Tally"
   findings   | "Findings"
+  waits | "Waits"
 }
 
 view Page() {
@@ -53,6 +55,7 @@ view OpenStudy(office: Office) {
     match @screen {
       :tally => <Tally office={office} on.end={@screen = :findings}/>
       :findings => <Findings office={office} start_of_day={@start_of_day}/>
+      :waits => <WaitTable office={office} start_of_day={@start_of_day} file_name={shelf.current.name}/>
     }
   </tabs.Panel>
 }
