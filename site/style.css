@@ -9,6 +9,7 @@
   --reception: light-dark(#127d70, #4cc2b1);
   --cashier: light-dark(#2d69c4, #7aaaf5);
   --filing: light-dark(#8a4db5, #c79bec);
+  --all-lines: linear-gradient(to right, var(--reception) 33%, var(--cashier) 33% 66%, var(--filing) 66%);
   --loss: light-dark(#c43a1c, #ff8a6b);
   --idle: light-dark(#eab543, #c8962a);
 }

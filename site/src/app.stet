@@ -9,12 +9,14 @@ import ./views/new_study { NewStudy }
 import ./views/tally { Tally }
 import ./views/top_bar { TopBar }
 import ./views/wait_table { WaitTable }
+import ./views/what_if { WhatIf }
 import ./wording
 
 table Screen | label: Str {
   tally      | "Tally"
   findings   | "Findings"
   waits | "Waits"
+  replay | "Move a clerk"
 }
 
 view Page() {
@@ -56,6 +58,7 @@ view OpenStudy(office: Office) {
       :tally => <Tally office={office} on.end={@screen = :findings}/>
       :findings => <Findings office={office} start_of_day={@start_of_day}/>
       :waits => <WaitTable office={office} start_of_day={@start_of_day} file_name={shelf.current.name}/>
+      :replay => if shelf.for_replay is some(settled) { <WhatIf office={settled} start_of_day={@start_of_day}/> }
     }
   </tabs.Panel>
 }

@@ -43,6 +43,9 @@ pub live at_last_tap: Office? = some(Office.of(@current.taps)) catch _ { none }
 pub live at_present: Office? =
   @at_last_tap.map(tapped => passed_until(tapped, @current.length(@now)))
 
+// A replay of a running tally stops at its last tap, so that it isn't redone every second.
+pub live for_replay: Office? = if @is_running { @at_last_tap } else { @at_present }
+
 fn passed_until(take office: Office, at: Second) -> Office {
   office.pass_until(at)
   office

@@ -1,0 +1,169 @@
+// Replays a study's arrivals with a clerk moved, and compares the two days.
+import locale
+import widgets/range_slider { Range }
+import ../curves
+import ../rules/compare
+import ../rules/office { Office }
+import ../rules/replay
+import ../rules/roster { Move, Period }
+import ../rules/script { Script }
+import ../rules/tap { Line }
+import ../wording { duration }
+import ./move_picker { MovePicker }
+import ./plot { Plot, Scale, TimeAxis }
+
+pub view WhatIf(office: Office, start_of_day: Int) {
+  live scripted = Script.of(office)
+
+  unmeasured = script.unmeasured_lines(office).map(line => Text(line.label))
+
+  if office.now > 0 and @scripted is some(found) {
+    <Comparison key={office.now} office={office} day={found} start_of_day={start_of_day}/>
+  } else if unmeasured.is_empty() {
+    <p class="empty">"There's nothing to replay yet. Tally some visitors first."</p>
+  } else {
+    <p class="empty">
+      "A replay needs to know how long each window takes, and nobody has finished at {locale.list(unmeasured)}."
+    </p>
+  }
+}
+
+view Comparison(office: Office, day: Script, start_of_day: Int) {
+  var range = Range { low: 0, high: office.now.ceil_div(60) }
+  var picked: Move? = none
+
+  live shifts = roster.recorded(office)
+  live period = Period {
+    from: min(@range.low * 60, office.now),
+    until: min(@range.high * 60, office.now),
+  }
+
+  live before = replay.run(day, @shifts)
+  live trials = compare.try_moves(day, @shifts, @period)
+  live move: Move? =
+    (@trials.first_where(trial => @picked == trial.move) else @trials.first())?.move
+  live after: Office? = @move.map(it => compare.with_move(day, @shifts, it, @period))
+
+  <div class="comparison">
+    <MovePicker
+      trials={@trials}
+      chosen={@move}
+      range={edit @range}
+      period={@period}
+      length={office.now}
+      start_of_day={start_of_day}
+      on.choose={@picked = value}
+    />
+    if @move is some(move) and @after is some(after) {
+      <div class="stack">
+        <Verdict move={move} before={@before} after={after}/>
+        <LineChanges before={@before} after={after} start_of_day={start_of_day}/>
+      </div>
+    } else {
+      <p class="empty">"Widen the period, so that there's time to move someone."</p>
+    }
+  </div>
+  <Assumptions recorded={office.total_wait()} replayed={@before.total_wait()}/>
+}
+
+view Verdict(move: Move, before: Office, after: Office) {
+  saved = before.total_wait() - after.total_wait()
+  amount = "{duration(saved.abs())} of waiting"
+
+  <h2 class="verdict" aria-live="polite">
+    if move.from is some(from) {
+      "Moving a clerk from {from.label} to {move.to.label}"
+    } else {
+      "One more clerk at {move.to.label}"
+    }
+    if saved > 0 {
+      " would likely save "
+      <span class="success">"{amount}, or {wording.percent(saved, before.total_wait())}."</span>
+    } else if saved < 0 {
+      " would likely add " <span class="loss">"{amount}."</span>
+    } else {
+      " would likely leave total waiting as it is."
+    }
+  </h2>
+  <dl class="stats changes">
+    <Change
+      label="Total waiting"
+      before={duration(before.total_wait())}
+      after={duration(after.total_wait())}
+    />
+    <Change label="Finished" before="{before.finished()}" after="{after.finished()}"/>
+    <Change label="Gave up" before="{before.walkouts()}" after="{after.walkouts()}"/>
+    <Change label="Still there" before="{before.still_there()}" after="{after.still_there()}"/>
+  </dl>
+}
+
+view Change(label: Str, before: Str, after: Str) {
+  <div><dt>{label}</dt><dd>{after}</dd><dd>"{before} with nobody moved"</dd></div>
+}
+
+view LineChanges(before: Office, after: Office, start_of_day: Int) {
+  var cursor: Int? = none
+  live longest = Line.all
+      .flat_map(line => curves.waiting(before.queue(line)) + curves.waiting(after.queue(line)))
+      .map(corner => corner.1)
+      .max()
+    else 0
+  live scale = Scale { seconds: before.now, top: curves.round_top(@longest) }
+
+  <div class="card stack line-changes">
+    <header class="section-heading">
+      <h3>"People in each line"</h3>
+      <ul class="legend">
+        <li><i class="swatch before"></i>"Nobody moved"</li>
+        <li><i class="stroke after"></i>"With the move"</li>
+      </ul>
+    </header>
+    for line in Line.all {
+      (was, now) = (before.queue(line), after.queue(line))
+      <div class="line-{line.name}">
+        <p class="caption">
+          <b>"{line.label} "</b>
+          if @cursor is some(at) {
+            "{curves.span_at(was, at).waiting} → {curves.span_at(now, at).waiting} in line at {wording.clock(start_of_day + at)}"
+          } else {
+            "{duration(was.total_wait())} → {duration(now.total_wait())} of waiting"
+          }
+        </p>
+        <Plot
+          scale={@scale}
+          label="{line.label}: people in line, without and with the move"
+          levels={[@scale.top]}
+          cursor={edit @cursor}
+        >
+          <polygon class="before" points={curves.area_under(curves.waiting(was))}/>
+          <polyline class="after" points={curves.points(curves.waiting(now))}/>
+        </Plot>
+      </div>
+    }
+    <TimeAxis start_of_day={start_of_day} seconds={before.now}/>
+  </div>
+}
+
+view Assumptions(recorded: Int, replayed: Int) {
+  <section class="stack assumptions">
+    <h2>"How far to trust a replay"</h2>
+    <p class="fit">
+      "With nobody moved, the replay gives "
+      <b>{duration(replayed)}</b>
+      " of waiting, against the "
+      <b>{duration(recorded)}</b>
+      " that was recorded. A move is measured against that replay, so the gap isn't credited to it."
+    </p>
+    <ul>
+      <li>
+        "The same people come at the same times, take the same routes and need as long at each window."
+      </li>
+      <li>
+        "A moved clerk is as quick as the others, finishes with their visitor first, and goes back whenever their own line would have nobody."
+      </li>
+      <li>
+        "Someone who gave up does so again after waiting as long. If they reach a window first, they take its median time and go home. Nobody else gives up."
+      </li>
+    </ul>
+  </section>
+}

@@ -1,0 +1,66 @@
+import test_tabs { BrowserTab, css }
+import ../observer { look_away, start_tally }
+
+with test_tabs
+
+// Three people join the filing line at once, and its one window takes 4, 2 and 3 minutes over them.
+// They wait 0, 4 and 6 minutes. Both reception clerks have nothing to do.
+fn three_at_filing() -> BrowserTab {
+  tab = start_tally()
+  for _ in 0..3 { tab.click("Filing: someone joins") }
+  for minutes in [4, 2, 3] {
+    tab.click("Filing window 1: next person reaches it")
+    look_away(tab, 1m * minutes)
+    tab.click("Filing window 1: done")
+  }
+
+  tab.click("Move a clerk")
+  tab
+}
+
+test "the best move is shown first, with what it would save" {
+  tab = three_at_filing()
+
+  // With two windows, only the third person waits, for two minutes.
+  expect tab.texts(css(".verdict"))
+    == ["Moving a clerk from Reception to Filing would likely save 8 min of waiting, or 80%."]
+  expect tab.texts(css(".move b"))
+    == ["saves 8 min", "no change", "saves 8 min", "no change", "no change"]
+  expect tab.texts(css(".changes dd"))[..4]
+    == ["2 min", "10 min with nobody moved", "3", "3 with nobody moved"]
+  expect tab.texts(css(".line-filing .caption")) == ["Filing 10 min → 2 min of waiting"]
+  expect tab.attribute(css(".line-filing polygon.before"), "points")
+    == "0,0 0,2 240,2 240,1 360,1 360,0 540,0 540,0"
+  expect tab.attribute(css(".line-filing polyline.after"), "points") == "0,0 0,1 120,1 120,0 540,0"
+  expect tab.texts(css(".fit b")) == ["10 min", "10 min"]
+}
+
+test "another move can be chosen" {
+  tab = three_at_filing()
+  tab.click(css(".move span", text: "Reception → Cashier"))
+  expect tab.texts(css(".verdict"))
+    == ["Moving a clerk from Reception to Cashier would likely leave total waiting as it is."]
+  tab.click(css(".move span", text: "At Filing"))
+  expect tab.has_text(css(".verdict"), "One more clerk at Filing would likely save 8 min")
+}
+
+test "a clerk who is moved later saves less, and a period of no length moves nobody" {
+  tab = three_at_filing()
+  tab.type("Minute that the move starts", "3")
+
+  // The second person now waits until minute 3, and the third until minute 4.
+  expect tab.is_visible("From 09:03 to 09:09")
+  expect tab.texts(css(".line-filing .caption")) == ["Filing 10 min → 7 min of waiting"]
+  tab.type("Minute that the move ends", "3")
+  expect tab.is_visible("Widen the period, so that there's time to move someone.")
+}
+
+test "the page says what a replay still needs" {
+  tab = start_tally()
+  tab.click("Move a clerk")
+  expect tab.is_visible("There's nothing to replay yet. Tally some visitors first.")
+  tab.click("Tally")
+  tab.click("Cashier: someone joins")
+  tab.click("Move a clerk")
+  expect tab.has_text(css(".empty"), "nobody has finished at Cashier.")
+}
