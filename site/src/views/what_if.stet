@@ -10,6 +10,7 @@ import ../rules/script { Script }
 import ../rules/tap { Line }
 import ../wording { duration }
 import ./move_picker { MovePicker }
+import ./other_days { OtherDays }
 import ./plot { Plot, Scale, TimeAxis }
 
 pub view WhatIf(office: Office, start_of_day: Int) {
@@ -57,6 +58,7 @@ view Comparison(office: Office, day: Script, start_of_day: Int) {
     if @move is some(move) and @after is some(after) {
       <div class="stack">
         <Verdict move={move} before={@before} after={after}/>
+        <OtherDays day={day} shifts={@shifts} move={move} period={@period}/>
         <LineChanges before={@before} after={after} start_of_day={start_of_day}/>
       </div>
     } else {

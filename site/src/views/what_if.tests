@@ -1,4 +1,4 @@
-import test_tabs { BrowserTab, css }
+import test_tabs { BrowserTab, css, wait }
 import ../observer { look_away, start_tally }
 
 with test_tabs
@@ -53,6 +53,26 @@ test "a clerk who is moved later saves less, and a period of no length moves nob
   expect tab.texts(css(".line-filing .caption")) == ["Filing 10 min → 7 min of waiting"]
   tab.type("Minute that the move ends", "3")
   expect tab.is_visible("Widen the period, so that there's time to move someone.")
+}
+
+test "the move is tried on other days, afresh for each choice" {
+  tab = three_at_filing()
+  wait(1s)
+
+  // Service times a, b and c make waits of 2a + b with one window, and the less of a and b with
+  // two. Of the pairs that these seeds draw, 2 and 3 save the least, and any where a is 4 the most.
+  expect tab.has_text(
+    css(".other-days p"),
+    "helps on 20. Worst day: saves 5 min. Best day: saves 8 min.",
+  )
+  expect tab.count(css(".strip i")) == 20
+  tab.click(css(".move span", text: "At Cashier"))
+  expect tab.has_text(css(".other-days p"), "Trying it")
+  wait(1s)
+  expect tab.has_text(
+    css(".other-days p"),
+    "helps on 0. Worst day: no change. Best day: no change.",
+  )
 }
 
 test "the page says what a replay still needs" {
