@@ -16,11 +16,19 @@ pub view MovePicker(
 ) {
   <div class="card stack picker">
     <h3>"Move a clerk"</h3>
-    <Moves trials={trials.filter(trial => trial.move.from is not none)} chosen={chosen} on.choose={on.choose(value)}>
+    <Moves
+      trials={trials.filter(trial => trial.move.from is not none)}
+      chosen={chosen}
+      on.choose={on.choose(value)}
+    >
       "No line had a second clerk to spare in this period."
     </Moves>
     <h3>"Or bring in one more"</h3>
-    <Moves trials={trials.filter(trial => trial.move.from is none)} chosen={chosen} on.choose={on.choose(value)}>
+    <Moves
+      trials={trials.filter(trial => trial.move.from is none)}
+      chosen={chosen}
+      on.choose={on.choose(value)}
+    >
       "There's no time or no window for one."
     </Moves>
     <h3 class="period">
@@ -41,11 +49,21 @@ pub view MovePicker(
 view Moves(trials: [Trial], chosen: Move?, on.choose: Move, children: view()) {
   <div class="moves">
     for trial in trials key trial.move {
-      <button class="plain move" aria-pressed={chosen == trial.move} on.click={on.choose(trial.move)}>
+      <button
+        class="plain move"
+        aria-pressed={chosen == trial.move}
+        on.click={on.choose(trial.move)}
+      >
         <span>
-          if trial.move.from is some(from) { "{from.label} → {trial.move.to.label}" } else { "At {trial.move.to.label}" }
+          if trial.move.from is some(from) {
+            "{from.label} → {trial.move.to.label}"
+          } else {
+            "At {trial.move.to.label}"
+          }
         </span>
-        <b class.success={trial.saved > 0} class.loss={trial.saved < 0}>{wording.saving(trial.saved)}</b>
+        <b class.success={trial.saved > 0} class.loss={trial.saved < 0}>
+          {wording.saving(trial.saved)}
+        </b>
       </button>
     }
     if trials.is_empty() { <p class="muted">children()</p> }

@@ -24,12 +24,15 @@ pub view OtherDays(day: Script, shifts: List<Shift>, move: Move, period: Period)
 
   (worst, best) = (@savings.min() else 0, @savings.max() else 0)
   (low, high) = (min(worst, 0), max(best, 1))
+
   <div class="other-days">
     <p>
       if @savings.size < day_count {
         "Trying it on {day_count} more days, with the service times drawn afresh…"
       } else {
-        "On {day_count} more days, with the service times drawn afresh, it " <b>"helps on {@savings.count(saved => saved > 0)}"</b> ". Worst day: {saving(worst)}. Best day: {saving(best)}."
+        "On {day_count} more days, with the service times drawn afresh, it "
+        <b>"helps on {@savings.count(saved => saved > 0)}"</b> ". "
+        <span class="extremes">"Worst day: {saving(worst)}. Best day: {saving(best)}."</span>
       }
     </p>
     <div class="strip" aria-hidden="true">

@@ -11,16 +11,25 @@ fn center_of(line: Line) -> F64 { 60.0 + 150.0 * F64(Int(line)) }
 
 pub view TransferMap(transfers: [Transfer], is_estimate: Bool) {
   most = transfers.map(transfer => transfer.people).max() else 1
+
   <svg viewBox="0 0 420 310" role="group" aria-label="Where people were sent">
     for transfer in transfers if transfer.from != transfer.to key (transfer.from, transfer.to) {
-      <Arc transfer={transfer} width_of_one={thickest / F64(max(most, 8))} is_estimate={is_estimate}/>
+      <Arc
+        transfer={transfer}
+        width_of_one={thickest / F64(max(most, 8))}
+        is_estimate={is_estimate}
+      />
     }
     for line in Line.all {
       again = transfers.first_where(transfer => transfer.from == line and transfer.to == line)
       <g class="stop line-{line.name}" transform="translate({center_of(line)} {middle})">
         <rect x="-52" y={-half_box_height} width="104" height={2.0 * half_box_height} rx="6"/>
-        <text y={if again is none { 5 } else { -2 }}>{line.label}</text>
-        if again is some(transfer) { <text class="again" y="13">"{transfer.people} sent round again"</text> }
+        <text y={if again is none { 5 } else { -2 }}>
+          {line.label}
+        </text>
+        if again is some(transfer) {
+          <text class="again" y="13">"{transfer.people} sent round again"</text>
+        }
       </g>
     }
   </svg>
@@ -42,12 +51,23 @@ view Arc(transfer: Transfer, width_of_one: F64, is_estimate: Bool) {
   label_y = middle - forward * (rise + width / 2.0) + (1.0 - forward) * 4.0
 
   waited = marked(duration(transfer.waited), is_estimate)
-  <g class="arc" role="img" aria-label="{transfer.from.label} to {transfer.to.label}: {transfer.people} sent, who then waited {waited}">
+
+  <g
+    class="arc"
+    role="img"
+    aria-label="{transfer.from.label} to {transfer.to.label}: {transfer.people} sent, who then waited {waited}"
+  >
     <path d={curve} stroke-width={width}/>
     if transfer.repeats > 0 {
-      <path class="repeats" d={curve} stroke-width={max(1.0, width_of_one * F64(transfer.repeats))}/>
+      <path
+        class="repeats"
+        d={curve}
+        stroke-width={max(1.0, width_of_one * F64(transfer.repeats))}
+      />
     }
     <polygon points="{to - wing},{tip_base} {to + wing},{tip_base} {to},{edge}"/>
-    <text x={(from + to) / 2.0} y={label_y}><tspan>"{transfer.people} sent"</tspan> " · {waited}"</text>
+    <text x={(from + to) / 2.0} y={label_y}>
+      <tspan>"{transfer.people} sent"</tspan> " · {waited}"
+    </text>
   </g>
 }

@@ -11,6 +11,7 @@ import ../rules/tap { Line }
 import ../wording { duration }
 import ./move_picker { MovePicker }
 import ./other_days { OtherDays }
+import ./playback { Playback }
 import ./plot { Plot, Scale, TimeAxis }
 
 pub view WhatIf(office: Office, start_of_day: Int) {
@@ -65,6 +66,9 @@ view Comparison(office: Office, day: Script, start_of_day: Int) {
       <p class="empty">"Widen the period, so that there's time to move someone."</p>
     }
   </div>
+  if @after is some(after) {
+    <Playback before={@before} after={after} start_of_day={start_of_day}/>
+  }
   <Assumptions recorded={office.total_wait()} replayed={@before.total_wait()}/>
 }
 
@@ -154,17 +158,17 @@ view Assumptions(recorded: Int, replayed: Int) {
       <b>{duration(replayed)}</b>
       " of waiting, against the "
       <b>{duration(recorded)}</b>
-      " that was recorded. A move is measured against that replay, so the gap isn't credited to it."
+      " that was recorded. A move is measured against that replay, so any gap isn't credited to it."
     </p>
     <ul>
       <li>
-        "The same people come at the same times, take the same routes and need as long at each window."
+        "The same people come at the same times, take the same routes and need as long at each window. Any pause before they were called is kept too."
       </li>
       <li>
         "A moved clerk is as quick as the others, finishes with their visitor first, and goes back whenever their own line would have nobody."
       </li>
       <li>
-        "Someone who gave up does so again after waiting as long. If they reach a window first, they take its median time and go home. Nobody else gives up."
+        "Someone who gave up does so again after waiting as long. If they reach a window first, they take its median time and go home. Nobody else gives up, and whoever was still there at the end goes home after that line."
       </li>
     </ul>
   </section>

@@ -61,18 +61,45 @@ test "the move is tried on other days, afresh for each choice" {
 
   // Service times a, b and c make waits of 2a + b with one window, and the less of a and b with
   // two. Of the pairs that these seeds draw, 2 and 3 save the least, and any where a is 4 the most.
-  expect tab.has_text(
-    css(".other-days p"),
-    "helps on 20. Worst day: saves 5 min. Best day: saves 8 min.",
-  )
+  expect tab.texts(css(".other-days b")) == ["helps on 20"]
+  expect tab.texts(css(".extremes")) == ["Worst day: saves 5 min. Best day: saves 8 min."]
   expect tab.count(css(".strip i")) == 20
   tab.click(css(".move span", text: "At Cashier"))
   expect tab.has_text(css(".other-days p"), "Trying it")
   wait(1s)
-  expect tab.has_text(
-    css(".other-days p"),
-    "helps on 0. Worst day: no change. Best day: no change.",
-  )
+  expect tab.texts(css(".other-days b")) == ["helps on 0"]
+  expect tab.texts(css(".extremes")) == ["Worst day: no change. Best day: no change."]
+}
+
+test "both days can be stopped at any moment" {
+  tab = three_at_filing()
+  tab.type("Time", "180")
+  expect tab.texts(css(".time")) == ["09:03"]
+  expect tab.texts(css(".scene hgroup p")) == [
+    "6 min of waiting so far · 0 finished · 0 gave up",
+    "2 min of waiting so far · 1 finished · 0 gave up",
+  ]
+
+  expect tab.texts(css(".lane.line-filing text")) == ["Filing · 2 waiting", "Filing · 0 waiting"]
+  expect tab.count(css(".scene:first-child .figure")) == 3
+    and tab.count(css(".scene:last-child .figure")) == 2
+  expect tab.count(css(".scene:last-child .line-reception .window.idle")) == 1
+  expect tab.count(css(".scene:last-child .line-filing .window:not(.idle)")) == 2
+}
+
+test "playing pauses, stops at the end, and starts over" {
+  tab = three_at_filing()
+  tab.type("Time", "470")
+  tab.click("Play")
+  wait(1500ms)
+  tab.click("Pause")
+  wait(10s)
+  expect tab.texts(css(".time")) == ["09:08"]
+  tab.click("Play")
+  wait(7s)
+  expect tab.texts(css(".time")) == ["09:09"]
+  tab.click("Play")
+  expect tab.texts(css(".time")) == ["09:00"] and tab.is_visible("Pause")
 }
 
 test "the page says what a replay still needs" {

@@ -1,0 +1,7 @@
+.controls { display: flex; align-items: center; gap: 1rem }
+.controls button { min-width: 6rem }
+.controls input { flex: 1; min-width: 0 }
+.time { font-size: 1.25rem }
+.scene { --gap: 0.5rem }
+.idle { background: var(--idle) }
+.again { background: var(--loss) }
