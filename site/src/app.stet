@@ -12,11 +12,13 @@ import ./views/wait_table { WaitTable }
 import ./views/what_if { WhatIf }
 import ./wording
 
+claim before shelf.delete(_) { dialog.confirm returned true }
+
 table Screen | label: Str {
   tally      | "Tally"
   findings   | "Findings"
-  waits | "Waits"
-  replay | "Move a clerk"
+  waits      | "Waits"
+  replay     | "Move a clerk"
 }
 
 view Page() {
@@ -24,6 +26,11 @@ view Page() {
 
   <main class="page">
     <TopBar on.start={@is_starting = true}/>
+    if shelf.is_unavailable {
+      <p class="alert warning" role="alert">
+        "This browser won't keep studies. Download yours before you close the page."
+      </p>
+    }
     if shelf.is_loading {
       <p class="muted" aria-busy="true">"Opening your studies…"</p>
     } else if shelf.at_present is some(office) {
@@ -57,8 +64,14 @@ view OpenStudy(office: Office) {
     match @screen {
       :tally => <Tally office={office} on.end={@screen = :findings}/>
       :findings => <Findings office={office} start_of_day={@start_of_day}/>
-      :waits => <WaitTable office={office} start_of_day={@start_of_day} file_name={shelf.current.name}/>
-      :replay => if shelf.for_replay is some(settled) { <WhatIf office={settled} start_of_day={@start_of_day}/> }
+      :waits => <WaitTable
+        office={office}
+        start_of_day={@start_of_day}
+        file_name={shelf.current.name}
+      />
+      :replay => if shelf.for_replay is some(settled) {
+        <WhatIf office={settled} start_of_day={@start_of_day}/>
+      }
     }
   </tabs.Panel>
 }

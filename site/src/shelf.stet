@@ -20,6 +20,7 @@ var now = Clock.now()
 var undone: List<Tap> = []
 
 pub live is_loading = @saved.is_loading
+pub live is_unavailable = @saved.is_unavailable
 
 pub live open_id: Text = if @saved.all.has(@last_opened.value) {
   @last_opened.value
@@ -71,10 +72,15 @@ pub fn start(name: Name, windows: [Int]) {
   add(study.start(name, Clock.now(), Window.utc_offset_minutes(), windows))
 }
 
-fn add(take fresh: Study) {
+pub fn add(take fresh: Study) {
   id = page.uuid()
   @saved.set(id, fresh)
   open(id)
+}
+
+pub fn delete(id: Str) {
+  @saved.remove(id)
+  if id == @last_opened.value { open(sample_id) }
 }
 
 // The buttons only offer what's possible, but another tab may have tapped first.

@@ -34,15 +34,16 @@ pub fn of(office: Office, start_of_day: Int) -> List<WaitRow> {
     for stay in queue.waiting { stays.push((stay, :waiting)) }
   }
 
-  stays.sorted_by(((stay, _)) => (stay.joined, stay.id()))
+  stays
+    .sorted_by(((stay, _)) => (stay.joined, stay.id()))
     .map(((stay, outcome)) => row_for(stay, outcome, start_of_day))
 }
 
-table Outcome | label: Str | has_reached_window: Bool {
-  served | "Served" | true
-  gave_up | "Gave up" | false
-  at_window | "Still at the window" | true
-  waiting | "Still waiting" | false
+table Outcome | label: Str            | has_reached_window: Bool {
+  served      | "Served"              | true
+  gave_up     | "Gave up"             | false
+  at_window   | "Still at the window" | true
+  waiting     | "Still waiting"       | false
 }
 
 fn row_for(stay: Stay, outcome: Outcome, start_of_day: Int) -> WaitRow {
@@ -63,10 +64,22 @@ fn row_for(stay: Stay, outcome: Outcome, start_of_day: Int) -> WaitRow {
 
 pub fn to_csv(rows: [WaitRow]) -> Text {
   var sheet = csv.Writer.for_people(',')
-  sheet.write_row(["Visitor", "Line", "Joined", "Seconds waited", "Wait is", "Seconds at window", "Trip", "Outcome"])
+  sheet.write_row([
+    "Visitor", "Line", "Joined", "Seconds waited", "Wait is", "Seconds at window", "Trip",
+    "Outcome",
+  ])
   for row in rows {
     service = row.service.map(seconds => "{seconds}") else ""
-    sheet.write_row(["{row.visitor}", row.line, row.joined, "{row.waited}", row.certainty, service, row.trip, row.outcome])
+    sheet.write_row([
+      "{row.visitor}",
+      row.line,
+      row.joined,
+      "{row.waited}",
+      row.certainty,
+      service,
+      row.trip,
+      row.outcome,
+    ])
   }
 
   sheet.take_text()

@@ -1,0 +1,50 @@
+import test_tabs { css, open_blank_tab, open_tab }
+import ../observer { look_away, start_tally }
+
+with test_tabs
+
+test "a downloaded tally opens on another device, on the office's own clock" {
+  tab = open_blank_tab()
+  tab.set_time_zone("America/Lima")
+  tab.visit("/")
+  tab.click("New tally")
+  tab.click("Start the clock")
+  tab.click("Cashier: someone joins")
+  look_away(tab, 5m)
+  expect tab.is_visible("Running since 04:00")
+  tab.click("Studies")
+  tab.click("Download this study")
+
+  other = open_tab("/", browser: "laptop")
+  other.add_file("visit.json", "application/json", tab.downloads()[0].body)
+  other.type(css("input[type=file]"), "visit.json")
+  expect other.has_text(css(".study-heading"), "04:00 to 04:05")
+  expect other.texts(css(".line-cashier .total strong")) == ["5 min"]
+}
+
+test "a file that isn't a study is refused, and changes nothing" {
+  (bytes, reason) = each(
+    (List.filled(3, u8(255)), "it isn't a saved study"),
+    (List.filled(2_000_001, u8(32)), "it's too large to be a study"),
+  )
+
+  tab = start_tally()
+  tab.add_file("x.json", "application/json", bytes)
+  tab.type(css("input[type=file]"), "x.json")
+  expect tab.is_visible("“x.json” wasn't opened: {reason}.")
+  expect tab.texts(css("h1")) == ["Tuesday"]
+}
+
+test "a study is deleted only after a yes, and the sample can't be" {
+  tab = start_tally()
+  for (answer, heading) in [("Cancel", "Tuesday"), ("Delete", "Sample morning")] {
+    tab.click("Studies")
+    tab.click("Delete this study…")
+    tab.click(answer)
+    tab.reload()
+    expect tab.texts(css("h1")) == [heading]
+  }
+
+  tab.click("Studies")
+  expect tab.count(css("[role=menuitemradio]")) == 1 and tab.is_disabled("Delete this study…")
+}
