@@ -1,5 +1,6 @@
 import locale
 import widgets/dialog
+import widgets/shortcuts
 import widgets/tabs
 import widgets/toasts
 import ./rules/office { Office }
@@ -21,10 +22,25 @@ table Screen | label: Str {
   replay     | "Move a clerk"
 }
 
+// The screen that was last picked for each study.
+var picked = Map<Text, Screen>()
+
+live screen: Screen =
+  @picked.get(shelf.open_id) else (if shelf.is_running { :tally } else { :findings })
+
+fn show(next: Screen) { @picked[shelf.open_id] = next }
+
 view Page() {
   var is_starting = false
+  var listener = shortcuts.Listener()
 
-  <main class="page">
+  // A key that's held down mustn't fill a line with people.
+  fn press(key: KeyEvent) {
+    if @screen != :tally or not shelf.is_running or key.repeat { return }
+    if @listener.press(key, tally.commands()) is some(command) { tally.run(command) }
+  }
+
+  <main class="page" on.keydown={press(event)}>
     <TopBar on.start={@is_starting = true}/>
     if shelf.is_unavailable {
       <p class="alert warning" role="alert">
@@ -47,7 +63,6 @@ view Page() {
 }
 
 view OpenStudy(office: Office) {
-  var screen: Screen = if shelf.is_running { :tally } else { :findings }
   live start_of_day = shelf.current.start_of_day()
 
   <Heading length={office.now}/>
@@ -56,13 +71,13 @@ view OpenStudy(office: Office) {
     aria-label="Screens"
     items={Screen.all}
     selected={@screen}
-    on.select={@screen = value}
+    on.select={show(value)}
   >
     view label(item) { {item.label} }
   </tabs.Tabs>
   <tabs.Panel id="screens" class="screen">
     match @screen {
-      :tally => <Tally office={office} on.end={@screen = :findings}/>
+      :tally => <Tally office={office} on.end={show(:findings)}/>
       :findings => <Findings office={office} start_of_day={@start_of_day}/>
       :waits => <WaitTable
         office={office}

@@ -33,3 +33,19 @@ test "a tally with no name gets one, and a canceled one isn't kept" {
   tab.click("Studies")
   expect tab.count(css("[role=menuitemradio]")) == 2
 }
+
+test "nothing that anyone clicks or types makes the page panic" {
+  set_time_limit(180s)
+  tab = start_tally()
+  tab.run_random_steps(100)
+}
+
+test "every screen fits a phone" {
+  set_time_limit(120s)
+  tab = open_tab("/")
+  tab.resize(360, 740)
+  for label in Screen.all.map(item => Text(item.label)) + ["New tally", "Start the clock"] {
+    tab.click(label)
+    expect not tab.overflows_horizontally(css("html"))
+  }
+}

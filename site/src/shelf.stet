@@ -53,11 +53,13 @@ fn passed_until(take office: Office, at: Second) -> Office {
 }
 
 task keep_time {
-  run while @is_running and tab.visible
+  run while @current.ended is none and tab.visible
   restart on @open_id
 
   loop {
     @now = Clock.now()
+
+    // This wakes just as the study's next second begins.
     await sleep(Duration.from_ms(1000 - (@now - @current.started).ms().floor_mod(1000)))
   }
 }

@@ -1,12 +1,33 @@
 // The observer's screen.
 import icons { Icon }
 import widgets/dialog
+import widgets/shortcuts { Command }
 import ../rules/office { Office }
 import ../rules/tap { Line }
 import ../shelf
 import ../wording
 import ./pad { Pad }
 import ./tap_log { TapLog }
+
+pub type Shortcut = join(Line) | undo | redo
+
+pub fn commands() -> List<Command<Shortcut>> {
+  [
+    Command { id: :join(:reception), label: "Joins Reception", keys: "1" },
+    Command { id: :join(:cashier), label: "Joins Cashier", keys: "2" },
+    Command { id: :join(:filing), label: "Joins Filing", keys: "3" },
+    Command { id: :undo, label: "Undo", keys: "mod+z" },
+    Command { id: :redo, label: "Redo", keys: "mod+shift+z" },
+  ]
+}
+
+pub fn run(shortcut: Shortcut) {
+  match shortcut {
+    :join(line) => shelf.tap(line, :join)
+    :undo => shelf.undo()
+    :redo => shelf.redo()
+  }
+}
 
 pub view Tally(office: Office, on.end) {
   var is_ending = false
@@ -27,6 +48,7 @@ pub view Tally(office: Office, on.end) {
           <Icon name={icons.flag}/>"End the tally · {wording.stopwatch(office.now)}"
         </button>
       </footer>
+      <shortcuts.Sheet class="keys wide-only" commands={commands()}/>
     </section>
     if @is_ending {
       <Ending office={office} on.close={@is_ending = false} on.end={on.end()}/>

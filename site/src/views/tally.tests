@@ -78,3 +78,13 @@ test "the sample's taps can be read but not removed" {
   tab.click("Tally")
   expect tab.count(css("tbody tr")) > 0 and tab.count(css("tbody button")) == 0
 }
+
+test "the keys work on the tally, but not while typing or on another screen" {
+  tab = start_tally()
+  for key in ["3", "3", "1", "2", "ctrl+z"] { tab.press(key) }
+  tab.press_in(css("input[type=search]"), "1")
+  tab.click("Findings")
+  tab.press("1")
+  tab.click("Tally")
+  expect tab.texts(css(".count")) == ["1 waiting", "0 waiting", "2 waiting"]
+}
