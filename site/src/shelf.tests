@@ -1,0 +1,62 @@
+import json
+import test_tabs { BrowserTab, css, open_tab, wait }
+import ./observer { look_away, start_tally }
+import ./rules/replay
+import ./rules/roster { Shift }
+import ./rules/script { Errand, Script }
+
+with test_tabs
+
+// Opens a tally that was started eight hours ago, as if this browser had saved it.
+fn open_saved(take taps: List<Tap>) -> BrowserTab {
+  kept = Study { name: "Kept", started: Clock.now() - 8h, utc_offset_minutes: 0, taps }
+  page = open_tab("/")
+  page.store_file("studies/kept", json.encode(kept).bytes)
+  page.click("Studies")
+  page.click(css("[role=menuitemradio][aria-checked=false]"))
+  page
+}
+
+// Someone comes in every 40 seconds for eight hours, and goes to all three lines.
+fn very_busy_day() -> List<Tap> {
+  errands = Line.all.map(line => Errand { line, pause: 5, service: 100 + 50 * Int(line) })
+  day = Script {
+    arrivals: List.filled_by(720, index => Tap { at: index * 40, line: :reception, act: :join }),
+    errands: List.filled(720, errands),
+    until: 8 * 3600,
+  }
+
+  replay.run(day, [Shift { from: 0, until: day.until, clerks: [4, 4, 5] }]).taps
+}
+
+test "a very busy day can be tapped, read and replayed" {
+  set_time_limit(180s)
+  page = open_saved(very_busy_day())
+  page.click("Reception: someone joins")
+  expect page.has_text(css(".last-tap"), "Someone joined")
+  wait(1s)
+  page.click("Findings")
+  expect page.texts(css(".totals dd"))[0] == "721"
+  page.click("Waits")
+  expect page.count(css("tbody tr")) > 0
+  page.click("Move a clerk")
+  expect page.has_text(css(".verdict"), "from Reception to Filing would likely save")
+}
+
+test "a saved study whose taps are impossible is reported, and can be left" {
+  page = open_saved([Tap { at: 0, line: :filing, act: :reach(0) }])
+  expect page.has_text(css(".alert"), "“Kept” is damaged")
+  page.click("Studies")
+  page.click("Sample morning")
+  expect page.count(css(".line-card")) == 3
+}
+
+test "a tally that's left running for over a day ends at its last tap" {
+  page = start_tally()
+  page.click("Filing: someone joins")
+  look_away(page, 3m)
+  page.click("Filing: someone joins")
+  look_away(page, 25h)
+  expect page.has_text(css(".study-heading"), "09:00 to 09:03")
+  expect page.texts(css(".line-filing .total strong")) == ["3 min"]
+}
