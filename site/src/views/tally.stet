@@ -1,5 +1,7 @@
 // The observer's screen.
+import browser
 import icons { Icon }
+import tab
 import widgets/dialog
 import widgets/shortcuts { Command }
 import ../rules/office { Office }
@@ -8,6 +10,20 @@ import ../shelf
 import ../wording
 import ./pad { Pad }
 import ./tap_log { TapLog }
+
+live is_watching = shelf.is_running and tab.visible
+
+// A phone mustn't go to sleep between taps. A browser may refuse, and the tally works without it.
+task keep_screen_on {
+  loop {
+    await until @is_watching
+    lock = some(await window.navigator.wake_lock.request()) catch _ { none }
+    await until not @is_watching
+    if lock is some(held) {
+      await held.release() catch _ {}
+    }
+  }
+}
 
 pub type Shortcut = join(Line) | undo | redo
 
