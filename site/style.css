@@ -40,6 +40,6 @@ h3 small { font: italic 400 0.8125rem var(--font-sans); color: var(--muted-foreg
 .stroke { display: inline-block; width: 1.25rem; height: 2px; margin-inline-end: 0.5em; vertical-align: middle; background: var(--foreground) }
 
 @media (width < 40rem) {
-  h1 { font-size: 1.5rem }
+  h1, .stats dd:first-of-type { font-size: 1.5rem }
   .page { gap: 0.875rem; padding: 0.75rem 0.75rem 3rem }
 }

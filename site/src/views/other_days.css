@@ -5,4 +5,4 @@ b { color: var(--foreground) }
 .zero small { position: absolute; top: 100%; translate: -50%; font-size: 0.75rem; white-space: nowrap; color: var(--muted-foreground) }
 i { position: absolute; width: 0.75rem; height: 0.75rem; translate: -50% -50%; border-radius: 50%; background: var(--success-mark); opacity: 0.6 }
 .worse { background: var(--loss) }
-.extremes { display: block }
+.extremes { display: inline-block }

@@ -1,5 +1,5 @@
 .pad { --key-height: 3.75rem; display: grid; grid-template-columns: minmax(0, 1fr); align-content: start; gap: 0.5rem; padding: 0.75rem; border-top: 3px solid var(--line) }
-header { display: grid; grid-template-columns: auto 1fr auto; align-items: baseline; gap: 0.75rem }
+header { display: grid; grid-template-columns: auto 1fr auto; align-items: baseline; gap: 0.75rem; min-height: 0; padding: 0 }
 h2 { font-size: 1.25rem }
 .count { color: var(--muted-foreground) }
 .count b { font-size: 1.125rem; color: var(--foreground) }

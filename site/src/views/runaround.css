@@ -6,7 +6,7 @@
 .shares b { display: block; font-size: 1.0625rem; color: var(--foreground) }
 li { margin: 0 }
 
-.routes { display: grid; gap: 0.625rem; max-height: 24rem; margin: 0; padding: 0; overflow-y: auto; list-style: none }
+.routes { display: grid; gap: 0.625rem; margin: 0; padding: 0; list-style: none }
 .routes p { display: flex; justify-content: space-between; gap: 1rem; font-size: 0.875rem }
 .routes b { white-space: nowrap }
 .routes .bar { height: 0.75rem; margin-top: 0.125rem }

@@ -73,10 +73,10 @@ view Routes(routes: [Route], is_estimate: Bool) {
   <article class="card stack">
     <hgroup>
       <h3>"How long each route took"</h3>
-      <p>"Averages for those who finished. Pale is time in line, and solid is at the window."</p>
+      <p>"Averages for those who finished. Faint is time in line, and solid is at the window."</p>
     </hgroup>
     if routes.is_empty() { <p class="empty">"Nobody has finished yet."</p> }
-    <ol class="routes" tabindex="0" aria-label="Routes">
+    <ol class="routes">
       for index, route in routes key index {
         <li>
           <p>

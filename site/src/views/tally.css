@@ -9,5 +9,6 @@
 .keys { font-size: 0.8125rem; color: var(--muted-foreground) }
 @media (width >= 40rem) {
   .keys { display: flex; flex-wrap: wrap; align-items: center; gap: 0.25rem 0.5rem }
+  .keys :global(div) { border: 0 }
   .keys :global(dd) { margin: 0 1rem 0 0 }
 }

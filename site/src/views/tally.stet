@@ -56,7 +56,8 @@ pub view Tally(office: Office, on.end) {
       </div>
       <footer>
         <p class="muted">
-          "If you saw who gave up, tap that person, and every wait stays exact. If you didn't, tap "
+          "When someone leaves a window, tap where they're sent, and they join that line by themselves. "
+          "If you saw who gave up, tap that person, so that no wait has to be estimated. If you didn't, tap "
           <b>"Gave up"</b>
           ". The front of each line is on the left, and someone in red has been through it before."
         </p>

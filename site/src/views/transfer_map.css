@@ -6,5 +6,5 @@ text { text-anchor: middle }
 .arc path { fill: none; stroke: var(--arc) }
 .arc .repeats { stroke: var(--loss) }
 .arc polygon { fill: var(--arc) }
-.arc text { fill: var(--muted-foreground); font-size: 12px }
+.arc text { fill: var(--muted-foreground); font-size: 13px }
 .arc tspan { fill: var(--foreground); font-weight: 700 }

@@ -12,7 +12,14 @@ fn center_of(line: Line) -> F64 { 60.0 + 150.0 * F64(Int(line)) }
 pub view TransferMap(transfers: [Transfer], is_estimate: Bool) {
   most = transfers.map(transfer => transfer.people).max() else 1
 
-  <svg viewBox="0 0 420 310" role="group" aria-label="Where people were sent">
+  has_long_return =
+    transfers.any(transfer => transfer.from == :filing and transfer.to == :reception)
+
+  <svg
+    viewBox="0 0 420 {if has_long_return { 310 } else { 245 }}"
+    role="group"
+    aria-label="Where people were sent"
+  >
     for transfer in transfers if transfer.from != transfer.to key (transfer.from, transfer.to) {
       <Arc
         transfer={transfer}

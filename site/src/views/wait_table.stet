@@ -25,7 +25,7 @@ pub view WaitTable(office: Office, start_of_day: Int, file_name: Str) {
       <hgroup>
         <h2>"Every wait"</h2>
         <p>
-          "Visitors are numbered as they come in. A wait is an estimate if someone unidentified left the line during it."
+          "Visitors are numbered as they come in, and taken to be served in turn. A wait is an estimate if someone unidentified left the line during it."
           if office.has_unseen_walkouts() { " Who went where after that is a guess too." }
         </p>
       </hgroup>
@@ -40,6 +40,7 @@ pub view WaitTable(office: Office, start_of_day: Int, file_name: Str) {
       view cell(row, field) {
         is_estimate = row.certainty == wait_rows.estimate
         match field {
+          "visitor" => <span><span class="narrow-only">"Visitor "</span>{row.visitor}</span>
           "waited" => "{marked(duration(row.waited), is_estimate)}"
           "certainty" => <span class.badge={is_estimate} class.warning={is_estimate}>
             {row.certainty}

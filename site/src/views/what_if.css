@@ -1,5 +1,6 @@
 .comparison { display: grid; grid-template-columns: 21rem minmax(0, 1fr); gap: 1rem 2rem }
 .verdict { font-size: 1.75rem; line-height: 1.2 }
+.verdict span { display: inline-block }
 .changes { display: grid; grid-template-columns: 1.7fr repeat(3, 1fr); gap: 0.75rem 1rem }
 
 .line-changes { --gap: 0.625rem; --plot-height: 3.5rem }
