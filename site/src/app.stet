@@ -85,7 +85,7 @@ view OpenStudy(office: Office) {
         file_name={shelf.current.name}
       />
       :replay => if shelf.for_replay is some(settled) {
-        <WhatIf office={settled} start_of_day={@start_of_day}/>
+        <WhatIf office={settled} start_of_day={@start_of_day} is_running={shelf.is_running}/>
       }
     }
   </tabs.Panel>

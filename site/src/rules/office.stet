@@ -23,6 +23,10 @@ pub type Office {
       == @taps.count(tap => tap.line == line and tap.act is :give_up(_))
   }
   claim every line: Line {
+    @queues[Int(line)].unseen_walkouts.size
+      == @taps.count(tap => tap.line == line and tap.act is :give_up(none))
+  }
+  claim every line: Line {
     @queues[Int(line)].busy() + @queues[Int(line)].served.size
       == @taps.count(tap => tap.line == line and tap.act is :reach(_))
   }

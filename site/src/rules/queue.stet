@@ -162,6 +162,9 @@ pub fn Queue.join(edit self, visitor: Int, line: Line, take earlier: List<Line>)
 pub fn Queue.reach(edit self, window: WindowIndex) {
   claim succeeds == (old @waiting.size > 0 and old @windows[window] is :free(_))
   claim if fails { identical(self, old self) } else { @waiting == (old @waiting)[1..] }
+  claim if succeeds {
+    @windows[window] is :serving(first) and first.is_estimate == (old @waiting)[0].is_estimate
+  }
 
   if @waiting.is_empty() { fail Refusal.nobody_there }
   :free(since) = @windows[window] else fail Refusal.window_not_free
@@ -186,6 +189,7 @@ pub fn Queue.give_up(edit self, place: Int?) {
   claim succeeds == (0 <= (place else 0) < old @waiting.size)
   claim if fails { identical(self, old self) }
   claim if succeeds { @walkouts.size == old @walkouts.size + 1 }
+  claim if place is not none { @unseen_walkouts == old @unseen_walkouts }
   claim if succeeds and place is none { @unseen_walkouts == old @unseen_walkouts + [@now] }
   claim if succeeds and place is none {
     @waiting.all(stay => stay.is_estimate) and @walkouts[@walkouts.size - 1].is_estimate

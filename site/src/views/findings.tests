@@ -30,6 +30,17 @@ test "the findings of a tallied half hour" {
     == "0,0 240,0 240,1 480,1 480,2 540,2 540,3 1800,3"
   expect tab.attribute(css(".line-cashier polygon.busy"), "points")
     == "0,0 240,0 240,1 840,1 840,0 1800,0 1800,0"
+  expect tab.attribute(css(".line-filing polygon.gap"), "points")
+    == [
+      "0,0 120,0 120,1 540,1 540,2 840,2 840,3 1200,3 1200,4 1560,4 1560,5 1800,5",
+      "1800,4 1380,4 1380,3 960,3 960,2 540,2 540,1 120,1 120,0 0,0",
+    ].join(" ")
+  expect tab.attribute(css(".line-filing polygon.needed"), "points")
+    == "0,0 60,0 60,1 1800,1 1800,0"
+  expect tab.attribute(css(".line-reception polygon.idle"), "points") == "0,0 0,2 1800,2 1800,0"
+  expect tab.attribute(css(".line-reception .flows svg"), "viewBox") == "0 -6 1800 6"
+  expect tab.texts(css(".line-filing .flows .level")) == ["3", "6"]
+  expect tab.texts(css(".line-filing .time-axis span")) == ["09:00", "09:10", "09:20", "09:30"]
   expect tab.count(css(".line-cashier .mark")) == 1
 }
 

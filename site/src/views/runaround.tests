@@ -13,6 +13,10 @@ test "the time lost between windows in a tallied half hour" {
     "Reception → Cashier → Filing · 1 visitor",
   ]
 
+  expect tab.texts(css(".routes .loss")) == ["Filing"]
+  expect tab.attribute(css(".bar .onward"), "style") == "flex-grow: 180;"
+  expect tab.attribute(css(".routes .in-line.again"), "style") == "flex-grow: 120;"
+  expect tab.attribute(css(".routes li:last-child .bar"), "style") == "width: 65%;"
   expect tab.texts(css(".arc text"))
     == ["1 sent · 3 min", "2 sent · 2 min", "1 sent · 0 s", "1 sent · 0 s"]
   expect tab.attribute(css(".arc:has(.repeats)"), "aria-label")

@@ -14,12 +14,15 @@ import ./other_days { OtherDays }
 import ./playback { Playback }
 import ./plot { Plot, Scale, TimeAxis }
 
-pub view WhatIf(office: Office, start_of_day: Int) {
+pub view WhatIf(office: Office, start_of_day: Int, is_running: Bool) {
   live scripted = Script.of(office)
 
   unmeasured = script.unmeasured_lines(office).map(line => Text(line.label))
 
   if office.now > 0 and @scripted is some(found) {
+    if is_running {
+      <p class="alert">"The tally is still running, so the replay stops at its last tap."</p>
+    }
     <Comparison key={office.now} office={office} day={found} start_of_day={start_of_day}/>
   } else if unmeasured.is_empty() {
     <p class="empty">"There's nothing to replay yet. Tally some visitors first."</p>

@@ -1,5 +1,5 @@
 import test_tabs { BrowserTab, css, wait }
-import ../observer { look_away, start_tally }
+import ../observer { look_away, start_tally, tally_half_hour }
 
 with test_tabs
 
@@ -33,6 +33,41 @@ test "the best move is shown first, with what it would save" {
     == "0,0 0,2 240,2 240,1 360,1 360,0 540,0 540,0"
   expect tab.attribute(css(".line-filing polyline.after"), "points") == "0,0 0,1 120,1 120,0 540,0"
   expect tab.texts(css(".fit b")) == ["10 min", "10 min"]
+}
+
+test "a move is measured against the replay, and the record is shown beside that" {
+  tab = tally_half_hour()
+  tab.click("Move a clerk")
+  expect tab.is_visible("The tally is still running, so the replay stops at its last tap.")
+  tab.click("Tally")
+  tab.click("End the tally · 30:00")
+  tab.click("End now")
+  tab.click("Move a clerk")
+
+  // With nobody moved, visitor 3 is served instead of giving up. The cashier's waits are then 0, 3
+  // and 7 minutes. At filing, visitor 1 comes back at 18, so visitor 4 waits 5 and visitor 5
+  // waits 4.
+  expect tab.texts(css(".fit b")) == ["19 min", "16 min"]
+  expect tab.texts(css(".changes dd")) == [
+    "7 min", "19 min with nobody moved",
+    "3", "3 with nobody moved",
+    "1", "0 with nobody moved",
+    "1", "2 with nobody moved",
+  ]
+}
+
+test "a move that makes things worse says so" {
+  tab = start_tally()
+  for window in 1..=2 {
+    tab.click("Reception: someone joins")
+    tab.click("Reception window {window}: next person reaches it")
+  }
+
+  look_away(tab, 3m)
+  for window in 1..=2 { tab.click("Reception window {window}: done") }
+  tab.click("Move a clerk")
+  expect tab.has_text(css(".verdict"), "would likely add")
+  expect tab.texts(css(".verdict .loss")) == ["3 min of waiting."]
 }
 
 test "another move can be chosen" {
