@@ -145,6 +145,11 @@ pub fn Queue.pass_until(edit self, until: Second) {
   if seconds == 0 { return }
   @spans.push(@span_until(until))
   for edit stay in @waiting { stay.waited += seconds }
+
+  // Between them, the individual waits have grown by just the area of the new span.
+  prove @waiting.sum(stay => stay.waited)
+    == (old @waiting).sum(stay => stay.waited) + @waiting.size * seconds
+
   for edit window in @windows {
     if edit window is :serving(stay) { stay.service += seconds }
   }

@@ -13,9 +13,7 @@ pub fn run(script: Script, shifts: [Shift]) -> Office {
   claim result.taps.filter(tap => tap.act is :join) == script.arrivals
 
   var office = Office()
-  for index, arrival in script.arrivals {
-    invariant office.taps.filter(tap => tap.act is :join) == script.arrivals[..index]
-
+  for arrival in script.arrivals {
     work_until(edit office, script, shifts, arrival.at)
     office.record(arrival) catch _ { panic("a script's arrivals are in order") }
   }
@@ -30,9 +28,6 @@ fn work_until(edit office: Office, script: Script, shifts: [Shift], until: Int) 
     == old office.taps.filter(tap => tap.act is :join)
 
   loop {
-    invariant office.taps.filter(tap => tap.act is :join)
-      == old office.taps.filter(tap => tap.act is :join)
-
     next = next_step(office, script, shifts) else return
     if next.at > until { return }
     office.record(Tap { at: next.at, line: next.line, act: next.act }) catch _ {
