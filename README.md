@@ -63,7 +63,7 @@ notice for a browser that won't save, aren't tested.
 - A replay stops when the study did, and is compared with a replay in which nobody moves. Its own
   assumptions are listed under it on the page.
 - A line has up to six windows, and times are in whole seconds. A tally that's left running for over
-  a day ends at its last tap. A file over 2 MB is refused, which is about five very busy days' worth.
+  a day ends at its last tap. A file over 2 MB is refused, and a very busy day takes about 0.3 MB.
 - If two tabs tap in the same instant, one of the taps can be lost.
 
 ## The code

@@ -3,7 +3,7 @@ import json
 import ./office { Office }
 import ./study { Study }
 
-// A very busy day takes about a fifth of this.
+// A very busy day takes about an eighth of this.
 pub const max_bytes = 2_000_000
 
 pub data Unreadable { reason: Text }

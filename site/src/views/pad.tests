@@ -64,3 +64,15 @@ test "two tabs keep one tally between them" {
     expect tab.texts(css(".count")) == ["3 waiting", "0 waiting", "3 waiting"]
   }
 }
+
+test "only someone who is back in a line that they've been through is shown in red" {
+  tab = start_tally()
+  tab.click("Filing: someone joins")
+  tab.click("Filing window 1: next person reaches it")
+  tab.click("Filing window 1: sent to Cashier")
+  expect tab.count(css(".person")) == 1 and tab.count(css(".person.loss")) == 0
+  tab.click("Cashier window 1: next person reaches it")
+  tab.click("Cashier window 1: sent to Filing")
+  tab.click("Filing: someone joins")
+  expect tab.attribute(css(".person.loss"), "aria-label") == "Filing: number 1 in line gave up"
+}

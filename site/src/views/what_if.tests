@@ -146,3 +146,20 @@ test "the page says what a replay still needs" {
   tab.click("Move a clerk")
   expect tab.has_text(css(".empty"), "nobody has finished at Cashier.")
 }
+
+test "the floor shows who is on a repeat trip" {
+  tab = tally_half_hour()
+  tab.click("Move a clerk")
+
+  // With nobody moved, visitor 1 is back at the filing window from minute 18, and 4 waits behind.
+  tab.type("Time", "1260")
+  expect tab.count(css(".scene:first-child .figure")) == 2
+  expect tab.attribute(css(".scene:first-child .figure.again"), "style") == "translate: 20px 163px;"
+}
+
+test "the pointer reads off a line's length without and with the move" {
+  set_time_limit(120s)
+  tab = three_at_filing()
+  tab.point_at(css(".line-changes .line-filing svg"), 90, -1)
+  expect tab.texts(css(".line-filing .caption")) == ["Filing 2 → 1 in line at 09:01"]
+}
