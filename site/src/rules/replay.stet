@@ -1,10 +1,10 @@
 // Acts out a script under a roster. A replay only proposes taps, and an Office records them as it
 // would the observer's, so a replay keeps the same rules and is measured in the same way.
 import ./office { Office }
-import ./queue { Queue }
+import ./queue { Queue, Stay }
 import ./roster { Clerks, Shift }
 import ./script { Script }
-import ./tap { Act, Line, Tap }
+import ./tap { Act, Line, Second, Tap }
 
 pub fn run(script: Script, shifts: [Shift]) -> Office {
   require script.arrivals.all(tap => tap.act is :join)
@@ -45,7 +45,7 @@ fn next_step(office: Office, script: Script, shifts: [Shift]) -> Step? {
   if next_change_of_staff(office, shifts) is some(step) { steps.push(step) }
   for line in Line.all { add_departures(edit steps, line, office.queue(line), script) }
   for line in Line.all {
-    if next_call(line, office.queue(line), script) is some(step) { steps.push(step) }
+    if next_call(line, office.queue(line), script, shifts) is some(step) { steps.push(step) }
     add_walkouts(edit steps, line, office.queue(line), script)
   }
 
@@ -55,17 +55,43 @@ fn next_step(office: Office, script: Script, shifts: [Shift]) -> Step? {
 fn add_departures(edit steps: List<Step>, line: Line, queue: Queue, script: Script) {
   for index, window in queue.windows {
     :serving(stay) = window else continue
-    at = stay.wait_ended() + script.errand(stay).service
-    steps.push(Step { at, line, act: :leave(index, script.line_after(stay)) })
+    steps.push(Step {
+      at: done_at(stay, script),
+      line,
+      act: :leave(index, script.line_after(stay)),
+    })
   }
 }
 
+// When someone who is at a window will leave it.
+fn done_at(stay: Stay, script: Script) -> Int { stay.wait_ended() + script.errand(stay).service }
+
 // The window that has been free the longest takes the next person.
-fn next_call(line: Line, queue: Queue, script: Script) -> Step? {
+fn next_call(line: Line, queue: Queue, script: Script, shifts: [Shift]) -> Step? {
   front = try queue.waiting.first()
   (since, window) = try queue.free_windows().min()
-  at = max(since, queue.front_since) + script.errand(front).pause
+  errand = script.errand(front)
+  at = max(since, queue.front_since) + errand.pause
+  for opening in script.openings {
+    if at < opening < at + errand.service and is_booked_up(line, queue, script, shifts, opening) {
+      return none
+    }
+  }
+
   Step { at, line, act: :reach(window) }
+}
+
+// Whether all of the clerks that a line keeps at `opening` will still be serving then. Any other
+// clerk who's there may be the one to open an empty line, and so mustn't be caught with a visitor.
+fn is_booked_up(
+  line: Line,
+  queue: Queue,
+  script: Script,
+  shifts: [Shift],
+  opening: Second,
+) -> Bool {
+  wanted = roster.clerks_at(shifts, opening) else return false
+  queue.at_windows().count(stay => done_at(stay, script) > opening) >= wanted[Int(line)]
 }
 
 fn add_walkouts(edit steps: List<Step>, line: Line, queue: Queue, script: Script) {

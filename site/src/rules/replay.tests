@@ -1,5 +1,5 @@
 import ./roster { Move, Period }
-import ./scenes { half_hour_office, random_office, tap_at }
+import ./scenes { half_hour_office, random_office, restless_office, tap_at }
 
 fn script_of(office: Office) -> Script { Script.of(office) else panic("every line was measured") }
 
@@ -81,5 +81,92 @@ test "any move can be replayed, and never puts more clerks to work than there ev
     expect moved.visitors == office.visitors and moved.now == office.now
     extra = if move.from is none { 1 } else { 0 }
     expect roster.recorded(moved).all(shift => shift.clerks.sum() <= most + extra)
+  }
+}
+
+// Reception's second clerk stops at minute 5, and opens the cashier's window at minute 6.
+fn cashier_opens_late(second_filing_minutes: Int) -> Office {
+  Office.of([
+    tap_at(0, :reception, :open(0)),
+    tap_at(0, :reception, :open(1)),
+    tap_at(0, :filing, :open(0)),
+    tap_at(0, :filing, :join),
+    tap_at(0, :filing, :join),
+    tap_at(0, :filing, :reach(0)),
+    tap_at(5, :reception, :close(1)),
+    tap_at(6, :cashier, :open(0)),
+    tap_at(6, :cashier, :join),
+    tap_at(6, :cashier, :reach(0)),
+    tap_at(8, :cashier, :leave(0, none)),
+    tap_at(20, :filing, :leave(0, none)),
+    tap_at(20, :filing, :reach(0)),
+    tap_at(20 + second_filing_minutes, :filing, :leave(0, none)),
+  ])
+}
+
+test "a moved clerk calls only someone whom they can finish with before an empty line opens" {
+  (minutes, filing_wait) = each((20, 20), (7, 20), (6, 0), (3, 0))
+  moved = replayed(cashier_opens_late(minutes), Move { from: :reception, to: :filing })
+  expect moved.taps.has(tap_at(6, :cashier, :open(0)))
+  expect minutes_waited(moved) == [0, 0, filing_wait]
+  expect moved.finished() == 3
+}
+
+// The windows that are open at each line in each second, from the taps alone.
+fn slow_clerks(office: Office) -> List<[Int; 3]> {
+  var by_second = List<[Int; 3]>(), open = [0; 3], next = 0
+  for second in 0..office.now {
+    while office.taps.get(next) is some(tap) and tap.at == second {
+      if tap.act is :open(_) { open[Int(tap.line)] += 1 }
+      if tap.act is :close(_) { open[Int(tap.line)] -= 1 }
+      next += 1
+    }
+
+    by_second.push(open)
+  }
+
+  by_second
+}
+
+type WindowCount = Int where 1 <= it <= 6
+
+// A tally, and its replay under any move for any period. The move may be one that's never possible.
+data Experiment { seed: u32, windows: WindowCount, move: Move, first_tenth: u8, tenths: u8 }
+data Outcome { office: Office, period: Period, moved: Office }
+
+fn Experiment.carry_out(self) -> Outcome {
+  office = restless_office(Int(@seed), @windows)
+  from = office.now * (Int(@first_tenth) % 10) / 10
+  period = Period {
+    from,
+    until: min(from + office.now * (10 - Int(@tenths) % 10) / 10, office.now),
+  }
+
+  moved = run(script_of(office), roster.with_move(roster.recorded(office), @move, period))
+  Outcome { office, period, moved }
+}
+
+test "a line has a clerk in a replay in every second that it had one in the study" (
+  experiment: Experiment,
+) {
+  Outcome { office, moved, .. } = experiment.carry_out()
+  replayed_clerks = slow_clerks(moved)
+  for second, clerks in slow_clerks(office) {
+    for line in 0..3 {
+      expect clerks[line] == 0 or replayed_clerks[second][line] > 0
+    }
+  }
+}
+
+test "a window opens in a replay only for a clerk who was at work then" (experiment: Experiment) {
+  Outcome { office, period, moved } = experiment.carry_out()
+  recorded = slow_clerks(office)
+  var at_work = 0
+  for tap in moved.taps {
+    if tap.act is :close(_) { at_work -= 1 }
+    if tap.act is not :open(_) { continue }
+    at_work += 1
+    has_extra = experiment.move.from is none and period.from <= tap.at < period.until
+    expect at_work <= recorded[tap.at].sum() + (if has_extra { 1 } else { 0 })
   }
 }

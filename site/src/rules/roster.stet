@@ -32,6 +32,23 @@ pub fn recorded(office: Office) -> List<Shift> {
   shifts
 }
 
+// The times at which a line that had no clerk got one.
+pub fn openings(shifts: [Shift]) -> List<Second> {
+  var found = List<Second>()
+  for index in 1..shifts.size {
+    (before, after) = (shifts[index - 1].clerks, shifts[index].clerks)
+    if Line.all.any(line => before[Int(line)] == 0 and after[Int(line)] > 0) {
+      found.push(shifts[index].from)
+    }
+  }
+
+  found
+}
+
+pub fn clerks_at(shifts: [Shift], at: Second) -> Clerks? {
+  shifts.first_where(shift => shift.from <= at < shift.until)?.clerks
+}
+
 // A clerk only moves if they leave a colleague behind, and there's a window for them to move to.
 pub fn Move.is_possible(self, clerks: Clerks) -> Bool {
   if clerks[Int(@to)] >= max_windows { return false }

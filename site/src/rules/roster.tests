@@ -40,3 +40,16 @@ test "only a line with a clerk to spare is offered as a source" {
   expect possible_moves(lunch_roster(), Period { from: 600, until: 1200 }) == extras
   expect possible_moves(lunch_roster(), Period { from: 60, until: 60 }).is_empty()
 }
+
+test "an opening is when a line that had nobody gets a clerk" {
+  shifts = [
+    Shift { from: 0, until: 10, clerks: [2, 0, 1] },
+    Shift { from: 10, until: 20, clerks: [1, 0, 2] },
+    Shift { from: 20, until: 30, clerks: [0, 1, 2] },
+    Shift { from: 30, until: 40, clerks: [0, 1, 0] },
+    Shift { from: 40, until: 50, clerks: [0, 1, 2] },
+  ]
+
+  expect openings(shifts) == [20, 40] and openings([]).is_empty()
+  expect clerks_at(shifts, 20) == [0, 1, 2] and clerks_at(shifts, 50) is none
+}

@@ -82,3 +82,36 @@ pub fn random_office(seed: Int, windows: Int = 2, is_plain: Bool = false) -> Off
 
   office
 }
+
+// A tally that's hard to replay. Each line has up to `windows` windows, some of them slow, and
+// clerks often go straight from one line to another, which may have had nobody. In the end, every
+// line serves someone, so that there's a script.
+pub fn restless_office(seed: Int, windows: Int) -> Office {
+  var rng = random.new(seed), office = Office()
+  for _ in 0..160 {
+    (line, other) = (Line.all[rng.below(3)], Line.all[rng.below(3)])
+    window = rng.below(windows)
+    acts: List<(Line, Act)> = match rng.below(20) {
+      0..=2 => [(line, :join), (line, :join)]
+      3..=7 => [(line, :open(window)), (line, :reach(window))]
+      8..=12 => [(line, :leave(window, Line.all.get(rng.below(5))))]
+      13 => [(line, :give_up(none))]
+      14 => [(line, :give_up(rng.below(3)))]
+      15..=16 => [(line, :leave(window, none)), (line, :close(window))]
+      else => [(line, :close(window)), (other, :open(rng.below(windows)))]
+    }
+
+    at = office.now + rng.below(3) * rng.below(12)
+    for (there, act) in acts {
+      office.record(Tap { at, line: there, act }) catch _ { continue }
+    }
+  }
+
+  for line in Line.all {
+    for act in [Act.join, :open(0), :reach(0), :leave(0, none)] {
+      office.record(Tap { at: office.now + 5, line, act }) catch _ { continue }
+    }
+  }
+
+  office
+}

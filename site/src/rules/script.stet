@@ -3,6 +3,7 @@
 import random
 import ./office { Office }
 import ./queue { Queue, Stay }
+import ./roster
 import ./tap { Line, Second, Tap }
 import ./trips
 import ./waits { median }
@@ -10,8 +11,14 @@ import ./waits { median }
 // One thing that a visitor has to do. `patience` is how long they'll wait, if they'd ever give up.
 pub data Errand { line: Line, pause: Int, service: Int, patience: Int? = none }
 
-// `errands` has a list for each of the `arrivals`.
-pub data Script { arrivals: List<Tap>, errands: List<List<Errand>>, until: Second }
+pub data Script {
+  arrivals: List<Tap>,
+  // This has a list for each of the `arrivals`.
+  errands: List<List<Errand>>,
+  until: Second,
+  // When a line that had no clerk got one. No replay may be late for these.
+  openings: List<Second> = [],
+}
 
 // The lines that people joined, but where nobody has been served yet. There's no telling how long
 // their windows take, so the study can't be replayed.
@@ -31,6 +38,7 @@ pub fn Script.of(office: Office) -> Script? {
     arrivals: office.taps.filter(tap => tap.act is :join),
     errands: trips.journeys(office).map(stays => stays.map(stay => by_stay[stay.id()])),
     until: office.now,
+    openings: roster.openings(roster.recorded(office)),
   }
 }
 

@@ -168,7 +168,7 @@ view Assumptions(recorded: Int, replayed: Int) {
         "The same people come at the same times, take the same routes and need as long at each window. Any pause before they were called is kept too."
       </li>
       <li>
-        "A moved clerk is as quick as the others, finishes with their visitor first, and goes back whenever their own line would have nobody."
+        "A moved clerk is as quick as the others, finishes with their visitor first, and goes back whenever their own line would have nobody. A line that had nobody always opens on time, so a clerk who is due to leave by then calls only those they can finish with first."
       </li>
       <li>
         "Someone who gave up does so again after waiting as long. If they reach a window first, they take its median time and go home. Nobody else gives up, and whoever was still there at the end goes home after that line."
