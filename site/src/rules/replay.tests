@@ -170,3 +170,135 @@ test "a window opens in a replay only for a clerk who was at work then" (experim
     expect at_work <= recorded[tap.at].sum() + (if has_extra { 1 } else { 0 })
   }
 }
+
+fn stays_of(office: Office, visitor: Int) -> List<Stay> {
+  office.stays().filter(stay => stay.visitor == visitor).sorted_by(stay => stay.earlier.size)
+}
+
+fn is_among(stays: [Stay], stay: Stay) -> Bool { stays.any(other => other.id() == stay.id()) }
+
+// This is worked out from the study, and not from the script.
+fn expected_service(office: Office, stay: Stay) -> Int {
+  queue = office.queue(stay.line)
+  if is_among(queue.served, stay) { return stay.service }
+  times = queue.served.map(it => it.service).sorted()
+  usual = (times[(times.size - 1) / 2] + times[times.size / 2]) / 2
+  if is_among(queue.at_windows(), stay) { max(usual, stay.service + 1) } else { usual }
+}
+
+test "each visitor in a replay keeps their route and their time at each window" (
+  experiment: Experiment,
+) {
+  Outcome { office, moved, .. } = experiment.carry_out()
+  expect moved.visitors == office.visitors
+  for visitor in 1..=office.visitors {
+    (recorded, again) = (stays_of(office, visitor), stays_of(moved, visitor))
+    expect again[0].joined == recorded[0].joined
+    for index, stay in again {
+      expect stay.line == recorded[index].line
+      queue = moved.queue(stay.line)
+      service = expected_service(office, recorded[index])
+      if is_among(queue.at_windows(), stay) { expect stay.service < service }
+      if is_among(queue.served, stay) {
+        expect stay.service == service
+
+        // They go home just when their route is over.
+        expect (index + 1 < again.size) == (index + 1 < recorded.size)
+      }
+    }
+  }
+}
+
+test "only someone who gave up does so in a replay, after waiting as long" (
+  experiment: Experiment,
+) {
+  Outcome { office, moved, .. } = experiment.carry_out()
+  for line in Line.all {
+    queue = moved.queue(line)
+    for stay in queue.stays() {
+      walkout = office.queue(line).walkouts.first_where(it => it.id() == stay.id())
+      if is_among(queue.walkouts, stay) { expect walkout?.waited == stay.waited }
+      if walkout is some(recorded) { expect stay.waited <= recorded.waited }
+    }
+  }
+}
+
+test "all six of a line's windows take as long as the visitor did" {
+  var office = Office.of([tap_at(0, :filing, :open(0))])
+  for window in 1..5 { office.record(tap_at(0, :filing, :open(window))) }
+  for _ in 0..6 { office.record(tap_at(0, :filing, :join)) }
+  for window in 0..5 { office.record(tap_at(0, :filing, :reach(window))) }
+  office.record(tap_at(1, :filing, :leave(0, none)))
+  office.record(tap_at(1, :filing, :reach(0)))
+  for window in 1..5 {
+    office.record(tap_at(window + 1, :filing, :leave(window, none)))
+  }
+
+  office.record(tap_at(7, :filing, :leave(0, none)))
+
+  moved = replayed(office, Move { from: none, to: :filing })
+  expect moved.taps.filter(tap => tap.act is :leave(_, _))
+    == List.filled_by(6, window => tap_at(window + 1, :filing, :leave(window, none)))
+}
+
+// The clerks that each line should have, worked out for one second at a time.
+fn slow_wanted(recorded: [Int; 3], move: Move, is_in_period: Bool) -> [Int; 3] {
+  var wanted = recorded
+  if not is_in_period or recorded[Int(move.to)] == 6 { return wanted }
+  if move.from is some(from) {
+    if recorded[Int(from)] < 2 { return wanted }
+    wanted[Int(from)] -= 1
+  }
+
+  wanted[Int(move.to)] += 1
+  wanted
+}
+
+test "a replay's clerks are where the move puts them, unless one is finishing with a visitor" (
+  experiment: Experiment,
+) {
+  Outcome { office, period, moved } = experiment.carry_out()
+  actual = slow_clerks(moved)
+  for second, recorded in slow_clerks(office) {
+    wanted = slow_wanted(recorded, experiment.move, period.from <= second < period.until)
+    overstaffed = Line.all.filter(line => actual[second][Int(line)] > wanted[Int(line)])
+    if overstaffed.is_empty() { expect actual[second] == wanted }
+    expect actual[second].sum() >= wanted.sum()
+    for line in overstaffed {
+      expect moved.queue(line).spans
+        .any(span => span.from <= second < span.until and span.idle == 0)
+    }
+  }
+}
+
+test "nobody in a replay waits beside a free window, unless its clerk is due to leave" (
+  experiment: Experiment,
+) {
+  Outcome { office, period, moved } = experiment.carry_out()
+  recorded = slow_clerks(office)
+  script = script_of(office)
+  var replaying = Office(), next = 0
+  for second in 0..office.now {
+    while moved.taps.get(next) is some(tap) and tap.at == second {
+      replaying.record(tap)
+      next += 1
+    }
+
+    for line in Line.all {
+      queue = replaying.queue(line)
+      front = queue.waiting.first() else continue
+      (free_since, _) = queue.free_windows().min() else continue
+      due = max(free_since, queue.front_since) + script.errand(front).pause
+      if second < due { continue }
+
+      // Some line that has nobody opens before this visitor could be done, and by then this line
+      // keeps no clerk but those who are busy now.
+      done = min(due + script.errand(front).service, office.now)
+      expect List.filled_by(max(done - second - 1, 0), later => second + 1 + later).any(at => {
+        wanted = slow_wanted(recorded[at], experiment.move, period.from <= at < period.until)
+        Line.all.any(it => recorded[at - 1][Int(it)] == 0 and recorded[at][Int(it)] > 0)
+          and wanted[Int(line)] <= queue.busy()
+      })
+    }
+  }
+}

@@ -1,4 +1,4 @@
-import ./scenes { half_hour, half_hour_office }
+import ./scenes { half_hour, half_hour_office, tap_at }
 
 fn half_hour_script() -> Script {
   Script.of(half_hour_office()) else panic("every line was measured")
@@ -8,6 +8,27 @@ test "each visitor keeps their own route and service times" {
   first = half_hour_script().errands[0]
   expect first.map(errand => (errand.line, errand.service / 60))
     == [(:reception, 2), (:filing, 4), (:cashier, 5), (:filing, 7)]
+}
+
+test "a served visitor keeps their own times, even if their wait is an estimate" {
+  office = Office.of([
+    tap_at(0, :filing, :open(0)),
+    tap_at(0, :filing, :join),
+    tap_at(0, :filing, :join),
+    tap_at(0, :filing, :join),
+    tap_at(1, :filing, :give_up(none)),
+    tap_at(2, :filing, :reach(0)),
+    tap_at(3, :filing, :leave(0, none)),
+    tap_at(3, :filing, :reach(0)),
+    tap_at(12, :filing, :leave(0, none)),
+  ])
+
+  expect office.stays().all(stay => stay.is_estimate)
+  expect Script.of(office)?.errands == [
+    [Errand { line: :filing, pause: 120, service: 60 }],
+    [Errand { line: :filing, pause: 60, service: 300, patience: 60 }],
+    [Errand { line: :filing, pause: 0, service: 540 }],
+  ]
 }
 
 test "those who didn't finish get the line's median, or what they've had so far" {
