@@ -8,6 +8,8 @@ pub data Stay {
   line: Line,
   // The lines that this visitor had already been through, in order.
   earlier: List<Line>,
+  // How many people had joined this line before them.
+  ticket: Int,
   joined: Second,
   waited: Int = 0,
   // The last part of the wait, when they were at the front and their window was already free.
@@ -159,7 +161,7 @@ pub fn Queue.pass_until(edit self, until: Second) {
 
 pub fn Queue.join(edit self, visitor: Int, line: Line, take earlier: List<Line>) {
   if @waiting.is_empty() { @front_since = @now }
-  @waiting.push(Stay { visitor, line, earlier, joined: @now })
+  @waiting.push(Stay { visitor, line, earlier, ticket: @arrivals, joined: @now })
   @arrivals += 1
 }
 

@@ -2,6 +2,7 @@
 import json { Json }
 import time
 import ./office { Office }
+import ./removal
 import ./tap { Act, Line, Second, Tap }
 
 pub type Name = Text where 1 <= it.char_count() <= 80, "must be 1 to 80 characters"
@@ -65,9 +66,7 @@ pub fn Study.append(edit self, tap: Tap) {
 pub fn Study.remove(edit self, index: Int) {
   claim if fails { identical(self, old self) }
 
-  rest = @taps[..index] + @taps[index + 1..]
-  _ = Office.of(rest)
-  @taps = rest
+  @taps = removal.without(@taps, index)
 }
 
 // The windows that were open at the start are taps too, but they weren't the observer's.

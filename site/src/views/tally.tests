@@ -51,6 +51,38 @@ test "an old tap can be removed, unless a later one depends on it" {
   expect tab.count(css(".serving")) == 1
 }
 
+test "a walkout who was seen is still the same person once an earlier tap is removed" {
+  tab = start_tally()
+  tab.click("Filing: someone joins")
+  for _ in 0..3 {
+    tab.click("Filing: someone joins")
+    look_away(tab, 1m)
+  }
+
+  tab.click("Filing: number 3 in line gave up")
+  tab.click("Remove tap 5")
+  expect not tab.has_text(css("dialog"), "unidentified")
+  tab.click("Remove")
+  tab.reload()
+  tab.click("Waits")
+  expect tab.texts(css("tbody td")).chunks(8).list().map(cells => cells.join(", ")) == [
+    "1, Filing, 09:00:00, 3 min, Exact, –, First line, Still waiting",
+    "2, Filing, 09:01:00, 2 min, Exact, –, First line, Gave up",
+    "3, Filing, 09:02:00, 1 min, Exact, –, First line, Still waiting",
+  ]
+}
+
+test "the observer is told before a removal makes a walkout unidentified" {
+  tab = start_tally()
+  for _ in 0..4 { tab.click("Filing: someone joins") }
+  tab.click("Filing window 1: next person reaches it")
+  tab.click("Filing: number 1 in line gave up")
+  tab.click("Remove tap 5")
+  expect tab.has_text(css("dialog"), "that walkout will become unidentified")
+  tab.click("Remove")
+  expect tab.texts(css(".person")) == ["≈ 0:00"]
+}
+
 test "ending stops the clock, either now or at the last tap" {
   (choice, total) = each(("End now", "7 min"), ("End at the last tap", "2 min"))
   tab = start_tally()

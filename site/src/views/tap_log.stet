@@ -3,6 +3,7 @@ import fields
 import icons { Icon }
 import extra/data_table { DataTable }
 import widgets/dialog
+import ../rules/removal
 import ../rules/study { Study }
 import ../rules/tap { Tap }
 import ../shelf
@@ -31,7 +32,13 @@ action ask_to_remove(entry: Entry) {
   skip if running
 
   made: Tap = copy shelf.current.taps[entry.number - 1]
-  detail = "{entry.time}, {entry.line}: {entry.what}. Everything after it will be worked out again."
+  var detail =
+    "{entry.time}, {entry.line}: {entry.what}. Everything after it will be worked out again."
+  if removal.loses_track(shelf.current.taps, entry.number - 1) {
+    detail +=
+      " Someone who was seen to give up would no longer be in line by then, so that walkout will become unidentified."
+  }
+
   if await dialog.confirm(
     "Remove this tap?",
     detail: detail,
