@@ -31,7 +31,7 @@ pub live open_id: Text = if @saved.all.has(@last_opened.value) {
 pub live current: Study = @saved.all.get(@open_id) else @sample_study
 pub live is_running = @current.running_at(@now) is not none
 
-pub live can_undo = @current.taps.size > @current.first_observed()
+pub live can_undo = @at_last_tap is not none and @current.taps.size > @current.first_observed()
 pub live can_redo = not @undone.is_empty()
 
 // The newest comes first.

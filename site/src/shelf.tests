@@ -51,6 +51,15 @@ test "a saved study whose taps are impossible is reported, and can be left" {
   expect page.count(css(".line-card")) == 3
 }
 
+test "the keys change nothing in a damaged study" {
+  impossible = Tap { at: 0, line: :filing, act: :reach(0) }
+  page = open_saved([impossible, Tap { at: 5, line: :filing, act: :join }])
+  page.press("ctrl+z")
+  page.press("3")
+  expect page.is_visible("That tap no longer fits the tally, so it wasn't recorded.")
+  expect page.has_text(css(".alert"), "“Kept” is damaged")
+}
+
 test "a tally that's left running for over a day ends at its last tap" {
   page = start_tally()
   page.click("Filing: someone joins")
