@@ -96,6 +96,8 @@ pub fn Office.still_there(self) -> Int { @queues.sum(queue => queue.still_there(
 
 // If so, whatever follows visitors from line to line is an estimate.
 pub fn Office.has_unseen_walkouts(self) -> Bool {
+  claim result == @taps.any(tap => tap.act is :give_up(none))
+
   @queues.any(queue => not queue.unseen_walkouts.is_empty())
 }
 

@@ -19,6 +19,7 @@ pub fn average_wait(queue: Queue) -> Int? {
 
 // This counts only the people who reached a window.
 pub fn median_wait(queue: Queue) -> Figure? {
+  claim (result is none) == (queue.served.size + queue.busy() == 0)
   claim if result is some(figure) { figure.is_estimate == (queue.unseen_walkouts.size > 0) }
 
   seconds = try median((queue.served + queue.at_windows()).map(stay => stay.waited))
@@ -27,6 +28,7 @@ pub fn median_wait(queue: Queue) -> Figure? {
 
 // This counts everyone, including those who gave up or are still waiting.
 pub fn longest_wait(queue: Queue) -> Figure? {
+  claim (result is none) == (queue.arrivals == 0)
   claim if result is some(figure) { figure.is_estimate == (queue.unseen_walkouts.size > 0) }
 
   seconds = try queue.stays().map(stay => stay.waited).max()

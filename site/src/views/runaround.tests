@@ -1,5 +1,5 @@
 import test_tabs { css }
-import ../observer { start_tally, tally_half_hour }
+import ../observer { look_away, start_tally, tally_half_hour }
 
 with test_tabs
 
@@ -29,6 +29,39 @@ test "after an unidentified walkout, they're estimates" {
   expect tab.texts(css(".shares b")) == ["≈ 12 min, or 75%", "≈ 4 min, or 25%", "≈ 0 s, or 0%"]
   expect tab.texts(css(".routes b")) == ["≈ 18 min", "≈ 15 min"]
   expect tab.count(css(".runaround .estimate-note")) == 1
+  expect tab.texts(css(".arc text"))
+    == ["1 sent · ≈ 2 min", "2 sent · ≈ 2 min", "1 sent · ≈ 0 s", "1 sent · ≈ 0 s"]
+}
+
+test "a walkout at any line makes estimates of who went where, unless they were seen" {
+  line = each("Reception", "Cashier", "Filing")
+  (who, mark) = each(("someone unidentified", "≈ "), ("number 1 in line", ""))
+  tab = start_tally()
+  tab.click("{line}: someone joins")
+  tab.click("{line}: {who} gave up")
+  tab.click("Filing: someone joins")
+  for (here, next) in [("Filing", "sent to Cashier"), ("Cashier", "sent to Filing")] {
+    tab.click("{here} window 1: next person reaches it")
+    tab.click("{here} window 1: {next}")
+    look_away(tab, 1m)
+  }
+
+  tab.click("Filing window 1: next person reaches it")
+  tab.click("Filing window 1: done")
+  tab.click("Findings")
+  expect tab.texts(css(".totals div:nth-child(3) dd"))
+    == ["{mark}1 min", "{mark}1 trip, in line and at the window"]
+  expect tab.texts(css(".shares b"))
+    == ["{mark}0 s, or 0%", "{mark}1 min, or 50%", "{mark}1 min, or 50%"]
+  expect tab.texts(css(".arc text")) == ["1 sent · {mark}1 min", "1 sent · {mark}1 min"]
+  expect tab.attribute(css(".arc:has(.repeats)"), "aria-label")
+    == "Cashier to Filing: 1 sent, who then waited {mark}1 min"
+  expect tab.texts(css(".routes b")) == ["{mark}2 min"]
+  expect tab.count(css(".runaround .estimate-note")) == if mark == "" { 0 } else { 1 }
+  expect tab.texts(css(".line-card:has(.estimate-note) h3")).map(title => title.starts_with(line))
+    == if mark == "" { [] } else { [true] }
+  tab.click("Waits")
+  expect tab.screen().contains("Who went where after that is a guess too.") == (mark != "")
 }
 
 test "someone who is sent to the back of the same line is shown on its box" {
