@@ -16,6 +16,10 @@ pub data Stay {
   pause: Int = 0,
   service: Int = 0,
   is_estimate: Bool = false,
+  // How many unidentified people had left this line when the wait began, and by its end. Unlike
+  // times, these put the taps of one second in order.
+  unseen_at_start: Int,
+  unseen_at_end: Int,
 }
 
 // No two stays have the same visitor and the same number of earlier lines.
@@ -26,9 +30,16 @@ pub fn Stay.route(self) -> List<Line> { @earlier + [@line] }
 
 pub fn Stay.wait_ended(self) -> Int { @joined + @waited }
 
-// Taps within one second have an order too. The claims on `give_up` cover those.
+// A wait is an estimate just if someone unidentified left during it. The first part goes by the
+// order of the taps, and the second by the clock.
 spec fn Stay.is_labeled_for(self, unseen_walkouts: [Second]) -> Bool {
-  @is_estimate or every at in unseen_walkouts { not @joined < at < @joined + @waited }
+  @is_estimate == (@unseen_at_start < @unseen_at_end)
+    and (@is_estimate or every at in unseen_walkouts { not @joined < at < @joined + @waited })
+}
+
+// Only its durations have changed.
+pub spec fn Stay.continues(self, before: Stay) -> Bool {
+  identical(self, Stay { ..before, waited: @waited, pause: @pause, service: @service })
 }
 
 pub type Window = closed | free(since: Second) | serving(Stay)
@@ -73,6 +84,10 @@ pub type Queue {
     stay.wait_ended() == @now
       and (stay.is_estimate or every at in @unseen_walkouts { at <= stay.joined })
   }
+  claim every stay in @waiting {
+    stay.unseen_at_start <= stay.unseen_at_end == @unseen_walkouts.size
+      and stay.is_estimate == (stay.unseen_at_start < stay.unseen_at_end)
+  }
   claim every window in @windows {
     if window is :serving(stay) {
       stay.wait_ended() <= @now and stay.is_labeled_for(@unseen_walkouts)
@@ -85,6 +100,14 @@ pub type Queue {
     stay.wait_ended() <= @now and stay.is_labeled_for(@unseen_walkouts)
   }
   claim every at in @unseen_walkouts { at <= @now }
+  // A stay that's over is never changed or dropped.
+  claim every method {
+    (old @served).size <= @served.size and identical(@served[..(old @served).size], old @served)
+  }
+  claim every method {
+    (old @walkouts).size <= @walkouts.size
+      and identical(@walkouts[..(old @walkouts).size], old @walkouts)
+  }
   // The spans account for all of the time so far.
   claim @spans.sum(span => span.seconds()) == @now
 
@@ -142,6 +165,15 @@ pub fn Queue.pass_until(edit self, until: Second) {
   require until >= @now
   claim @now == until
   claim @total_wait() == old @total_wait() + old @waiting.size * (until - old @now)
+  claim @waiting.size == old @waiting.size
+  claim every place, stay in @waiting { stay.continues((old @waiting)[place]) }
+  claim every index, window in old @windows {
+    if window is :serving(before) {
+      @windows[index] is :serving(stay) and stay.continues(before)
+    } else {
+      @windows[index] == window
+    }
+  }
 
   seconds = until - @now
   if seconds == 0 { return }
@@ -160,8 +192,21 @@ pub fn Queue.pass_until(edit self, until: Second) {
 }
 
 pub fn Queue.join(edit self, visitor: Int, line: Line, take earlier: List<Line>) {
+  claim @waiting.size == old @waiting.size + 1
+  claim identical(@waiting[..old @waiting.size], old @waiting)
+  claim @waiting.last() is some(stay) and stay.ticket == old @arrivals and not stay.is_estimate
+
   if @waiting.is_empty() { @front_since = @now }
-  @waiting.push(Stay { visitor, line, earlier, ticket: @arrivals, joined: @now })
+  @waiting.push(Stay {
+    visitor,
+    line,
+    earlier,
+    ticket: @arrivals,
+    joined: @now,
+    unseen_at_start: @unseen_walkouts.size,
+    unseen_at_end: @unseen_walkouts.size,
+  })
+
   @arrivals += 1
 }
 
@@ -170,7 +215,7 @@ pub fn Queue.reach(edit self, window: WindowIndex) {
   claim succeeds == (old @waiting.size > 0 and old @windows[window] is :free(_))
   claim if fails { identical(self, old self) } else { @waiting == (old @waiting)[1..] }
   claim if succeeds {
-    @windows[window] is :serving(first) and first.is_estimate == (old @waiting)[0].is_estimate
+    @windows[window] is :serving(first) and first.continues((old @waiting)[0])
   }
 
   if @waiting.is_empty() { fail Refusal.nobody_there }
@@ -183,6 +228,7 @@ pub fn Queue.reach(edit self, window: WindowIndex) {
 pub fn Queue.leave(edit self, window: WindowIndex) -> Stay {
   claim succeeds == (old @windows[window] is :serving(_))
   claim if fails { identical(self, old self) } else { old @windows[window] == :serving(result) }
+  claim if succeeds { identical(@served, old @served + [result]) }
 
   :serving(stay) = copy @windows[window] else fail Refusal.window_not_serving
   @served.push(stay)
@@ -197,6 +243,11 @@ pub fn Queue.give_up(edit self, place: Int?) {
   claim if fails { identical(self, old self) }
   claim if succeeds { @walkouts.size == old @walkouts.size + 1 }
   claim if place is not none { @unseen_walkouts == old @unseen_walkouts }
+  claim if succeeds and place is some(seen) {
+    identical(@walkouts, old @walkouts + [(old @waiting)[seen]])
+      and identical(@waiting, (old @waiting)[..seen] + (old @waiting)[seen + 1..])
+  }
+
   claim if succeeds and place is none { @unseen_walkouts == old @unseen_walkouts + [@now] }
   claim if succeeds and place is none {
     @waiting.all(stay => stay.is_estimate) and @walkouts[@walkouts.size - 1].is_estimate
@@ -205,8 +256,11 @@ pub fn Queue.give_up(edit self, place: Int?) {
   leaver = place else (@waiting.size / 2)
   if not 0 <= leaver < @waiting.size { fail Refusal.nobody_there }
   if place is none {
-    for edit stay in @waiting { stay.is_estimate = true }
     @unseen_walkouts.push(@now)
+    for edit stay in @waiting {
+      stay.is_estimate = true
+      stay.unseen_at_end = @unseen_walkouts.size
+    }
   }
 
   @walkouts.push(@waiting.remove(leaver))

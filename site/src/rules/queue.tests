@@ -61,6 +61,25 @@ test "a walkout who wasn't seen makes estimates of those in line, but not of tho
     == [(1, true), (3, true), (4, false)]
 }
 
+test "within one second, the order of the taps says whose wait is an estimate, for good" {
+  var queue = line_of_three()
+  queue.open(1)
+  queue.reach(0)
+  queue.join(4, :cashier, [])
+  queue.give_up(none)
+  queue.join(5, :cashier, [])
+  queue.reach(1)
+  for turn in 0..4 {
+    queue.pass_until(40 + turn * 10)
+    _ = queue.leave(turn % 2)
+    if turn < 2 { queue.reach(turn) }
+  }
+
+  // Visitor 2's wait ended in the walkout's second, and 4's began in it.
+  expect queue.served.map(stay => (stay.visitor, stay.is_estimate))
+    == [(1, false), (2, true), (4, true), (5, false)]
+}
+
 test "what can't have happened is refused" {
   var queue = Queue()
   expect queue.reach(0) fails :nobody_there

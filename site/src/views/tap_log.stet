@@ -35,8 +35,7 @@ action ask_to_remove(entry: Entry) {
   var detail =
     "{entry.time}, {entry.line}: {entry.what}. Everything after it will be worked out again."
   if removal.loses_track(shelf.current.taps, entry.number - 1) {
-    detail +=
-      " Someone who was seen to give up would no longer be in line by then, so that walkout will become unidentified."
+    detail += " Someone who was seen to give up would no longer be in line by then, so that walkout will become unidentified."
   }
 
   if await dialog.confirm(
