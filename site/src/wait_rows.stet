@@ -2,7 +2,7 @@
 import csv
 import fields
 import ./rules/office { Office }
-import ./rules/queue { Stay }
+import ./rules/queue { Queue, Stay }
 import ./rules/tap { Line }
 import ./rules/trips
 import ./wording
@@ -25,18 +25,54 @@ pub const estimate = "Estimate"
 
 // They're in the order in which people joined.
 pub fn of(office: Office, start_of_day: Int) -> List<WaitRow> {
-  var stays = List<(Stay, Outcome)>()
-  for line in Line.all {
-    queue = office.queue(line)
-    for stay in queue.served { stays.push((stay, :served)) }
-    for stay in queue.walkouts { stays.push((stay, :gave_up)) }
-    for stay in queue.at_windows() { stays.push((stay, :at_window)) }
-    for stay in queue.waiting { stays.push((stay, :waiting)) }
+  // Each line has one row for each arrival that was tapped.
+  claim every line: Line {
+    result.count(row => row.line == line.label) == office.taps.count(tap => tap.arrives_at(line))
   }
 
-  stays
-    .sorted_by(((stay, _)) => (stay.joined, stay.id()))
-    .map(((stay, outcome)) => row_for(stay, outcome, start_of_day))
+  claim result.size == office.stays().size
+  claim result.sum(row => row.waited) == office.total_wait()
+
+  // The rows have just the office's waits, each with its own label.
+  claim is_permutation(
+    result.map(row => (row.visitor, row.waited, row.certainty == estimate)),
+    office.stays().map(stay => (stay.visitor, stay.waited, stay.is_estimate)),
+  )
+
+  stays = with_outcomes(office.queue(:reception))
+    + with_outcomes(office.queue(:cashier))
+    + with_outcomes(office.queue(:filing))
+  prove stays.map(((stay, _)) => stay) == office.stays()
+  prove every line: Line {
+    stays.count(((stay, _)) => stay.line == line) == office.stays().count(stay => stay.line == line)
+  }
+
+  prove stays.sum(((stay, _)) => stay.waited) == office.total_wait()
+  spec facts = stays.map(((stay, _)) => (stay.visitor, stay.waited, stay.is_estimate))
+  prove facts == office.stays().map(stay => (stay.visitor, stay.waited, stay.is_estimate))
+  in_order = stays.sorted_by(((stay, _)) => (stay.joined, stay.id()))
+  prove is_permutation(
+    in_order.map(((stay, _)) => (stay.visitor, stay.waited, stay.is_estimate)),
+    facts,
+  )
+  rows = in_order.map(((stay, outcome)) => row_for(stay, outcome, start_of_day))
+  prove rows.map(row => (row.visitor, row.waited, row.certainty == estimate))
+    == in_order.map(((stay, _)) => (stay.visitor, stay.waited, stay.is_estimate))
+  prove every line: Line {
+    rows.count(row => row.line == line.label) == in_order.count(((stay, _)) => stay.line == line)
+  }
+
+  prove rows.sum(row => row.waited) == in_order.sum(((stay, _)) => stay.waited)
+  rows
+}
+
+fn with_outcomes(queue: Queue) -> List<(Stay, Outcome)> {
+  claim result.map(((stay, _)) => stay) == queue.stays()
+
+  queue.served.map(stay => (stay, Outcome.served))
+    + queue.walkouts.map(stay => (stay, Outcome.gave_up))
+    + queue.at_windows().map(stay => (stay, Outcome.at_window))
+    + queue.waiting.map(stay => (stay, Outcome.waiting))
 }
 
 table Outcome | label: Str            | has_reached_window: Bool {
@@ -47,6 +83,7 @@ table Outcome | label: Str            | has_reached_window: Bool {
 }
 
 fn row_for(stay: Stay, outcome: Outcome, start_of_day: Int) -> WaitRow {
+  claim result.visitor == stay.visitor and result.line == stay.line.label
   claim result.waited == stay.waited and (result.certainty == estimate) == stay.is_estimate
 
   WaitRow {

@@ -7,9 +7,10 @@ pub type Office {
   pub readonly now: Second = 0,
   pub readonly taps: List<Tap> = [],
   pub readonly visitors: Int = 0,
-  queues: List<Queue> = [Queue(), Queue(), Queue()],
+  queues: List<Queue> = [Queue(:reception), Queue(:cashier), Queue(:filing)],
 } where queues.size == 3
   claim every queue in @queues { queue.now == @now }
+  claim every line: Line { @queues[Int(line)].line == line }
   // Each line's counts are just what was tapped, so no tap is lost or counted twice.
   claim every line: Line {
     @queues[Int(line)].arrivals == @taps.count(tap => tap.arrives_at(line))
@@ -72,12 +73,12 @@ pub fn Office.record(edit self, tap: Tap) {
   match tap.act {
     :join => {
       @visitors += 1
-      @queues[here].join(@visitors, tap.line, [])
+      @queues[here].join(@visitors, [])
     }
     :reach(window) => @queues[here].reach(window)
     :leave(window, next) => {
       stay = @queues[here].leave(window)
-      if next is some(line) { @queues[Int(line)].join(stay.visitor, line, stay.route()) }
+      if next is some(line) { @queues[Int(line)].join(stay.visitor, stay.route()) }
     }
     :give_up(place) => @queues[here].give_up(place)
     :open(window) => @queues[here].open(window)
@@ -106,6 +107,10 @@ pub fn Office.finished(self) -> Int { @taps.count(tap => tap.act is :leave(_, no
 
 // Every stay at every line, whether or not it's over.
 pub fn Office.stays(self) -> List<Stay> {
+  claim every line: Line {
+    result.count(stay => stay.line == line) == @taps.count(tap => tap.arrives_at(line))
+  }
+
   claim result.sum(stay => stay.waited) == @total_wait()
 
   @queues[0].stays() + @queues[1].stays() + @queues[2].stays()

@@ -54,6 +54,7 @@ pub data Span { from: Second, until: Second, arrivals: Int, waiting: Int, busy: 
 pub fn Span.seconds(self) -> Int { @until - @from }
 
 pub type Queue {
+  pub readonly line: Line,
   pub readonly now: Second = 0,
   pub readonly arrivals: Int = 0,
   // The front of the line comes first.
@@ -100,6 +101,8 @@ pub type Queue {
     stay.wait_ended() <= @now and stay.is_labeled_for(@unseen_walkouts)
   }
   claim every at in @unseen_walkouts { at <= @now }
+  claim @has_only(stay => stay.line == @line)
+  claim every method { @line == old @line }
   // A stay that's over is never changed or dropped.
   claim every method {
     (old @served).size <= @served.size and identical(@served[..(old @served).size], old @served)
@@ -111,7 +114,17 @@ pub type Queue {
   // The spans account for all of the time so far.
   claim @spans.sum(span => span.seconds()) == @now
 
-pub fn Queue.new() -> Queue { Queue {} }
+pub fn Queue.new(line: Line) -> Queue { Queue { line } }
+
+// Whether that's true of every stay, over or not.
+pub spec fn Queue.has_only(self, is_so: fn(Stay) -> Bool) -> Bool {
+  @waiting.all(is_so)
+    and @windows.all(
+      window => window is not :serving(_) or (window is :serving(stay) and is_so(stay))
+    )
+    and @served.all(is_so)
+    and @walkouts.all(is_so)
+}
 
 pub fn Queue.busy(self) -> Int { @windows.count(window => window is :serving(_)) }
 pub fn Queue.idle(self) -> Int { @windows.count(window => window is :free(_)) }
@@ -130,6 +143,7 @@ pub fn Queue.free_windows(self) -> List<(Second, WindowIndex)> {
 
 pub fn Queue.at_windows(self) -> List<Stay> {
   claim result.size == @busy()
+  claim every stay in result { stay.line == @line }
   claim result.sum(stay => stay.waited) == @windows.sum(window => window.waited())
 
   var found = List<Stay>()
@@ -142,6 +156,7 @@ pub fn Queue.at_windows(self) -> List<Stay> {
 
 pub fn Queue.stays(self) -> List<Stay> {
   claim result.size == @arrivals
+  claim every stay in result { stay.line == @line }
   claim result.sum(stay => stay.waited) == @total_wait()
 
   @served + @walkouts + @at_windows() + @waiting
@@ -191,7 +206,7 @@ pub fn Queue.pass_until(edit self, until: Second) {
   @now = until
 }
 
-pub fn Queue.join(edit self, visitor: Int, line: Line, take earlier: List<Line>) {
+pub fn Queue.join(edit self, visitor: Int, take earlier: List<Line>) {
   claim @waiting.size == old @waiting.size + 1
   claim identical(@waiting[..old @waiting.size], old @waiting)
   claim @waiting.last() is some(stay) and stay.ticket == old @arrivals and not stay.is_estimate
@@ -199,7 +214,7 @@ pub fn Queue.join(edit self, visitor: Int, line: Line, take earlier: List<Line>)
   if @waiting.is_empty() { @front_since = @now }
   @waiting.push(Stay {
     visitor,
-    line,
+    line: @line,
     earlier,
     ticket: @arrivals,
     joined: @now,

@@ -1,9 +1,9 @@
 // Three people join at 0, 10 and 20 seconds, and the clock then reaches 30.
 fn line_of_three() -> Queue {
-  var queue = Queue()
+  var queue = Queue(:cashier)
   queue.open(0)
   for visitor in 1..=3 {
-    queue.join(visitor, :cashier, [])
+    queue.join(visitor, [])
     queue.pass_until(visitor * 10)
   }
 
@@ -38,7 +38,7 @@ test "a pause is counted from when the window was free and the person was at the
   queue.pass_until(60)
   queue.give_up(0)
   queue.pass_until(80)
-  queue.join(4, :cashier, [])
+  queue.join(4, [])
   queue.pass_until(82)
   queue.reach(0)
   expect queue.leave(0).pause == 2
@@ -55,7 +55,7 @@ test "a walkout who was seen leaves every wait exact" {
 test "a walkout who wasn't seen makes estimates of those in line, but not of those who come later" {
   var queue = line_of_three()
   queue.give_up(none)
-  queue.join(4, :cashier, [])
+  queue.join(4, [])
   expect queue.walkouts.map(stay => (stay.visitor, stay.is_estimate)) == [(2, true)]
   expect queue.waiting.map(stay => (stay.visitor, stay.is_estimate))
     == [(1, true), (3, true), (4, false)]
@@ -65,9 +65,9 @@ test "within one second, the order of the taps says whose wait is an estimate, f
   var queue = line_of_three()
   queue.open(1)
   queue.reach(0)
-  queue.join(4, :cashier, [])
+  queue.join(4, [])
   queue.give_up(none)
-  queue.join(5, :cashier, [])
+  queue.join(5, [])
   queue.reach(1)
   for turn in 0..4 {
     queue.pass_until(40 + turn * 10)
@@ -81,10 +81,10 @@ test "within one second, the order of the taps says whose wait is an estimate, f
 }
 
 test "what can't have happened is refused" {
-  var queue = Queue()
+  var queue = Queue(:cashier)
   expect queue.reach(0) fails :nobody_there
   expect queue.give_up(none) fails :nobody_there
-  queue.join(1, :cashier, [])
+  queue.join(1, [])
   expect queue.give_up(1) fails :nobody_there
   expect queue.give_up(-1) fails :nobody_there
   expect queue.reach(0) fails :window_not_free

@@ -21,9 +21,9 @@ test "an unseen walkout makes estimates of its own line's figures only" {
 }
 
 test "a line that nobody joined has no waits" {
-  expect average_wait(Queue()) is none
-    and median_wait(Queue()) is none
-    and longest_wait(Queue()) is none
+  expect average_wait(Queue(:cashier)) is none
+    and median_wait(Queue(:cashier)) is none
+    and longest_wait(Queue(:cashier)) is none
 }
 
 test "idle time is counted for each window" {
