@@ -31,6 +31,19 @@ pub type Office {
     @queues[Int(line)].busy() + @queues[Int(line)].served.size
       == @taps.count(tap => tap.line == line and tap.act is :reach(_))
   }
+  // Each line's total waiting follows from the taps' times alone. Every arrival adds the time since
+  // then, and every departure from the line takes it off again.
+  claim every line: Line {
+    @queues[Int(line)].area()
+      == @now * @queues[Int(line)].waiting.size - @taps.sum(tap => growth(tap, line) * tap.at)
+  }
+  claim @visitors == @taps.count(tap => tap.act is :join)
+
+// What a tap does to the length of a line.
+spec fn growth(tap: Tap, line: Line) -> Int {
+  if tap.arrives_at(line) { return 1 }
+  if tap.line == line and tap.act is :reach(_) | :give_up(_) { -1 } else { 0 }
+}
 
 // `number` counts from 1.
 pub data BadTap { number: Int, refusal: Refusal }

@@ -163,7 +163,14 @@ pub fn Queue.stays(self) -> List<Stay> {
 }
 
 // Total waiting is each recorded queue length times how long it lasted. It doesn't ask who was who.
-pub fn Queue.total_wait(self) -> Int { @spans.sum(span => span.waiting * span.seconds()) }
+pub fn Queue.total_wait(self) -> Int {
+  claim result == @area()
+
+  @spans.sum(span => span.waiting * span.seconds())
+}
+
+// The area under the queue length, in a proof's numbers, which can't overflow.
+pub spec fn Queue.area(self) -> Int { @spans.sum(span => span.waiting * span.seconds()) }
 
 pub fn Queue.span_until(self, until: Second) -> Span {
   Span {
@@ -179,7 +186,7 @@ pub fn Queue.span_until(self, until: Second) -> Span {
 pub fn Queue.pass_until(edit self, until: Second) {
   require until >= @now
   claim @now == until
-  claim @total_wait() == old @total_wait() + old @waiting.size * (until - old @now)
+  claim @area() == old @area() + old @waiting.size * (until - old @now)
   claim @waiting.size == old @waiting.size
   claim every place, stay in @waiting { stay.continues((old @waiting)[place]) }
   claim every index, window in old @windows {
