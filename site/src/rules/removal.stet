@@ -8,8 +8,20 @@ import ./tap { Tap }
 pub fn without(taps: [Tap], index: Int) -> List<Tap> {
   require 0 <= index < taps.size
 
+  // Every other tap stays, with its time and its line.
+  claim if succeeds {
+    result.size == taps.size - 1 and every position, tap in result {
+      is_retelling(tap, taps[if position < index { position } else { position + 1 }])
+    }
+  }
+
   var as_tapped = Office(), corrected = Office()
   for position, tap in taps {
+    invariant corrected.taps.size == if position <= index { position } else { position - 1 }
+    invariant every kept, again in corrected.taps {
+      is_retelling(again, taps[if kept < index { kept } else { kept + 1 }])
+    }
+
     if position != index {
       number = corrected.taps.size + 1
       again = retold(tap, as_tapped, corrected, taps, index)
@@ -23,9 +35,29 @@ pub fn without(taps: [Tap], index: Int) -> List<Tap> {
   corrected.taps
 }
 
+// It's the same tap, except perhaps for the place of a walkout who was seen.
+pub spec fn is_retelling(again: Tap, tap: Tap) -> Bool {
+  again.at == tap.at
+    and again.line == tap.line
+    and if tap.act is :give_up(some(_)) { again.act is :give_up(_) } else { again.act == tap.act }
+}
+
 // The tap that says of `corrected` what `tap` said of `as_tapped`. If the person who was seen to
 // give up is no longer in line by then, all that's known is that someone did.
 fn retold(tap: Tap, as_tapped: Office, corrected: Office, taps: [Tap], index: Int) -> Tap? {
+  claim if result is some(again) { is_retelling(again, tap) }
+
+  // A walkout is pinned on nobody but the same person, and is unidentified only if they're gone.
+  claim if tap.act is :give_up(some(place)) and result is some(again) {
+    ticket = ticket_without(as_tapped.queue(tap.line).waiting[place], taps, index)
+    waiting = corrected.queue(tap.line).waiting
+    if again.act is :give_up(some(found)) {
+      0 <= found < waiting.size and ticket == waiting[found].ticket
+    } else {
+      waiting.all(stay => ticket != stay.ticket)
+    }
+  }
+
   :give_up(some(place)) = tap.act else return tap
   seen = try as_tapped.queue(tap.line).waiting.get(place)
   ticket = try ticket_without(seen, taps, index)

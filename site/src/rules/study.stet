@@ -64,7 +64,7 @@ pub fn Study.append(edit self, tap: Tap) {
 
 // Fails if a later tap depends on this one.
 pub fn Study.remove(edit self, index: Int) {
-  claim if fails { identical(self, old self) }
+  claim if fails { identical(self, old self) } else { @taps.size == old @taps.size - 1 }
 
   @taps = removal.without(@taps, index)
 }
