@@ -115,6 +115,17 @@ fn next_change_of_staff(office: Office, shifts: [Shift]) -> Step? {
 // A clerk finishes with their visitor before they go, and no window opens until there's a clerk to
 // sit at it. So nobody is ever at two windows at once.
 fn change_toward(office: Office, wanted: Clerks, at: Int) -> Step? {
+  // A window closes only where there's a clerk too many, so never the last that a line should have.
+  claim if result is some(step) and step.act is not :open(_) {
+    step.act is :close(_) and office.queue(step.line).clerks() > wanted[Int(step.line)]
+  }
+
+  // A window opens only where there's one too few, and only if a clerk is left over to sit at it.
+  claim if result is some(step) and step.act is :open(_) {
+    office.queue(step.line).clerks() < wanted[Int(step.line)]
+      and Line.all.sum(line => office.queue(line).clerks()) < wanted.sum()
+  }
+
   for line in Line.all {
     queue = office.queue(line)
     if queue.clerks() > wanted[Int(line)] and queue.free_windows().max() is some((_, window)) {

@@ -34,6 +34,14 @@ pub fn recorded(office: Office) -> List<Shift> {
 
 // The times at which a line that had no clerk got one.
 pub fn openings(shifts: [Shift]) -> List<Second> {
+  claim every index in 1..shifts.size {
+    every line: Line {
+      if shifts[index - 1].clerks[Int(line)] == 0 and shifts[index].clerks[Int(line)] > 0 {
+        result.has(shifts[index].from)
+      }
+    }
+  }
+
   var found = List<Second>()
   for index in 1..shifts.size {
     (before, after) = (shifts[index - 1].clerks, shifts[index].clerks)
@@ -86,7 +94,32 @@ pub fn Move.apply(self, clerks: Clerks) -> Clerks {
   moved
 }
 
+spec fn Shift.is_part_of(self, whole: Shift, move: Move, period: Period) -> Bool {
+  is_inside = period.from <= @from and @until <= period.until
+  is_outside = @until <= period.from or period.until <= @from or period.until <= period.from
+  whole.from <= @from < @until <= whole.until
+    and if is_inside {
+      @clerks == move.apply(whole.clerks)
+    } else {
+      is_outside and @clerks == whole.clerks
+    }
+}
+
 pub fn with_move(shifts: [Shift], move: Move, period: Period) -> List<Shift> {
+  // Each new shift is part of an old one, with the move made just if it's in the period.
+  claim every part in result {
+    any shift in shifts { part.is_part_of(shift, move, period) }
+  }
+
+  // No time is left out.
+  claim every shift in shifts {
+    every at in shift.from..shift.until {
+      any part in result {
+        part.from <= at < part.until and part.is_part_of(shift, move, period)
+      }
+    }
+  }
+
   var changed = List<Shift>()
   for shift in shifts {
     starts = period.from.clamp(shift.from, shift.until)

@@ -77,7 +77,14 @@ pub fn Script.line_after(self, stay: Stay) -> Line? {
 
 // Another day with the same arrivals and routes. Each service time is drawn from those at its line.
 pub fn Script.redrawn(self, seed: Int) -> Script {
-  claim result.arrivals == @arrivals
+  claim result.arrivals == @arrivals and result.until == @until and result.openings == @openings
+  claim result.errands.size == @errands.size
+  claim every visitor, journey in @errands {
+    result.errands[visitor].size == journey.size and every stop, errand in journey {
+      result.errands[visitor][stop].line == errand.line
+        and result.errands[visitor][stop].patience == errand.patience
+    }
+  }
 
   all = @errands.flatten()
   pools = Line.all.map(line => all.filter(errand => errand.line == line))
