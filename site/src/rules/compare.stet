@@ -11,6 +11,7 @@ pub data Trial { move: Move, saved: Int }
 
 pub fn with_move(script: Script, shifts: [Shift], move: Move, period: Period) -> Office {
   claim result.taps.filter(tap => tap.act is :join) == script.arrivals
+  claim replay.follows(result, script)
 
   replay.run(script, roster.with_move(shifts, move, period))
 }

@@ -66,7 +66,8 @@ pub fn Office.queue(self, line: Line) -> read Queue { @queues[Int(line)] }
 
 // A time that has already passed changes nothing.
 pub fn Office.pass_until(edit self, until: Second) {
-  claim @now == max(old @now, until) and @taps == old @taps
+  claim @now == max(old @now, until) and @taps == old @taps and @visitors == old @visitors
+  claim every line: Line { @queue(line).is_later_than((old self).queue(line)) }
 
   if until <= @now { return }
   @queues[0].pass_until(until)
@@ -75,13 +76,65 @@ pub fn Office.pass_until(edit self, until: Second) {
   @now = until
 }
 
+// Whether the tap brings that visitor to the line, for that stop of their route.
+pub spec fn Office.brings(self, tap: Tap, line: Line, visitor: Int, stop: Int) -> Bool {
+  tap.arrives_at(line)
+    and if tap.act is :leave(window, _) {
+      @queue(tap.line).windows[window] is :serving(stay)
+        and visitor == stay.visitor
+        and stop == stay.earlier.size + 1
+    } else {
+      visitor == @visitors + 1 and stop == 0
+    }
+}
+
+// Each line has the same people as before, and whoever the tap brings.
+pub spec fn Office.has_moved_on(self, before: Office, tap: Tap) -> Bool {
+  every line: Line {
+    every visitor: Int {
+      every stop: Int {
+        @queue(line).visits(visitor, stop)
+          == before.queue(line).visits(visitor, stop)
+            + (if before.brings(tap, line, visitor, stop) { 1 } else { 0 })
+      }
+    }
+  }
+}
+
+// Just whoever leaves a window is served, and they were there from the end of their wait until
+// then.
+pub spec fn Office.has_served(self, before: Office, tap: Tap) -> Bool {
+  every line: Line {
+    if tap.line == line and tap.act is :leave(window, _) {
+      before.queue(line).windows[window] is :serving(stay)
+        and @queue(line).served.last() is some(last)
+        and identical(@queue(line).served, before.queue(line).served + [last])
+        and last.is_for(stay.visitor, stay.earlier.size)
+        and stay.joined + stay.waited + last.service == tap.at
+    } else {
+      identical(@queue(line).served, before.queue(line).served)
+    }
+  }
+}
+
 // The clock moves on to the tap's time, even if the tap is then refused.
 pub fn Office.record(edit self, tap: Tap) {
   claim @taps == if succeeds { old @taps + [tap] } else { old @taps }
   claim if tap.act is :join and tap.at >= old @now { never fails }
+  claim if succeeds { @has_moved_on(old self, tap) and @has_served(old self, tap) }
 
   if tap.at < @now { fail Refusal.out_of_order }
   @pass_until(tap.at)
+  @apply(tap)
+}
+
+fn Office.apply(edit self, tap: Tap) {
+  proved require tap.at == @now
+  claim @taps == if succeeds { old @taps + [tap] } else { old @taps }
+  claim if tap.act is :join { never fails }
+  claim if succeeds { @has_moved_on(old self, tap) }
+  claim if succeeds { @has_served(old self, tap) }
+
   here = Int(tap.line)
   match tap.act {
     :join => {

@@ -37,6 +37,10 @@ spec fn Stay.is_labeled_for(self, unseen_walkouts: [Second]) -> Bool {
     and (@is_estimate or every at in unseen_walkouts { not @joined < at < @joined + @waited })
 }
 
+pub spec fn Stay.is_for(self, visitor: Int, stop: Int) -> Bool {
+  @visitor == visitor and @earlier.size == stop
+}
+
 // Only its durations have changed.
 pub spec fn Stay.continues(self, before: Stay) -> Bool {
   identical(self, Stay { ..before, waited: @waited, pause: @pause, service: @service })
@@ -94,6 +98,11 @@ pub type Queue {
       stay.wait_ended() <= @now and stay.is_labeled_for(@unseen_walkouts)
     }
   }
+  // Whoever is at a window has been there since their wait ended.
+  claim every window in @windows {
+    if window is :serving(stay) { stay.joined + stay.waited + stay.service == @now }
+  }
+  claim every stay in @waiting { stay.service == 0 }
   claim every stay in @served {
     stay.wait_ended() <= @now and stay.is_labeled_for(@unseen_walkouts)
   }
@@ -103,6 +112,12 @@ pub type Queue {
   claim every at in @unseen_walkouts { at <= @now }
   claim @has_only(stay => stay.line == @line)
   claim every method { @line == old @line }
+  // Nobody is lost, copied or swapped for someone else.
+  claim every method except [join] {
+    every visitor: Int {
+      every stop: Int { @visits(visitor, stop) == old @visits(visitor, stop) }
+    }
+  }
   // A stay that's over is never changed or dropped.
   claim every method {
     (old @served).size <= @served.size and identical(@served[..(old @served).size], old @served)
@@ -124,6 +139,18 @@ pub spec fn Queue.has_only(self, is_so: fn(Stay) -> Bool) -> Bool {
     )
     and @served.all(is_so)
     and @walkouts.all(is_so)
+}
+
+// How many of its stays are that visitor's, at that stop of their route. Stops count from 0.
+pub spec fn Queue.visits(self, visitor: Int, stop: Int) -> Int {
+  opaque
+
+  claim result >= 0
+
+  @waiting.count(stay => stay.is_for(visitor, stop))
+    + @windows.count(window => window is :serving(stay) and stay.is_for(visitor, stop))
+    + @served.count(stay => stay.is_for(visitor, stop))
+    + @walkouts.count(stay => stay.is_for(visitor, stop))
 }
 
 pub fn Queue.busy(self) -> Int { @windows.count(window => window is :serving(_)) }
@@ -183,19 +210,31 @@ pub fn Queue.span_until(self, until: Second) -> Span {
   }
 }
 
+// The same people are here, and the same ones are at the same windows.
+pub spec fn Queue.is_later_than(self, earlier: Queue) -> Bool {
+  identical(@served, earlier.served)
+    and @busy() == earlier.busy()
+    and (every visitor: Int {
+      every stop: Int { @visits(visitor, stop) == earlier.visits(visitor, stop) }
+    })
+    and every index, window in earlier.windows {
+      if window is :serving(before) {
+        @windows[index] is :serving(stay)
+          and stay.continues(before)
+          and stay.waited == before.waited
+      } else {
+        @windows[index] == window
+      }
+    }
+}
+
 pub fn Queue.pass_until(edit self, until: Second) {
   require until >= @now
   claim @now == until
   claim @area() == old @area() + old @waiting.size * (until - old @now)
   claim @waiting.size == old @waiting.size
   claim every place, stay in @waiting { stay.continues((old @waiting)[place]) }
-  claim every index, window in old @windows {
-    if window is :serving(before) {
-      @windows[index] is :serving(stay) and stay.continues(before)
-    } else {
-      @windows[index] == window
-    }
-  }
+  claim @is_later_than(old self)
 
   seconds = until - @now
   if seconds == 0 { return }
@@ -217,6 +256,13 @@ pub fn Queue.join(edit self, visitor: Int, take earlier: List<Line>) {
   claim @waiting.size == old @waiting.size + 1
   claim identical(@waiting[..old @waiting.size], old @waiting)
   claim @waiting.last() is some(stay) and stay.ticket == old @arrivals and not stay.is_estimate
+  claim every who: Int {
+    every stop: Int {
+      @visits(who, stop)
+        == old @visits(who, stop)
+          + (if who == visitor and stop == (old earlier).size { 1 } else { 0 })
+    }
+  }
 
   if @waiting.is_empty() { @front_since = @now }
   @waiting.push(Stay {
@@ -234,6 +280,7 @@ pub fn Queue.join(edit self, visitor: Int, take earlier: List<Line>) {
 
 // Whoever is at the front of the line steps up to a free window.
 pub fn Queue.reach(edit self, window: WindowIndex) {
+  claim if succeeds { @busy() == old @busy() + 1 }
   claim succeeds == (old @waiting.size > 0 and old @windows[window] is :free(_))
   claim if fails { identical(self, old self) } else { @waiting == (old @waiting)[1..] }
   claim if succeeds {
@@ -250,7 +297,9 @@ pub fn Queue.reach(edit self, window: WindowIndex) {
 pub fn Queue.leave(edit self, window: WindowIndex) -> Stay {
   claim succeeds == (old @windows[window] is :serving(_))
   claim if fails { identical(self, old self) } else { old @windows[window] == :serving(result) }
-  claim if succeeds { identical(@served, old @served + [result]) }
+  claim if succeeds {
+    identical(@served, old @served + [result]) and @busy() == old @busy() - 1
+  }
 
   :serving(stay) = copy @windows[window] else fail Refusal.window_not_serving
   @served.push(stay)
@@ -290,12 +339,16 @@ pub fn Queue.give_up(edit self, place: Int?) {
 }
 
 pub fn Queue.open(edit self, window: WindowIndex) {
+  claim @busy() == old @busy()
+
   if @windows[window] != :closed { fail Refusal.window_not_closed }
   @windows[window] = :free(@now)
 }
 
 // A window can't close on someone who is being served.
 pub fn Queue.close(edit self, window: WindowIndex) {
+  claim @busy() == old @busy()
+
   if @windows[window] is not :free(_) { fail Refusal.window_not_free }
   @windows[window] = :closed
 }

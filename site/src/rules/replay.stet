@@ -8,14 +8,19 @@ import ./tap { Act, Line, Second, Tap }
 
 pub fn run(script: Script, shifts: [Shift]) -> Office {
   require script.arrivals.all(tap => tap.act is :join)
+  require script.starts_right()
 
   // The same people come in, at the same times and to the same lines.
   claim result.taps.filter(tap => tap.act is :join) == script.arrivals
+  claim follows(result, script)
 
   var office = Office()
-  for arrival in script.arrivals {
+  for index, arrival in script.arrivals {
+    invariant follows(office, script) and office.visitors == index
+    invariant office.taps.filter(tap => tap.act is :join) == script.arrivals[..index]
+
     work_until(edit office, script, shifts, arrival.at)
-    office.record(arrival) catch _ { panic("a script's arrivals are in order") }
+    act_out(edit office, script, arrival)
   }
 
   work_until(edit office, script, shifts, script.until)
@@ -23,16 +28,55 @@ pub fn run(script: Script, shifts: [Shift]) -> Office {
   office
 }
 
+// Every stay is at the line that its visitor's route has at that stop, and whoever was served took
+// their own time over it, and then joined the next line if they had one.
+pub spec fn follows(office: Office, script: Script) -> Bool {
+  every line: Line {
+    (every visitor: Int {
+      every stop: Int {
+        office.queue(line).visits(visitor, stop) <= 0
+          or script.errand_at(visitor, stop)?.line == line
+      }
+    })
+      and every stay in office.queue(line).served {
+        script.errand_at(stay.visitor, stay.earlier.size)?.service == stay.service
+          and if script.errand_at(stay.visitor, stay.earlier.size + 1) is some(next) {
+            office.queue(next.line).visits(stay.visitor, stay.earlier.size + 1) > 0
+          }
+      }
+  }
+}
+
+// Someone leaves a window just when their errand is done, for the next line on their route.
+spec fn is_scripted(office: Office, script: Script, at: Int, line: Line, act: Act) -> Bool {
+  match act {
+    :join => script.errand_at(office.visitors + 1, 0)?.line == line
+    :leave(window, next) => office.queue(line).windows[window] is :serving(stay)
+      and script.errand_at(stay.visitor, stay.earlier.size) is some(errand)
+      and at == stay.joined + stay.waited + errand.service
+      and next == script.errand_at(stay.visitor, stay.earlier.size + 1)?.line
+    else => true
+  }
+}
+
+fn act_out(edit office: Office, script: Script, tap: Tap) {
+  proved require follows(office, script) and is_scripted(office, script, tap.at, tap.line, tap.act)
+  claim follows(office, script)
+  claim office.taps == old office.taps + [tap]
+
+  office.record(tap) catch _ { panic("a replay only proposes what's possible") }
+}
+
 fn work_until(edit office: Office, script: Script, shifts: [Shift], until: Int) {
+  proved require follows(office, script)
+  claim follows(office, script) and office.visitors == old office.visitors
   claim office.taps.filter(tap => tap.act is :join)
     == old office.taps.filter(tap => tap.act is :join)
 
   loop {
     next = next_step(office, script, shifts) else return
     if next.at > until { return }
-    office.record(Tap { at: next.at, line: next.line, act: next.act }) catch _ {
-      panic("a replay only proposes what's possible")
-    }
+    act_out(edit office, script, Tap { at: next.at, line: next.line, act: next.act })
   }
 }
 
@@ -41,10 +85,19 @@ data Step { at: Int, line: Line, act: Act } where act is not :join
 
 // Of two steps in the same second, the one that's listed first happens first.
 fn next_step(office: Office, script: Script, shifts: [Shift]) -> Step? {
+  claim if result is some(step) { is_scripted(office, script, step.at, step.line, step.act) }
+
   var steps = List<Step>()
   if next_change_of_staff(office, shifts) is some(step) { steps.push(step) }
-  for line in Line.all { add_departures(edit steps, line, office.queue(line), script) }
   for line in Line.all {
+    invariant steps.all(step => is_scripted(office, script, step.at, step.line, step.act))
+
+    add_departures(edit steps, line, office.queue(line), script)
+  }
+
+  for line in Line.all {
+    invariant steps.all(step => is_scripted(office, script, step.at, step.line, step.act))
+
     if next_call(line, office.queue(line), script, shifts) is some(step) { steps.push(step) }
     add_walkouts(edit steps, line, office.queue(line), script)
   }

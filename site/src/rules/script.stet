@@ -69,6 +69,17 @@ fn add_errands(edit by_stay: Map<(Int, Int), Errand>, line: Line, queue: Queue) 
   for stay in queue.waiting { by_stay[stay.id()] = usual }
 }
 
+// Each visitor's first errand is at the line that they come in to.
+pub fn Script.starts_right(self) -> Bool {
+  @errands.size == @arrivals.size
+    and every visitor, arrival in @arrivals { @errands[visitor].first()?.line == arrival.line }
+}
+
+// The errand at that stop of a visitor's route, if there's such a visitor and such a stop.
+pub spec fn Script.errand_at(self, visitor: Int, stop: Int) -> Errand? {
+  (try @errands.get(visitor - 1)).get(stop)
+}
+
 pub fn Script.errand(self, stay: Stay) -> Errand { @errands[stay.visitor - 1][stay.earlier.size] }
 
 pub fn Script.line_after(self, stay: Stay) -> Line? {
