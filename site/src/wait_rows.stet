@@ -42,6 +42,8 @@ pub fn of(office: Office, start_of_day: Int) -> List<WaitRow> {
   stays = with_outcomes(office.queue(:reception))
     + with_outcomes(office.queue(:cashier))
     + with_outcomes(office.queue(:filing))
+
+  // The steps carry each line's count, the total and the waits through the sort, and into the rows.
   prove stays.map(((stay, _)) => stay) == office.stays()
   prove every line: Line {
     stays.count(((stay, _)) => stay.line == line) == office.stays().count(stay => stay.line == line)

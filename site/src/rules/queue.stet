@@ -89,6 +89,8 @@ pub type Queue {
     stay.wait_ended() == @now
       and (stay.is_estimate or every at in @unseen_walkouts { at <= stay.joined })
   }
+  // By the order of the taps, the estimates are just the waits that an unidentified walkout
+  // touched.
   claim every stay in @waiting {
     stay.unseen_at_start <= stay.unseen_at_end == @unseen_walkouts.size
       and stay.is_estimate == (stay.unseen_at_start < stay.unseen_at_end)
@@ -98,11 +100,6 @@ pub type Queue {
       stay.wait_ended() <= @now and stay.is_labeled_for(@unseen_walkouts)
     }
   }
-  // Whoever is at a window has been there since their wait ended.
-  claim every window in @windows {
-    if window is :serving(stay) { stay.joined + stay.waited + stay.service == @now }
-  }
-  claim every stay in @waiting { stay.service == 0 }
   claim every stay in @served {
     stay.wait_ended() <= @now and stay.is_labeled_for(@unseen_walkouts)
   }
@@ -110,6 +107,12 @@ pub type Queue {
     stay.wait_ended() <= @now and stay.is_labeled_for(@unseen_walkouts)
   }
   claim every at in @unseen_walkouts { at <= @now }
+  // Time at a window is counted from the end of the wait.
+  claim every stay in @waiting { stay.service == 0 }
+  claim every window in @windows {
+    if window is :serving(stay) { stay.joined + stay.waited + stay.service == @now }
+  }
+  // Every stay is at this line.
   claim @has_only(stay => stay.line == @line)
   claim every method { @line == old @line }
   // Nobody is lost, copied or swapped for someone else.

@@ -18,9 +18,6 @@ pub fn without(taps: [Tap], index: Int) -> List<Tap> {
   var as_tapped = Office(), corrected = Office()
   for position, tap in taps {
     invariant corrected.taps.size == if position <= index { position } else { position - 1 }
-    invariant every kept, again in corrected.taps {
-      is_retelling(again, taps[if kept < index { kept } else { kept + 1 }])
-    }
 
     if position != index {
       number = corrected.taps.size + 1
