@@ -32,6 +32,20 @@ test "a walkout is the same person once an earlier walkout is removed" {
   expect walkouts(without(taps, 4)) == [(1, 3, false)]
 }
 
+test "being sent to a line counts as arriving there" {
+  taps = [
+    tap_at(0, :cashier, :open(0)),
+    tap_at(0, :cashier, :join),
+    tap_at(0, :cashier, :reach(0)),
+    tap_at(1, :cashier, :leave(0, :filing)),
+    tap_at(2, :filing, :join),
+    tap_at(3, :filing, :join),
+  ]
+
+  expect walkouts(without(taps + [tap_at(5, :filing, :give_up(1))], 3)) == [(2, 3, false)]
+  expect without(taps + [tap_at(5, :filing, :give_up(0))], 3) fails BadTap { .. }
+}
+
 test "a walkout who would already have reached a window becomes unidentified" {
   taps = [
     tap_at(0, :filing, :open(0)),

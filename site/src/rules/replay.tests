@@ -1,4 +1,5 @@
 import ./roster { Move, Period }
+import ./script { Errand }
 import ./scenes { half_hour_office, random_office, restless_office, tap_at }
 
 fn script_of(office: Office) -> Script { Script.of(office) else panic("every line was measured") }
@@ -110,6 +111,20 @@ test "a moved clerk calls only someone whom they can finish with before an empty
   expect moved.taps.has(tap_at(6, :cashier, :open(0)))
   expect minutes_waited(moved) == [0, 0, filing_wait]
   expect moved.finished() == 3
+}
+
+test "a clerk doesn't count on a colleague who'd be done even a second too late" {
+  (seconds, second_wait) = each((360, 0), (361, 361))
+  errands =
+    [seconds, 600].map(service => List.filled(1, Errand { line: :filing, pause: 0, service }))
+  arrivals = List.filled(2, tap_at(0, :filing, :join))
+  again = run(Script { arrivals, errands, until: 1200, openings: [360] }, [
+    Shift { from: 0, until: 360, clerks: [0, 0, 2] },
+    Shift { from: 360, until: 1200, clerks: [0, 1, 1] },
+  ])
+
+  expect again.taps.has(tap_at(6, :cashier, :open(0)))
+  expect again.total_wait() == second_wait
 }
 
 // The windows that are open at each line in each second, from the taps alone.
@@ -267,6 +282,17 @@ test "a replay's clerks are where the move puts them, unless one is finishing wi
     for line in overstaffed {
       expect moved.queue(line).spans
         .any(span => span.from <= second < span.until and span.idle == 0)
+    }
+  }
+}
+
+test "each visitor in a replay is called after just their own pause" (experiment: Experiment) {
+  Outcome { office, moved, .. } = experiment.carry_out()
+  for line in Line.all {
+    (recorded, again) = (office.queue(line), moved.queue(line))
+    for stay in again.served + again.at_windows() {
+      called = (recorded.served + recorded.at_windows()).first_where(it => it.id() == stay.id())
+      if called is some(before) { expect stay.pause == before.pause }
     }
   }
 }
