@@ -29,24 +29,44 @@ The first three hold for every tally and every replay (site/src/rules/queue.stet
 1. **Arrivals at each line equal those served, those who left and those still there.** Proved, and
    so is that each of those counts agrees with the taps.
 2. **Total waiting comes from the recorded queue lengths.** It's proved that a line's total grows by
-   its length times the time that passes, and that the individual waits add up to exactly that total,
-   even when some are estimates. So do the three parts that the findings split it into.
+   its length times the time that passes, that it follows from the taps' times alone, and that the
+   individual waits add up to exactly that total, even when some are estimates. So do the three
+   parts that the findings split it into, and the rows for *Waits*, of which each line has one for
+   each arrival. Which part a wait goes in, and writing the rows as CSV, are only tested.
 3. **Individual waits are labeled as estimates whenever an unidentified person left the line.** It's
-   proved that the leaver and everyone else then in the line are labeled, and that the line's median
-   and longest waits are too. It's only tested that other waits are left unlabeled, and that those
-   are right whoever it really was.
-4. **A replay has the same arrivals.** It's proved that people come in from the street at just the
-   recorded times and lines. That they keep their routes and service times is only tested.
+   proved that the leaver and everyone else then in the line are labeled, and nobody else. That goes
+   by the order of the taps, even within one second, and a label stays for good. It's also proved
+   that the rows for *Waits* keep those labels, that the line's median and longest waits are
+   labeled, and that such a walkout at any line raises the flag by which routes and repeat trips
+   are marked. It's only tested that an unlabeled wait is right whoever it really was.
+4. **A replay has the same arrivals, routes and service times.** It's proved that people come in
+   from the street at just the recorded times and lines. A replay works from a script of each
+   visitor's errands. For any windows, move and walkouts, it's proved that nobody joins a line out
+   of their script's order, and that whoever is served takes just the script's time and is sent on
+   to their next line. Copying those routes and times from the study into the script is only tested.
+   So is when people are called, and when they give up. The twenty other days are proved to keep the
+   arrivals and routes.
 5. **A move takes on no clerk, and leaves no line without one.** This is proved of the number of
-   clerks that a move gives each line. Applying that to the chosen period, and the replay's following
-   it, are only tested. *Bring in one more* adds a clerk, and says so.
-6. **A study is deleted only after a yes.** Proved, on Stet's experimental model of a page.
+   clerks that a move gives each line, and it's proved that those numbers apply to just the chosen
+   period. The step that follows them is proved to close a window only at a line with a clerk too
+   many, and to open one only when a clerk is left over. Of a whole replay, the rule is only tested,
+   on generated tallies: a line has a clerk in every second that it had one in the study, and no
+   window opens for a clerk who wasn't at work then. Reading the clerks from the study, and which
+   moves are possible, are only tested too. *Bring in one more* adds a clerk, and says so.
+6. **A study is deleted only after a yes.** It's proved, on Stet's experimental model of a page, that
+   `shelf.delete` is only called after one. No claim says that it's the only way to delete.
+7. **Removing a tap never pins a walkout on someone else.** It's proved that every other tap stays,
+   with its time and its line, and that nothing changes but the place of a walkout who was seen.
+   That the new place holds the same person is only tested, against a plain model.
 
-A proof says nothing of a call that panics. Everything else is only tested: the other figures, who
-is followed to which line, the replay's results, saving, files, and all that the page draws, the ≈
-signs included. The page tests tap in a half hour that's worked out by hand in
-site/src/rules/scenes.tests, and read back its figures and curves. Keeping the screen awake, and the
-notice for a browser that won't save, aren't tested.
+A proof says nothing of a call that panics. Two things are checked on every replay, and would panic:
+that the script starts each visitor at the line they came in to, and that each tap of the replay
+could have happened.
+
+Everything else is only tested: the other figures, who is followed to which line, the replay's
+results, saving, files, and all that the page draws, the ≈ signs included. The page tests tap in a
+half hour that's worked out by hand in site/src/rules/scenes.tests, and read back its figures and
+curves. Keeping the screen awake, and the notice for a browser that won't save, aren't tested.
 
 ## What it assumes
 
@@ -62,6 +82,12 @@ notice for a browser that won't save, aren't tested.
   wait and the time at the window. Someone who leaves the building and comes back is a new visitor.
 - A replay stops when the study did, and is compared with a replay in which nobody moves. Its own
   assumptions are listed under it on the page.
+- In a replay, a clerk finishes with their visitor before they go, even if that keeps them past
+  their time. But a line that had nobody always opens when it did in the study, since a clerk who is
+  due to leave by then calls only those they can finish with. That holds with nobody moved too.
+- A walkout who was seen is the person who arrived by a certain tap, so that tap can't be removed
+  while the walkout is there. If removing another tap means that they'd no longer be in line, the
+  walkout becomes unidentified, and the page says so before it's removed.
 - A line has up to six windows, and times are in whole seconds. A tally that's left running for over
   a day ends at its last tap. A file over 2 MB is refused, and a very busy day takes about 0.3 MB.
 - If two tabs tap in the same instant, one of the taps can be lost.
