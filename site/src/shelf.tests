@@ -69,3 +69,11 @@ test "a tally that's left running for over a day ends at its last tap" {
   expect page.has_text(css(".study-heading"), "09:00 to 09:03")
   expect page.texts(css(".line-filing .total strong")) == ["3 min"]
 }
+
+test "a tap goes to this tab's tally, though another tab has started one" {
+  page = start_tally()
+  _ = start_tally(name: "Practice")
+  page.click("Filing: someone joins")
+  expect page.texts(css("h1")) == ["Tuesday"]
+  expect page.texts(css(".line-filing .count")) == ["1 waiting"]
+}
