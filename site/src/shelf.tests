@@ -77,3 +77,47 @@ test "a tap goes to this tab's tally, though another tab has started one" {
   expect page.texts(css("h1")) == ["Tuesday"]
   expect page.texts(css(".line-filing .count")) == ["1 waiting"]
 }
+
+type Deed = start | open_sample | join | reload | replace_tab
+data Turn { is_second_tab: Bool, deed: Deed }
+type Turns = List<Turn> where it.size <= 6
+
+test "each tab keeps the study that it opened, and a new one gets the last that was opened" (
+  turns: Turns,
+) {
+  set_time_limit(180s)
+  var pages = [start_tally(), open_tab("/")], names: List<Text> = ["Tuesday", "Tuesday"]
+  var latest = "Tuesday", joined = Map<Text, Int>()
+  for number, turn in turns {
+    here = if turn.is_second_tab { 1 } else { 0 }
+    match turn.deed {
+      :start => {
+        latest = "Tally {number}"
+        pages[here].click("New tally")
+        pages[here].type("Name", latest)
+        pages[here].click("Start the clock")
+      }
+      :open_sample => {
+        latest = "Sample morning"
+        pages[here].click("Studies")
+        pages[here].click(css("[role=menuitemradio]", text: "Sample morning"))
+      }
+      :join => {
+        pages[here].press("3")
+        joined.get_or_insert(names[here], 0) += 1
+      }
+      :reload => pages[here].reload()
+      :replace_tab => {
+        pages[here].close()
+        pages[here] = open_tab("/")
+      }
+    }
+
+    if turn.deed is :start | :open_sample | :replace_tab { names[here] = latest }
+    for index, name in names {
+      expect pages[index].texts(css("h1")) == [name]
+      if name == "Sample morning" { continue }
+      expect pages[index].texts(css(".line-filing .count b")) == ["{joined.get(name) else 0}"]
+    }
+  }
+}
