@@ -11,8 +11,15 @@ import ./rules/tap { Act, Line, Second, Tap }
 pub const sample_id = "sample"
 
 live saved = storage.records<Study>("studies", on.outside_change: @undone.clear())
-live last_opened = storage.slot<Text>("open-study", sample_id, on.outside_change: @undone.clear())
 live sample_study = sample.morning()
+
+// Each tab has its own study open, so that another can't change where its taps go. A new tab starts
+// on the last that was opened in any.
+live last_opened = storage.slot<Text>("open-study", sample_id)
+live opened_here = storage.slot<Text>("open-here", sample_id, area: :tab, shows_notice: false)
+live chosen_id: Text = @opened_here.found else @last_opened.value
+
+task keep_first_study { @opened_here.set(@chosen_id) }
 
 var now = Clock.now()
 
@@ -22,11 +29,7 @@ var undone: List<Tap> = []
 pub live is_loading = @saved.is_loading
 pub live is_unavailable = @saved.is_unavailable
 
-pub live open_id: Text = if @saved.all.has(@last_opened.value) {
-  @last_opened.value
-} else {
-  sample_id
-}
+pub live open_id: Text = if @saved.all.has(@chosen_id) { @chosen_id } else { sample_id }
 
 pub live current: Study = @saved.all.get(@open_id) else @sample_study
 pub live is_running = @current.running_at(@now) is not none
@@ -67,6 +70,7 @@ task keep_time {
 pub fn open(id: Str) {
   @now = Clock.now()
   @undone.clear()
+  @opened_here.set(id)
   @last_opened.set(id)
 }
 
@@ -82,7 +86,7 @@ pub fn add(take fresh: Study) {
 
 pub fn delete(id: Str) {
   @saved.remove(id)
-  if id == @last_opened.value { open(sample_id) }
+  if id == @chosen_id { open(sample_id) }
 }
 
 // The buttons only offer what's possible, but another tab may have tapped first.

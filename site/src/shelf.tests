@@ -1,4 +1,5 @@
 import json
+import random
 import test_tabs { BrowserTab, css, open_tab, wait }
 import ./observer { look_away, start_tally }
 import ./rules/replay
@@ -79,18 +80,16 @@ test "a tap goes to this tab's tally, though another tab has started one" {
 }
 
 type Deed = start | open_sample | join | reload | replace_tab
-data Turn { is_second_tab: Bool, deed: Deed }
-type Turns = List<Turn> where it.size <= 6
 
-test "each tab keeps the study that it opened, and a new one gets the last that was opened" (
-  turns: Turns,
-) {
+// This takes no parameters, since the simulated tabs would then all draw the same ids for studies.
+test "each tab keeps the study that it opened, and a new one gets the last that was opened" {
   set_time_limit(180s)
+  var rng = random.new(each(0..3))
   var pages = [start_tally(), open_tab("/")], names: List<Text> = ["Tuesday", "Tuesday"]
   var latest = "Tuesday", joined = Map<Text, Int>()
-  for number, turn in turns {
-    here = if turn.is_second_tab { 1 } else { 0 }
-    match turn.deed {
+  for number in 0..25 {
+    (here, deed) = (rng.below(2), Deed.all[rng.below(Deed.all.size)])
+    match deed {
       :start => {
         latest = "Tally {number}"
         pages[here].click("New tally")
@@ -113,7 +112,7 @@ test "each tab keeps the study that it opened, and a new one gets the last that 
       }
     }
 
-    if turn.deed is :start | :open_sample | :replace_tab { names[here] = latest }
+    if deed is :start | :open_sample | :replace_tab { names[here] = latest }
     for index, name in names {
       expect pages[index].texts(css("h1")) == [name]
       if name == "Sample morning" { continue }
