@@ -120,3 +120,12 @@ test "the keys work on the tally, but not while typing or on another screen" {
   tab.click("Tally")
   expect tab.texts(css(".count")) == ["1 waiting", "0 waiting", "2 waiting"]
 }
+
+test "two tabs that remove the same double tap don't remove the real one too" {
+  tab = start_tally()
+  for _ in 0..2 { tab.click("Filing: someone joins") }
+  tabs = [tab, open_tab("/")]
+  for asker in tabs { asker.click("Remove tap 5") }
+  for asker in tabs { asker.click("Remove") }
+  expect tab.count(css(".person")) == 1
+}
