@@ -129,3 +129,23 @@ test "two tabs that remove the same double tap don't remove the real one too" {
   for asker in tabs { asker.click("Remove") }
   expect tab.count(css(".person")) == 1
 }
+
+test "a yes removes nothing if the tally has changed since the question, and the page says so" {
+  clicks: List<Text> = each(
+    ["Filing: number 1 in line gave up"],
+    ["Filing: someone joins"],
+    ["Undo"],
+    ["Remove tap 6", "Remove"],
+  )
+
+  tab = start_tally()
+  for _ in 0..4 { tab.click("Filing: someone joins") }
+  tab.click("Filing window 1: next person reaches it")
+  other = open_tab("/")
+  tab.click("Remove tap {each(5, 8, 9)}")
+  for label in clicks { other.click(label) }
+  changed = other.texts(css("tbody tr"))
+  tab.click("Remove")
+  expect other.texts(css("tbody tr")) == changed
+  expect tab.is_visible("The tally changed while you were deciding, so nothing was removed.")
+}
