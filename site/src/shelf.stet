@@ -118,10 +118,16 @@ pub fn redo() {
   }
 }
 
-// This names the tap as well as its place, since the tally may have changed while a question was
-// up.
-pub fn remove(index: Int, expected: Tap) {
-  if @current.taps.get(index) != expected { return }
+// `as_asked` has the taps that the observer was asked about, which another tab may have changed.
+pub fn remove(index: Int, as_asked: [Tap]) {
+  if @current.taps != as_asked {
+    toasts.show(
+      "The tally changed while you were deciding, so nothing was removed.",
+      kind: :warning,
+    )
+    return
+  }
+
   @saved.change(@open_id, it => it.remove(index)) catch _ {
     toasts.show("That tap has to stay, because a later one depends on it.", kind: :warning)
     return

@@ -5,7 +5,6 @@ import extra/data_table { DataTable }
 import widgets/dialog
 import ../rules/removal
 import ../rules/study { Study }
-import ../rules/tap { Tap }
 import ../shelf
 import ../wording
 
@@ -31,10 +30,10 @@ fn entries_of(kept: Study) -> List<Entry> {
 action ask_to_remove(entry: Entry) {
   skip if running
 
-  made: Tap = copy shelf.current.taps[entry.number - 1]
+  taps = copy shelf.current.taps
   var detail =
     "{entry.time}, {entry.line}: {entry.what}. Everything after it will be worked out again."
-  if removal.loses_track(shelf.current.taps, entry.number - 1) {
+  if removal.loses_track(taps, entry.number - 1) {
     detail += " Someone who was seen to give up would no longer be in line by then, so that walkout will become unidentified."
   }
 
@@ -44,7 +43,7 @@ action ask_to_remove(entry: Entry) {
     accept: "Remove",
     is_destructive: true,
   ) {
-    shelf.remove(entry.number - 1, made)
+    shelf.remove(entry.number - 1, taps)
   }
 }
 
