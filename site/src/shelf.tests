@@ -120,3 +120,11 @@ test "each tab keeps the study that it opened, and a new one gets the last that 
     }
   }
 }
+
+test "a saved study that can't be read doesn't just vanish" {
+  page = open_saved([])
+  page.store_file("studies/kept", `{"name":"Kept","sta`.bytes)
+  page.reload()
+  expect page.texts(css(".alert"))
+    == ["1 saved study can't be read. It's still in this browser, but isn't listed."]
+}
