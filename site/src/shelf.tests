@@ -128,3 +128,20 @@ test "a saved study that can't be read doesn't just vanish" {
   expect page.texts(css(".alert"))
     == ["1 saved study can't be read. It's still in this browser, but isn't listed."]
 }
+
+test "every saved study is either listed or reported, whatever has happened to it" {
+  text = json.encode(study.start("Kept", Clock.now(), 0, [1, 1, 1]))
+  var rng = random.new(each(0..3))
+  page = open_tab("/")
+  expect page.count(css(".alert")) == 0
+  for id in 0..40 {
+    var bytes: List<u8> = copy text.bytes
+    bytes[rng.below(bytes.size)] = '7'
+    page.store_file("studies/{id}", bytes)
+  }
+
+  page.click("Studies")
+  listed = page.count(css("[role=menuitemradio]")) - 1
+  expect listed > 0
+  expect page.texts(css(".alert")).map(alert => alert.cut(' ').0.to_int()) == [40 - listed]
+}
