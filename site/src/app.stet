@@ -47,6 +47,16 @@ view Page() {
         "This browser won't keep studies. Download yours before you close the page."
       </p>
     }
+    if shelf.unreadable_count > 0 {
+      <p class="alert warning" role="alert">
+        "{shelf.unreadable_count.with_noun("saved study", "saved studies")} can't be read. "
+        if shelf.unreadable_count == 1 {
+          "It's still in this browser, but isn't listed."
+        } else {
+          "They're still in this browser, but aren't listed."
+        }
+      </p>
+    }
     if shelf.is_loading {
       <p class="muted" aria-busy="true">"Opening your studies…"</p>
     } else if shelf.at_present is some(office) {

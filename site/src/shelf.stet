@@ -28,6 +28,7 @@ var undone: List<Tap> = []
 
 pub live is_loading = @saved.is_loading
 pub live is_unavailable = @saved.is_unavailable
+pub live unreadable_count = @saved.unreadable.size
 
 pub live open_id: Text = if @saved.all.has(@chosen_id) { @chosen_id } else { sample_id }
 
