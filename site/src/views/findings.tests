@@ -67,3 +67,13 @@ test "the pointer reads off all three lines at one time" {
   expect tab.texts(css(".reading span"))
     == ["2 arrived, 2 departed", "3 arrived, 1 departed", "1 arrived, 1 departed"]
 }
+
+test "the keyboard reads off all three lines too" {
+  set_time_limit(120s)
+  tab = tally_half_hour()
+  tab.click("Findings")
+  for _ in 0..3 { tab.press("tab") }
+  for key in ["home", "pageup", "pageup"] { tab.press(key) }
+  expect tab.texts(css(".reading strong"))
+    == ["09:06 · 0 waiting", "09:06 · 2 waiting", "09:06 · 0 waiting"]
+}
