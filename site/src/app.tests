@@ -40,6 +40,39 @@ test "nothing that anyone clicks or types makes the page panic" {
   tab.run_random_steps(100)
 }
 
+test "every chart can be read by keys from end to end, until the focus leaves it" {
+  set_time_limit(120s)
+  tab = open_tab("/")
+  var charts = 0
+  for screen in Screen.all {
+    tab.click(screen.label)
+
+    // Tab has to reach them all, in order.
+    for _ in 0..tab.count(css(".plot")) {
+      for _ in 0..15 {
+        tab.press("tab")
+        if tab.count(css(".plot :focus")) > 0 { break }
+      }
+
+      for (key, time) in [
+        ("end", "12:15"), ("right", "12:15"), ("pagedown", "11:51"), ("left", "11:50"),
+        ("home", "08:15"), ("left", "08:15"), ("pageup", "08:39"), ("right", "08:39"),
+        ("right", "08:40"),
+      ] {
+        tab.press(key)
+        expect tab.count(css(".reading, .caption"), showing: time) == 3
+      }
+
+      charts += 1
+    }
+
+    tab.focus("New tally")
+    expect tab.count(css(".cursor")) == 0
+  }
+
+  expect charts == 9
+}
+
 test "every screen fits a phone" {
   set_time_limit(120s)
   tab = open_tab("/")
