@@ -17,6 +17,9 @@ pub view Findings(office: Office, start_of_day: Int) {
         <h2>"Arrivals against departures"</h2>
         <p>
           "The height of the gap is the length of the line, and its area is the time spent waiting."
+          <span class="wide-only">
+            " To read a chart, point at it, or Tab to it and use ← and →."
+          </span>
         </p>
       </hgroup>
       <ul class="legend">

@@ -3,13 +3,17 @@
 import ../curves
 import ../wording
 
+// An arrow key moves the cursor by a step, which is about as fine as a pointer can.
+const steps_across = 300
+const steps_in_a_page = 30
+
 // `seconds` and `top` are the far ends of the two axes.
 pub data Scale { seconds: Int, top: Int }
 
 pub fn Scale.across(self, at: Int) -> F64 { F64(at) * 100.0 / F64(max(@seconds, 1)) }
 pub fn Scale.up(self, count: Int) -> F64 { F64(count) * 100.0 / F64(@top) }
 
-// `marks` are drawn as crosses. The pointer sets `cursor` to the time that it's over.
+// `marks` are drawn as crosses. The pointer and the keys set `cursor` to a time.
 pub view Plot(
   scale: Scale,
   label: Str,
@@ -23,6 +27,23 @@ pub view Plot(
     @cursor = (share * F64(scale.seconds)).to_int_clamped(0, scale.seconds)
   }
 
+  fn press(key: KeyEvent) {
+    if key.alt or key.ctrl or key.meta { return }
+    (at, step) = (@cursor else 0, scale.seconds.ceil_div(steps_across))
+    next = match key.key {
+      "ArrowLeft" => at - step
+      "ArrowRight" => at + step
+      "PageDown" => at - steps_in_a_page * step
+      "PageUp" => at + steps_in_a_page * step
+      "Home" => 0
+      "End" => scale.seconds
+      else => return
+    }
+
+    @cursor = next.clamp(0, scale.seconds)
+    key.prevent_default()
+  }
+
   <div class="plot" ...>
     for level in levels {
       <span class="level" aria-hidden="true" style.bottom="{scale.up(level)}%">
@@ -34,6 +55,9 @@ pub view Plot(
       preserveAspectRatio="none"
       role="img"
       aria-label={label}
+      tabindex="0"
+      on.keydown={press(event)}
+      on.blur={@cursor = none}
       on.pointermove={point_at(event.x / event.width)}
       on.pointerleave={@cursor = none}
     >
