@@ -1,7 +1,9 @@
 // Steps that several page tests share.
-import test_tabs { BrowserTab, open_tab, wait }
+import json
+import test_tabs { BrowserTab, css, open_tab, wait }
 import ./rules/scenes
-import ./rules/tap { Tap }
+import ./rules/study { Study }
+import ./rules/tap { Second, Tap }
 
 // Starts a tally with two windows at reception, and one at each of the other lines.
 pub fn start_tally(name: Str = "Tuesday") -> BrowserTab {
@@ -24,6 +26,15 @@ pub fn tally_half_hour(place: Int? = 0) -> BrowserTab {
   }
 
   look_away(tab, 30m - 1s * now)
+  tab
+}
+
+// Opens a finished study from a file.
+pub fn open_study(take taps: List<Tap>, ended: Second) -> BrowserTab {
+  kept = Study { name: "Kept", started: Clock.now(), utc_offset_minutes: 0, taps, ended }
+  tab = open_tab("/")
+  tab.add_file("kept.json", "application/json", json.encode(kept).bytes)
+  tab.type(css("input[type=file]"), "kept.json")
   tab
 }
 

@@ -1,5 +1,6 @@
 import test_tabs { BrowserTab, css, wait }
-import ../observer { look_away, start_tally, tally_half_hour }
+import ../observer { look_away, open_study, start_tally, tally_half_hour }
+import ../rules/scenes { tap_at }
 
 with test_tabs
 
@@ -53,6 +54,39 @@ test "a move is measured against the replay, and the record is shown beside that
     "3", "3 with nobody moved",
     "1", "0 with nobody moved",
     "1", "2 with nobody moved",
+  ]
+}
+
+// With nobody moved, the replay uses reception's spare window, so the cashier is free in time for
+// the visitor who gave up. The last visitor is then left at a closed window for almost three hours.
+test "a saving that comes from the replay's own error isn't called likely" {
+  taps = [
+    tap_at(0, :reception, :open(0)),
+    tap_at(0, :reception, :open(1)),
+    tap_at(0, :cashier, :open(0)),
+    tap_at(0, :reception, :join),
+    tap_at(0, :reception, :join),
+    tap_at(0, :reception, :reach(0)),
+    tap_at(2, :reception, :leave(0, none)),
+    tap_at(2, :reception, :reach(0)),
+    tap_at(4, :reception, :leave(0, :cashier)),
+    tap_at(4, :cashier, :reach(0)),
+    tap_at(5, :cashier, :join),
+    tap_at(6, :cashier, :join),
+    tap_at(8, :cashier, :give_up(0)),
+    tap_at(9, :cashier, :leave(0, none)),
+    tap_at(9, :cashier, :reach(0)),
+    tap_at(10, :cashier, :leave(0, none)),
+    tap_at(10, :cashier, :close(0)),
+  ]
+
+  tab = open_study(taps, 3 * 3600)
+  tab.click("Move a clerk")
+  expect tab.texts(css(".fit b")) == ["2 h 56 min", "8 min"]
+  expect tab.texts(css(".verdict"))
+    == ["Moving a clerk from Reception to Cashier might save 2 h 52 min of waiting, or 98%."]
+  expect tab.texts(css(".alert")) == [
+    "Don't rely on this. Even with nobody moved, the replay has 2 h 56 min of waiting where 8 min was recorded, so the difference may come from the replay itself.",
   ]
 }
 
