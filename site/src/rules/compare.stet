@@ -27,6 +27,24 @@ pub fn try_moves(script: Script, shifts: [Shift], period: Period) -> List<Trial>
     .sorted_by(trial => (trial.move.from is none, -trial.saved))
 }
 
+// Whether the record bears out a move's difference, given the total waiting that was recorded, and
+// that of the replays without and with the move.
+pub fn is_likely(recorded: Int, before: Int, after: Int) -> Bool {
+  require recorded >= 0 and after >= 0
+
+  // No move is likely to save more waiting than there was.
+  claim if result { before - after <= recorded }
+
+  // A move that likely helps beats the real day too, and one that likely hurts is worse than it.
+  claim if result and after < before { after < recorded }
+  claim if result and after > before { after > recorded }
+
+  // A replay that matches the record is believed.
+  claim if before == recorded { result }
+
+  true
+}
+
 // What the move saves on another day like this one. Each seed gives a different day.
 pub fn saved_on_other_day(
   script: Script,

@@ -61,7 +61,7 @@ view Comparison(office: Office, day: Script, start_of_day: Int) {
     />
     if @move is some(move) and @after is some(after) {
       <div class="stack">
-        <Verdict move={move} before={@before} after={after}/>
+        <Verdict move={move} recorded={office.total_wait()} before={@before} after={after}/>
         <OtherDays day={day} shifts={@shifts} move={move} period={@period}/>
         <LineChanges before={@before} after={after} start_of_day={start_of_day}/>
       </div>
@@ -75,9 +75,10 @@ view Comparison(office: Office, day: Script, start_of_day: Int) {
   <Assumptions recorded={office.total_wait()} replayed={@before.total_wait()}/>
 }
 
-view Verdict(move: Move, before: Office, after: Office) {
+view Verdict(move: Move, recorded: Int, before: Office, after: Office) {
   saved = before.total_wait() - after.total_wait()
   amount = "{duration(saved.abs())} of waiting"
+  is_likely = compare.is_likely(recorded, before.total_wait(), after.total_wait())
 
   <h2 class="verdict" aria-live="polite">
     if move.from is some(from) {
@@ -85,13 +86,14 @@ view Verdict(move: Move, before: Office, after: Office) {
     } else {
       "One more clerk at {move.to.label}"
     }
+    if is_likely { " would likely" } else { " might" }
     if saved > 0 {
-      " would likely save "
+      " save "
       <span class="success">"{amount}, or {wording.percent(saved, before.total_wait())}."</span>
     } else if saved < 0 {
-      " would likely add " <span class="loss">"{amount}."</span>
+      " add " <span class="loss">"{amount}."</span>
     } else {
-      " would likely leave total waiting as it is."
+      " leave total waiting as it is."
     }
   </h2>
   <dl class="stats changes">
