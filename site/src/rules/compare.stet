@@ -1,5 +1,5 @@
-// What difference a move makes. Both sides of a comparison are replays, so that whatever the replay
-// gets wrong about the real day isn't put down to the move.
+// What difference a move makes. Both sides of a comparison are replays, so that they make the same
+// assumptions.
 import ./office { Office }
 import ./replay
 import ./roster { Move, Period, Shift }
@@ -42,7 +42,9 @@ pub fn is_likely(recorded: Int, before: Int, after: Int) -> Bool {
   // A replay that matches the record is believed.
   claim if before == recorded { result }
 
-  true
+  // The gap between the replay and the record may account for half of the difference at most.
+  saved = before - after
+  saved == 0 or (saved <= recorded and 2 * (before - recorded).abs() <= saved.abs())
 }
 
 // What the move saves on another day like this one. Each seed gives a different day.

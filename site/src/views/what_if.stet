@@ -96,6 +96,11 @@ view Verdict(move: Move, recorded: Int, before: Office, after: Office) {
       " leave total waiting as it is."
     }
   </h2>
+  if not is_likely {
+    <p class="alert warning">
+      "Don't rely on this. Even with nobody moved, the replay has {duration(before.total_wait())} of waiting where {duration(recorded)} was recorded, so the difference may come from the replay itself."
+    </p>
+  }
   <dl class="stats changes">
     <Change
       label="Total waiting"
@@ -163,7 +168,7 @@ view Assumptions(recorded: Int, replayed: Int) {
       <b>{duration(replayed)}</b>
       " of waiting, against the "
       <b>{duration(recorded)}</b>
-      " that was recorded. A move is measured against that replay, so any gap isn't credited to it."
+      " that was recorded. A move is measured against that replay, so the wider the gap, the less its result says about the real day."
     </p>
     <ul>
       <li>
@@ -171,6 +176,9 @@ view Assumptions(recorded: Int, replayed: Int) {
       </li>
       <li>
         "A moved clerk is as quick as the others, finishes with their visitor first, and goes back whenever their own line would have nobody. A line that had nobody always opens on time, so a clerk who is due to leave by then calls only those they can finish with first."
+      </li>
+      <li>
+        "Windows close when they did in the study, and anyone who's left in line goes on waiting."
       </li>
       <li>
         "Someone who gave up does so again after waiting as long. If they reach a window first, they take its median time and go home. Nobody else gives up, and whoever was still there at the end goes home after that line."
