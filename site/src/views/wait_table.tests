@@ -23,7 +23,11 @@ test "every wait is listed, and those that an unidentified walkout touched are e
   sheet = tab.downloads()[0]
   expect sheet.name == "Tuesday waits.csv"
   lines = sheet.text().replace("\"", "").lines().map(line => Text(line))
-  expect lines.size == 11 and lines[6] == "1,Cashier,09:06:00,120,Estimate,,Sent on,Gave up"
+  expect lines.size == 11 and lines[6] == "1,Cashier,09:06:00,120,Estimate,,Sent on,Gave up,Exact"
+
+  // This wait is exact, but it was really visitor 1's, on a repeat trip.
+  expect lines[0].ends_with(",Visitor and trip are")
+  expect lines[8] == "3,Filing,09:14:00,120,Exact,420,Sent on,Served,Estimate"
 }
 
 test "there's nothing to download before anyone has come" {

@@ -90,6 +90,13 @@ test "a saving that comes from the replay's own error isn't called likely" {
   ]
 }
 
+test "a replay says when it rests on a guess of who left" {
+  place = each(some(0), none)
+  tab = open_study(scenes.half_hour(place: place), 30 * 60)
+  tab.click("Move a clerk")
+  expect tab.screen().contains("Someone unidentified left a line") == (place is none)
+}
+
 test "a move that makes things worse says so" {
   tab = start_tally()
   for window in 1..=2 {
