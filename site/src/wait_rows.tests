@@ -1,11 +1,15 @@
-import ./rules/scenes { restless_office }
+import ./rules/scenes { one_possible_truth, restless_office }
+
+fn csv_cells(office: Office) -> List<List<Text>> {
+  sheet = to_csv(of(office, 0)).replace("\"", "")
+  sheet.lines()[1..].map(text => text.split(',').list().map(cell => Text(cell)))
+}
 
 test "the CSV has each wait once, in order, and adds up to each line's total" (seed: u32) {
   office = restless_office(Int(seed), 6)
   rows = of(office, 0)
   expect Set.of(rows.map(row => row.id)).size == rows.size
-  sheet = to_csv(rows).replace("\"", "")
-  cells = sheet.lines()[1..].map(text => text.split(',').list())
+  cells = csv_cells(office)
   expect cells.map(row => row[2]) == cells.map(row => row[2]).sorted()
   for line in Line.all {
     (queue, here) = (office.queue(line), cells.filter(row => row[1] == line.label))
@@ -14,5 +18,17 @@ test "the CSV has each wait once, in order, and adds up to each line's total" (s
     expect ["Served", "Gave up", "Still at the window", "Still waiting"].map(
       outcome => here.count(row => row[7] == outcome)
     ) == [queue.served.size, queue.walkouts.size, queue.busy(), queue.waiting.size]
+  }
+}
+
+test "whatever the CSV doesn't call an estimate is right, whoever it was that left" (seed: u32) {
+  office = restless_office(Int(seed), 2)
+  truth = csv_cells(one_possible_truth(office, Int(seed)))
+  expect not truth.any(row => row.has(estimate))
+  for row in csv_cells(office) {
+    expect row.has(estimate) or truth.has(row)
+
+    // A visitor and their trip can be certain even if their wait isn't.
+    expect row.last() == estimate or truth.any(real => real[..3] == row[..3] and real[6] == row[6])
   }
 }

@@ -1,5 +1,4 @@
-import random
-import ./scenes { half_hour, half_hour_office, random_office, tap_at }
+import ./scenes { half_hour, half_hour_office, one_possible_truth, random_office, tap_at }
 
 fn counts(queue: Queue) -> (Int, Int, Int, Int) {
   (queue.arrivals, queue.served.size, queue.walkouts.size, queue.still_there())
@@ -70,20 +69,6 @@ test "total waiting matches a count of the queue at every second" {
   for line in Line.all {
     expect office.queue(line).total_wait() == slow_total_wait(office.taps, line, office.now)
   }
-}
-
-// The same taps, but someone is picked at random for each walkout who wasn't seen.
-fn one_possible_truth(office: Office, seed: Int) -> Office {
-  var rng = random.new(seed), truth = Office()
-  for tap in office.taps {
-    length = truth.queue(tap.line).waiting.size
-    truth.record(
-      if tap.act is :give_up(none) { Tap { ..tap, act: :give_up(rng.below(length)) } } else { tap }
-    )
-  }
-
-  truth.pass_until(office.now)
-  truth
 }
 
 test "a wait that isn't called an estimate is right, whoever it was that left" {

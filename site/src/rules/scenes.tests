@@ -115,3 +115,17 @@ pub fn restless_office(seed: Int, windows: Int) -> Office {
 
   office
 }
+
+// The same taps, but someone is picked at random for each walkout who wasn't seen.
+pub fn one_possible_truth(office: Office, seed: Int) -> Office {
+  var rng = random.new(seed), truth = Office()
+  for tap in office.taps {
+    length = truth.queue(tap.line).waiting.size
+    truth.record(
+      if tap.act is :give_up(none) { Tap { ..tap, act: :give_up(rng.below(length)) } } else { tap }
+    )
+  }
+
+  truth.pass_until(office.now)
+  truth
+}
