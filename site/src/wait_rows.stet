@@ -3,7 +3,7 @@ import csv
 import fields
 import ./rules/office { Office }
 import ./rules/queue { Queue, Stay }
-import ./rules/tap { Line }
+import ./rules/tap { Line, Second }
 import ./rules/trips
 import ./wording
 
@@ -17,6 +17,8 @@ pub data WaitRow {
   service: Int?,
   trip: Text,
   outcome: Text,
+  // Whether `visitor` and `trip` are certain, which they may not be even if the wait is.
+  trip_certainty: Text,
 }
 
 pub WaitRow is fields.Fields
@@ -57,7 +59,8 @@ pub fn of(office: Office, start_of_day: Int) -> List<WaitRow> {
     in_order.map(((stay, _)) => (stay.visitor, stay.waited, stay.is_estimate)),
     facts,
   )
-  rows = in_order.map(((stay, outcome)) => row_for(stay, outcome, start_of_day))
+  first_unseen = office.taps.first_where(tap => tap.act is :give_up(none))?.at
+  rows = in_order.map(((stay, outcome)) => row_for(stay, outcome, start_of_day, first_unseen))
   prove rows.map(row => (row.visitor, row.waited, row.certainty == estimate))
     == in_order.map(((stay, _)) => (stay.visitor, stay.waited, stay.is_estimate))
   prove every line: Line {
@@ -84,28 +87,36 @@ table Outcome | label: Str            | has_reached_window: Bool {
   waiting     | "Still waiting"       | false
 }
 
-fn row_for(stay: Stay, outcome: Outcome, start_of_day: Int) -> WaitRow {
+// `first_unseen` is when someone unidentified first left any line.
+fn row_for(stay: Stay, outcome: Outcome, start_of_day: Int, first_unseen: Second?) -> WaitRow {
   claim result.visitor == stay.visitor and result.line == stay.line.label
   claim result.waited == stay.waited and (result.certainty == estimate) == stay.is_estimate
 
+  // From then on, whoever is sent on may really be someone else.
+  is_guess = not stay.earlier.is_empty() and first_unseen is some(at) and at <= stay.joined
   WaitRow {
     id: "{stay.visitor}-{stay.earlier.size}",
     visitor: stay.visitor,
     line: stay.line.label,
     joined: wording.exact_clock(start_of_day + stay.joined),
     waited: stay.waited,
-    certainty: if stay.is_estimate { estimate } else { "Exact" },
+    certainty: certainty(stay.is_estimate),
     service: if outcome.has_reached_window { stay.service } else { none },
     trip: trips.trip_of(stay).label,
     outcome: outcome.label,
+    trip_certainty: certainty(is_guess),
   }
+}
+
+fn certainty(is_estimate: Bool) -> Text {
+  if is_estimate { estimate } else { "Exact" }
 }
 
 pub fn to_csv(rows: [WaitRow]) -> Text {
   var sheet = csv.Writer.for_people(',')
   sheet.write_row([
     "Visitor", "Line", "Joined", "Seconds waited", "Wait is", "Seconds at window", "Trip",
-    "Outcome",
+    "Outcome", "Visitor and trip are",
   ])
   for row in rows {
     service = row.service.map(seconds => "{seconds}") else ""
@@ -118,6 +129,7 @@ pub fn to_csv(rows: [WaitRow]) -> Text {
       service,
       row.trip,
       row.outcome,
+      row.trip_certainty,
     ])
   }
 

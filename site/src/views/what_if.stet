@@ -62,6 +62,11 @@ view Comparison(office: Office, day: Script, start_of_day: Int) {
     if @move is some(move) and @after is some(after) {
       <div class="stack">
         <Verdict move={move} recorded={office.total_wait()} before={@before} after={after}/>
+        if office.has_unseen_walkouts() {
+          <p class="estimate-note">
+            "Someone unidentified left a line, so both replays rest on a guess of who gave up and who went where."
+          </p>
+        }
         <OtherDays day={day} shifts={@shifts} move={move} period={@period}/>
         <LineChanges before={@before} after={after} start_of_day={start_of_day}/>
       </div>
