@@ -1,4 +1,5 @@
 import ./scenes { half_hour_office, random_office, tap_at }
+import ./tap { Act, Tap }
 
 test "waiting is split by why people were in the line" {
   office = half_hour_office()
@@ -49,4 +50,14 @@ test "every visitor is accounted for, and each of their stays starts as the last
       expect stays[index].joined == stays[index - 1].wait_ended() + stays[index - 1].service
     }
   }
+}
+
+test "two visitors who each took 7 seconds average 7" {
+  acts: List<(Int, Act)> = [
+    (0, :open(0)), (0, :join), (1, :reach(0)), (7, :leave(0, none)),
+    (10, :join), (12, :reach(0)), (17, :leave(0, none)),
+  ]
+
+  office = Office.of(acts.map(((at, act)) => Tap { at, line: :cashier, act }))
+  expect routes(office).map(route => route.seconds()) == [7]
 }
