@@ -61,3 +61,19 @@ test "two visitors who each took 7 seconds average 7" {
   office = Office.of(acts.map(((at, act)) => Tap { at, line: :cashier, act }))
   expect routes(office).map(route => route.seconds()) == [7]
 }
+
+test "a route's time is its visitors' average, from coming in to going home" (seed: u32) {
+  office = random_office(Int(seed))
+  served = Line.all.flat_map(line => office.queue(line).served)
+  for route in routes(office) {
+    var times = List<Int>()
+    for stays in journeys(office) {
+      last = stays[stays.size - 1]
+      if last.route() == route.stops.map(stop => stop.line) and served.has(last) {
+        times.push(last.wait_ended() + last.service - stays[0].joined)
+      }
+    }
+
+    expect route.seconds() == times.sum() / times.size
+  }
+}
