@@ -84,9 +84,9 @@ pub fn journeys(office: Office) -> List<List<Stay>> {
 
 // One stop on a route, with its visitors' average times.
 pub data Stop { line: Line, is_repeat: Bool, waited: Int, service: Int }
-pub data Route { visitors: Int, stops: List<Stop> }
 
-pub fn Route.seconds(self) -> Int { @stops.sum(stop => stop.waited + stop.service) }
+// `seconds` is the average for the whole route. The stops' rounded times may add up to less.
+pub data Route { visitors: Int, seconds: Int, stops: List<Stop> }
 
 // The routes of the visitors who finished and went home. The longest comes first.
 pub fn routes(office: Office) -> List<Route> {
@@ -96,7 +96,7 @@ pub fn routes(office: Office) -> List<Route> {
     .group_by(stays => stays.map(stay => stay.line))
     .values()
     .map(alike => average_route(alike))
-    .sorted_by(route => -route.seconds())
+    .sorted_by(route => -route.seconds)
 }
 
 fn average_route(alike: [List<Stay>]) -> Route {
@@ -110,5 +110,6 @@ fn average_route(alike: [List<Stay>]) -> Route {
     })
   }
 
-  Route { visitors: alike.size, stops }
+  total = alike.sum(stays => stays.sum(stay => stay.waited + stay.service))
+  Route { visitors: alike.size, seconds: total / alike.size, stops }
 }

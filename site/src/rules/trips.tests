@@ -18,7 +18,7 @@ test "transfers are listed with the costliest first" {
 
 test "routes leave out whoever gave up or is still there" {
   found = routes(half_hour_office())
-  expect found.map(route => (route.visitors, route.stops.size, route.seconds() / 60))
+  expect found.map(route => (route.visitors, route.stops.size, route.seconds / 60))
     == [(1, 4, 23), (1, 3, 15)]
   expect found[0].stops.map(stop => stop.is_repeat) == [false, false, false, true]
 }
@@ -37,7 +37,7 @@ test "visitors who took the same route are averaged, and the same line twice is 
     Stop { line: :cashier, is_repeat: true, waited: 120, service: 120 },
   ]
 
-  expect routes(office) == [Route { visitors: 2, stops }]
+  expect routes(office) == [Route { visitors: 2, seconds: 420, stops }]
   expect repeats(office) == Repeats { trips: 2, visitors: 2, seconds: 480 }
 }
 
@@ -59,7 +59,7 @@ test "two visitors who each took 7 seconds average 7" {
   ]
 
   office = Office.of(acts.map(((at, act)) => Tap { at, line: :cashier, act }))
-  expect routes(office).map(route => route.seconds()) == [7]
+  expect routes(office).map(route => route.seconds) == [7]
 }
 
 test "a route's time is its visitors' average, from coming in to going home" (seed: u32) {
@@ -74,6 +74,6 @@ test "a route's time is its visitors' average, from coming in to going home" (se
       }
     }
 
-    expect route.seconds() == times.sum() / times.size
+    expect route.seconds == times.sum() / times.size
   }
 }

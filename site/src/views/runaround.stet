@@ -68,7 +68,7 @@ view WaitingSplit(office: Office) {
 }
 
 view Routes(routes: [Route], is_estimate: Bool) {
-  longest = routes.map(route => route.seconds()).max() else 0
+  longest = routes.map(route => route.seconds).max() else 0
 
   <article class="card stack">
     <hgroup>
@@ -87,12 +87,12 @@ view Routes(routes: [Route], is_estimate: Bool) {
               }
               <small class="muted">" · {route.visitors.with_noun("visitor", "visitors")}"</small>
             </span>
-            <b>{marked(duration(route.seconds()), is_estimate)}</b>
+            <b>{marked(duration(route.seconds), is_estimate)}</b>
           </p>
           <div
             class="bar"
             aria-hidden="true"
-            style.width="{route.seconds() * 100 / max(longest, 1)}%"
+            style.width="{route.seconds * 100 / max(longest, 1)}%"
           >
             for place, stop in route.stops key place {
               <i
