@@ -14,6 +14,7 @@ import ./views/what_if { WhatIf }
 import ./wording
 
 claim before shelf.delete(_) { dialog.confirm returned true }
+claim before shelf.remove(_, _) { dialog.confirm returned true }
 
 table Screen | label: Str {
   tally      | "Tally"

@@ -117,10 +117,23 @@ pub spec fn Office.has_served(self, before: Office, tap: Tap) -> Bool {
   }
 }
 
+// Whether the tap could have happened, as the office stands.
+pub spec fn Office.allows(self, tap: Tap) -> Bool {
+  queue = @queue(tap.line)
+  match tap.act {
+    :join => true
+    :reach(window) => queue.waiting.size > 0 and queue.windows[window] is :free(_)
+    :leave(window, _) => queue.windows[window] is :serving(_)
+    :give_up(place) => 0 <= (place else 0) < queue.waiting.size
+    :open(window) => queue.windows[window] is :closed
+    :close(window) => queue.windows[window] is :free(_)
+  }
+}
+
 // The clock moves on to the tap's time, even if the tap is then refused.
 pub fn Office.record(edit self, tap: Tap) {
   claim @taps == if succeeds { old @taps + [tap] } else { old @taps }
-  claim if tap.act is :join and tap.at >= old @now { never fails }
+  claim succeeds == (tap.at >= old @now and (old self).allows(tap))
   claim if succeeds { @has_moved_on(old self, tap) and @has_served(old self, tap) }
 
   if tap.at < @now { fail Refusal.out_of_order }
@@ -131,7 +144,7 @@ pub fn Office.record(edit self, tap: Tap) {
 fn Office.apply(edit self, tap: Tap) {
   proved require tap.at == @now
   claim @taps == if succeeds { old @taps + [tap] } else { old @taps }
-  claim if tap.act is :join { never fails }
+  claim succeeds == (old self).allows(tap)
   claim if succeeds { @has_moved_on(old self, tap) }
   claim if succeeds { @has_served(old self, tap) }
 

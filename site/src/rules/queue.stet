@@ -343,6 +343,9 @@ pub fn Queue.give_up(edit self, place: Int?) {
 
 pub fn Queue.open(edit self, window: WindowIndex) {
   claim @busy() == old @busy()
+  claim succeeds == (old @windows[window] == :closed)
+  claim if fails { identical(self, old self) } else { @windows[window] == :free(@now) }
+  claim every other, was in old @windows { other == window or @windows[other] == was }
 
   if @windows[window] != :closed { fail Refusal.window_not_closed }
   @windows[window] = :free(@now)
@@ -351,6 +354,9 @@ pub fn Queue.open(edit self, window: WindowIndex) {
 // A window can't close on someone who is being served.
 pub fn Queue.close(edit self, window: WindowIndex) {
   claim @busy() == old @busy()
+  claim succeeds == (old @windows[window] is :free(_))
+  claim if fails { identical(self, old self) } else { @windows[window] == :closed }
+  claim every other, was in old @windows { other == window or @windows[other] == was }
 
   if @windows[window] is not :free(_) { fail Refusal.window_not_free }
   @windows[window] = :closed

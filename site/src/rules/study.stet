@@ -38,6 +38,11 @@ pub fn Study.last_tap_at(self) -> Second { @taps.last()?.at else 0 }
 // back past a tap.
 pub fn Study.running_at(self, now: Moment) -> Second? {
   claim if result is some(at) { @ended is none and at >= @last_tap_at() }
+  claim every elapsed in @last_tap_at()..=tap.seconds_in_a_day {
+    if @ended is none and elapsed * 1000 <= (now - @started).ms() < (elapsed + 1) * 1000 {
+      result is some(at) and at == elapsed
+    }
+  }
 
   if @ended is not none { return none }
   Second.of(max((now - @started).ms() / 1000, @last_tap_at()))
@@ -50,6 +55,9 @@ pub fn Study.length(self, now: Moment) -> Second {
 
 pub fn Study.add(edit self, line: Line, act: Act, now: Moment) {
   claim if fails { identical(self, old self) }
+  claim if succeeds {
+    (old self).running_at(now) is some(at) and @taps == old @taps + [Tap { at, line, act }]
+  }
 
   @append(Tap { at: @running_at(now) else fail HasEnded {}, line, act })
 }
@@ -65,6 +73,14 @@ pub fn Study.append(edit self, tap: Tap) {
 // Fails if a later tap depends on this one.
 pub fn Study.remove(edit self, index: Int) {
   claim if fails { identical(self, old self) } else { @taps.size == old @taps.size - 1 }
+  claim if succeeds {
+    every position, kept in @taps {
+      removal.is_retelling(
+        kept,
+        (old @taps)[if position < index { position } else { position + 1 }],
+      )
+    }
+  }
 
   @taps = removal.without(@taps, index)
 }
