@@ -145,3 +145,14 @@ test "every saved study is either listed or reported, whatever has happened to i
   expect listed > 0
   expect page.texts(css(".alert")).map(alert => alert.cut(' ').0.to_int()) == [40 - listed]
 }
+
+test "a tap that can't be saved is reported, and is still in the download" {
+  page = start_tally()
+  page.set_storage_full(true)
+  page.click("Filing: someone joins")
+  expect page.has_text(css("[role=alert]"), "couldn't be saved")
+  page.click("Studies")
+  page.click("Download this study")
+  expect json.decode<Study>(page.downloads()[0].text()).taps.last()
+    == Tap { at: 0, line: :filing, act: :join }
+}
