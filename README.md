@@ -6,14 +6,17 @@ Studies stay in the browser. It opens on a made-up morning, so there's something
 
 - **Tally.** Press *New tally*, then tap as people join a line, reach a window, and are sent on or
   go home. If someone gives up, tap that person, or *Gave up* if you didn't see who. Close a window
-  when its clerk leaves. A wrong tap can be undone, or removed from the log later.
+  when its clerk leaves. A wrong tap can be undone, or removed from the log unless a later one
+  depends on it.
 - **Findings** draws each line's arrivals against its departures, and reports waits, idle windows,
-  and the time lost to being sent between windows.
+  and the time lost to being sent between windows. To read a chart, point at it, or Tab to it and
+  use ←, →, Page Up, Page Down, Home and End.
 - **Waits** lists every individual wait, and downloads them as CSV.
 - **Move a clerk** replays the same arrivals under each possible move, tries the chosen one on
   twenty more days to show how much is luck, and plays both days side by side.
 
-A study can be downloaded from the *Studies* menu, and opened on another device.
+A study can be downloaded from the *Studies* menu, and opened on another device. Each tab keeps its
+own study open, and a new tab starts on the last that was opened.
 
 The page is written in Stet, whose pages are experimental. It has been tried only in Chromium.
 
@@ -22,17 +25,40 @@ The page is written in Stet, whose pages are experimental. It has been tried onl
     stet prove          # proves the claims
     stet release        # writes the site to site/dist
 
+## Questions for the owner
+
+The spec doesn't settle these.
+
+1. **Should there be a tap for someone who is served out of turn,** as at a priority window? There's
+   none, so their wait, and those of the people they pass, are wrong and still say *Exact*.
+2. **In a replay, should a clerk clear their line before closing?** Windows close when they did in
+   the study, so a visitor who is a minute late may wait for hours. That can decide which move ranks
+   first. Clearing the line would keep clerks past their time.
+3. **Should the waits of people who were there before the tally began be estimates?** They count
+   from when they're tapped in, and say *Exact*.
+4. **Should an old tap be editable?** A wrong "sent to" can't be removed once that window has been
+   used again. The only way to mend it is to undo everything since, while the tally is running.
+5. **What should happen if the device's clock changes during a tally?** Times follow that clock. If
+   it's set back, the tally stands at its last tap until the clock catches up, so waits come out too
+   short, with no warning. The page could count time itself while it's open.
+6. **May a line's only clerk be moved?** They aren't, so an office with one window to each line is
+   only offered an extra clerk.
+7. **Will two tabs ever tap into one tally at once?** If they tap within a few hundredths of a
+   second, one tap can be lost, with no warning. Preventing that means saving each tap separately.
+
 ## The rules, and what's proved
 
 The first three hold for every tally and every replay (site/src/rules/queue.stet and office.stet).
 
 1. **Arrivals at each line equal those served, those who left and those still there.** Proved, and
-   so is that each of those counts agrees with the taps.
+   so is that each of those counts agrees with the taps. It's also proved that the office refuses a
+   tap just if it can't have happened, and that a study adds a tap at the time on its clock.
 2. **Total waiting comes from the recorded queue lengths.** It's proved that a line's total grows by
    its length times the time that passes, that it follows from the taps' times alone, and that the
-   individual waits add up to exactly that total, even when some are estimates. So do the three
-   parts that the findings split it into, and the rows for *Waits*, of which each line has one for
-   each arrival. Which part a wait goes in, and writing the rows as CSV, are only tested.
+   individual waits add up to exactly that total, even when some are estimates. The three parts that
+   the findings split waiting into add up to the whole office's total. So do the rows for *Waits*,
+   of which each line has one for each arrival. That each line's rows add up to its own total, which
+   part a wait goes in, and writing the rows as CSV, are only tested.
 3. **Individual waits are labeled as estimates whenever an unidentified person left the line.** It's
    proved that the leaver and everyone else then in the line are labeled, and nobody else. That goes
    by the order of the taps, even within one second, and a label stays for good. It's also proved
@@ -53,11 +79,18 @@ The first three hold for every tally and every replay (site/src/rules/queue.stet
    on generated tallies: a line has a clerk in every second that it had one in the study, and no
    window opens for a clerk who wasn't at work then. Reading the clerks from the study, and which
    moves are possible, are only tested too. *Bring in one more* adds a clerk, and says so.
-6. **A study is deleted only after a yes.** It's proved, on Stet's experimental model of a page, that
-   `shelf.delete` is only called after one. No claim says that it's the only way to delete.
+6. **A study is deleted, or a tap removed from the log, only after a yes.** It's proved, on Stet's
+   experimental model of a page, that `shelf.delete` and `shelf.remove` are only called after one.
+   No claim says that the question was about that study or tap, or that there's no other way.
 7. **Removing a tap never pins a walkout on someone else.** It's proved that every other tap stays,
    with its time and its line, and that nothing changes but the place of a walkout who was seen.
-   That the new place holds the same person is only tested, against a plain model.
+   That the new place holds the same person, and which removals are refused, are only tested,
+   against a plain model.
+8. **A move's difference is called likely only if the record bears it out.** It's proved that a
+   likely saving is no more than the waiting that was recorded, that a likely difference points the
+   same way against the record, and that a replay which matches the record's total is believed. That
+   the page asks this of the right totals, and otherwise says "might" and warns, is only tested.
+   The list of moves and the twenty other days get no such check.
 
 A proof says nothing of a call that panics. Two things are checked on every replay, and would panic:
 that the script starts each visitor at the line they came in to, and that each tap of the replay
@@ -66,7 +99,7 @@ could have happened.
 Everything else is only tested: the other figures, who is followed to which line, the replay's
 results, saving, files, and all that the page draws, the ≈ signs included. The page tests tap in a
 half hour that's worked out by hand in site/src/rules/scenes.tests, and read back its figures and
-curves. Keeping the screen awake, and the notice for a browser that won't save, aren't tested.
+curves. Keeping the screen awake, and the notice for a browser that has no storage, aren't tested.
 
 ## What it assumes
 
@@ -75,13 +108,15 @@ curves. Keeping the screen awake, and the notice for a browser that won't save, 
   and routes don't, and they aren't labeled.
 - An unidentified walkout is taken to be the person in the middle of the line. People who join later
   are behind all the doubt, so their waits stay exact. Routes and repeat trips are marked as
-  estimates after any such walkout.
+  estimates after any such walkout, in the CSV's last column too, and a replay says that it rests on
+  that guess.
 - "Still there" includes whoever is at a window. Waiting ends on reaching the window or giving up,
   and the average wait counts every arrival, with unfinished waits as they stand.
 - A repeat trip is a return to a line that the visitor has been through. The time lost to it is the
   wait and the time at the window. Someone who leaves the building and comes back is a new visitor.
 - A replay stops when the study did, and is compared with a replay in which nobody moves. Its own
-  assumptions are listed under it on the page.
+  assumptions are listed under it on the page. A difference isn't called likely if the replay with
+  nobody moved misses the record by more than half of that difference.
 - In a replay, a clerk finishes with their visitor before they go, even if that keeps them past
   their time. But a line that had nobody always opens when it did in the study, since a clerk who is
   due to leave by then calls only those they can finish with. That holds with nobody moved too.
@@ -90,7 +125,9 @@ curves. Keeping the screen awake, and the notice for a browser that won't save, 
   walkout becomes unidentified, and the page says so before it's removed.
 - A line has up to six windows, and times are in whole seconds. A tally that's left running for over
   a day ends at its last tap. A file over 2 MB is refused, and a very busy day takes about 0.3 MB.
-- If two tabs tap in the same instant, one of the taps can be lost.
+  A made-up file near that limit, with 47,000 people in one line, takes 15 seconds to open.
+- A saved study that can't be read is left as it is, and the page says how many there are.
+- A tap isn't removed if another tab changes the tally while the question is up.
 
 ## The code
 
