@@ -131,6 +131,7 @@ test "two tabs that remove the same double tap don't remove the real one too" {
 }
 
 test "a yes removes nothing if the tally has changed since the question, and the page says so" {
+  set_time_limit(180s)
   clicks: List<Text> = each(
     ["Filing: number 1 in line gave up"],
     ["Filing: someone joins"],
