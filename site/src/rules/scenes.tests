@@ -58,6 +58,26 @@ pub fn half_hour_office(place: Int? = 0) -> Office {
   office
 }
 
+// Reception has two windows, the cashier one and filing none. A and B are served at reception side
+// by side, and sent to the cashier at minute 4. B reaches its window at minute 6, after A. With
+// one clerk at reception, B would only come to the cashier at minute 8.
+pub fn two_sent_to_cashier(then: [Tap]) -> List<Tap> {
+  [
+    tap_at(0, :reception, :open(0)),
+    tap_at(0, :reception, :open(1)),
+    tap_at(0, :cashier, :open(0)),
+    tap_at(0, :reception, :join),
+    tap_at(0, :reception, :reach(0)),
+    tap_at(0, :reception, :join),
+    tap_at(0, :reception, :reach(1)),
+    tap_at(4, :reception, :leave(0, :cashier)),
+    tap_at(4, :reception, :leave(1, :cashier)),
+    tap_at(4, :cashier, :reach(0)),
+    tap_at(6, :cashier, :leave(0, none)),
+    tap_at(6, :cashier, :reach(0)),
+  ] + then
+}
+
 // A long tally in which every kind of tap is made, and those that can't have happened are dropped.
 // In a plain one, nobody gives up, no window closes, and no two taps are in the same second.
 pub fn random_office(seed: Int, windows: Int = 2, is_plain: Bool = false) -> Office {

@@ -1,6 +1,7 @@
 import test_tabs { BrowserTab, css, wait }
 import ../observer { look_away, open_study, start_tally, tally_half_hour }
-import ../rules/scenes { tap_at }
+import ../rules/scenes { tap_at, two_sent_to_cashier }
+import ../rules/tap { Tap }
 
 with test_tabs
 
@@ -88,6 +89,26 @@ test "a saving that comes from the replay's own error isn't called likely" {
   expect tab.texts(css(".alert")) == [
     "Don't rely on this. Even with nobody moved, the replay has 2 h 56 min of waiting where 8 min was recorded, so the difference may come from the replay itself.",
   ]
+}
+
+// Opens an hour's study, and moves a clerk from reception to filing for all of it.
+fn moved_to_filing(taps: [Tap]) -> BrowserTab {
+  page = open_study(taps, 3600)
+  page.click("Move a clerk")
+  page.click(css(".move span", text: "Reception → Filing"))
+  page
+}
+
+test "nobody is held back for a line that the move has given a clerk" {
+  tab = moved_to_filing(two_sent_to_cashier([
+    tap_at(9, :cashier, :leave(0, none)),
+    tap_at(10, :cashier, :close(0)),
+    tap_at(10, :filing, :open(0)),
+  ]))
+
+  expect tab.texts(css(".verdict"))
+    == ["Moving a clerk from Reception to Filing would likely add 2 min of waiting."]
+  expect tab.texts(css(".line-cashier .caption")) == ["Cashier 2 min → 0 s of waiting"]
 }
 
 test "a replay says when it rests on a guess of who left" {
