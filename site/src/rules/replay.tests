@@ -297,11 +297,56 @@ test "each visitor in a replay is called after just their own pause" (experiment
   }
 }
 
-test "nobody in a replay waits beside a free window, unless its clerk is due to leave" (
+// Whether a line would be without a clerk when it had one in the study, if a clerk at `caller` took
+// a visitor from `from` until `done`, and nobody else were called. It goes a second at a time.
+fn would_leave_a_line_bare(
+  recorded: [[Int; 3]],
+  wanted: [[Int; 3]],
+  replaying: Office,
+  script: Script,
+  caller: Line,
+  from: Int,
+  done: Int,
+) -> Bool {
+  var clerks = Line.all.map(line => replaying.queue(line).clerks())
+  var busy_until = Line.all.map(
+    line => replaying.queue(line)
+      .at_windows()
+      .map(stay => stay.joined + stay.waited + script.errand(stay).service)
+  )
+  busy_until[Int(caller)].push(done)
+  for second in from..recorded.size {
+    for line in 0..3 {
+      kept = max(wanted[second][line], busy_until[line].count(until => until > second))
+      while clerks[line] > kept { clerks[line] -= 1 }
+    }
+
+    for line in 0..3 {
+      if clerks[line] > 0 or recorded[second][line] == 0 { continue }
+      if clerks.sum() >= wanted[second].sum() { return true }
+      clerks[line] = 1
+    }
+
+    for line in 0..3 {
+      while clerks[line] < wanted[second][line] and clerks.sum() < wanted[second].sum() {
+        clerks[line] += 1
+      }
+    }
+  }
+
+  false
+}
+
+test "nobody in a replay waits beside a free window, unless another line needs its clerk" (
   experiment: Experiment,
 ) {
   Outcome { office, period, moved } = experiment.carry_out()
   recorded = slow_clerks(office)
+  wanted = List.filled_by(
+    office.now,
+    at => slow_wanted(recorded[at], experiment.move, period.from <= at < period.until),
+  )
+
   script = script_of(office)
   var replaying = Office(), next = 0
   for second in 0..office.now {
@@ -321,10 +366,14 @@ test "nobody in a replay waits beside a free window, unless its clerk is due to 
       // keeps no clerk but those who are busy now.
       done = min(due + script.errand(front).service, office.now)
       expect List.filled_by(max(done - second - 1, 0), later => second + 1 + later).any(at => {
-        wanted = slow_wanted(recorded[at], experiment.move, period.from <= at < period.until)
         Line.all.any(it => recorded[at - 1][Int(it)] == 0 and recorded[at][Int(it)] > 0)
-          and wanted[Int(line)] <= queue.busy()
+          and wanted[at][Int(line)] <= queue.busy()
       })
+
+      // And nobody else could be there instead.
+      if second == due {
+        expect would_leave_a_line_bare(recorded, wanted, replaying, script, line, second, done)
+      }
     }
   }
 }
