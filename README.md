@@ -118,8 +118,10 @@ curves. Keeping the screen awake, and the notice for a browser that has no stora
   assumptions are listed under it on the page. A difference isn't called likely if the replay with
   nobody moved misses the record by more than half of that difference.
 - In a replay, a clerk finishes with their visitor before they go, even if that keeps them past
-  their time. But a line that had nobody always opens when it did in the study, since a clerk who is
-  due to leave by then calls only those they can finish with. That holds with nobody moved too.
+  their time. But a line that had nobody always opens when it did in the study. So a clerk is held
+  back from a visitor just if taking them would leave such a line without anyone, counting only on
+  the calls that have been made so far. That line gets the first clerk who's left over, ahead of any
+  further window. All this holds with nobody moved too.
 - A walkout who was seen is the person who arrived by a certain tap, so that tap can't be removed
   while the walkout is there. If removing another tap means that they'd no longer be in line, the
   walkout becomes unidentified, and the page says so before it's removed.

@@ -27,7 +27,7 @@ fn very_busy_day() -> List<Tap> {
     until: 8 * 3600,
   }
 
-  replay.run(day, [Shift { from: 0, until: day.until, clerks: [4, 4, 5] }]).taps
+  replay.run(day, [Shift(0, day.until, [4, 4, 5])]).taps
 }
 
 test "a very busy day can be tapped, read and replayed" {

@@ -2,9 +2,9 @@
 // would the observer's, so a replay keeps the same rules and is measured in the same way.
 import ./office { Office }
 import ./queue { Queue, Stay }
-import ./roster { Clerks, Shift }
+import ./roster { Clerks, Shift, Tie }
 import ./script { Script }
-import ./tap { Act, Line, Second, Tap }
+import ./tap { Act, Line, Tap }
 
 pub fn run(script: Script, shifts: [Shift]) -> Office {
   require script.arrivals.all(tap => tap.act is :join)
@@ -98,7 +98,7 @@ fn next_step(office: Office, script: Script, shifts: [Shift]) -> Step? {
   for line in Line.all {
     invariant steps.all(step => is_scripted(office, script, step.at, step.line, step.act))
 
-    if next_call(line, office.queue(line), script, shifts) is some(step) { steps.push(step) }
+    if next_call(office, script, shifts, line) is some(step) { steps.push(step) }
     add_walkouts(edit steps, line, office.queue(line), script)
   }
 
@@ -119,32 +119,38 @@ fn add_departures(edit steps: List<Step>, line: Line, queue: Queue, script: Scri
 // When someone who is at a window will leave it.
 fn done_at(stay: Stay, script: Script) -> Int { stay.wait_ended() + script.errand(stay).service }
 
-// The window that has been free the longest takes the next person.
-fn next_call(line: Line, queue: Queue, script: Script, shifts: [Shift]) -> Step? {
+// The window that has been free the longest takes the next person, unless that would leave another
+// line without a clerk.
+fn next_call(office: Office, script: Script, shifts: [Shift], line: Line) -> Step? {
+  queue = office.queue(line)
   front = try queue.waiting.first()
   (since, window) = try queue.free_windows().min()
   errand = script.errand(front)
-  at = max(since, queue.front_since) + errand.pause
-  for opening in script.openings {
-    if at < opening < at + errand.service and is_booked_up(line, queue, script, shifts, opening) {
-      return none
-    }
+  at = max(max(since, queue.front_since) + errand.pause, office.now)
+  call = Tie { line, until: at + errand.service }
+
+  // A call that falls inside one shift keeps nobody from the next.
+  if shifts.any(shift => at <= shift.from <= call.until)
+      and not roster.covers_every_line(shifts, at, at_work(office), ties(office, script) + [call]) {
+    return none
   }
 
   Step { at, line, act: :reach(window) }
 }
 
-// Whether all of the clerks that a line keeps at `opening` will still be serving then. Any other
-// clerk who's there may be the one to open an empty line, and so mustn't be caught with a visitor.
-fn is_booked_up(
-  line: Line,
-  queue: Queue,
-  script: Script,
-  shifts: [Shift],
-  opening: Second,
-) -> Bool {
-  wanted = roster.clerks_at(shifts, opening) else return false
-  queue.at_windows().count(stay => done_at(stay, script) > opening) >= wanted[Int(line)]
+fn at_work(office: Office) -> Clerks {
+  [
+    office.queue(:reception).clerks(),
+    office.queue(:cashier).clerks(),
+    office.queue(:filing).clerks(),
+  ]
+}
+
+// The clerks who are with a visitor.
+fn ties(office: Office, script: Script) -> List<Tie> {
+  Line.all.flat_map(line => office.queue(line)
+    .at_windows()
+    .map(stay => Tie { line, until: done_at(stay, script) }))
 }
 
 fn add_walkouts(edit steps: List<Step>, line: Line, queue: Queue, script: Script) {
@@ -157,9 +163,7 @@ fn add_walkouts(edit steps: List<Step>, line: Line, queue: Queue, script: Script
 fn next_change_of_staff(office: Office, shifts: [Shift]) -> Step? {
   for shift in shifts {
     if shift.until <= office.now { continue }
-    if change_toward(office, shift.clerks, max(shift.from, office.now)) is some(step) {
-      return step
-    }
+    if change_toward(office, shift, max(shift.from, office.now)) is some(step) { return step }
   }
 
   none
@@ -167,26 +171,26 @@ fn next_change_of_staff(office: Office, shifts: [Shift]) -> Step? {
 
 // A clerk finishes with their visitor before they go, and no window opens until there's a clerk to
 // sit at it. So nobody is ever at two windows at once.
-fn change_toward(office: Office, wanted: Clerks, at: Int) -> Step? {
+fn change_toward(office: Office, shift: Shift, at: Int) -> Step? {
   // A window closes only where there's a clerk too many, so never the last that a line should have.
   claim if result is some(step) and step.act is not :open(_) {
-    step.act is :close(_) and office.queue(step.line).clerks() > wanted[Int(step.line)]
+    step.act is :close(_) and office.queue(step.line).clerks() > shift.clerks[Int(step.line)]
   }
 
   // A window opens only where there's one too few, and only if a clerk is left over to sit at it.
   claim if result is some(step) and step.act is :open(_) {
-    office.queue(step.line).clerks() < wanted[Int(step.line)]
-      and Line.all.sum(line => office.queue(line).clerks()) < wanted.sum()
+    office.queue(step.line).clerks() < shift.clerks[Int(step.line)]
+      and Line.all.sum(line => office.queue(line).clerks()) < shift.clerks.sum()
   }
 
   for line in Line.all {
     queue = office.queue(line)
-    if queue.clerks() > wanted[Int(line)] and queue.free_windows().max() is some((_, window)) {
+    if queue.clerks() > shift.clerks[Int(line)]
+        and queue.free_windows().max() is some((_, window)) {
       return Step { at, line, act: :close(window) }
     }
   }
 
-  if Line.all.sum(line => office.queue(line).clerks()) >= wanted.sum() { return none }
-  line = try Line.all.first_where(it => office.queue(it).clerks() < wanted[Int(it)])
+  line = try shift.next_to_open(at_work(office))
   Step { at, line, act: :open(try office.queue(line).windows.find(:closed)) }
 }

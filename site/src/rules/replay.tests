@@ -118,13 +118,64 @@ test "a clerk doesn't count on a colleague who'd be done even a second too late"
   errands =
     [seconds, 600].map(service => List.filled(1, Errand { line: :filing, pause: 0, service }))
   arrivals = List.filled(2, tap_at(0, :filing, :join))
-  again = run(Script { arrivals, errands, until: 1200, openings: [360] }, [
-    Shift { from: 0, until: 360, clerks: [0, 0, 2] },
-    Shift { from: 360, until: 1200, clerks: [0, 1, 1] },
+  again = run(Script { arrivals, errands, until: 1200 }, [
+    Shift(0, 360, [0, 0, 2]),
+    Shift(360, 1200, [0, 1, 1]),
   ])
 
   expect again.taps.has(tap_at(6, :cashier, :open(0)))
   expect again.total_wait() == second_wait
+}
+
+// Everyone comes at minute 0, to one line each, for that many minutes.
+fn all_at_once(visits: [(Line, Int)]) -> Script {
+  Script {
+    arrivals: visits.map(((line, _)) => tap_at(0, line, :join)),
+    errands: visits.map(((line, minutes)) => List.filled(1, Errand {
+      line,
+      pause: 0,
+      service: minutes * 60,
+    })),
+    until: 3600,
+  }
+}
+
+fn taps_of(office: Office, line: Line) -> List<(Int, Act)> {
+  office.taps
+    .filter(tap => tap.line == line and tap.act is not :join)
+    .map(tap => (tap.at / 60, tap.act))
+}
+
+test "a clerk is held back if the moved clerk couldn't get to the line in time" {
+  (minutes, cashier_wait) = each((10, 0), (11, 60))
+  shifts = roster.with_move(
+    [Shift(0, 600, [2, 1, 0]), Shift(600, 3600, [2, 0, 1])],
+    Move { from: :reception, to: :filing },
+    Period { from: 300, until: 3600 },
+  )
+
+  again = run(all_at_once([(:reception, minutes), (:reception, 20), (:cashier, 15)]), shifts)
+  expect taps_of(again, :filing)[0] == (10, :open(0))
+  expect minutes_waited(again) == [0, cashier_wait, 0]
+}
+
+test "a clerk who was held back calls their visitor once the other line no longer needs them" {
+  var script = all_at_once([(:reception, 30), (:filing, 10)])
+  script.arrivals[1] = tap_at(5, :filing, :join)
+  again =
+    run(script, [Shift(0, 480, [1, 0, 1]), Shift(480, 600, [0, 0, 0]), Shift(600, 3600, [0, 0, 1])])
+
+  // From minute 5, filing's own clerk is sure to be there at minute 10.
+  expect taps_of(again, :reception)[1] == (5, :reach(0))
+}
+
+test "of two clerks who are due at an empty line, only one is held back" {
+  again = run(all_at_once([(:cashier, 15), (:cashier, 15)]), [
+    Shift(0, 600, [0, 2, 0]),
+    Shift(600, 3600, [0, 0, 2]),
+  ])
+  expect again.finished() == 1
+  expect taps_of(again, :filing) == [(10, :open(0)), (15, :open(1))]
 }
 
 // The windows that are open at each line in each second, from the taps alone.
@@ -286,13 +337,25 @@ test "a replay's clerks are where the move puts them, unless one is finishing wi
   }
 }
 
-test "each visitor in a replay is called after just their own pause" (experiment: Experiment) {
+test "each visitor in a replay is called after just their own pause, unless they're held back" (
+  experiment: Experiment,
+) {
   Outcome { office, moved, .. } = experiment.carry_out()
+  clerks = slow_clerks(office)
   for line in Line.all {
     (recorded, again) = (office.queue(line), moved.queue(line))
     for stay in again.served + again.at_windows() {
       called = (recorded.served + recorded.at_windows()).first_where(it => it.id() == stay.id())
-      if called is some(before) { expect stay.pause == before.pause }
+      before = called else continue
+      if stay.pause == before.pause { continue }
+
+      // A tap let their clerk off opening another line. The next test asks if they were needed.
+      expect stay.pause > before.pause
+      expect moved.taps.count(tap => tap.at == stay.wait_ended()) > 1
+      due = stay.wait_ended() - (stay.pause - before.pause)
+      expect any at in due + 1..office.now {
+        any other in 0..3 { clerks[at - 1][other] == 0 and clerks[at][other] > 0 }
+      }
     }
   }
 }
@@ -362,16 +425,9 @@ test "nobody in a replay waits beside a free window, unless another line needs i
       due = max(free_since, queue.front_since) + script.errand(front).pause
       if second < due { continue }
 
-      // Some line that has nobody opens before this visitor could be done, and by then this line
-      // keeps no clerk but those who are busy now.
-      done = min(due + script.errand(front).service, office.now)
-      expect List.filled_by(max(done - second - 1, 0), later => second + 1 + later).any(at => {
-        Line.all.any(it => recorded[at - 1][Int(it)] == 0 and recorded[at][Int(it)] > 0)
-          and wanted[at][Int(line)] <= queue.busy()
-      })
-
-      // And nobody else could be there instead.
-      if second == due {
+      // Only a tap can change the answer.
+      if second == due or second == replaying.now {
+        done = second + script.errand(front).service
         expect would_leave_a_line_bare(recorded, wanted, replaying, script, line, second, done)
       }
     }

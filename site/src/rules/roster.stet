@@ -5,7 +5,19 @@ import ./tap { Line, Second, max_windows }
 // The number of open windows at each line, in the order of `Line.all`.
 pub type Clerks = [Int; 3]
 
-pub data Shift { from: Second, until: Second, clerks: Clerks }
+// Whether a line had a clerk in the study. A move doesn't change this.
+pub type Standing = open | closed
+
+pub data Shift { from: Second, until: Second, clerks: Clerks, in_study: [Standing; 3] }
+
+pub fn Shift.new(from: Second, until: Second, clerks: Clerks) -> Shift {
+  var in_study = [Standing.closed; 3]
+  for line in Line.all {
+    if clerks[Int(line)] > 0 { in_study[Int(line)] = :open }
+  }
+
+  Shift { from, until, clerks, in_study }
+}
 
 // `from` is none for an extra clerk, who comes from the back office.
 pub data Move { from: Line?, to: Line }
@@ -14,6 +26,12 @@ pub data Move { from: Line?, to: Line }
 pub data Period { from: Second, until: Second }
 
 pub fn recorded(office: Office) -> List<Shift> {
+  claim every shift in result {
+    every line: Line {
+      (shift.in_study[Int(line)] == :open) == (shift.clerks[Int(line)] > 0)
+    }
+  }
+
   var shifts = List<Shift>()
   for index, span in office.queue(:reception).spans {
     var clerks: Clerks = [0; 3]
@@ -25,36 +43,65 @@ pub fn recorded(office: Office) -> List<Shift> {
     if edit shifts.last() is some(last) and last.clerks == clerks {
       last.until = span.until
     } else {
-      shifts.push(Shift { from: span.from, until: span.until, clerks })
+      shifts.push(Shift(span.from, span.until, clerks))
     }
   }
 
   shifts
 }
 
-// The times at which a line that had no clerk got one.
-pub fn openings(shifts: [Shift]) -> List<Second> {
-  claim every index in 1..shifts.size {
-    every line: Line {
-      if shifts[index - 1].clerks[Int(line)] == 0 and shifts[index].clerks[Int(line)] > 0 {
-        result.has(shifts[index].from)
-      }
-    }
-  }
-
-  var found = List<Second>()
-  for index in 1..shifts.size {
-    (before, after) = (shifts[index - 1].clerks, shifts[index].clerks)
-    if Line.all.any(line => before[Int(line)] == 0 and after[Int(line)] > 0) {
-      found.push(shifts[index].from)
-    }
-  }
-
-  found
+// Whether a line that had a clerk in the study has none of `clerks`.
+fn Shift.lacks(self, clerks: Clerks, line: Line) -> Bool {
+  @in_study[Int(line)] == :open and clerks[Int(line)] == 0
 }
 
-pub fn clerks_at(shifts: [Shift], at: Second) -> Clerks? {
-  shifts.first_where(shift => shift.from <= at < shift.until)?.clerks
+// Where a window opens next, if `clerks` are at work and the shift has one left over.
+pub fn Shift.next_to_open(self, clerks: Clerks) -> Line? {
+  claim if result is some(line) {
+    clerks[Int(line)] < @clerks[Int(line)] and clerks.sum() < @clerks.sum()
+  }
+
+  // No further window opens ahead of a line that lacks a clerk.
+  claim every line: Line {
+    if @lacks(clerks, line) and @clerks[Int(line)] > 0 and clerks.sum() < @clerks.sum() {
+      result is some(first) and @lacks(clerks, first)
+    }
+  }
+
+  if clerks.sum() >= @clerks.sum() { return none }
+  short = Line.all.filter(line => clerks[Int(line)] < @clerks[Int(line)])
+  short.first_where(line => @lacks(clerks, line)) else short.first()
+}
+
+// A clerk who can't leave their line before `until`.
+pub data Tie { line: Line, until: Int }
+
+// Where `clerks` are by `at`, once all who are free have gone where the shift has them.
+fn Shift.settle(self, clerks: Clerks, ties: [Tie], at: Int) -> Clerks {
+  var settled = clerks
+  for line in Line.all {
+    tied = ties.count(tie => tie.line == line and tie.until > at)
+    settled[Int(line)] = min(clerks[Int(line)], max(@clerks[Int(line)], tied))
+  }
+
+  while @next_to_open(settled) is some(line) { settled[Int(line)] += 1 }
+  settled
+}
+
+// Whether every line would have a clerk whenever it had one in the study, if `clerks` are at work
+// at `from` and nobody is called after that.
+pub fn covers_every_line(shifts: [Shift], from: Int, clerks: Clerks, ties: [Tie]) -> Bool {
+  var at_work = clerks
+  for shift in shifts {
+    if shift.until <= from { continue }
+    starts = max(shift.from, from)
+    if ties.all(tie => tie.until <= starts) { break }
+    at_start = shift.settle(at_work, ties, starts)
+    if Line.all.any(line => shift.lacks(at_start, line)) { return false }
+    at_work = shift.settle(at_start, ties, shift.until - 1)
+  }
+
+  true
 }
 
 // A clerk only moves if they leave a colleague behind, and there's a window for them to move to.
@@ -98,6 +145,7 @@ spec fn Shift.is_part_of(self, whole: Shift, move: Move, period: Period) -> Bool
   is_inside = period.from <= @from and @until <= period.until
   is_outside = @until <= period.from or period.until <= @from or period.until <= period.from
   whole.from <= @from < @until <= whole.until
+    and @in_study == whole.in_study
     and if is_inside {
       @clerks == move.apply(whole.clerks)
     } else {
@@ -125,7 +173,7 @@ pub fn with_move(shifts: [Shift], move: Move, period: Period) -> List<Shift> {
     starts = period.from.clamp(shift.from, shift.until)
     ends = period.until.clamp(starts, shift.until)
     changed.push(Shift { ..shift, until: starts })
-    changed.push(Shift { from: starts, until: ends, clerks: move.apply(shift.clerks) })
+    changed.push(Shift { ..shift, from: starts, until: ends, clerks: move.apply(shift.clerks) })
     changed.push(Shift { ..shift, from: ends })
   }
 

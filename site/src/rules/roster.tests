@@ -15,21 +15,18 @@ fn lunch_roster() -> List<Shift> {
 }
 
 test "the roster follows the windows as they open and close" {
-  expect lunch_roster() == [
-    Shift { from: 0, until: 600, clerks: [2, 0, 1] },
-    Shift { from: 600, until: 1200, clerks: [1, 0, 1] },
-    Shift { from: 1200, until: 1800, clerks: [2, 0, 1] },
-  ]
+  expect lunch_roster()
+    == [Shift(0, 600, [2, 0, 1]), Shift(600, 1200, [1, 0, 1]), Shift(1200, 1800, [2, 0, 1])]
 }
 
 test "a clerk is moved only during the period, and comes back to cover lunch" {
   move = Move { from: :reception, to: :filing }
   expect with_move(lunch_roster(), move, Period { from: 300, until: 1500 }) == [
-    Shift { from: 0, until: 300, clerks: [2, 0, 1] },
-    Shift { from: 300, until: 600, clerks: [1, 0, 2] },
-    Shift { from: 600, until: 1200, clerks: [1, 0, 1] },
-    Shift { from: 1200, until: 1500, clerks: [1, 0, 2] },
-    Shift { from: 1500, until: 1800, clerks: [2, 0, 1] },
+    Shift(0, 300, [2, 0, 1]),
+    Shift(300, 600, [1, 0, 2]),
+    Shift(600, 1200, [1, 0, 1]),
+    Shift(1200, 1500, [1, 0, 2]),
+    Shift(1500, 1800, [2, 0, 1]),
   ]
 }
 
@@ -41,15 +38,11 @@ test "only a line with a clerk to spare is offered as a source" {
   expect possible_moves(lunch_roster(), Period { from: 60, until: 60 }).is_empty()
 }
 
-test "an opening is when a line that had nobody gets a clerk" {
-  shifts = [
-    Shift { from: 0, until: 10, clerks: [2, 0, 1] },
-    Shift { from: 10, until: 20, clerks: [1, 0, 2] },
-    Shift { from: 20, until: 30, clerks: [0, 1, 2] },
-    Shift { from: 30, until: 40, clerks: [0, 1, 0] },
-    Shift { from: 40, until: 50, clerks: [0, 1, 2] },
-  ]
-
-  expect openings(shifts) == [20, 40] and openings([]).is_empty()
-  expect clerks_at(shifts, 20) == [0, 1, 2] and clerks_at(shifts, 50) is none
+test "a line that had nobody is covered only if a clerk is left over for it" {
+  shifts = [Shift(0, 10, [1, 2, 0]), Shift(10, 20, [1, 0, 2])]
+  late = Tie { line: :cashier, until: 11 }
+  expect covers_every_line(shifts, 5, [1, 2, 0], [late])
+  expect not covers_every_line(shifts, 5, [1, 2, 0], [late, late])
+  expect covers_every_line(shifts, 5, [1, 2, 0], [late, Tie { ..late, until: 10 }])
+  expect covers_every_line(shifts, 10, [1, 2, 1], [late, late])
 }

@@ -12,9 +12,9 @@ const length = 4 * 3600
 
 // A filing clerk takes a break from 10:45 to 11:00.
 const shifts = [
-  Shift { from: 0, until: 9000, clerks: [2, 1, 2] },
-  Shift { from: 9000, until: 9900, clerks: [2, 1, 1] },
-  Shift { from: 9900, until: length, clerks: [2, 1, 2] },
+  Shift(0, 9000, [2, 1, 2]),
+  Shift(9000, 9900, [2, 1, 1]),
+  Shift(9900, length, [2, 1, 2]),
 ]
 
 // Each route is given a share of a hundred visitors.

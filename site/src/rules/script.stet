@@ -3,7 +3,6 @@
 import random
 import ./office { Office }
 import ./queue { Queue, Stay }
-import ./roster
 import ./tap { Line, Second, Tap }
 import ./trips
 import ./waits { median }
@@ -16,8 +15,6 @@ pub data Script {
   // This has a list for each of the `arrivals`.
   errands: List<List<Errand>>,
   until: Second,
-  // When a line that had no clerk got one. No replay may be late for these.
-  openings: List<Second> = [],
 }
 
 // The lines that people joined, but where nobody has been served yet. There's no telling how long
@@ -38,7 +35,6 @@ pub fn Script.of(office: Office) -> Script? {
     arrivals: office.taps.filter(tap => tap.act is :join),
     errands: trips.journeys(office).map(stays => stays.map(stay => by_stay[stay.id()])),
     until: office.now,
-    openings: roster.openings(roster.recorded(office)),
   }
 }
 
@@ -88,7 +84,7 @@ pub fn Script.line_after(self, stay: Stay) -> Line? {
 
 // Another day with the same arrivals and routes. Each service time is drawn from those at its line.
 pub fn Script.redrawn(self, seed: Int) -> Script {
-  claim result.arrivals == @arrivals and result.until == @until and result.openings == @openings
+  claim result.arrivals == @arrivals and result.until == @until
   claim result.errands.size == @errands.size
   claim every visitor, journey in @errands {
     result.errands[visitor].size == journey.size and every stop, errand in journey {

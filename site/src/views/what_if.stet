@@ -180,7 +180,7 @@ view Assumptions(recorded: Int, replayed: Int) {
         "The same people come at the same times, take the same routes and need as long at each window. Any pause before they were called is kept too."
       </li>
       <li>
-        "A moved clerk is as quick as the others, finishes with their visitor first, and goes back whenever their own line would have nobody. A line that had nobody always opens on time, so a clerk who is due to leave by then calls only those they can finish with first."
+        "A moved clerk is as quick as the others, finishes with their visitor first, and goes back whenever their own line would have nobody. A line that had nobody always opens on time, so a clerk whom it needs calls only those they can finish with first."
       </li>
       <li>
         "Windows close when they did in the study, and anyone who's left in line goes on waiting."
