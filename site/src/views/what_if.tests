@@ -99,6 +99,37 @@ fn moved_to_filing(taps: [Tap]) -> BrowserTab {
   page
 }
 
+test "a clerk clears their line before closing, if they did in the study" {
+  tab = moved_to_filing(two_sent_to_cashier([
+    tap_at(9, :cashier, :leave(0, none)),
+    tap_at(9, :cashier, :join),
+    tap_at(9, :cashier, :reach(0)),
+    tap_at(10, :cashier, :leave(0, none)),
+    tap_at(10, :cashier, :close(0)),
+  ]))
+
+  expect tab.texts(css(".fit b")) == ["2 min", "2 min"]
+  expect tab.texts(css(".verdict"))
+    == ["Moving a clerk from Reception to Filing would likely add 4 min of waiting."]
+  expect tab.texts(css(".caption"))[..2]
+    == ["Reception 0 s → 4 min of waiting", "Cashier 2 min → 2 min of waiting"]
+  expect tab.texts(css(".changes dd"))[2] == "3"
+}
+
+test "a line that the study closed with people in it closes in a replay too" {
+  tab = moved_to_filing(two_sent_to_cashier([
+    tap_at(8, :cashier, :join),
+    tap_at(9, :cashier, :leave(0, none)),
+    tap_at(9, :cashier, :close(0)),
+  ]))
+
+  expect tab.texts(css(".fit b")) == ["54 min", "54 min"]
+  expect tab.texts(css(".verdict"))
+    == ["Moving a clerk from Reception to Filing would likely add 2 min of waiting."]
+  expect tab.texts(css(".changes dd"))[6..] == ["1", "1 with nobody moved"]
+  expect not tab.has_text(css(".comparison"), "closed line")
+}
+
 test "nobody is held back for a line that the move has given a clerk" {
   tab = moved_to_filing(two_sent_to_cashier([
     tap_at(9, :cashier, :leave(0, none)),
