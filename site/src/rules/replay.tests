@@ -320,6 +320,14 @@ fn slow_wanted(recorded: [Int; 3], move: Move, is_in_period: Bool) -> [Int; 3] {
   wanted
 }
 
+fn Outcome.wanted(self, move: Move) -> List<[Int; 3]> {
+  recorded = slow_clerks(@office)
+  List.filled_by(
+    @office.now,
+    at => slow_wanted(recorded[at], move, @period.from <= at < @period.until),
+  )
+}
+
 test "a replay's clerks are where the move puts them, unless one is finishing with a visitor" (
   experiment: Experiment,
 ) {
@@ -403,13 +411,9 @@ fn would_leave_a_line_bare(
 test "nobody in a replay waits beside a free window, unless another line needs its clerk" (
   experiment: Experiment,
 ) {
-  Outcome { office, period, moved } = experiment.carry_out()
-  recorded = slow_clerks(office)
-  wanted = List.filled_by(
-    office.now,
-    at => slow_wanted(recorded[at], experiment.move, period.from <= at < period.until),
-  )
-
+  outcome = experiment.carry_out()
+  Outcome { office, moved, .. } = outcome
+  (recorded, wanted) = (slow_clerks(office), outcome.wanted(experiment.move))
   script = script_of(office)
   var replaying = Office(), next = 0
   for second in 0..office.now {
@@ -431,5 +435,69 @@ test "nobody in a replay waits beside a free window, unless another line needs i
         expect would_leave_a_line_bare(recorded, wanted, replaying, script, line, second, done)
       }
     }
+  }
+}
+
+// Whether a line has no window open at the end of that second, and was empty when the last closed.
+fn was_cleared(office: Office, line: Line, second: Int) -> Bool {
+  var open = 0, waiting = 0, was_empty = false
+  for tap in office.taps {
+    if tap.at > second { break }
+    if tap.arrives_at(line) { waiting += 1 }
+    if tap.line != line { continue }
+    if tap.act is :reach(_) | :give_up(_) { waiting -= 1 }
+    if tap.act is :open(_) { open += 1 }
+    if tap.act is :close(_) {
+      open -= 1
+      was_empty = waiting == 0
+    }
+  }
+
+  open == 0 and was_empty
+}
+
+// Whoever joins in the very second that it closes may be taken to have come too late.
+test "a line that the study cleared never closes on anyone, unless another needs its clerk" (
+  experiment: Experiment,
+) {
+  outcome = experiment.carry_out()
+  (recorded, wanted) = (slow_clerks(outcome.office), outcome.wanted(experiment.move))
+  script = script_of(outcome.office)
+  var replaying = Office()
+  for tap in outcome.moved.taps {
+    queue = replaying.queue(tap.line)
+    if tap.act is :close(_)
+        and queue.clerks() == 1
+        and queue.waiting.first() is some(front)
+        and front.joined < tap.at
+        and was_cleared(outcome.office, tap.line, tap.at) {
+      (free_since, _) = queue.free_windows()[0]
+      errand = script.errand(front)
+      done = max(max(free_since, queue.front_since) + errand.pause, tap.at) + errand.service
+      expect would_leave_a_line_bare(recorded, wanted, replaying, script, tap.line, tap.at, done)
+    }
+
+    replaying.record(tap)
+  }
+}
+
+test "a clerk calls nobody past their time, except the last at a line that the study cleared" (
+  experiment: Experiment,
+) {
+  outcome = experiment.carry_out()
+  wanted = outcome.wanted(experiment.move)
+  var replaying = Office()
+  for tap in outcome.moved.taps {
+    clerks = replaying.queue(tap.line).clerks()
+    if wanted.get(tap.at) is some(due) {
+      if tap.act is :reach(_) and clerks > due[Int(tap.line)] {
+        expect clerks == 1 and was_cleared(outcome.office, tap.line, tap.at)
+      }
+
+      // And nobody comes back for those who join later.
+      if tap.act is :open(_) { expect clerks < due[Int(tap.line)] }
+    }
+
+    replaying.record(tap)
   }
 }
