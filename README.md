@@ -31,9 +31,6 @@ The spec doesn't settle these.
 
 1. **Should there be a tap for someone who is served out of turn,** as at a priority window? There's
    none, so their wait, and those of the people they pass, are wrong and still say *Exact*.
-2. **In a replay, should a clerk clear their line before closing?** Windows close when they did in
-   the study, so a visitor who is a minute late may wait for hours. That can decide which move ranks
-   first. Clearing the line would keep clerks past their time.
 3. **Should the waits of people who were there before the tally began be estimates?** They count
    from when they're tapped in, and say *Exact*.
 4. **Should an old tap be editable?** A wrong "sent to" can't be removed once that window has been
@@ -122,6 +119,11 @@ curves. Keeping the screen awake, and the notice for a browser that has no stora
   back from a visitor just if taking them would leave such a line without anyone, counting only on
   the calls that have been made so far. That line gets the first clerk who's left over, ahead of any
   further window. All this holds with nobody moved too.
+- If a line was empty when its last window closed in the study, going by the order of the taps, its
+  last clerk in a replay stays until it's empty too, and serves those who join meanwhile. That may be
+  a moved clerk whose period is over. They still count as one of the office's clerks, so a further
+  window may open late, and they go as soon as the next visitor would keep them from a line that
+  needs them. Any other line closes when it did. Whoever comes later waits until it reopens.
 - A walkout who was seen is the person who arrived by a certain tap, so that tap can't be removed
   while the walkout is there. If removing another tap means that they'd no longer be in line, the
   walkout becomes unidentified, and the page says so before it's removed.

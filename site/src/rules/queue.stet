@@ -53,7 +53,15 @@ pub fn Window.waited(self) -> Int {
 }
 
 // A stretch of time in which nothing was tapped, and how the line stood during it.
-pub data Span { from: Second, until: Second, arrivals: Int, waiting: Int, busy: Int, idle: Int }
+pub data Span {
+  from: Second,
+  until: Second,
+  arrivals: Int,
+  waiting: Int,
+  busy: Int,
+  idle: Int,
+  was_cleared: Bool,
+}
 
 pub fn Span.seconds(self) -> Int { @until - @from }
 
@@ -71,6 +79,8 @@ pub type Queue {
   pub readonly unseen_walkouts: List<Second> = [],
   // When the person at the front got there.
   pub readonly front_since: Second = 0,
+  // Whether nobody was waiting, the last time that a window closed.
+  pub readonly was_cleared: Bool = false,
 } where windows.size == max_windows
   // Arrivals equal those served, those who left and those still there.
   claim @arrivals
@@ -210,6 +220,7 @@ pub fn Queue.span_until(self, until: Second) -> Span {
     waiting: @waiting.size,
     busy: @busy(),
     idle: @idle(),
+    was_cleared: @was_cleared,
   }
 }
 
@@ -356,8 +367,10 @@ pub fn Queue.close(edit self, window: WindowIndex) {
   claim @busy() == old @busy()
   claim succeeds == (old @windows[window] is :free(_))
   claim if fails { identical(self, old self) } else { @windows[window] == :closed }
+  claim if succeeds { @was_cleared == @waiting.is_empty() }
   claim every other, was in old @windows { other == window or @windows[other] == was }
 
   if @windows[window] is not :free(_) { fail Refusal.window_not_free }
   @windows[window] = :closed
+  @was_cleared = @waiting.is_empty()
 }

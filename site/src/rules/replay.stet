@@ -4,7 +4,7 @@ import ./office { Office }
 import ./queue { Queue, Stay }
 import ./roster { Clerks, Shift, Tie }
 import ./script { Script }
-import ./tap { Act, Line, Tap }
+import ./tap { Act, Line, Tap, WindowIndex }
 
 pub fn run(script: Script, shifts: [Shift]) -> Office {
   require script.arrivals.all(tap => tap.act is :join)
@@ -88,7 +88,7 @@ fn next_step(office: Office, script: Script, shifts: [Shift]) -> Step? {
   claim if result is some(step) { is_scripted(office, script, step.at, step.line, step.act) }
 
   var steps = List<Step>()
-  if next_change_of_staff(office, shifts) is some(step) { steps.push(step) }
+  if next_change_of_staff(office, script, shifts) is some(step) { steps.push(step) }
   for line in Line.all {
     invariant steps.all(step => is_scripted(office, script, step.at, step.line, step.act))
 
@@ -98,7 +98,11 @@ fn next_step(office: Office, script: Script, shifts: [Shift]) -> Step? {
   for line in Line.all {
     invariant steps.all(step => is_scripted(office, script, step.at, step.line, step.act))
 
-    if next_call(office, script, shifts, line) is some(step) { steps.push(step) }
+    if next_call(office.queue(line), script) is some(call)
+        and can_spare(office, script, shifts, call.at, [Tie { line, until: call.done }]) {
+      steps.push(Step { at: call.at, line, act: :reach(call.window) })
+    }
+
     add_walkouts(edit steps, line, office.queue(line), script)
   }
 
@@ -119,23 +123,31 @@ fn add_departures(edit steps: List<Step>, line: Line, queue: Queue, script: Scri
 // When someone who is at a window will leave it.
 fn done_at(stay: Stay, script: Script) -> Int { stay.wait_ended() + script.errand(stay).service }
 
-// The window that has been free the longest takes the next person, unless that would leave another
-// line without a clerk.
-fn next_call(office: Office, script: Script, shifts: [Shift], line: Line) -> Step? {
-  queue = office.queue(line)
+// A visitor would reach `window` at `at`, and leave it at `done`.
+data Call { window: WindowIndex, at: Int, done: Int }
+
+// The window that has been free the longest takes the next person. A clerk who was held back may be
+// past their pause.
+fn next_call(queue: Queue, script: Script) -> Call? {
   front = try queue.waiting.first()
   (since, window) = try queue.free_windows().min()
   errand = script.errand(front)
-  at = max(max(since, queue.front_since) + errand.pause, office.now)
-  call = Tie { line, until: at + errand.service }
+  at = max(max(since, queue.front_since) + errand.pause, queue.now)
+  Call { window, at, done: at + errand.service }
+}
 
-  // A call that falls inside one shift keeps nobody from the next.
-  if shifts.any(shift => at <= shift.from <= call.until)
-      and not roster.covers_every_line(shifts, at, at_work(office), ties(office, script) + [call]) {
-    return none
+// Whether these clerks can be tied up too, from `from` on, with no line going without for it.
+fn can_spare(office: Office, script: Script, shifts: [Shift], from: Int, more: [Tie]) -> Bool {
+  // Whoever is free again within one shift is kept from nothing.
+  if not shifts.any(shift => from <= shift.from and more.any(tie => shift.from <= tie.until)) {
+    return true
   }
 
-  Step { at, line, act: :reach(window) }
+  serving = Line.all.flat_map(line => office.queue(line)
+    .at_windows()
+    .map(stay => Tie { line, until: done_at(stay, script) }))
+
+  roster.covers_every_line(shifts, from, at_work(office), serving + more)
 }
 
 fn at_work(office: Office) -> Clerks {
@@ -146,13 +158,6 @@ fn at_work(office: Office) -> Clerks {
   ]
 }
 
-// The clerks who are with a visitor.
-fn ties(office: Office, script: Script) -> List<Tie> {
-  Line.all.flat_map(line => office.queue(line)
-    .at_windows()
-    .map(stay => Tie { line, until: done_at(stay, script) }))
-}
-
 fn add_walkouts(edit steps: List<Step>, line: Line, queue: Queue, script: Script) {
   for place, stay in queue.waiting {
     patience = script.errand(stay).patience else continue
@@ -160,18 +165,50 @@ fn add_walkouts(edit steps: List<Step>, line: Line, queue: Queue, script: Script
   }
 }
 
-fn next_change_of_staff(office: Office, shifts: [Shift]) -> Step? {
+fn next_change_of_staff(office: Office, script: Script, shifts: [Shift]) -> Step? {
   for shift in shifts {
     if shift.until <= office.now { continue }
-    if change_toward(office, shift, max(shift.from, office.now)) is some(step) { return step }
+    at = max(shift.from, office.now)
+    staying = staying_on(office, script, shifts, shift, at)
+    if change_toward(office, shift, staying, at) is some(step) { return step }
   }
 
   none
 }
 
+// The lines whose last clerk is free and due to go at `at`, but stays to call the next person.
+fn staying_on(
+  office: Office,
+  script: Script,
+  shifts: [Shift],
+  shift: Shift,
+  at: Int,
+) -> List<Line> {
+  var staying = List<Tie>()
+  for line in Line.all {
+    queue = office.queue(line)
+    if shift.in_study[Int(line)] != :cleared or shift.clerks[Int(line)] > 0 { continue }
+    if queue.clerks() != 1 { continue }
+    call = next_call(queue, script) else continue
+
+    // Whoever joins in the very second that the line closes is too late, as they were in the study.
+    if queue.waiting[0].joined == at == shift.from { continue }
+
+    // They go at once if another line needs them before they'd be done, or needs one of those who
+    // are sitting out a pause. They're asked again at the next shift.
+    pausing = staying + [Tie { line, until: min(call.at, shift.until) }]
+    if can_spare(office, script, shifts, min(call.at, at), [Tie { line, until: call.done }])
+        and can_spare(office, script, shifts, at, pausing) {
+      staying = pausing
+    }
+  }
+
+  staying.map(tie => tie.line)
+}
+
 // A clerk finishes with their visitor before they go, and no window opens until there's a clerk to
 // sit at it. So nobody is ever at two windows at once.
-fn change_toward(office: Office, shift: Shift, at: Int) -> Step? {
+fn change_toward(office: Office, shift: Shift, staying: [Line], at: Int) -> Step? {
   // A window closes only where there's a clerk too many, so never the last that a line should have.
   claim if result is some(step) and step.act is not :open(_) {
     step.act is :close(_) and office.queue(step.line).clerks() > shift.clerks[Int(step.line)]
@@ -184,6 +221,7 @@ fn change_toward(office: Office, shift: Shift, at: Int) -> Step? {
   }
 
   for line in Line.all {
+    if staying.has(line) { continue }
     queue = office.queue(line)
     if queue.clerks() > shift.clerks[Int(line)]
         and queue.free_windows().max() is some((_, window)) {

@@ -1,4 +1,4 @@
-import ./roster { Move, Period }
+import ./roster { Move, Period, Standing }
 import ./script { Errand }
 import ./scenes { half_hour_office, random_office, restless_office, tap_at }
 
@@ -178,6 +178,96 @@ test "of two clerks who are due at an empty line, only one is held back" {
   expect taps_of(again, :filing) == [(10, :open(0)), (15, :open(1))]
 }
 
+// The cashier's line is cleared and closed at minute 10. `later` has the changes after that.
+fn cashier_closes(later: [(Int, Clerks)]) -> List<Shift> {
+  var shifts: List<Shift> = [Shift(0, 3600, [1, 1, 0])]
+  closing: List<(Int, Clerks)> = [(10, [1, 0, 0])]
+  for (minute, clerks) in closing + later {
+    shifts[shifts.size - 1].until = minute * 60
+    var shift = Shift(minute * 60, 3600, clerks)
+    if clerks[1] == 0 { shift.in_study[1] = :cleared }
+    shifts.push(shift)
+  }
+
+  shifts
+}
+
+test "a clerk who stays on serves those who join meanwhile, and nobody later" {
+  var script = all_at_once([(:cashier, 12), (:cashier, 3), (:cashier, 1)])
+  script.arrivals[1] = tap_at(11, :cashier, :join)
+  script.arrivals[2] = tap_at(16, :cashier, :join)
+  again = run(script, cashier_closes([(30, [1, 1, 0])]))
+  expect again.queue(:cashier).served.map(stay => stay.wait_ended() / 60) == [0, 12, 30]
+  expect again.taps.has(tap_at(15, :cashier, :close(0)))
+}
+
+test "a clerk who stays on makes a further window late, and stops only for a line that needs them" {
+  script = all_at_once([(:cashier, 11), (:cashier, 6)])
+
+  // Reception's second window waits for them.
+  further = run(script, cashier_closes([(12, [2, 0, 0])]))
+  expect further.finished() == 2 and further.taps.has(tap_at(17, :reception, :open(1)))
+
+  // Filing would have nobody, so they take only someone whom they can finish with.
+  for (minute, finished) in [(16, 1), (17, 2)] {
+    needed = run(script, cashier_closes([(minute, [1, 0, 1])]))
+    expect needed.finished() == finished and needed.taps.has(tap_at(minute, :filing, :open(0)))
+  }
+
+  // Another clerk comes in, and goes to filing ahead of reception's second window.
+  spared = run(script, cashier_closes([(12, [2, 0, 0]), (15, [2, 0, 1])]))
+  expect spared.finished() == 2 and spared.taps.has(tap_at(15, :filing, :open(0)))
+  expect spared.taps.has(tap_at(17, :reception, :open(1)))
+
+  // Their own line needs nobody else.
+  expect run(script, cashier_closes([(15, [1, 1, 0])])).total_wait() == 11 * 60
+}
+
+test "a clerk who stays on doesn't sit through a pause while another line has nobody" {
+  var script = all_at_once([(:cashier, 11), (:cashier, 1)])
+  script.errands[1][0].pause = 5 * 60
+  again = run(script, cashier_closes([(12, [1, 0, 1]), (14, [1, 0, 0])]))
+  expect again.taps.has(tap_at(12, :filing, :open(0)))
+}
+
+test "a clerk who stays on counts on a line that will open during their pause" {
+  var script = all_at_once([(:cashier, 10), (:cashier, 3)])
+  script.errands[1][0].pause = 4 * 60
+  again = run(script, cashier_closes([(11, [1, 1, 0]), (12, [1, 1, 1]), (13, [1, 0, 1])]))
+  expect again.queue(:cashier).served.map(stay => stay.wait_ended() / 60) == [0, 14]
+}
+
+test "a moved clerk who is the last at a cleared line clears it too" {
+  shifts = roster.with_move(
+    cashier_closes([]),
+    Move { from: none, to: :cashier },
+    Period { from: 0, until: 900 },
+  )
+  again = run(all_at_once([(:cashier, 11), (:cashier, 16), (:cashier, 2), (:cashier, 2)]), shifts)
+  expect again.finished() == 4 and again.taps.last() == tap_at(20, :cashier, :close(1))
+}
+
+test "whether a line was cleared goes by the order of the taps, even within a second" {
+  (sent, closed) = (tap_at(5, :reception, :leave(0, :cashier)), tap_at(5, :cashier, :close(0)))
+  (last_two, standing) = each(([closed, sent], Standing.cleared), ([sent, closed], Standing.closed))
+  var office = Office.of([
+    tap_at(0, :reception, :open(0)),
+    tap_at(0, :reception, :join),
+    tap_at(0, :reception, :reach(0)),
+    tap_at(0, :cashier, :open(0)),
+    tap_at(0, :cashier, :join),
+    tap_at(0, :cashier, :reach(0)),
+    tap_at(5, :cashier, :leave(0, none)),
+    last_two[0],
+    last_two[1],
+  ])
+
+  office.pass_until(3600)
+  shifts = roster.recorded(office)
+  expect shifts[1].in_study == [:open, standing, :closed]
+  expect run(script_of(office), shifts).total_wait() == 55 * 60
+}
+
 // The windows that are open at each line in each second, from the taps alone.
 fn slow_clerks(office: Office) -> List<[Int; 3]> {
   var by_second = List<[Int; 3]>(), open = [0; 3], next = 0
@@ -328,7 +418,7 @@ fn Outcome.wanted(self, move: Move) -> List<[Int; 3]> {
   )
 }
 
-test "a replay's clerks are where the move puts them, unless one is finishing with a visitor" (
+test "a replay's clerks are where the move puts them, unless one is finishing or clearing a line" (
   experiment: Experiment,
 ) {
   Outcome { office, period, moved } = experiment.carry_out()
@@ -339,8 +429,12 @@ test "a replay's clerks are where the move puts them, unless one is finishing wi
     if overstaffed.is_empty() { expect actual[second] == wanted }
     expect actual[second].sum() >= wanted.sum()
     for line in overstaffed {
-      expect moved.queue(line).spans
-        .any(span => span.from <= second < span.until and span.idle == 0)
+      span = moved.queue(line).spans.first_where(it => it.from <= second < it.until)
+        else panic("the spans cover the study")
+      expect span.idle == 0
+        or (actual[second][Int(line)] == 1
+          and span.waiting > 0
+          and was_cleared(office, line, second))
     }
   }
 }

@@ -5,8 +5,9 @@ import ./tap { Line, Second, max_windows }
 // The number of open windows at each line, in the order of `Line.all`.
 pub type Clerks = [Int; 3]
 
-// Whether a line had a clerk in the study. A move doesn't change this.
-pub type Standing = open | closed
+// Whether a line had a clerk in the study, which a move doesn't change. A cleared line had none,
+// and was empty when its last window closed.
+pub type Standing = open | cleared | closed
 
 pub data Shift { from: Second, until: Second, clerks: Clerks, in_study: [Standing; 3] }
 
@@ -40,10 +41,19 @@ pub fn recorded(office: Office) -> List<Shift> {
       clerks[Int(line)] = there.busy + there.idle
     }
 
-    if edit shifts.last() is some(last) and last.clerks == clerks {
+    var shift = Shift(span.from, span.until, clerks)
+    for line in Line.all {
+      if clerks[Int(line)] == 0 and office.queue(line).spans[index].was_cleared {
+        shift.in_study[Int(line)] = :cleared
+      }
+    }
+
+    if edit shifts.last() is some(last)
+        and last.clerks == clerks
+        and last.in_study == shift.in_study {
       last.until = span.until
     } else {
-      shifts.push(Shift(span.from, span.until, clerks))
+      shifts.push(shift)
     }
   }
 

@@ -183,7 +183,10 @@ view Assumptions(recorded: Int, replayed: Int) {
         "A moved clerk is as quick as the others, finishes with their visitor first, and goes back whenever their own line would have nobody. A line that had nobody always opens on time, so a clerk whom it needs calls only those they can finish with first."
       </li>
       <li>
-        "Windows close when they did in the study, and anyone who's left in line goes on waiting."
+        "If a line was empty when its last window closed in the study, its last clerk stays until it's empty here too, and serves those who join meanwhile. That can make a further window open late elsewhere, but they stop in time for a line that would have nobody."
+      </li>
+      <li>
+        "Other windows close when they did in the study. Anyone who's left in line, or comes later, goes on waiting until it reopens."
       </li>
       <li>
         "Someone who gave up does so again after waiting as long. If they reach a window first, they take its median time and go home. Nobody else gives up, and whoever was still there at the end goes home after that line."

@@ -59,7 +59,8 @@ test "a move is measured against the replay, and the record is shown beside that
 }
 
 // With nobody moved, the replay uses reception's spare window, so the cashier is free in time for
-// the visitor who gave up. The last visitor is then left at a closed window for almost three hours.
+// the visitor who gave up. The next visitor is then left at a closed window for almost three hours,
+// since the study didn't clear that line either.
 test "a saving that comes from the replay's own error isn't called likely" {
   taps = [
     tap_at(0, :reception, :open(0)),
@@ -78,7 +79,9 @@ test "a saving that comes from the replay's own error isn't called likely" {
     tap_at(9, :cashier, :leave(0, none)),
     tap_at(9, :cashier, :reach(0)),
     tap_at(10, :cashier, :leave(0, none)),
+    tap_at(10, :cashier, :join),
     tap_at(10, :cashier, :close(0)),
+    tap_at(10, :cashier, :give_up(0)),
   ]
 
   tab = open_study(taps, 3 * 3600)
@@ -114,6 +117,11 @@ test "a clerk clears their line before closing, if they did in the study" {
   expect tab.texts(css(".caption"))[..2]
     == ["Reception 0 s → 4 min of waiting", "Cashier 2 min → 2 min of waiting"]
   expect tab.texts(css(".changes dd"))[2] == "3"
+
+  // Nobody is stranded on another day either. If A takes a minutes at the cashier and B takes b,
+  // each from 1 to 3, the move adds 3 + b - a, or a minute less if both take 3.
+  wait(1s)
+  expect tab.texts(css(".extremes")) == ["Worst day: adds 5 min. Best day: adds 1 min."]
 }
 
 test "a line that the study closed with people in it closes in a replay too" {
