@@ -150,6 +150,27 @@ test "nobody is held back for a line that the move has given a clerk" {
   expect tab.texts(css(".line-cashier .caption")) == ["Cashier 2 min → 0 s of waiting"]
 }
 
+// The cashier closes at minute 7, so with the move, B finds it closed at minute 8.
+fn too_late_for_the_cashier() -> BrowserTab {
+  moved_to_filing(two_sent_to_cashier([
+    tap_at(7, :cashier, :leave(0, none)), tap_at(7, :cashier, :close(0)),
+  ]))
+}
+
+test "waiting at a closed line isn't called likely, though the replay matches the record" {
+  tab = too_late_for_the_cashier()
+  expect tab.texts(css(".fit b")) == ["2 min", "2 min"]
+  expect tab.texts(css(".verdict")) == [
+    "Moving a clerk from Reception to Filing might add 54 min of waiting, with 52 min more waiting at a closed line.",
+  ]
+
+  expect tab.texts(css(".alert")) == [
+    "Don't rely on this. The move leaves 52 min more waiting at a closed line, which is over half of the difference, and a real office might not leave people there.",
+  ]
+
+  expect tab.texts(css(".changes dd"))[..2] == ["56 min", "2 min with nobody moved"]
+}
+
 test "a replay says when it rests on a guess of who left" {
   place = each(some(0), none)
   tab = open_study(scenes.half_hour(place: place), 30 * 60)
