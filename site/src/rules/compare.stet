@@ -27,9 +27,14 @@ pub fn try_moves(script: Script, shifts: [Shift], period: Period) -> List<Trial>
     .sorted_by(trial => (trial.move.from is none, -trial.saved))
 }
 
-// Whether the record bears out a move's difference, given the total waiting that was recorded, and
-// that of the replays without and with the move.
-pub fn is_likely(recorded: Int, before: Int, after: Int) -> Bool {
+// How much more waiting there is at lines that have no clerk, which is negative if there's less.
+pub fn more_while_closed(before: Office, after: Office) -> Int {
+  after.wait_while_closed() - before.wait_while_closed()
+}
+
+// Whether a move's difference can be relied on, given the total waiting that was recorded, that of
+// the replays without and with the move, and how much more of it the move has at closed lines.
+pub fn is_likely(recorded: Int, before: Int, after: Int, more_closed: Int) -> Bool {
   require recorded >= 0 and after >= 0
 
   // No move is likely to save more waiting than there was.
@@ -39,8 +44,14 @@ pub fn is_likely(recorded: Int, before: Int, after: Int) -> Bool {
   claim if result and after < before { after < recorded }
   claim if result and after > before { after > recorded }
 
-  // A replay that matches the record is believed.
-  claim if before == recorded { result }
+  // A move that likely hurts would still hurt without the added waiting at closed lines, and one
+  // that likely changes nothing adds none.
+  claim if result and after > before { after - more_closed > before }
+  claim if result and after == before { more_closed <= 0 }
+
+  // A replay that matches the record is believed, just if closed lines are half of it at most.
+  claim if result { 2 * more_closed <= (before - after).abs() }
+  claim if before == recorded and 2 * more_closed <= (before - after).abs() { result }
 
   // The gap between the replay and the record may account for half of the difference at most.
   saved = before - after

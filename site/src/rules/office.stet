@@ -171,6 +171,7 @@ pub fn Office.total_wait(self) -> Int {
   @queues[0].total_wait() + @queues[1].total_wait() + @queues[2].total_wait()
 }
 
+pub fn Office.wait_while_closed(self) -> Int { @queues.sum(queue => queue.wait_while_closed()) }
 pub fn Office.walkouts(self) -> Int { @queues.sum(queue => queue.walkouts.size) }
 pub fn Office.still_there(self) -> Int { @queues.sum(queue => queue.still_there()) }
 

@@ -82,3 +82,28 @@ test "a wait that isn't called an estimate is right, whoever it was that left" {
     }
   }
 }
+
+test "waiting at a closed line is each second that someone waits with no window open" (seed: u32) {
+  office = scenes.random_office(Int(seed))
+  var open = [0; 3], waiting = [0; 3], expected = 0, next = 0
+  for second in 0..office.now {
+    while office.taps.get(next) is some(tap) and tap.at == second {
+      here = Int(tap.line)
+      match tap.act {
+        :join => waiting[here] += 1
+        :reach(_) | :give_up(_) => waiting[here] -= 1
+        :leave(_, sent) => if sent is some(line) { waiting[Int(line)] += 1 }
+        :open(_) => open[here] += 1
+        :close(_) => open[here] -= 1
+      }
+
+      next += 1
+    }
+
+    for line in 0..3 {
+      if open[line] == 0 { expected += waiting[line] }
+    }
+  }
+
+  expect office.wait_while_closed() == expected
+}

@@ -209,6 +209,11 @@ pub fn Queue.total_wait(self) -> Int {
   @spans.sum(span => span.waiting * span.seconds())
 }
 
+// The part of the total in which the line had no clerk.
+pub fn Queue.wait_while_closed(self) -> Int {
+  @spans.sum(span => if span.busy + span.idle == 0 { span.waiting * span.seconds() } else { 0 })
+}
+
 // The area under the queue length, in a proof's numbers, which can't overflow.
 pub spec fn Queue.area(self) -> Int { @spans.sum(span => span.waiting * span.seconds()) }
 

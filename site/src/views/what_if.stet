@@ -83,7 +83,8 @@ view Comparison(office: Office, day: Script, start_of_day: Int) {
 view Verdict(move: Move, recorded: Int, before: Office, after: Office) {
   saved = before.total_wait() - after.total_wait()
   amount = "{duration(saved.abs())} of waiting"
-  is_likely = compare.is_likely(recorded, before.total_wait(), after.total_wait())
+  more_closed = compare.more_while_closed(before, after)
+  is_likely = compare.is_likely(recorded, before.total_wait(), after.total_wait(), more_closed)
 
   <h2 class="verdict" aria-live="polite">
     if move.from is some(from) {
