@@ -113,7 +113,9 @@ curves. Keeping the screen awake, and the notice for a browser that has no stora
   wait and the time at the window. Someone who leaves the building and comes back is a new visitor.
 - A replay stops when the study did, and is compared with a replay in which nobody moves. Its own
   assumptions are listed under it on the page. A difference isn't called likely if the replay with
-  nobody moved misses the record by more than half of that difference.
+  nobody moved misses the record by more than half of that difference. Nor is it if the move adds
+  waiting at lines that have no clerk, and that's over half of the difference. The verdict tells of
+  any such added waiting, and the figures count it.
 - In a replay, a clerk finishes with their visitor before they go, even if that keeps them past
   their time. But a line that had nobody always opens when it did in the study. So a clerk is held
   back from a visitor just if taking them would leave such a line without anyone, counting only on

@@ -53,10 +53,16 @@ pub fn is_likely(recorded: Int, before: Int, after: Int, more_closed: Int) -> Bo
   claim if result { 2 * more_closed <= (before - after).abs() }
   claim if before == recorded and 2 * more_closed <= (before - after).abs() { result }
 
-  // The gap between the replay and the record may account for half of the difference at most.
-  saved = before - after
-  saved == 0 or (saved <= recorded and 2 * (before - recorded).abs() <= saved.abs())
+  not misses_record(recorded, before, after) and not rests_on_closed_lines(before - after, more_closed)
 }
+
+// The gap between the replay and the record may account for half of the difference at most.
+pub fn misses_record(recorded: Int, before: Int, after: Int) -> Bool {
+  saved = before - after
+  saved != 0 and (saved > recorded or 2 * (before - recorded).abs() > saved.abs())
+}
+
+pub fn rests_on_closed_lines(saved: Int, more_closed: Int) -> Bool { 2 * more_closed > saved.abs() }
 
 // What the move saves on another day like this one. Each seed gives a different day.
 pub fn saved_on_other_day(

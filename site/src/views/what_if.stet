@@ -85,6 +85,8 @@ view Verdict(move: Move, recorded: Int, before: Office, after: Office) {
   amount = "{duration(saved.abs())} of waiting"
   more_closed = compare.more_while_closed(before, after)
   is_likely = compare.is_likely(recorded, before.total_wait(), after.total_wait(), more_closed)
+  at_closed_line = "{duration(more_closed)} more waiting at a closed line"
+  stop = if more_closed > 0 { "," } else { "." }
 
   <h2 class="verdict" aria-live="polite">
     if move.from is some(from) {
@@ -95,16 +97,25 @@ view Verdict(move: Move, recorded: Int, before: Office, after: Office) {
     if is_likely { " would likely" } else { " might" }
     if saved > 0 {
       " save "
-      <span class="success">"{amount}, or {wording.percent(saved, before.total_wait())}."</span>
+      <span class="success">
+        "{amount}, or {wording.percent(saved, before.total_wait())}{stop}"
+      </span>
     } else if saved < 0 {
-      " add " <span class="loss">"{amount}."</span>
+      " add " <span class="loss">"{amount}{stop}"</span>
     } else {
-      " leave total waiting as it is."
+      " leave total waiting as it is{stop}"
     }
+    if more_closed > 0 { " with {at_closed_line}." }
   </h2>
   if not is_likely {
     <p class="alert warning">
-      "Don't rely on this. Even with nobody moved, the replay has {duration(before.total_wait())} of waiting where {duration(recorded)} was recorded, so the difference may come from the replay itself."
+      "Don't rely on this."
+      if compare.rests_on_closed_lines(saved, more_closed) {
+        " The move leaves {at_closed_line}, which is over half of the difference, and a real office might not leave people there."
+      }
+      if compare.misses_record(recorded, before.total_wait(), after.total_wait()) {
+        " Even with nobody moved, the replay has {duration(before.total_wait())} of waiting where {duration(recorded)} was recorded, so the difference may come from the replay itself."
+      }
     </p>
   }
   <dl class="stats changes">
@@ -187,7 +198,7 @@ view Assumptions(recorded: Int, replayed: Int) {
         "If a line was empty when its last window closed in the study, its last clerk stays until it's empty here too, and serves those who join meanwhile. That can make a further window open late elsewhere, but they stop in time for a line that would have nobody."
       </li>
       <li>
-        "Other windows close when they did in the study. Anyone who's left in line, or comes later, goes on waiting until it reopens."
+        "Other windows close when they did in the study. Anyone who's left in line, or comes later, goes on waiting until it reopens. The figures count that waiting. If what a move adds to it is over half of the move's difference, the difference isn't called likely."
       </li>
       <li>
         "Someone who gave up does so again after waiting as long. If they reach a window first, they take its median time and go home. Nobody else gives up, and whoever was still there at the end goes home after that line."

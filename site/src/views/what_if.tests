@@ -151,10 +151,9 @@ test "nobody is held back for a line that the move has given a clerk" {
 }
 
 // The cashier closes at minute 7, so with the move, B finds it closed at minute 8.
-fn too_late_for_the_cashier() -> BrowserTab {
-  moved_to_filing(two_sent_to_cashier([
-    tap_at(7, :cashier, :leave(0, none)), tap_at(7, :cashier, :close(0)),
-  ]))
+fn too_late_for_the_cashier(then: List<Tap> = []) -> BrowserTab {
+  closing: List<Tap> = [tap_at(7, :cashier, :leave(0, none)), tap_at(7, :cashier, :close(0))]
+  moved_to_filing(two_sent_to_cashier(closing + then))
 }
 
 test "waiting at a closed line isn't called likely, though the replay matches the record" {
@@ -169,6 +168,17 @@ test "waiting at a closed line isn't called likely, though the replay matches th
   ]
 
   expect tab.texts(css(".changes dd"))[..2] == ["56 min", "2 min with nobody moved"]
+}
+
+test "added waiting at a closed line is told, and is doubted only if it's over half the difference" {
+  (reopens, verdict, warnings) = each(
+    (10, "would likely add 4 min of waiting, with 2 min more waiting at a closed line.", 0),
+    (11, "might add 5 min of waiting, with 3 min more waiting at a closed line.", 1),
+  )
+
+  tab = too_late_for_the_cashier(then: [tap_at(reopens, :cashier, :open(0))])
+  expect tab.texts(css(".verdict")) == ["Moving a clerk from Reception to Filing {verdict}"]
+  expect tab.count(css(".alert")) == warnings
 }
 
 test "a replay says when it rests on a guess of who left" {
