@@ -89,14 +89,15 @@ test "a saving that comes from the replay's own error isn't called likely" {
   expect tab.texts(css(".fit b")) == ["2 h 56 min", "8 min"]
   expect tab.texts(css(".verdict"))
     == ["Moving a clerk from Reception to Cashier might save 2 h 52 min of waiting, or 98%."]
+  expect tab.texts(css(".move b"))[0] == "might save 2 h 52 min"
   expect tab.texts(css(".alert")) == [
     "Don't rely on this. Even with nobody moved, the replay has 2 h 56 min of waiting where 8 min was recorded, so the difference may come from the replay itself.",
   ]
 }
 
-// Opens an hour's study, and moves a clerk from reception to filing for all of it.
-fn moved_to_filing(taps: [Tap]) -> BrowserTab {
-  page = open_study(taps, 3600)
+// Opens a study, and moves a clerk from reception to filing for all of it.
+fn moved_to_filing(taps: [Tap], minutes: Int = 60) -> BrowserTab {
+  page = open_study(taps, minutes * 60)
   page.click("Move a clerk")
   page.click(css(".move span", text: "Reception → Filing"))
   page
@@ -179,6 +180,62 @@ test "added waiting at a closed line is told, and is doubted only if it's over h
   tab = too_late_for_the_cashier(then: [tap_at(reopens, :cashier, :open(0))])
   expect tab.texts(css(".verdict")) == ["Moving a clerk from Reception to Filing {verdict}"]
   expect tab.count(css(".alert")) == warnings
+}
+
+const shared_doubt = "These days share the doubt above, so don't rely on them either."
+
+test "the list and the other days share a verdict's doubt" {
+  tab = too_late_for_the_cashier()
+  expect tab.texts(css(".move span"))[..3]
+    == ["Reception → Cashier", "Reception → Filing", "At Cashier"]
+  expect tab.texts(css(".move b"))
+    == ["adds 2 min", "might add 54 min", "saves 2 min", "no change", "no change"]
+  expect tab.texts(css(".move .loss, .move .success")) == ["adds 2 min", "saves 2 min"]
+  wait(1s)
+  expect tab.has_text(css(".other-days"), shared_doubt)
+  tab.click(css(".move span", text: "At Cashier"))
+  expect not tab.has_text(css(".other-days"), shared_doubt)
+}
+
+test "the list doubts a move whose replay misses the record" {
+  tab = moved_to_filing(
+    [
+      tap_at(0, :reception, :open(0)),
+      tap_at(0, :reception, :open(1)),
+      tap_at(0, :reception, :join),
+      tap_at(0, :reception, :join),
+      tap_at(0, :reception, :reach(0)),
+      tap_at(10, :reception, :leave(0, none)),
+      tap_at(10, :reception, :reach(0)),
+      tap_at(20, :reception, :leave(0, none)),
+    ],
+    minutes: 20,
+  )
+
+  expect tab.texts(css(".fit b")) == ["0 s", "10 min"]
+  expect tab.texts(css(".move span"))[..3]
+    == ["Reception → Cashier", "Reception → Filing", "At Reception"]
+  expect tab.texts(css(".move b"))[..3] == ["might add 10 min", "might add 10 min", "no change"]
+}
+
+// The move adds 4 minutes for B, of which 2 are at a closed line, and saves 4 at filing.
+test "a move that only trades waiting for a closed line might change nothing" {
+  tab = too_late_for_the_cashier(then: [
+    tap_at(10, :cashier, :open(0)),
+    tap_at(10, :filing, :open(0)),
+    tap_at(10, :filing, :join),
+    tap_at(10, :filing, :join),
+    tap_at(10, :filing, :reach(0)),
+    tap_at(14, :filing, :leave(0, none)),
+    tap_at(14, :filing, :reach(0)),
+    tap_at(15, :filing, :leave(0, none)),
+  ])
+
+  expect tab.texts(css(".verdict")) == [
+    "Moving a clerk from Reception to Filing might leave total waiting as it is, with 2 min more waiting at a closed line.",
+  ]
+
+  expect tab.texts(css(".move[aria-pressed=true] b")) == ["might change nothing"]
 }
 
 test "a replay says when it rests on a guess of who left" {
