@@ -238,6 +238,26 @@ test "a move that only trades waiting for a closed line might change nothing" {
   expect tab.texts(css(".move[aria-pressed=true] b")) == ["might change nothing"]
 }
 
+test "the list, the verdict and the other days agree on which moves are likely" {
+  set_time_limit(180s)
+  office = scenes.restless_office(each(0..4), 2)
+  tab = open_study(office.taps, office.now)
+  tab.click("Move a clerk")
+  for start in ["0", "6"] {
+    tab.type("Minute that the move starts", start)
+    for name in tab.texts(css(".move span")) {
+      tab.click(css(".move span", text: name))
+      listed = tab.texts(css(".move[aria-pressed=true] b"))[0]
+      is_doubted = not tab.has_text(css(".verdict"), "would likely")
+      expect listed.starts_with("might ") == is_doubted
+      expect tab.has_text(css(".comparison"), "Don't rely on this.") == is_doubted
+      expect tab.has_text(css(".other-days"), shared_doubt) == is_doubted
+      colored = tab.count(css(".move[aria-pressed=true] .loss, .move[aria-pressed=true] .success"))
+      expect (colored == 0) == (is_doubted or listed == "no change")
+    }
+  }
+}
+
 test "a replay says when it rests on a guess of who left" {
   place = each(some(0), none)
   tab = open_study(scenes.half_hour(place: place), 30 * 60)
