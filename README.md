@@ -83,11 +83,15 @@ The first three hold for every tally and every replay (site/src/rules/queue.stet
    with its time and its line, and that nothing changes but the place of a walkout who was seen.
    That the new place holds the same person, and which removals are refused, are only tested,
    against a plain model.
-8. **A move's difference is called likely only if the record bears it out.** It's proved that a
-   likely saving is no more than the waiting that was recorded, that a likely difference points the
-   same way against the record, and that a replay which matches the record's total is believed. That
-   the page asks this of the right totals, and otherwise says "might" and warns, is only tested.
-   The list of moves and the twenty other days get no such check.
+8. **A move's difference is called likely only if the record bears it out, and it doesn't rest on
+   waiting at a closed line.** It's proved that a likely saving is no more than the waiting that was
+   recorded, that a likely difference points the same way against the record, and that added waiting
+   at closed lines is half of it at most. Short of that, a replay which matches the record's total
+   is believed. Counting those totals, and that the page otherwise says "might" and warns, are only
+   tested.
+9. **A move is called likely in the list just when its verdict is.** Otherwise the list says "might",
+   with no color and in the same order, and the twenty other days say that they share the doubt. All
+   three read one answer, and it's tested on generated tallies that they agree.
 
 A proof says nothing of a call that panics. Two things are checked on every replay, and would panic:
 that the script starts each visitor at the line they came in to, and that each tap of the replay

@@ -6,8 +6,18 @@ import ./roster { Move, Period, Shift }
 import ./script { Script }
 
 // `saved` is the seconds of waiting that the move saves, which is negative if it makes things
-// worse.
-pub data Trial { move: Move, saved: Int }
+// worse. All that the page says of how sure that is comes from `is_likely`.
+pub data Trial { move: Move, saved: Int, is_likely: Bool }
+
+// `recorded` is the study's total waiting.
+fn Trial.new(move: Move, recorded: Int, before: Office, after: Office) -> Trial {
+  (without, with_it) = (before.total_wait(), after.total_wait())
+  Trial {
+    move,
+    saved: without - with_it,
+    is_likely: is_likely(recorded, without, with_it, more_while_closed(before, after)),
+  }
+}
 
 pub fn with_move(script: Script, shifts: [Shift], move: Move, period: Period) -> Office {
   claim result.taps.filter(tap => tap.act is :join) == script.arrivals
@@ -17,13 +27,10 @@ pub fn with_move(script: Script, shifts: [Shift], move: Move, period: Period) ->
 }
 
 // Tries every possible move. Those that need no extra clerk come first, and the best of them first.
-pub fn try_moves(script: Script, shifts: [Shift], period: Period) -> List<Trial> {
-  before = replay.run(script, shifts).total_wait()
+pub fn try_moves(script: Script, shifts: [Shift], period: Period, recorded: Int) -> List<Trial> {
+  before = replay.run(script, shifts)
   roster.possible_moves(shifts, period)
-    .map(move => Trial {
-      move,
-      saved: before - with_move(script, shifts, move, period).total_wait(),
-    })
+    .map(move => Trial(move, recorded, before, with_move(script, shifts, move, period)))
     .sorted_by(trial => (trial.move.from is none, -trial.saved))
 }
 
@@ -34,7 +41,7 @@ pub fn more_while_closed(before: Office, after: Office) -> Int {
 
 // Whether a move's difference can be relied on, given the total waiting that was recorded, that of
 // the replays without and with the move, and how much more of it the move has at closed lines.
-pub fn is_likely(recorded: Int, before: Int, after: Int, more_closed: Int) -> Bool {
+fn is_likely(recorded: Int, before: Int, after: Int, more_closed: Int) -> Bool {
   require recorded >= 0 and after >= 0
 
   // No move is likely to save more waiting than there was.

@@ -61,9 +61,13 @@ view Moves(trials: [Trial], chosen: Move?, on.choose: Move, children: view()) {
             "At {trial.move.to.label}"
           }
         </span>
-        <b class.success={trial.saved > 0} class.loss={trial.saved < 0}>
-          {wording.saving(trial.saved)}
-        </b>
+        if trial.is_likely {
+          <b class.success={trial.saved > 0} class.loss={trial.saved < 0}>
+            {wording.saving(trial.saved)}
+          </b>
+        } else {
+          <b>{wording.doubtful_saving(trial.saved)}</b>
+        }
       </button>
     }
     if trials.is_empty() { <p class="muted">children()</p> }

@@ -7,7 +7,7 @@ import ../wording { saving }
 
 const day_count = 20
 
-pub view OtherDays(day: Script, shifts: List<Shift>, move: Move, period: Period) {
+pub view OtherDays(day: Script, shifts: List<Shift>, move: Move, period: Period, is_likely: Bool) {
   var savings: List<Int> = []
 
   // The days are tried one at a time, so that the page stays free while a slider is dragged.
@@ -34,6 +34,7 @@ pub view OtherDays(day: Script, shifts: List<Shift>, move: Move, period: Period)
         <b>"helps on {@savings.count(saved => saved > 0)}"</b> ". "
         <span class="extremes">"Worst day: {saving(worst)}. Best day: {saving(best)}."</span>
       }
+      if not is_likely { " These days share the doubt above, so don't rely on them either." }
     </p>
     <div class="strip" aria-hidden="true">
       <span class="zero" style.left="{share(0, low, high)}%"><small>"no change"</small></span>

@@ -2,7 +2,7 @@
 import locale
 import widgets/range_slider { Range }
 import ../curves
-import ../rules/compare
+import ../rules/compare { Trial }
 import ../rules/office { Office }
 import ../rules/replay
 import ../rules/roster { Move, Period }
@@ -44,9 +44,9 @@ view Comparison(office: Office, day: Script, start_of_day: Int) {
   }
 
   live before = replay.run(day, @shifts)
-  live trials = compare.try_moves(day, @shifts, @period)
-  live move: Move? =
-    (@trials.first_where(trial => @picked == trial.move) else @trials.first())?.move
+  live trials = compare.try_moves(day, @shifts, @period, office.total_wait())
+  live chosen: Trial? = @trials.first_where(trial => @picked == trial.move) else @trials.first()
+  live move: Move? = @chosen?.move
   live after: Office? = @move.map(it => compare.with_move(day, @shifts, it, @period))
 
   <div class="comparison">
@@ -59,15 +59,21 @@ view Comparison(office: Office, day: Script, start_of_day: Int) {
       start_of_day={start_of_day}
       on.choose={@picked = value}
     />
-    if @move is some(move) and @after is some(after) {
+    if @chosen is some(trial) and @after is some(after) {
       <div class="stack">
-        <Verdict move={move} recorded={office.total_wait()} before={@before} after={after}/>
+        <Verdict trial={trial} recorded={office.total_wait()} before={@before} after={after}/>
         if office.has_unseen_walkouts() {
           <p class="estimate-note">
             "Someone unidentified left a line, so both replays rest on a guess of who gave up and who went where."
           </p>
         }
-        <OtherDays day={day} shifts={@shifts} move={move} period={@period}/>
+        <OtherDays
+          day={day}
+          shifts={@shifts}
+          move={trial.move}
+          period={@period}
+          is_likely={trial.is_likely}
+        />
         <LineChanges before={@before} after={after} start_of_day={start_of_day}/>
       </div>
     } else {
@@ -80,11 +86,10 @@ view Comparison(office: Office, day: Script, start_of_day: Int) {
   <Assumptions recorded={office.total_wait()} replayed={@before.total_wait()}/>
 }
 
-view Verdict(move: Move, recorded: Int, before: Office, after: Office) {
-  saved = before.total_wait() - after.total_wait()
+view Verdict(trial: Trial, recorded: Int, before: Office, after: Office) {
+  Trial { move, saved, is_likely } = trial
   amount = "{duration(saved.abs())} of waiting"
   more_closed = compare.more_while_closed(before, after)
-  is_likely = compare.is_likely(recorded, before.total_wait(), after.total_wait(), more_closed)
   at_closed_line = "{duration(more_closed)} more waiting at a closed line"
   stop = if more_closed > 0 { "," } else { "." }
 
