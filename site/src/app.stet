@@ -3,6 +3,7 @@ import widgets/dialog
 import widgets/shortcuts
 import widgets/tabs
 import widgets/toasts
+import ./device_clock { BrowserClock, DeviceClock }
 import ./rules/office { Office }
 import ./shelf
 import ./views/findings { Findings }
@@ -12,6 +13,8 @@ import ./views/top_bar { TopBar }
 import ./views/wait_table { WaitTable }
 import ./views/what_if { WhatIf }
 import ./wording
+
+with DeviceClock = BrowserClock {}
 
 claim before shelf.delete(_) { dialog.confirm returned true }
 claim before shelf.remove(_, _) { dialog.confirm returned true }

@@ -3,6 +3,7 @@ import page
 import storage
 import tab
 import widgets/toasts
+import ./device_clock { DeviceClock }
 import ./rules/office { Office }
 import ./rules/sample
 import ./rules/study { Name, Study }
@@ -21,7 +22,7 @@ live chosen_id: Text = @opened_here.found else @last_opened.value
 
 task keep_first_study { @opened_here.set(@chosen_id) }
 
-var now = Clock.now()
+var now = DeviceClock.now()
 
 // The taps that Undo has taken back from the open study, and that Redo can restore.
 var undone: List<Tap> = []
@@ -61,7 +62,7 @@ task keep_time {
   restart on @open_id
 
   loop {
-    @now = Clock.now()
+    @now = DeviceClock.now()
 
     // This wakes just as the study's next second begins.
     await sleep(Duration.from_ms(1000 - (@now - @current.started).ms().floor_mod(1000)))
@@ -69,14 +70,14 @@ task keep_time {
 }
 
 pub fn open(id: Str) {
-  @now = Clock.now()
+  @now = DeviceClock.now()
   @undone.clear()
   @opened_here.set(id)
   @last_opened.set(id)
 }
 
 pub fn start(name: Name, windows: [Int]) {
-  add(study.start(name, Clock.now(), Window.utc_offset_minutes(), windows))
+  add(study.start(name, DeviceClock.now(), Window.utc_offset_minutes(), windows))
 }
 
 pub fn add(take fresh: Study) {
@@ -92,7 +93,7 @@ pub fn delete(id: Str) {
 
 // The buttons only offer what's possible, but another tab may have tapped first.
 pub fn tap(line: Line, act: Act) {
-  at = Clock.now()
+  at = DeviceClock.now()
   @now = at
   @undone.clear()
   @saved.change(@open_id, it => it.add(line, act, at)) catch _ {
@@ -138,7 +139,7 @@ pub fn remove(index: Int, as_asked: [Tap]) {
 }
 
 pub fn end(is_at_last_tap: Bool) {
-  length = if is_at_last_tap { @current.last_tap_at() } else { @current.length(Clock.now()) }
+  length = if is_at_last_tap { @current.last_tap_at() } else { @current.length(DeviceClock.now()) }
   @undone.clear()
   @saved.change(@open_id, it => it.ended = length)
 }

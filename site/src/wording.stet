@@ -74,4 +74,6 @@ expect exact_clock(8 * 3600 + 65) == "08:01:05" and clock(25 * 3600) == "01:00"
 expect percent(1, 3) == "33%" and percent(2, 3) == "67%" and percent(0, 0) == "0%"
 expect [5, 754, 3725].map(stopwatch) == ["0:05", "12:34", "1:02:05"]
 expect [90, 0, -5].map(saving) == ["saves 1 min 30 s", "no change", "adds 5 s"]
-expect [60, 0, -5].map(doubtful_saving) == ["might save 1 min", "might change nothing", "might add 5 s"]
+
+expect [60, 0, -5].map(doubtful_saving)
+  == ["might save 1 min", "might change nothing", "might add 5 s"]

@@ -60,7 +60,8 @@ fn is_likely(recorded: Int, before: Int, after: Int, more_closed: Int) -> Bool {
   claim if result { 2 * more_closed <= (before - after).abs() }
   claim if before == recorded and 2 * more_closed <= (before - after).abs() { result }
 
-  not misses_record(recorded, before, after) and not rests_on_closed_lines(before - after, more_closed)
+  not misses_record(recorded, before, after)
+    and not rests_on_closed_lines(before - after, more_closed)
 }
 
 // The gap between the replay and the record may account for half of the difference at most.

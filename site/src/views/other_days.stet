@@ -34,7 +34,9 @@ pub view OtherDays(day: Script, shifts: List<Shift>, move: Move, period: Period,
         <b>"helps on {@savings.count(saved => saved > 0)}"</b> ". "
         <span class="extremes">"Worst day: {saving(worst)}. Best day: {saving(best)}."</span>
       }
-      if not is_likely { " These days share the doubt above, so don't rely on them either." }
+      if not is_likely {
+        " These days share the doubt above, so don't rely on them either."
+      }
     </p>
     <div class="strip" aria-hidden="true">
       <span class="zero" style.left="{share(0, low, high)}%"><small>"no change"</small></span>

@@ -6,13 +6,16 @@ import uploads
 import widgets/dialog
 import widgets/menus
 import widgets/toasts
+import ../device_clock { DeviceClock }
 import ../rules/study { Study }
 import ../rules/study_file { Unreadable }
 import ../shelf
 import ../wording
 
 fn download() {
-  Files.download(File([study_file.write(shelf.current, Clock.now())], "{shelf.current.name}.json"))
+  Files.download(
+    File([study_file.write(shelf.current, DeviceClock.now())], "{shelf.current.name}.json")
+  )
 }
 
 action open_file(file: File) {
