@@ -1,5 +1,9 @@
+import json
+import random
 import test_tabs { BrowserTab, css, open_tab, wait }
 import ./observer { look_away, start_tally }
+import ./rules/study { Study }
+import ./wording
 
 // The page can't tell a clock that's set forward from a device that has slept.
 shared type SettableClock { ahead: Duration = 0s }
@@ -44,4 +48,70 @@ test "a page that finds the clock behind the last tap carries on from there, and
   page.click("Filing window 1: next person reaches it")
   expect first_wait(page)[..2] == ["09:01:30", "5 s"]
   expect page.has_text(css(".alert"), "some time may be missing")
+}
+
+type Deed = set_back | sleep | pass | reload | hide | read_sample | close_a_while
+
+// Another tab may be open too, which mustn't make up for the same change a second time.
+test "a tally's time is the time that has passed, whatever is done while the page is open" {
+  set_time_limit(180s)
+  seed = each(0..6)
+  var rng = random.new(seed), passed = 0
+  var page = start_tally()
+  if seed % 2 == 1 { open_tab("/").hide() }
+  for _ in 0..6 {
+    var is_on_sample = false
+    for _ in 0..4 {
+      seconds = [1, 7, 600, 3600][rng.below(4)]
+      match Deed.all[rng.below(Deed.all.size)] {
+        :set_back => DeviceClock.ahead -= 1s * seconds
+        :sleep => {
+          DeviceClock.ahead += 1s * min(seconds, 600)
+          passed += min(seconds, 600)
+        }
+        :pass => {}
+        :reload => page.reload()
+        :hide => page.hide()
+        :read_sample => {
+          page.show()
+          page.click("Studies")
+          page.click(css("[role=menuitemradio]", text: "Sample morning"))
+          is_on_sample = true
+        }
+        :close_a_while => {
+          page.close()
+          wait(3s)
+          passed += 3
+          page = open_tab("/")
+        }
+      }
+
+      wait(2s)
+      passed += 2
+    }
+
+    page.show()
+    if is_on_sample {
+      page.click("Studies")
+      page.click(css("[role=menuitemradio][aria-checked=false]"))
+    }
+
+    page.click("Filing: someone joins")
+    expect page.texts(css(".last-tap small")) == [wording.exact_clock(9 * 3600 + passed)]
+    expect page.count(css(".alert")) == 0
+  }
+
+  page.click("Studies")
+  page.click("Download this study")
+  DeviceClock.ahead -= 1h
+  wait(2s)
+  page.click("Studies")
+  page.click("Download this study")
+  page.click("End the tally · {wording.stopwatch(passed + 2)}")
+  wait(1s)
+  page.click("End now")
+  page.click("Studies")
+  page.click("Download this study")
+  expect page.downloads().map(file => json.decode<Study>(file.text()).ended)
+    == [passed, passed + 2, passed + 3]
 }
