@@ -35,9 +35,6 @@ The spec doesn't settle these.
    from when they're tapped in, and say *Exact*.
 4. **Should an old tap be editable?** A wrong "sent to" can't be removed once that window has been
    used again. The only way to mend it is to undo everything since, while the tally is running.
-5. **What should happen if the device's clock changes during a tally?** Times follow that clock. If
-   it's set back, the tally stands at its last tap until the clock catches up, so waits come out too
-   short, with no warning. The page could count time itself while it's open.
 6. **May a line's only clerk be moved?** They aren't, so an office with one window to each line is
    only offered an extra clerk.
 7. **Will two tabs ever tap into one tally at once?** If they tap within a few hundredths of a
@@ -92,6 +89,12 @@ The first three hold for every tally and every replay (site/src/rules/queue.stet
 9. **A move is called likely in the list just when its verdict is.** Otherwise the list says "might",
    with no color and in the same order, and the twenty other days say that they share the doubt. All
    three read one answer, and it's tested on generated tallies that they agree.
+10. **Setting the clock back while the page is open never shortens a wait.** It's proved that each
+    reading of a tally's time is at least the last one plus the time that the page has counted, that
+    it's no less than the device's corrected clock, and that it's one of the two. It's also proved
+    that a reload would carry on from there to within a quarter of a second, and that the warning is
+    raised just if the page opens to a clock that's further than that behind the last tap. That the
+    page takes those readings, saves the correction and stamps its taps by it, is only tested.
 
 A proof says nothing of a call that panics. Two things are checked on every replay, and would panic:
 that the script starts each visitor at the line they came in to, and that each tap of the replay
@@ -136,14 +139,24 @@ curves. Keeping the screen awake, and the notice for a browser that has no stora
 - A line has up to six windows, and times are in whole seconds. A tally that's left running for over
   a day ends at its last tap. A file over 2 MB is refused, and a very busy day takes about 0.3 MB.
   A made-up file near that limit, with 47,000 people in one line, takes 15 seconds to open.
+- If the device's clock is set back with the page open, every running tally carries on from where it
+  stood, also after a reload. Its times of day go on from its start, so they no longer match the
+  device's. Time with the page closed or the device asleep counts, by the device's clock.
+- A clock that's set forward can't be told from sleep, so it counts as time passed. That includes
+  putting right a clock that was set back, and a jump of over a day ends the tally at its last tap.
+- If the page opens and finds the clock behind the last tap, the tally carries on from that tap, and
+  warns that some time may be missing. The warning stays with the study in this browser, but isn't
+  in its file or its CSV, and waits still say *Exact*. If the clock is set back while the page is
+  closed, but not as far as the last tap, that time is lost with no warning. So is time asleep, if
+  the clock is set back before the browser has let the page run again.
 - A saved study that can't be read is left as it is, and the page says how many there are.
 - A tap isn't removed if another tab changes the tally while the question is up.
 
 ## The code
 
 site/src/rules has the rules, with no state or views. Only taps are saved. An `Office` is rebuilt
-from them, and a replay is just another source of taps. shelf.stet has the state, curves.stet the
-charts' shapes, and views/ the screens.
+from them, and a replay is just another source of taps. shelf.stet has the state, device_clock.stet
+each running tally's time, curves.stet the charts' shapes, and views/ the screens.
 
 Of Stet's parts, the page uses the look, data_table, dialog, toasts, tabs, menus, shortcuts,
 range_slider, uploads' file button and icons. It leaves out extra/undo, which keeps a copy of the

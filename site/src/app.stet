@@ -19,6 +19,9 @@ with DeviceClock = BrowserClock {}
 claim before shelf.delete(_) { dialog.confirm returned true }
 claim before shelf.remove(_, _) { dialog.confirm returned true }
 
+// So the tests that set the clock back reach every reading of it.
+claim never uses Clock.now except [DeviceClock.now]
+
 table Screen | label: Str {
   tally      | "Tally"
   findings   | "Findings"
@@ -117,6 +120,11 @@ view Heading(length: Int) {
       <p>"{locale.date(study.day())}, {from} to {wording.clock(study.start_of_day() + length)}"</p>
     }
   </hgroup>
+  if shelf.may_miss_time {
+    <p class="alert warning" role="alert">
+      "When the page opened, this device's clock was behind the tally's last tap. The tally carried on from that tap, so some time may be missing, and waits from then may be too short."
+    </p>
+  }
   if shelf.open_id == shelf.sample_id {
     <p class="welcome">
       "A made-up morning at a land registry in Peru. An observer tapped each time that someone joined, reached, left or gave up on a line, and took no names. Press "

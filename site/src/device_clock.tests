@@ -10,9 +10,23 @@ shared type SettableClock { ahead: Duration = 0s }
 
 SettableClock is DeviceClock {
   fn now(self) -> Moment { Clock.now() + @ahead }
+  fn steady_ms(self) -> Int { Clock.monotonic_micros() / 1000 }
 }
 
 with test_tabs, DeviceClock = SettableClock {}
+
+// A browser hides a page as it leaves, and the page then reads the clock. A test's provider can't
+// answer by then, so these two hide it first.
+fn reload(page: BrowserTab) {
+  page.hide()
+  page.reload()
+  page.show()
+}
+
+fn close(page: BrowserTab) {
+  page.hide()
+  page.close()
+}
 
 // Someone joins the filing line at 09:01:30.
 fn one_at_filing() -> BrowserTab {
@@ -34,20 +48,52 @@ test "a tally carries on when the clock is set back, and after a reload" {
   wait(5s)
   page.click("Filing window 1: next person reaches it")
   wait(10s)
-  page.reload()
+  reload(page)
   page.click("Filing window 1: done")
   expect first_wait(page) == ["09:01:30", "5 s", "Exact", "10 s"]
   expect page.is_visible("Running since 09:00") and page.count(css(".alert")) == 0
 }
 
 test "a page that finds the clock behind the last tap carries on from there, and warns" {
-  one_at_filing().close()
+  close(one_at_filing())
   DeviceClock.ahead -= 1h
   page = open_tab("/")
   wait(5s)
   page.click("Filing window 1: next person reaches it")
   expect first_wait(page)[..2] == ["09:01:30", "5 s"]
   expect page.has_text(css(".alert"), "some time may be missing")
+}
+
+test "the warning stays with its own study, and goes when that's deleted" {
+  close(one_at_filing())
+  DeviceClock.ahead -= 1h
+  page = open_tab("/")
+  reload(page)
+  expect page.has_text(css(".alert"), "some time may be missing")
+  expect start_tally(name: "Next").count(css(".alert")) == 0
+  page.click("Studies")
+  page.click("Delete this study…")
+  page.click("Delete")
+  expect page.stored(:local, "clock-corrections") == "\{}"
+}
+
+test "a clock that's set back just before a reload is made up for" {
+  page = one_at_filing()
+  wait(5s)
+  DeviceClock.ahead -= 1h
+  reload(page)
+  page.click("Filing window 1: next person reaches it")
+  expect first_wait(page)[1] == "5 s" and page.count(css(".alert")) == 0
+}
+
+test "time still counts if the clock is set back while nothing can be saved" {
+  page = one_at_filing()
+  page.set_storage_full(true)
+  DeviceClock.ahead -= 1h
+  wait(5s)
+  DeviceClock.ahead += 1m
+  page.click("Filing window 1: next person reaches it")
+  expect first_wait(page)[1] == "1 min 5 s"
 }
 
 type Deed = set_back | sleep | pass | reload | hide | read_sample | close_a_while
@@ -70,7 +116,7 @@ test "a tally's time is the time that has passed, whatever is done while the pag
           passed += min(seconds, 600)
         }
         :pass => {}
-        :reload => page.reload()
+        :reload => reload(page)
         :hide => page.hide()
         :read_sample => {
           page.show()
@@ -79,7 +125,7 @@ test "a tally's time is the time that has passed, whatever is done while the pag
           is_on_sample = true
         }
         :close_a_while => {
-          page.close()
+          close(page)
           wait(3s)
           passed += 3
           page = open_tab("/")
@@ -107,7 +153,7 @@ test "a tally's time is the time that has passed, whatever is done while the pag
   wait(2s)
   page.click("Studies")
   page.click("Download this study")
-  page.click("End the tally · {wording.stopwatch(passed + 2)}")
+  page.click(css(".live > footer button"))
   wait(1s)
   page.click("End now")
   page.click("Studies")

@@ -22,6 +22,7 @@ live chosen_id: Text = @opened_here.found else @last_opened.value
 
 task keep_first_study { @opened_here.set(@chosen_id) }
 
+// The time that the open study goes by.
 var now = DeviceClock.now()
 
 // The taps that Undo has taken back from the open study, and that Redo can restore.
@@ -35,6 +36,7 @@ pub live open_id: Text = if @saved.all.has(@chosen_id) { @chosen_id } else { sam
 
 pub live current: Study = @saved.all.get(@open_id) else @sample_study
 pub live is_running = @current.running_at(@now) is not none
+pub live may_miss_time = device_clock.may_miss_time(@open_id)
 
 pub live can_undo = @at_last_tap is not none and @current.taps.size > @current.first_observed()
 pub live can_redo = not @undone.is_empty()
@@ -57,23 +59,29 @@ fn passed_until(take office: Office, at: Second) -> Office {
   office
 }
 
+pub fn read_clock() -> Moment { device_clock.now_for(@open_id, @current) }
+
+// The clock may be set back while the page is hidden or has another study open, so every tally's is
+// read. Restarting reads them once more as the page is left.
 task keep_time {
-  run while @current.ended is none and tab.visible
-  restart on @open_id
+  run while @saved.all.any((_, kept) => kept.ended is none)
+  restart on @open_id, tab.visible
 
   loop {
-    @now = DeviceClock.now()
+    for id, kept in @saved.all { _ = device_clock.now_for(id, kept) }
+    at = read_clock()
+    if @current.ended is none and tab.visible { @now = at }
 
-    // This wakes just as the study's next second begins.
-    await sleep(Duration.from_ms(1000 - (@now - @current.started).ms().floor_mod(1000)))
+    // This wakes just as the open study's next second begins.
+    await sleep(Duration.from_ms(1000 - (at - @current.started).ms().floor_mod(1000)))
   }
 }
 
 pub fn open(id: Str) {
-  @now = DeviceClock.now()
   @undone.clear()
   @opened_here.set(id)
   @last_opened.set(id)
+  @now = read_clock()
 }
 
 pub fn start(name: Name, windows: [Int]) {
@@ -88,12 +96,13 @@ pub fn add(take fresh: Study) {
 
 pub fn delete(id: Str) {
   @saved.remove(id)
+  device_clock.forget(id)
   if id == @chosen_id { open(sample_id) }
 }
 
 // The buttons only offer what's possible, but another tab may have tapped first.
 pub fn tap(line: Line, act: Act) {
-  at = DeviceClock.now()
+  at = read_clock()
   @now = at
   @undone.clear()
   @saved.change(@open_id, it => it.add(line, act, at)) catch _ {
@@ -139,7 +148,7 @@ pub fn remove(index: Int, as_asked: [Tap]) {
 }
 
 pub fn end(is_at_last_tap: Bool) {
-  length = if is_at_last_tap { @current.last_tap_at() } else { @current.length(DeviceClock.now()) }
+  length = if is_at_last_tap { @current.last_tap_at() } else { @current.length(read_clock()) }
   @undone.clear()
   @saved.change(@open_id, it => it.ended = length)
 }

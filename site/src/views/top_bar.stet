@@ -6,7 +6,6 @@ import uploads
 import widgets/dialog
 import widgets/menus
 import widgets/toasts
-import ../device_clock { DeviceClock }
 import ../rules/study { Study }
 import ../rules/study_file { Unreadable }
 import ../shelf
@@ -14,7 +13,7 @@ import ../wording
 
 fn download() {
   Files.download(
-    File([study_file.write(shelf.current, DeviceClock.now())], "{shelf.current.name}.json")
+    File([study_file.write(shelf.current, shelf.read_clock())], "{shelf.current.name}.json")
   )
 }
 
