@@ -25,21 +25,6 @@ The page is written in Stet, whose pages are experimental. It has been tried onl
     stet prove          # proves the claims
     stet release        # writes the site to site/dist
 
-## Questions for the owner
-
-The spec doesn't settle these.
-
-1. **Should there be a tap for someone who is served out of turn,** as at a priority window? There's
-   none, so their wait, and those of the people they pass, are wrong and still say *Exact*.
-3. **Should the waits of people who were there before the tally began be estimates?** They count
-   from when they're tapped in, and say *Exact*.
-4. **Should an old tap be editable?** A wrong "sent to" can't be removed once that window has been
-   used again. The only way to mend it is to undo everything since, while the tally is running.
-6. **May a line's only clerk be moved?** They aren't, so an office with one window to each line is
-   only offered an extra clerk.
-7. **Will two tabs ever tap into one tally at once?** If they tap within a few hundredths of a
-   second, one tap can be lost, with no warning. Preventing that means saving each tap separately.
-
 ## The rules, and what's proved
 
 The first three hold for every tally and every replay (site/src/rules/queue.stet and office.stet).
@@ -69,10 +54,12 @@ The first three hold for every tally and every replay (site/src/rules/queue.stet
 5. **A move takes on no clerk, and leaves no line without one.** This is proved of the number of
    clerks that a move gives each line, and it's proved that those numbers apply to just the chosen
    period. The step that follows them is proved to close a window only at a line with a clerk too
-   many, and to open one only when a clerk is left over. Of a whole replay, the rule is only tested,
-   on generated tallies: a line has a clerk in every second that it had one in the study, and no
-   window opens for a clerk who wasn't at work then. Reading the clerks from the study, and which
-   moves are possible, are only tested too. *Bring in one more* adds a clerk, and says so.
+   many, and to open one only when a clerk is left over, first at a line that has nobody and had
+   someone in the study. Of a whole replay, the rule is only tested, on generated tallies: a line
+   has a clerk in every second that it had one in the study, and no window opens for a clerk who
+   wasn't at work then. So is that a clerk clears a line that the study cleared, and is held back
+   only for a line that needs them. Reading the clerks from the study, and which moves are possible,
+   are only tested too. *Bring in one more* adds a clerk, and says so.
 6. **A study is deleted, or a tap removed from the log, only after a yes.** It's proved, on Stet's
    experimental model of a page, that `shelf.delete` and `shelf.remove` are only called after one.
    No claim says that the question was about that study or tap, or that there's no other way.
@@ -105,11 +92,19 @@ results, saving, files, and all that the page draws, the ≈ signs included. The
 half hour that's worked out by hand in site/src/rules/scenes.tests, and read back its figures and
 curves. Keeping the screen awake, and the notice for a browser that has no storage, aren't tested.
 
-## What it assumes
+## What it assumes, and its limits
 
 - **People are served in the order that they joined.** There's no tap for someone who goes ahead, as
   at a priority window. Counts and total waiting stay right if that happens, but individual waits
   and routes don't, and they aren't labeled.
+- The waits of people who were there before the tally began count from when they're tapped in, and
+  say *Exact*.
+- An old tap can't be edited. A wrong "sent to" can't be removed once that window has been used
+  again, except by undoing everything since, while the tally is running.
+- **One tally is tapped from one tab at a time.** If two tap within a few hundredths of a second,
+  one tap can be lost, with no warning.
+- A line's only clerk stays put, so an office with one window to each line is only offered an extra
+  clerk.
 - An unidentified walkout is taken to be the person in the middle of the line. People who join later
   are behind all the doubt, so their waits stay exact. Routes and repeat trips are marked as
   estimates after any such walkout, in the CSV's last column too, and a replay says that it rests on
