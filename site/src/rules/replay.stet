@@ -83,12 +83,11 @@ fn work_until(edit office: Office, script: Script, shifts: [Shift], until: Int) 
 // What would happen next if nobody came in. Unlike a tap, it may be after the end of the day.
 data Step { at: Int, line: Line, act: Act } where act is not :join
 
-// Of two steps in the same second, the one that's listed first happens first.
+// Of the steps in one second, a change of staff comes first, and the rest as they're listed.
 fn next_step(office: Office, script: Script, shifts: [Shift]) -> Step? {
   claim if result is some(step) { is_scripted(office, script, step.at, step.line, step.act) }
 
   var steps = List<Step>()
-  if next_change_of_staff(office, script, shifts) is some(step) { steps.push(step) }
   for line in Line.all {
     invariant steps.all(step => is_scripted(office, script, step.at, step.line, step.act))
 
@@ -106,7 +105,8 @@ fn next_step(office: Office, script: Script, shifts: [Shift]) -> Step? {
     add_walkouts(edit steps, line, office.queue(line), script)
   }
 
-  steps.min_by(step => step.at)
+  first = steps.min_by(step => step.at)
+  next_change_of_staff(office, script, shifts, first?.at else script.until) else first
 }
 
 fn add_departures(edit steps: List<Step>, line: Line, queue: Queue, script: Script) {
@@ -139,9 +139,8 @@ fn next_call(queue: Queue, script: Script) -> Call? {
 // Whether these clerks can be tied up too, from `from` on, with no line going without for it.
 fn can_spare(office: Office, script: Script, shifts: [Shift], from: Int, more: [Tie]) -> Bool {
   // Whoever is free again within one shift is kept from nothing.
-  if not shifts.any(shift => from <= shift.from and more.any(tie => shift.from <= tie.until)) {
-    return true
-  }
+  next = shifts.get(shifts.partition_point(shift => shift.from < from)) else return true
+  if more.all(tie => tie.until < next.from) { return true }
 
   serving = Line.all.flat_map(line => office.queue(line)
     .at_windows()
@@ -165,10 +164,10 @@ fn add_walkouts(edit steps: List<Step>, line: Line, queue: Queue, script: Script
   }
 }
 
-fn next_change_of_staff(office: Office, script: Script, shifts: [Shift]) -> Step? {
-  for shift in shifts {
-    if shift.until <= office.now { continue }
+fn next_change_of_staff(office: Office, script: Script, shifts: [Shift], latest: Int) -> Step? {
+  for shift in roster.remaining(shifts, office.now) {
     at = max(shift.from, office.now)
+    if at > latest { break }
     staying = staying_on(office, script, shifts, shift, at)
     if change_toward(office, shift, staying, at) is some(step) { return step }
   }
@@ -191,13 +190,16 @@ fn staying_on(
     if queue.clerks() != 1 { continue }
     call = next_call(queue, script) else continue
 
+    // A call that was due earlier has been refused.
+    if call.at < at { continue }
+
     // Whoever joins in the very second that the line closes is too late, as they were in the study.
     if queue.waiting[0].joined == at == shift.from { continue }
 
     // They go at once if another line needs them before they'd be done, or needs one of those who
     // are sitting out a pause. They're asked again at the next shift.
     pausing = staying + [Tie { line, until: min(call.at, shift.until) }]
-    if can_spare(office, script, shifts, min(call.at, at), [Tie { line, until: call.done }])
+    if can_spare(office, script, shifts, at, [Tie { line, until: call.done }])
         and can_spare(office, script, shifts, at, pausing) {
       staying = pausing
     }

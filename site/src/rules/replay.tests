@@ -237,6 +237,24 @@ test "a clerk who stays on counts on a line that will open during their pause" {
   expect again.queue(:cashier).served.map(stay => stay.wait_ended() / 60) == [0, 14]
 }
 
+// Each closing finds someone at the front, who is called just after it.
+test "a day of thousands of closings is replayed in good time" {
+  var script = Script { arrivals: [], errands: [], until: 60_000 }, shifts = List<Shift>()
+  for round in 0..3000 {
+    at = round * 20
+    script.arrivals.push(Tap { at: at + 8, line: :cashier, act: :join })
+    script.errands.push([Errand { line: :cashier, pause: 4, service: 3 }])
+    shifts.push(Shift(at, at + 10, [0, 1, 0]))
+    shifts.push(Shift {
+      ..Shift(at + 10, at + 20, [0, 0, 0]),
+      in_study: [:closed, :cleared, :closed],
+    })
+  }
+
+  again = run(script, shifts)
+  expect again.finished() == 3000 and again.total_wait() == 3000 * 4
+}
+
 test "a moved clerk who is the last at a cleared line clears it too" {
   shifts = roster.with_move(
     cashier_closes([]),

@@ -60,6 +60,11 @@ pub fn recorded(office: Office) -> List<Shift> {
   shifts
 }
 
+// The shifts that aren't over by `at`.
+pub fn remaining(shifts: [Shift], at: Int) -> [Shift] {
+  shifts[shifts.partition_point(shift => shift.until <= at)..]
+}
+
 // Whether a line that had a clerk in the study has none of `clerks`.
 fn Shift.lacks(self, clerks: Clerks, line: Line) -> Bool {
   @in_study[Int(line)] == :open and clerks[Int(line)] == 0
@@ -102,8 +107,7 @@ fn Shift.settle(self, clerks: Clerks, ties: [Tie], at: Int) -> Clerks {
 // at `from` and nobody is called after that.
 pub fn covers_every_line(shifts: [Shift], from: Int, clerks: Clerks, ties: [Tie]) -> Bool {
   var at_work = clerks
-  for shift in shifts {
-    if shift.until <= from { continue }
+  for shift in remaining(shifts, from) {
     starts = max(shift.from, from)
     if ties.all(tie => tie.until <= starts) { break }
     at_start = shift.settle(at_work, ties, starts)
