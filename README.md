@@ -54,12 +54,12 @@ The first three hold for every tally and every replay (site/src/rules/queue.stet
 5. **A move takes on no clerk, and leaves no line without one.** This is proved of the number of
    clerks that a move gives each line, and it's proved that those numbers apply to just the chosen
    period. The step that follows them is proved to close a window only at a line with a clerk too
-   many, and to open one only when a clerk is left over, first at a line that has nobody and had
-   someone in the study. Of a whole replay, the rule is only tested, on generated tallies: a line
-   has a clerk in every second that it had one in the study, and no window opens for a clerk who
-   wasn't at work then. So is that a clerk clears a line that the study cleared, and is held back
-   only for a line that needs them. Reading the clerks from the study, and which moves are possible,
-   are only tested too. *Bring in one more* adds a clerk, and says so.
+   many, and to open one only when a clerk is left over, and never a further one while a line has
+   nobody where the study had someone. Of a whole replay, the rule is only tested, on generated
+   tallies: a line has a clerk in every second that it had one in the study, and no window opens for
+   a clerk who wasn't at work then. So is that a clerk clears a line that the study cleared, and is
+   held back only for a line that needs them. Reading the clerks from the study, and which moves are
+   possible, are only tested too. *Bring in one more* adds a clerk, and says so.
 6. **A study is deleted, or a tap removed from the log, only after a yes.** It's proved, on Stet's
    experimental model of a page, that `shelf.delete` and `shelf.remove` are only called after one.
    No claim says that the question was about that study or tap, or that there's no other way.
@@ -73,9 +73,9 @@ The first three hold for every tally and every replay (site/src/rules/queue.stet
    at closed lines is half of it at most. Short of that, a replay which matches the record's total
    is believed. Counting those totals, and that the page otherwise says "might" and warns, are only
    tested.
-9. **A move is called likely in the list just when its verdict is.** Otherwise the list says "might",
-   with no color and in the same order, and the twenty other days say that they share the doubt. All
-   three read one answer, and it's tested on generated tallies that they agree.
+9. **A move is called likely in the list just when its verdict is.** Otherwise the list says
+   "might", with no color and in the same order, and the twenty other days say that they share the
+   doubt. All three read one answer, and it's only tested that they agree, on generated tallies.
 10. **Setting the clock back while the page is open never shortens a wait.** It's proved that each
     reading of a tally's time is at least the last one plus the time that the page has counted, that
     it's no less than the device's corrected clock, and that it's one of the two. It's also proved
@@ -124,9 +124,9 @@ curves. Keeping the screen awake, and the notice for a browser that has no stora
   the calls that have been made so far. That line gets the first clerk who's left over, ahead of any
   further window. All this holds with nobody moved too.
 - If a line was empty when its last window closed in the study, going by the order of the taps, its
-  last clerk in a replay stays until it's empty too, and serves those who join meanwhile. That may be
-  a moved clerk whose period is over. They still count as one of the office's clerks, so a further
-  window may open late, and they go as soon as the next visitor would keep them from a line that
+  last clerk in a replay stays until it's empty too, and serves those who join meanwhile. That may
+  be a moved clerk whose period is over. They still count as one of the office's clerks, so a
+  further window may open late, and they go once the next visitor would keep them from a line that
   needs them. Any other line closes when it did. Whoever comes later waits until it reopens.
 - A walkout who was seen is the person who arrived by a certain tap, so that tap can't be removed
   while the walkout is there. If removing another tap means that they'd no longer be in line, the

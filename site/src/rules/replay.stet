@@ -222,6 +222,15 @@ fn change_toward(office: Office, shift: Shift, staying: [Line], at: Int) -> Step
       and Line.all.sum(line => office.queue(line).clerks()) < shift.clerks.sum()
   }
 
+  // And no further window opens while a line has nobody where the study had someone.
+  claim if result is some(step) and step.act is :open(_) and office.queue(step.line).clerks() > 0 {
+    every line: Line {
+      if shift.in_study[Int(line)] == :open and shift.clerks[Int(line)] > 0 {
+        office.queue(line).clerks() > 0
+      }
+    }
+  }
+
   for line in Line.all {
     if staying.has(line) { continue }
     queue = office.queue(line)
