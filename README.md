@@ -5,12 +5,14 @@ the cashier and a filing window, sometimes more than once. It takes no names and
 Studies stay in the browser. It opens on a made-up morning, so there's something to explore.
 
 - **Tally.** Press *New tally*, then tap as people join a line, reach a window, and are sent on or
-  go home. If someone gives up, tap that person, or *Gave up* if you didn't see who. Close a window
-  when its clerk leaves. A wrong tap can be undone, or removed from the log unless a later one
-  depends on it.
+  go home. Tap *Priority* for someone who joins with priority, and *Out of turn* when a clerk takes
+  anyone but the front of the line. If someone gives up, tap that person, or *Gave up* if you didn't
+  see who. Close a window when its clerk leaves. A wrong tap can be undone, or removed from the log
+  unless a later one depends on it.
 - **Findings** draws each line's arrivals against its departures, and reports waits, idle windows,
-  and the time lost to being sent between windows. To read a chart, point at it, or Tab to it and
-  use ←, →, Page Up, Page Down, Home and End.
+  the waiting with priority and without, calls out of turn, and the time lost to being sent between
+  windows. To read a chart, point at it, or Tab to it and use ←, →, Page Up, Page Down, Home and
+  End.
 - **Waits** lists every individual wait, and downloads them as CSV.
 - **Move a clerk** replays the same arrivals under each possible move, tries the chosen one on
   twenty more days to show how much is luck, and plays both days side by side.
@@ -63,7 +65,7 @@ The first three hold for every tally and every replay (site/src/rules/queue.stet
 6. **A study is deleted, or a tap removed from the log, only after a yes.** It's proved, on Stet's
    experimental model of a page, that `shelf.delete` and `shelf.remove` are only called after one.
    No claim says that the question was about that study or tap, or that there's no other way.
-7. **Removing a tap never pins a walkout on someone else.** It's proved that every other tap stays,
+7. **Removing a tap never pins a walkout or a call out of turn on someone else.** It's proved that every other tap stays,
    with its time and its line, and that nothing changes but the place of a walkout who was seen.
    That the new place holds the same person, and which removals are refused, are only tested,
    against a plain model.
@@ -82,6 +84,10 @@ The first three hold for every tally and every replay (site/src/rules/queue.stet
     that a reload would carry on from there to within a quarter of a second, and that the warning is
     raised just if the page opens to a clock that's further than that behind the last tap. That the
     page takes those readings, saves the correction and stamps its taps by it, is only tested.
+11. **In a tally or a replay, those with priority are called first, and each group in the order that
+    it joined, except by a call out of turn.**
+12. **At each line, the waiting with priority and without adds up to the total from the recorded
+    queue lengths.**
 
 A proof says nothing of a call that panics. Two things are checked on every replay, and would panic:
 that the script starts each visitor at the line they came in to, and that each tap of the replay
@@ -94,9 +100,14 @@ curves. Keeping the screen awake, and the notice for a browser that has no stora
 
 ## What it assumes, and its limits
 
-- **People are served in the order that they joined.** There's no tap for someone who goes ahead, as
-  at a priority window. Counts and total waiting stay right if that happens, but individual waits
-  and routes don't, and they aren't labeled.
+- **A window's usual tap takes the front of the line.** Someone with priority stands behind those
+  who have it already and ahead of everyone else, at every line that they're sent to. No reason is
+  recorded, and nobody at a window is interrupted. If someone goes ahead and it isn't tapped, counts
+  and total waiting stay right, but individual waits and routes don't, and they aren't labeled.
+- **A window for priority alone isn't modeled.** Every window of a line calls from that one line.
+- A call out of turn takes anyone but the front, and makes no wait an estimate. It passes over
+  priority if it takes someone without priority while someone with it waits in that line. A replay
+  keeps each visitor's priority, always calls the front, and says how many such calls it left out.
 - The waits of people who were there before the tally began count from when they're tapped in, and
   say *Exact*.
 - An old tap can't be edited. A wrong "sent to" can't be removed once that window has been used
@@ -105,9 +116,12 @@ curves. Keeping the screen awake, and the notice for a browser that has no stora
   one tap can be lost, with no warning.
 - A line's only clerk stays put, so an office with one window to each line is only offered an extra
   clerk.
-- An unidentified walkout is taken to be the person in the middle of the line. People who join later
-  are behind all the doubt, so their waits stay exact. Routes and repeat trips are marked as
-  estimates after any such walkout, in the CSV's last column too, and a replay says that it rests on
+- An unidentified walkout is taken to be the middle one of those without priority, or of the whole
+  line if all have it. Of two middles it's the one further back. Everyone then in the line is
+  labeled, and nobody who joins later. **The guess settles whether the leaver had priority, and
+  unlabeled waits rest on that.** So do the Priority column and the count of calls that passed over
+  priority. Routes, repeat trips and the figures with priority and without are marked as estimates
+  after any such walkout, as are visitors and trips in the CSV, and a replay says that it rests on
   that guess.
 - "Still there" includes whoever is at a window. Waiting ends on reaching the window or giving up,
   and the average wait counts every arrival, with unfinished waits as they stand.
@@ -131,6 +145,9 @@ curves. Keeping the screen awake, and the notice for a browser that has no stora
 - A walkout who was seen is the person who arrived by a certain tap, so that tap can't be removed
   while the walkout is there. If removing another tap means that they'd no longer be in line, the
   walkout becomes unidentified, and the page says so before it's removed.
+- Someone called out of turn is also the person who arrived by a certain tap, and a removal that
+  would leave them out of the line at that call is refused. If a removal puts them at the front, the
+  call counts as an ordinary one, but it stays theirs.
 - A line has up to six windows, and times are in whole seconds. A tally that's left running for over
   a day ends at its last tap. A file over 2 MB is refused, and a very busy day takes about 0.3 MB.
   A made-up file near that limit, with 47,000 people in one line, takes 15 seconds to open.
