@@ -49,6 +49,7 @@ fn button_for(tap: Tap) -> Text {
   line = tap.line.label
   match tap.act {
     :join => "{line}: someone joins"
+    :join_with_priority => "{line}: someone joins with priority"
     :reach(window) => "{line} window {window + 1}: next person reaches it"
     :leave(window, some(next)) => "{line} window {window + 1}: sent to {next.label}"
     :leave(window, none) => "{line} window {window + 1}: done"

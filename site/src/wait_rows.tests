@@ -21,7 +21,9 @@ test "the CSV has each wait once, in order, and adds up to each line's total" (s
   }
 }
 
-test "whatever the CSV doesn't call an estimate is right, whoever it was that left" (seed: u32) {
+test "whatever the CSV doesn't call an estimate is right, whoever in the guessed group left" (
+  seed: u32,
+) {
   office = restless_office(Int(seed), 2)
   truth = csv_cells(one_possible_truth(office, Int(seed)))
   expect not truth.any(row => row.has(estimate))

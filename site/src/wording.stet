@@ -57,6 +57,7 @@ pub fn percent(part: Int, whole: Int) -> Text {
 pub fn act(done: Act) -> Text {
   match done {
     :join => "Someone joined"
+    :join_with_priority => "Someone joined with priority"
     :reach(window) => "Reached window {window + 1}"
     :leave(window, some(next)) => "Left window {window + 1}, sent to {next.label}"
     :leave(window, none) => "Left window {window + 1}, done"

@@ -20,7 +20,7 @@ fn Trial.new(move: Move, recorded: Int, before: Office, after: Office) -> Trial 
 }
 
 pub fn with_move(script: Script, shifts: [Shift], move: Move, period: Period) -> Office {
-  claim result.taps.filter(tap => tap.act is :join) == script.arrivals
+  claim result.taps.filter(tap => tap.act.is_join()) == script.arrivals
   claim replay.follows(result, script)
 
   replay.run(script, roster.with_move(shifts, move, period))

@@ -37,7 +37,7 @@ pub type Office {
     @queues[Int(line)].area()
       == @now * @queues[Int(line)].waiting.size - @taps.sum(tap => growth(tap, line) * tap.at)
   }
-  claim @visitors == @taps.count(tap => tap.act is :join)
+  claim @visitors == @taps.count(tap => tap.act.is_join())
 
 // What a tap does to the length of a line.
 spec fn growth(tap: Tap, line: Line) -> Int {
@@ -121,7 +121,7 @@ pub spec fn Office.has_served(self, before: Office, tap: Tap) -> Bool {
 pub spec fn Office.allows(self, tap: Tap) -> Bool {
   queue = @queue(tap.line)
   match tap.act {
-    :join => true
+    :join | :join_with_priority => true
     :reach(window) => queue.waiting.size > 0 and queue.windows[window] is :free(_)
     :leave(window, _) => queue.windows[window] is :serving(_)
     :give_up(place) => 0 <= (place else 0) < queue.waiting.size
@@ -150,14 +150,16 @@ fn Office.apply(edit self, tap: Tap) {
 
   here = Int(tap.line)
   match tap.act {
-    :join => {
+    :join | :join_with_priority => {
       @visitors += 1
-      @queues[here].join(@visitors, [])
+      @queues[here].join(@visitors, [], has_priority: tap.act is :join_with_priority)
     }
     :reach(window) => @queues[here].reach(window)
     :leave(window, next) => {
       stay = @queues[here].leave(window)
-      if next is some(line) { @queues[Int(line)].join(stay.visitor, stay.route()) }
+      if next is some(line) {
+        @queues[Int(line)].join(stay.visitor, stay.route(), has_priority: stay.has_priority)
+      }
     }
     :give_up(place) => @queues[here].give_up(place)
     :open(window) => @queues[here].open(window)

@@ -1,4 +1,5 @@
 import ./scenes { half_hour, half_hour_office, one_possible_truth, random_office, tap_at }
+import ./slow_lines { SlowLines }
 
 fn counts(queue: Queue) -> (Int, Int, Int, Int) {
   (queue.arrivals, queue.served.size, queue.walkouts.size, queue.still_there())
@@ -51,7 +52,7 @@ fn slow_total_wait(taps: [Tap], line: Line, until: Int) -> Int {
   for second in 0..until {
     while next < taps.size and taps[next].at == second {
       tap = taps[next]
-      if tap.line == line and tap.act is :join { length += 1 }
+      if tap.line == line and tap.act is :join | :join_with_priority { length += 1 }
       if tap.act is :leave(_, some(to)) and to == line { length += 1 }
       if tap.line == line and tap.act is :reach(_) | :give_up(_) { length -= 1 }
       next += 1
@@ -71,7 +72,7 @@ test "total waiting matches a count of the queue at every second" {
   }
 }
 
-test "a wait that isn't called an estimate is right, whoever it was that left" {
+test "a wait that isn't called an estimate is right, whoever in the guessed group left" {
   seed = each(0..60)
   office = random_office(seed)
   truth = one_possible_truth(office, seed)
@@ -90,7 +91,7 @@ test "waiting at a closed line is each second that someone waits with no window 
     while office.taps.get(next) is some(tap) and tap.at == second {
       here = Int(tap.line)
       match tap.act {
-        :join => waiting[here] += 1
+        :join | :join_with_priority => waiting[here] += 1
         :reach(_) | :give_up(_) => waiting[here] -= 1
         :leave(_, sent) => if sent is some(line) { waiting[Int(line)] += 1 }
         :open(_) => open[here] += 1
@@ -106,4 +107,46 @@ test "waiting at a closed line is each second that someone waits with no window 
   }
 
   expect office.wait_while_closed() == expected
+}
+
+// Each stay at the line in the order of joining, with its wait in minutes.
+fn waits_at(taps: [Tap], line: Line) -> List<(Int, Bool)> {
+  Office.of(taps)
+    .queue(line)
+    .stays()
+    .sorted_by(stay => stay.ticket)
+    .map(stay => (stay.waited / 60, stay.is_estimate))
+}
+
+test "those with priority are called first, in the order that they joined" {
+  taps = scenes.two_with_priority()
+  expect Office.of(taps).as_of(180).queue(:reception).waiting.map(stay => stay.visitor) == [3, 4, 2]
+  expect waits_at(taps, :reception) == [(0, false), (11, false), (2, false), (5, false)]
+}
+
+test "a visitor keeps their priority at the line that they're sent to" {
+  expect waits_at(scenes.sent_on_with_priority(), :cashier) == [(0, false), (6, false), (3, false)]
+}
+
+test "an unidentified walkout labels everyone in line, but not someone who joins ahead of them later" {
+  expect waits_at(scenes.walkout_among_priority(), :filing)
+    == [(9, true), (3, true), (4, true), (4, true), (3, false)]
+}
+
+test "every line stands as a plain model has it, after every tap" (seed: u32) {
+  taps = scenes.restless_office(Int(seed), 2).taps
+  var office = Office(), model = SlowLines()
+  for position, tap in taps {
+    office.record(tap)
+    _ = model.record(position, tap)
+    for line in Line.all {
+      expect office.queue(line).waiting.map(stay => (stay.ticket, stay.has_priority))
+        == model.standing(line).map(
+          person => (
+            taps[..person.arrived_by].count(earlier => earlier.arrives_at(line)),
+            person.has_priority,
+          )
+        )
+    }
+  }
 }

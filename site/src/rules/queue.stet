@@ -8,6 +8,7 @@ pub data Stay {
   line: Line,
   // The lines that this visitor had already been through, in order.
   earlier: List<Line>,
+  has_priority: Bool,
   // How many people had joined this line before them.
   ticket: Int,
   joined: Second,
@@ -39,6 +40,11 @@ spec fn Stay.is_labeled_for(self, unseen_walkouts: [Second]) -> Bool {
 
 pub spec fn Stay.is_for(self, visitor: Int, stop: Int) -> Bool {
   @visitor == visitor and @earlier.size == stop
+}
+
+// Those with priority come first, and each group is in the order that it joined.
+pub spec fn Stay.is_due_before(self, other: Stay) -> Bool {
+  if @has_priority == other.has_priority { @ticket < other.ticket } else { @has_priority }
 }
 
 // Only its durations have changed.
@@ -122,6 +128,11 @@ pub type Queue {
   claim every window in @windows {
     if window is :serving(stay) { stay.joined + stay.waited + stay.service == @now }
   }
+  // The line always stands in the order in which it's due to be called.
+  claim every behind in 0..@waiting.size {
+    every ahead in 0..behind { @waiting[ahead].is_due_before(@waiting[behind]) }
+  }
+  claim every stay in @waiting { stay.ticket < @arrivals }
   // Every stay is at this line.
   claim @has_only(stay => stay.line == @line)
   claim every method { @line == old @line }
@@ -271,10 +282,29 @@ pub fn Queue.pass_until(edit self, until: Second) {
   @now = until
 }
 
-pub fn Queue.join(edit self, visitor: Int, take earlier: List<Line>) {
+// How many of those in line have priority, which is also the place of the first who hasn't.
+fn Queue.priority_count(self) -> Int {
+  claim result == @waiting.count(stay => stay.has_priority)
+  claim every place, stay in @waiting { stay.has_priority == (place < result) }
+
+  @waiting.partition_point(stay => stay.has_priority)
+}
+
+pub fn Queue.join(edit self, visitor: Int, take earlier: List<Line>, has_priority: Bool = false) {
+  spec behind = if has_priority {
+    (old @waiting).count(stay => stay.has_priority)
+  } else {
+    old @waiting.size
+  }
+
   claim @waiting.size == old @waiting.size + 1
-  claim identical(@waiting[..old @waiting.size], old @waiting)
-  claim @waiting.last() is some(stay) and stay.ticket == old @arrivals and not stay.is_estimate
+  claim identical(@waiting[..behind], (old @waiting)[..behind])
+  claim identical(@waiting[behind + 1..], (old @waiting)[behind..])
+  claim @waiting[behind].ticket == old @arrivals and not @waiting[behind].is_estimate
+  claim @waiting[behind].visitor == visitor and @waiting[behind].has_priority == has_priority
+
+  // Nobody at a window is interrupted.
+  claim identical(@windows, old @windows)
   claim every who: Int {
     every stop: Int {
       @visits(who, stop)
@@ -283,11 +313,13 @@ pub fn Queue.join(edit self, visitor: Int, take earlier: List<Line>) {
     }
   }
 
-  if @waiting.is_empty() { @front_since = @now }
-  @waiting.push(Stay {
+  place = if has_priority { @priority_count() } else { @waiting.size }
+  if place == 0 { @front_since = @now }
+  @waiting.insert(place, Stay {
     visitor,
     line: @line,
     earlier,
+    has_priority,
     ticket: @arrivals,
     joined: @now,
     unseen_at_start: @unseen_walkouts.size,
@@ -326,8 +358,14 @@ pub fn Queue.leave(edit self, window: WindowIndex) -> Stay {
   stay
 }
 
-// If nobody saw who left, the person in the middle is assumed to have. That may be wrong, so the
-// wait of everyone who was in the line becomes an estimate.
+// The middle of those without priority, or of the whole line if all have it.
+fn Queue.likeliest_leaver(self) -> Int {
+  ahead = @priority_count()
+  if ahead == @waiting.size { ahead / 2 } else { ahead + (@waiting.size - ahead) / 2 }
+}
+
+// If nobody saw who left, it's guessed. That may be wrong, so the wait of everyone who was in the
+// line becomes an estimate.
 pub fn Queue.give_up(edit self, place: Int?) {
   claim succeeds == (0 <= (place else 0) < old @waiting.size)
   claim if fails { identical(self, old self) }
@@ -343,7 +381,12 @@ pub fn Queue.give_up(edit self, place: Int?) {
     @waiting.all(stay => stay.is_estimate) and @walkouts[@walkouts.size - 1].is_estimate
   }
 
-  leaver = place else (@waiting.size / 2)
+  // The guess is someone with priority only if there's nobody else.
+  claim if succeeds and place is none {
+    @walkouts[@walkouts.size - 1].has_priority == (old @waiting).all(stay => stay.has_priority)
+  }
+
+  leaver = place else @likeliest_leaver()
   if not 0 <= leaver < @waiting.size { fail Refusal.nobody_there }
   if place is none {
     @unseen_walkouts.push(@now)

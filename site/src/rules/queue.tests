@@ -94,3 +94,26 @@ test "what can't have happened is refused" {
   queue.reach(0)
   expect queue.close(0) fails :window_not_free
 }
+
+test "an unidentified walkout is the middle one without priority, or of the line if all have it" {
+  (with_priority, without, leaver) =
+    each((2, 1, 3), (2, 2, 4), (3, 3, 5), (1, 4, 4), (1, 0, 1), (2, 0, 2), (3, 0, 2))
+  var queue = Queue(:cashier)
+  for visitor in 1..=with_priority + without {
+    queue.join(visitor, [], has_priority: visitor <= with_priority)
+  }
+
+  queue.give_up(none)
+  expect queue.walkouts.map(stay => stay.visitor) == [leaver]
+}
+
+test "someone who steps to the front has a pause only from when they joined" {
+  var queue = line_of_three()
+  queue.join(4, [], has_priority: true)
+  queue.pass_until(33)
+  queue.join(5, [], has_priority: true)
+  queue.pass_until(34)
+  queue.reach(0)
+  stay = queue.leave(0)
+  expect (stay.visitor, stay.pause) == (4, 4)
+}

@@ -1,4 +1,5 @@
 import ./scenes { restless_office, tap_at }
+import ./slow_lines { SlowLines }
 import ./tap { Line }
 
 // Four people join, at minutes 0, 0, 1 and 2. At minute 3, the one at `place` is seen to give up.
@@ -62,18 +63,10 @@ test "a walkout who would already have reached a window becomes unidentified" {
 
 // For each tap, the position of the tap by which its walkout had arrived, if they were seen.
 fn slow_arrivals_of_walkouts(taps: [Tap]) -> List<Int?> {
-  var lines = List.filled(3, List<Int>()), found = List<Int?>()
+  var lines = SlowLines(), found = List<Int?>()
   for position, tap in taps {
-    found.push(none)
-    here = Int(tap.line)
-    match tap.act {
-      :join => lines[here].push(position)
-      :leave(_, some(next)) => lines[Int(next)].push(position)
-      :reach(_) => _ = lines[here].remove(0)
-      :give_up(none) => _ = lines[here].remove(lines[here].size / 2)
-      :give_up(some(place)) => found[position] = lines[here].remove(place)
-      else => {}
-    }
+    taken = lines.record(position, tap)
+    found.push(if tap.act is :give_up(some(_)) { taken?.arrived_by } else { none })
   }
 
   found

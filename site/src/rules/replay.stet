@@ -7,17 +7,17 @@ import ./script { Script }
 import ./tap { Act, Line, Tap, WindowIndex }
 
 pub fn run(script: Script, shifts: [Shift]) -> Office {
-  require script.arrivals.all(tap => tap.act is :join)
+  require script.arrivals.all(tap => tap.act.is_join())
   require script.starts_right()
 
-  // The same people come in, at the same times and to the same lines.
-  claim result.taps.filter(tap => tap.act is :join) == script.arrivals
+  // The same people come in, at the same times, to the same lines and with the same priority.
+  claim result.taps.filter(tap => tap.act.is_join()) == script.arrivals
   claim follows(result, script)
 
   var office = Office()
   for index, arrival in script.arrivals {
     invariant follows(office, script) and office.visitors == index
-    invariant office.taps.filter(tap => tap.act is :join) == script.arrivals[..index]
+    invariant office.taps.filter(tap => tap.act.is_join()) == script.arrivals[..index]
 
     work_until(edit office, script, shifts, arrival.at)
     act_out(edit office, script, arrival)
@@ -50,7 +50,7 @@ pub spec fn follows(office: Office, script: Script) -> Bool {
 // Someone leaves a window just when their errand is done, for the next line on their route.
 spec fn is_scripted(office: Office, script: Script, at: Int, line: Line, act: Act) -> Bool {
   match act {
-    :join => script.errand_at(office.visitors + 1, 0)?.line == line
+    :join | :join_with_priority => script.errand_at(office.visitors + 1, 0)?.line == line
     :leave(window, next) => office.queue(line).windows[window] is :serving(stay)
       and script.errand_at(stay.visitor, stay.earlier.size) is some(errand)
       and at == stay.joined + stay.waited + errand.service
@@ -70,8 +70,8 @@ fn act_out(edit office: Office, script: Script, tap: Tap) {
 fn work_until(edit office: Office, script: Script, shifts: [Shift], until: Int) {
   proved require follows(office, script)
   claim follows(office, script) and office.visitors == old office.visitors
-  claim office.taps.filter(tap => tap.act is :join)
-    == old office.taps.filter(tap => tap.act is :join)
+  claim office.taps.filter(tap => tap.act.is_join())
+    == old office.taps.filter(tap => tap.act.is_join())
 
   loop {
     next = next_step(office, script, shifts) else return
@@ -81,7 +81,7 @@ fn work_until(edit office: Office, script: Script, shifts: [Shift], until: Int) 
 }
 
 // What would happen next if nobody came in. Unlike a tap, it may be after the end of the day.
-data Step { at: Int, line: Line, act: Act } where act is not :join
+data Step { at: Int, line: Line, act: Act } where not act.is_join()
 
 // Of the steps in one second, a change of staff comes first, and the rest as they're listed.
 fn next_step(office: Office, script: Script, shifts: [Shift]) -> Step? {
@@ -194,7 +194,8 @@ fn staying_on(
     if call.at < at { continue }
 
     // Whoever joins in the very second that the line closes is too late, as they were in the study.
-    if queue.waiting[0].joined == at == shift.from { continue }
+    // If they step ahead of someone who came in time, the clerk stays for both.
+    if at == shift.from and queue.waiting.all(stay => stay.joined == at) { continue }
 
     // They go at once if another line needs them before they'd be done, or needs one of those who
     // are sitting out a pause. They're asked again at the next shift.

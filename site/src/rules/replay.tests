@@ -58,7 +58,8 @@ test "a clerk finishes with their visitor before they move" {
 }
 
 // This needs a plain tally. A replay can't know how long a walkout would have stood at the front,
-// or that a clerk who was about to close would call nobody else.
+// or someone whom priority overtook there, or that a clerk who was about to close would call nobody
+// else.
 test "with one window to a line and nobody moved, the replay gives back the taps that were made" {
   office = random_office(each(0..40), windows: 1, is_plain: true)
   again = run(script_of(office), roster.recorded(office))
@@ -142,7 +143,7 @@ fn all_at_once(visits: [(Line, Int)]) -> Script {
 
 fn taps_of(office: Office, line: Line) -> List<(Int, Act)> {
   office.taps
-    .filter(tap => tap.line == line and tap.act is not :join)
+    .filter(tap => tap.line == line and not tap.act.is_join())
     .map(tap => (tap.at / 60, tap.act))
 }
 
@@ -199,6 +200,16 @@ test "a clerk who stays on serves those who join meanwhile, and nobody later" {
   again = run(script, cashier_closes([(30, [1, 1, 0])]))
   expect again.queue(:cashier).served.map(stay => stay.wait_ended() / 60) == [0, 12, 30]
   expect again.taps.has(tap_at(15, :cashier, :close(0)))
+}
+
+test "a clerk stays on for those in line, though someone steps ahead of them just as it closes" {
+  var script = all_at_once([(:reception, 10), (:cashier, 10), (:cashier, 3)])
+  script.arrivals[0].act = :join_with_priority
+  script.errands[0].push(Errand { line: :cashier, pause: 0, service: 120 })
+  script.errands[1][0].service = 590
+  script.errands[2][0].pause = 30
+  again = run(script, cashier_closes([]))
+  expect again.queue(:cashier).served.map(stay => stay.visitor) == [2, 1, 3]
 }
 
 test "a clerk who stays on makes a further window late, and stops only for a line that needs them" {
@@ -360,7 +371,7 @@ fn expected_service(office: Office, stay: Stay) -> Int {
   if is_among(queue.at_windows(), stay) { max(usual, stay.service + 1) } else { usual }
 }
 
-test "each visitor in a replay keeps their route and their time at each window" (
+test "each visitor in a replay keeps their route, priority and time at each window" (
   experiment: Experiment,
 ) {
   Outcome { office, moved, .. } = experiment.carry_out()
@@ -370,6 +381,7 @@ test "each visitor in a replay keeps their route and their time at each window" 
     expect again[0].joined == recorded[0].joined
     for index, stay in again {
       expect stay.line == recorded[index].line
+      expect stay.has_priority == recorded[0].has_priority
       queue = moved.queue(stay.line)
       service = expected_service(office, recorded[index])
       if is_among(queue.at_windows(), stay) { expect stay.service < service }
@@ -581,7 +593,7 @@ test "a line that the study cleared never closes on anyone, unless another needs
     if tap.act is :close(_)
         and queue.clerks() == 1
         and queue.waiting.first() is some(front)
-        and front.joined < tap.at
+        and queue.waiting.any(stay => stay.joined < tap.at)
         and was_cleared(outcome.office, tap.line, tap.at) {
       (free_since, _) = queue.free_windows()[0]
       errand = script.errand(front)
@@ -611,5 +623,26 @@ test "a clerk calls nobody past their time, except the last at a line that the s
     }
 
     replaying.record(tap)
+  }
+}
+
+test "nobody in a replay is called ahead of someone who is due before them, on any day" (
+  experiment: Experiment,
+) {
+  Outcome { office, moved, .. } = experiment.carry_out()
+  other_day = run(script_of(office).redrawn(Int(experiment.seed)), roster.recorded(office))
+  entries = office.taps.filter(tap => tap.act is :join | :join_with_priority)
+  for day in [moved, other_day] {
+    for line in Line.all {
+      queue = day.queue(line)
+      for called in queue.served + queue.at_windows() {
+        expect called.has_priority == (entries[called.visitor - 1].act == :join_with_priority)
+        for other in queue.stays() {
+          if not other.joined < called.wait_ended() < other.wait_ended() { continue }
+          expect called.has_priority or not other.has_priority
+          expect called.has_priority != other.has_priority or called.ticket < other.ticket
+        }
+      }
+    }
   }
 }

@@ -1,5 +1,5 @@
 // Tallies that several tests share.
-import random
+import random { Rng }
 import ./office { Office }
 import ./tap { Act, Line, Tap }
 
@@ -78,14 +78,72 @@ pub fn two_sent_to_cashier(then: [Tap]) -> List<Tap> {
   ] + then
 }
 
+// A study of one line, whose one window opens at minute 0.
+pub fn at_one_line(line: Line, acts: [(Int, Act)]) -> List<Tap> {
+  [tap_at(0, line, :open(0))] + acts.map(((minute, act)) => tap_at(minute, line, act))
+}
+
+// A is called at once. B joins at minute 1, and P and Q with priority at minutes 2 and 3. Everyone
+// takes 4 minutes at the window.
+pub fn two_with_priority() -> List<Tap> {
+  at_one_line(:reception, [
+    (0, :join), (0, :reach(0)), (1, :join), (2, :join_with_priority), (3, :join_with_priority),
+    (4, :leave(0, none)), (4, :reach(0)), (8, :leave(0, none)), (8, :reach(0)),
+    (12, :leave(0, none)), (12, :reach(0)), (16, :leave(0, none)),
+  ])
+}
+
+// P has priority, and is sent from reception to the cashier, where C is served and D is waiting.
+pub fn sent_on_with_priority() -> List<Tap> {
+  at_one_line(:reception, [(0, :join_with_priority), (0, :reach(0))])
+    + at_one_line(:cashier, [(0, :join), (0, :join), (0, :reach(0))])
+    + [
+      tap_at(2, :reception, :leave(0, :cashier)),
+      tap_at(5, :cashier, :leave(0, none)),
+      tap_at(5, :cashier, :reach(0)),
+      tap_at(6, :cashier, :leave(0, none)),
+      tap_at(6, :cashier, :reach(0)),
+    ]
+}
+
+// A and B join, and then P and Q with priority. Someone unidentified gives up, and R joins with
+// priority.
+pub fn walkout_among_priority() -> List<Tap> {
+  at_one_line(:filing, [
+    (0, :join), (1, :join), (2, :join_with_priority), (3, :join_with_priority),
+    (4, :give_up(none)), (5, :join_with_priority), (6, :reach(0)), (7, :leave(0, none)),
+    (7, :reach(0)), (8, :leave(0, none)), (8, :reach(0)), (9, :leave(0, none)), (9, :reach(0)),
+    (10, :leave(0, none)),
+  ])
+}
+
+// As the seed has it, nobody joins with priority, or one in seven do, or over half.
+fn varied(act: Act, seed: Int, edit rng: Rng) -> Act {
+  if act == :join and rng.below(7) < [0, 1, 4][seed % 3] { :join_with_priority } else { act }
+}
+
+// Whether someone with priority would step in front of a person whose window is already free.
+fn cuts_a_pause_short(office: Office, line: Line, act: Act) -> Bool {
+  joined = match act {
+    :join_with_priority => line
+    :leave(window, some(next))
+      if office.queue(line).windows[window] is :serving(stay) and stay.has_priority => next
+    else => return false
+  }
+
+  queue = office.queue(joined)
+  queue.idle() > 0 and queue.waiting.first()?.has_priority == false
+}
+
 // A long tally in which every kind of tap is made, and those that can't have happened are dropped.
-// In a plain one, nobody gives up, no window closes, and no two taps are in the same second.
+// In a plain one, nobody gives up, no window closes, no pause is cut short, and no two taps are in
+// the same second.
 pub fn random_office(seed: Int, windows: Int = 2, is_plain: Bool = false) -> Office {
-  var rng = random.new(seed), office = Office()
+  var rng = random.new(seed), variety = random.new(seed + 1), office = Office()
   for _ in 0..200 {
     line = Line.all[rng.below(3)]
     window = rng.below(windows)
-    act: Act = match rng.below(20) {
+    usual: Act = match rng.below(20) {
       0..=3 => :join
       4..=8 => :reach(window)
       9..=13 => :leave(window, Line.all.get(rng.below(5)))
@@ -95,7 +153,9 @@ pub fn random_office(seed: Int, windows: Int = 2, is_plain: Bool = false) -> Off
       else => :close(window)
     }
 
+    act = varied(usual, seed, edit variety)
     if is_plain and act is :give_up(_) | :close(_) { continue }
+    if is_plain and cuts_a_pause_short(office, line, act) { continue }
     gap = rng.below(4) * rng.below(30) + (if is_plain { 1 } else { 0 })
     office.record(Tap { at: office.now + gap, line, act }) catch _ { continue }
   }
@@ -107,7 +167,7 @@ pub fn random_office(seed: Int, windows: Int = 2, is_plain: Bool = false) -> Off
 // clerks often go straight from one line to another, which may have had nobody. In the end, every
 // line serves someone, so that there's a script.
 pub fn restless_office(seed: Int, windows: Int) -> Office {
-  var rng = random.new(seed), office = Office()
+  var rng = random.new(seed), variety = random.new(seed + 1), office = Office()
   for _ in 0..160 {
     (line, other) = (Line.all[rng.below(3)], Line.all[rng.below(3)])
     window = rng.below(windows)
@@ -123,7 +183,9 @@ pub fn restless_office(seed: Int, windows: Int) -> Office {
 
     at = office.now + rng.below(3) * rng.below(12)
     for (there, act) in acts {
-      office.record(Tap { at, line: there, act }) catch _ { continue }
+      office.record(Tap { at, line: there, act: varied(act, seed, edit variety) }) catch _ {
+        continue
+      }
     }
   }
 
@@ -136,13 +198,19 @@ pub fn restless_office(seed: Int, windows: Int) -> Office {
   office
 }
 
-// The same taps, but someone is picked at random for each walkout who wasn't seen.
+// The same taps, but someone is picked at random for each walkout who wasn't seen. The guess
+// settles whether they had priority, so they have it only if everyone in the line does.
 pub fn one_possible_truth(office: Office, seed: Int) -> Office {
   var rng = random.new(seed), truth = Office()
   for tap in office.taps {
-    length = truth.queue(tap.line).waiting.size
+    waiting = truth.queue(tap.line).waiting
+    first = waiting.find_where(stay => not stay.has_priority) else 0
     truth.record(
-      if tap.act is :give_up(none) { Tap { ..tap, act: :give_up(rng.below(length)) } } else { tap }
+      if tap.act is :give_up(none) {
+        Tap { ..tap, act: :give_up(first + rng.below(waiting.size - first)) }
+      } else {
+        tap
+      }
     )
   }
 

@@ -25,14 +25,14 @@ pub fn unmeasured_lines(office: Office) -> List<Line> {
 
 pub fn Script.of(office: Office) -> Script? {
   claim if result is some(script) {
-    script.arrivals == office.taps.filter(tap => tap.act is :join)
+    script.arrivals == office.taps.filter(tap => tap.act.is_join())
   }
 
   if office.visitors == 0 or not unmeasured_lines(office).is_empty() { return none }
   var by_stay = Map<(Int, Int), Errand>()
   for line in Line.all { add_errands(edit by_stay, line, office.queue(line)) }
   Script {
-    arrivals: office.taps.filter(tap => tap.act is :join),
+    arrivals: office.taps.filter(tap => tap.act.is_join()),
     errands: trips.journeys(office).map(stays => stays.map(stay => by_stay[stay.id()])),
     until: office.now,
   }

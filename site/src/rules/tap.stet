@@ -20,11 +20,15 @@ pub table Line | label: Str  | spanish: Str {
 // who gives up, `place` is where they stood, with 0 at the front, or none if nobody saw who it was.
 pub type Act =
   | join
+  | join_with_priority
   | reach(window: WindowIndex)
   | leave(window: WindowIndex, next: Line?)
   | give_up(place: Int?)
   | open(window: WindowIndex)
   | close(window: WindowIndex)
+
+// Whether a new visitor comes in from the street.
+pub fn Act.is_join(self) -> Bool { self is :join | :join_with_priority }
 
 pub data Tap { at: Second, line: Line, act: Act }
 pub Tap is Json
@@ -32,7 +36,7 @@ pub Tap is Json
 // People arrive at a line from the street, or by being sent there from a window.
 pub fn Tap.arrives_at(self, line: Line) -> Bool {
   match @act {
-    :join => @line == line
+    :join | :join_with_priority => @line == line
     :leave(_, next) => next == line
     else => false
   }
