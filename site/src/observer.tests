@@ -55,6 +55,7 @@ fn button_for(tap: Tap) -> Text {
     :leave(window, none) => "{line} window {window + 1}: done"
     :give_up(some(place)) => "{line}: number {place + 1} in line gave up"
     :give_up(none) => "{line}: someone unidentified gave up"
+    :reach_from(_, _) => panic("a call out of turn takes three taps")
     :open(_) | :close(_) => panic("windows are opened and closed from a menu")
   }
 }

@@ -59,6 +59,8 @@ pub fn act(done: Act) -> Text {
     :join => "Someone joined"
     :join_with_priority => "Someone joined with priority"
     :reach(window) => "Reached window {window + 1}"
+    :reach_from(window, 0) => "Number 1 in line reached window {window + 1}"
+    :reach_from(window, place) => "Number {place + 1} called out of turn to window {window + 1}"
     :leave(window, some(next)) => "Left window {window + 1}, sent to {next.label}"
     :leave(window, none) => "Left window {window + 1}, done"
     :give_up(some(place)) => "Number {place + 1} in line gave up"

@@ -29,7 +29,11 @@ pub type Office {
   }
   claim every line: Line {
     @queues[Int(line)].busy() + @queues[Int(line)].served.size
-      == @taps.count(tap => tap.line == line and tap.act is :reach(_))
+      == @taps.count(tap => tap.line == line and tap.act is :reach(_) | :reach_from(_, _))
+  }
+  claim every line: Line {
+    @queues[Int(line)].calls_out_of_turn
+      == @taps.count(tap => tap.line == line and tap.act.is_out_of_turn())
   }
   // Each line's total waiting follows from the taps' times alone. Every arrival adds the time since
   // then, and every departure from the line takes it off again.
@@ -42,7 +46,7 @@ pub type Office {
 // What a tap does to the length of a line.
 spec fn growth(tap: Tap, line: Line) -> Int {
   if tap.arrives_at(line) { return 1 }
-  if tap.line == line and tap.act is :reach(_) | :give_up(_) { -1 } else { 0 }
+  if tap.line == line and tap.act is :reach(_) | :reach_from(_, _) | :give_up(_) { -1 } else { 0 }
 }
 
 // `number` counts from 1.
@@ -123,6 +127,8 @@ pub spec fn Office.allows(self, tap: Tap) -> Bool {
   match tap.act {
     :join | :join_with_priority => true
     :reach(window) => queue.waiting.size > 0 and queue.windows[window] is :free(_)
+    :reach_from(window, place) =>
+      0 <= place < queue.waiting.size and queue.windows[window] is :free(_)
     :leave(window, _) => queue.windows[window] is :serving(_)
     :give_up(place) => 0 <= (place else 0) < queue.waiting.size
     :open(window) => queue.windows[window] is :closed
@@ -155,6 +161,7 @@ fn Office.apply(edit self, tap: Tap) {
       @queues[here].join(@visitors, [], has_priority: tap.act is :join_with_priority)
     }
     :reach(window) => @queues[here].reach(window)
+    :reach_from(window, place) => @queues[here].reach(window, place: place)
     :leave(window, next) => {
       stay = @queues[here].leave(window)
       if next is some(line) {
@@ -175,6 +182,7 @@ pub fn Office.total_wait(self) -> Int {
 
 pub fn Office.wait_while_closed(self) -> Int { @queues.sum(queue => queue.wait_while_closed()) }
 pub fn Office.walkouts(self) -> Int { @queues.sum(queue => queue.walkouts.size) }
+pub fn Office.calls_out_of_turn(self) -> Int { @queues.sum(queue => queue.calls_out_of_turn) }
 pub fn Office.still_there(self) -> Int { @queues.sum(queue => queue.still_there()) }
 
 // If so, whatever follows visitors from line to line is an estimate.

@@ -54,7 +54,7 @@ fn slow_total_wait(taps: [Tap], line: Line, until: Int) -> Int {
       tap = taps[next]
       if tap.line == line and tap.act is :join | :join_with_priority { length += 1 }
       if tap.act is :leave(_, some(to)) and to == line { length += 1 }
-      if tap.line == line and tap.act is :reach(_) | :give_up(_) { length -= 1 }
+      if tap.line == line and tap.act is :reach(_) | :reach_from(_, _) | :give_up(_) { length -= 1 }
       next += 1
     }
 
@@ -92,7 +92,7 @@ test "waiting at a closed line is each second that someone waits with no window 
       here = Int(tap.line)
       match tap.act {
         :join | :join_with_priority => waiting[here] += 1
-        :reach(_) | :give_up(_) => waiting[here] -= 1
+        :reach(_) | :reach_from(_, _) | :give_up(_) => waiting[here] -= 1
         :leave(_, sent) => if sent is some(line) { waiting[Int(line)] += 1 }
         :open(_) => open[here] += 1
         :close(_) => open[here] -= 1
@@ -133,13 +133,31 @@ test "an unidentified walkout labels everyone in line, but not someone who joins
     == [(9, true), (3, true), (4, true), (4, true), (3, false)]
 }
 
-test "every line stands as a plain model has it, after every tap" (seed: u32) {
+test "a call out of turn leaves the others in order, and every wait exact" {
+  (place, minutes, counts) =
+    each((2, [0, 3, 6, 9], (1, 1)), (1, [0, 11, 6, 1], (1, 0)), (0, [0, 11, 2, 5], (0, 0)))
+  taps = scenes.two_with_priority(second_call: :reach_from(0, place))
+  expect waits_at(taps, :reception) == minutes.map(waited => (waited, false))
+  queue = Office.of(taps).queue(:reception)
+  expect (queue.calls_out_of_turn, queue.calls_past_priority) == counts
+}
+
+test "every line stands, and counts its calls, as a plain model does after every tap" (seed: u32) {
   taps = scenes.restless_office(Int(seed), 2).taps
-  var office = Office(), model = SlowLines()
+  var office = Office(), model = SlowLines(), out_of_turn = [0; 3], past_priority = [0; 3]
   for position, tap in taps {
     office.record(tap)
-    _ = model.record(position, tap)
+    before = model.standing(tap.line)
+    if model.record(position, tap) is some(taken) and tap.act is not :give_up(_) {
+      if taken != before[0] { out_of_turn[Int(tap.line)] += 1 }
+      if not taken.has_priority and before.any(person => person.has_priority) {
+        past_priority[Int(tap.line)] += 1
+      }
+    }
+
     for line in Line.all {
+      expect office.queue(line).calls_out_of_turn == out_of_turn[Int(line)]
+      expect office.queue(line).calls_past_priority == past_priority[Int(line)]
       expect office.queue(line).waiting.map(stay => (stay.ticket, stay.has_priority))
         == model.standing(line).map(
           person => (

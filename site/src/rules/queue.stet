@@ -13,7 +13,7 @@ pub data Stay {
   ticket: Int,
   joined: Second,
   waited: Int = 0,
-  // The last part of the wait, when they were at the front and their window was already free.
+  // The last part of the wait, when they were next to be called and their window was already free.
   pause: Int = 0,
   service: Int = 0,
   is_estimate: Bool = false,
@@ -83,10 +83,13 @@ pub type Queue {
   pub readonly spans: List<Span> = [],
   // The times at which someone gave up, and nobody saw who it was.
   pub readonly unseen_walkouts: List<Second> = [],
-  // When the person at the front got there.
+  // When the person at the front got there, or when someone was last called from behind them.
   pub readonly front_since: Second = 0,
   // Whether nobody was waiting, the last time that a window closed.
   pub readonly was_cleared: Bool = false,
+  pub readonly calls_out_of_turn: Int = 0,
+  // Those of them that took someone without priority, while someone with it waited.
+  pub readonly calls_past_priority: Int = 0,
 } where windows.size == max_windows
   // Arrivals equal those served, those who left and those still there.
   claim @arrivals
@@ -133,6 +136,11 @@ pub type Queue {
     every ahead in 0..behind { @waiting[ahead].is_due_before(@waiting[behind]) }
   }
   claim every stay in @waiting { stay.ticket < @arrivals }
+  claim 0 <= @calls_past_priority <= @calls_out_of_turn
+  claim every method except [reach] {
+    @calls_out_of_turn == old @calls_out_of_turn
+      and @calls_past_priority == old @calls_past_priority
+  }
   // Every stay is at this line.
   claim @has_only(stay => stay.line == @line)
   claim every method { @line == old @line }
@@ -329,19 +337,39 @@ pub fn Queue.join(edit self, visitor: Int, take earlier: List<Line>, has_priorit
   @arrivals += 1
 }
 
-// Whoever is at the front of the line steps up to a free window.
-pub fn Queue.reach(edit self, window: WindowIndex) {
+// Whoever is at `place` steps up to a free window. Unless that's the front, it's a call out of
+// turn.
+pub fn Queue.reach(edit self, window: WindowIndex, place: Int = 0) {
   claim if succeeds { @busy() == old @busy() + 1 }
-  claim succeeds == (old @waiting.size > 0 and old @windows[window] is :free(_))
-  claim if fails { identical(self, old self) } else { @waiting == (old @waiting)[1..] }
-  claim if succeeds {
-    @windows[window] is :serving(first) and first.continues((old @waiting)[0])
+  claim succeeds == (0 <= place < old @waiting.size and old @windows[window] is :free(_))
+  claim if fails {
+    identical(self, old self)
+  } else {
+    identical(@waiting, (old @waiting)[..place] + (old @waiting)[place + 1..])
   }
 
-  if @waiting.is_empty() { fail Refusal.nobody_there }
+  claim if succeeds {
+    @windows[window] is :serving(called) and called.continues((old @waiting)[place])
+  }
+
+  // A call is counted as out of turn just if it leaves someone behind who was due first.
+  claim if succeeds {
+    is_early = @waiting.any(stay => stay.is_due_before((old @waiting)[place]))
+    @calls_out_of_turn == old @calls_out_of_turn + (if is_early { 1 } else { 0 })
+  }
+
+  claim if succeeds {
+    passes = not (old @waiting)[place].has_priority and @waiting.any(stay => stay.has_priority)
+    @calls_past_priority == old @calls_past_priority + (if passes { 1 } else { 0 })
+  }
+
+  if not 0 <= place < @waiting.size { fail Refusal.nobody_there }
   :free(since) = @windows[window] else fail Refusal.window_not_free
-  stay = @waiting.remove(0)
-  @windows[window] = :serving(Stay { ..stay, pause: @now - max(since, @front_since) })
+  if place > 0 { @calls_out_of_turn += 1 }
+  if @waiting[0].has_priority and not @waiting[place].has_priority { @calls_past_priority += 1 }
+  stay = @waiting.remove(place)
+  pause = @now - max(max(since, @front_since), stay.joined)
+  @windows[window] = :serving(Stay { ..stay, pause })
   @front_since = @now
 }
 

@@ -89,6 +89,8 @@ test "what can't have happened is refused" {
   expect queue.give_up(-1) fails :nobody_there
   expect queue.reach(0) fails :window_not_free
   queue.open(0)
+  expect queue.reach(0, place: 1) fails :nobody_there
+  expect queue.reach(0, place: -1) fails :nobody_there
   expect queue.open(0) fails :window_not_closed
   expect queue.leave(0) fails :window_not_serving
   queue.reach(0)
@@ -116,4 +118,13 @@ test "someone who steps to the front has a pause only from when they joined" {
   queue.reach(0)
   stay = queue.leave(0)
   expect (stay.visitor, stay.pause) == (4, 4)
+}
+
+test "the pause of someone called out of turn is within their wait, and isn't counted again" {
+  var queue = line_of_three()
+  queue.open(1)
+  queue.reach(0, place: 2)
+  queue.pass_until(34)
+  queue.reach(1)
+  expect queue.at_windows().map(stay => (stay.visitor, stay.pause)) == [(3, 10), (1, 4)]
 }

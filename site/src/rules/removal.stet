@@ -1,5 +1,6 @@
-// Takes a wrong tap out of a tally. A walkout who was seen is saved as a place in line, and taking
-// out an earlier tap can put someone else in that place. So each is found again by their ticket.
+// Takes a wrong tap out of a tally. A walkout who was seen, or someone called out of turn, is saved
+// as a place in line, and taking out an earlier tap can put someone else in that place. So each is
+// found again by their ticket.
 import ./office { BadTap, Office }
 import ./queue { Stay }
 import ./tap { Tap }
@@ -32,15 +33,18 @@ pub fn without(taps: [Tap], index: Int) -> List<Tap> {
   corrected.taps
 }
 
-// It's the same tap, except perhaps for the place of a walkout who was seen.
+// It's the same tap, except perhaps for the place of the person whom it picks.
 pub spec fn is_retelling(again: Tap, tap: Tap) -> Bool {
-  again.at == tap.at
-    and again.line == tap.line
-    and if tap.act is :give_up(some(_)) { again.act is :give_up(_) } else { again.act == tap.act }
+  again.at == tap.at and again.line == tap.line and match tap.act {
+    :give_up(some(_)) => again.act is :give_up(_)
+    :reach_from(window, _) => again.act is :reach_from(same, _) and same == window
+    else => again.act == tap.act
+  }
 }
 
 // The tap that says of `corrected` what `tap` said of `as_tapped`. If the person who was seen to
-// give up is no longer in line by then, all that's known is that someone did.
+// give up is no longer in line by then, all that's known is that someone did. A call has no such
+// fallback.
 fn retold(tap: Tap, as_tapped: Office, corrected: Office, taps: [Tap], index: Int) -> Tap? {
   claim if result is some(again) { is_retelling(again, tap) }
 
@@ -55,12 +59,32 @@ fn retold(tap: Tap, as_tapped: Office, corrected: Office, taps: [Tap], index: In
     }
   }
 
-  :give_up(some(place)) = tap.act else return tap
+  // A call stays with the same person, and is refused just if they're gone.
+  claim if tap.act is :reach_from(_, place)
+      and as_tapped.queue(tap.line).waiting.get(place) is some(called) {
+    ticket = ticket_without(called, taps, index)
+    waiting = corrected.queue(tap.line).waiting
+    if result is some(again) {
+      again.act is :reach_from(_, found)
+        and 0 <= found < waiting.size
+        and ticket == waiting[found].ticket
+    } else {
+      waiting.all(stay => ticket != stay.ticket)
+    }
+  }
+
+  place = match tap.act {
+    :give_up(some(picked)) | :reach_from(_, picked) => picked
+    else => return tap
+  }
+
   seen = try as_tapped.queue(tap.line).waiting.get(place)
   ticket = try ticket_without(seen, taps, index)
-  Tap {
-    ..tap,
-    act: :give_up(corrected.queue(tap.line).waiting.find_where(stay => stay.ticket == ticket)),
+  new_place = corrected.queue(tap.line).waiting.find_where(stay => stay.ticket == ticket)
+  if tap.act is :reach_from(window, _) {
+    Tap { ..tap, act: :reach_from(window, try new_place) }
+  } else {
+    Tap { ..tap, act: :give_up(new_place) }
   }
 }
 

@@ -1,6 +1,6 @@
-import ./scenes { restless_office, tap_at }
+import ./scenes { at_one_line, restless_office, tap_at }
 import ./slow_lines { SlowLines }
-import ./tap { Line }
+import ./tap { Act }
 
 // Four people join, at minutes 0, 0, 1 and 2. At minute 3, the one at `place` is seen to give up.
 fn four_and_a_walkout(place: Int) -> List<Tap> {
@@ -61,36 +61,116 @@ test "a walkout who would already have reached a window becomes unidentified" {
   expect loses_track(taps, 1) and not loses_track(taps, 3) and not loses_track(taps, 5)
 }
 
-// For each tap, the position of the tap by which its walkout had arrived, if they were seen.
-fn slow_arrivals_of_walkouts(taps: [Tap]) -> List<Int?> {
+test "the arrival of someone who was called out of turn has to stay" {
+  expect without(scenes.called_from_the_middle(), 3) fails BadTap {
+    number: 6,
+    refusal: :nobody_there,
+  }
+}
+
+test "a call out of turn is the same person's, once someone ahead of them is removed" {
+  taps = without(scenes.called_from_the_middle(), 5)
+  queue = Office.of(taps).queue(:filing)
+  expect queue.at_windows().map(stay => (stay.visitor, stay.waited / 60)) == [(3, 3)]
+  expect walkouts(taps) == [(1, 5, false)]
+  expect queue.waiting.map(stay => stay.visitor) == [1, 4]
+  expect (queue.calls_out_of_turn, queue.calls_past_priority) == (1, 0)
+}
+
+test "a removal is refused if the person would have been called, or guessed to leave, before then" {
+  departure = each(Act.reach(1), Act.give_up(none))
+  taps = at_one_line(:filing, [
+    (0, :open(1)),
+    (1, :join),
+    (2, :join),
+    (3, :join),
+    (4, :join),
+    (5, departure),
+    (6, :reach_from(0, if departure is :reach(_) { 0 } else { 1 })),
+  ])
+
+  // Either way, the second to join is picked.
+  expect without(taps, if departure is :reach(_) { 2 } else { 5 }) fails BadTap {
+    number: 7,
+    refusal: :nobody_there,
+  }
+}
+
+test "a call that a removal brings to the front is in turn, but is still that person's" {
+  taps =
+    without(at_one_line(:filing, [(0, :join), (1, :join), (2, :join), (3, :reach_from(0, 1))]), 1)
+  expect Office.of(taps).calls_out_of_turn() == 0
+  expect without(taps, 1) fails BadTap { .. }
+}
+
+// For each tap that picks someone, the position of the tap by which they had arrived.
+fn slow_arrivals_of_picked(taps: [Tap]) -> List<Int?> {
   var lines = SlowLines(), found = List<Int?>()
   for position, tap in taps {
     taken = lines.record(position, tap)
-    found.push(if tap.act is :give_up(some(_)) { taken?.arrived_by } else { none })
+    found.push(
+      if tap.act is :give_up(some(_)) | :reach_from(_, _) { taken?.arrived_by } else { none }
+    )
   }
 
   found
 }
 
-fn with_walkouts_unseen(taps: [Tap]) -> List<Tap> {
-  taps.map(tap => if tap.act is :give_up(_) { Tap { ..tap, act: :give_up(none) } } else { tap })
+fn with_nobody_picked(taps: [Tap]) -> List<Tap> {
+  taps.map(tap => match tap.act {
+    :give_up(_) => Tap { ..tap, act: :give_up(none) }
+    :reach_from(window, _) => Tap { ..tap, act: :reach(window) }
+    else => tap
+  })
 }
 
-test "removing any tap changes no other, and never pins a walkout on someone else" (seed: u32) {
+// The other taps, each picking the same person, or none if someone who's called isn't there.
+fn slow_without(taps: [Tap], arrivals: [Int?], index: Int) -> List<Tap>? {
+  var lines = SlowLines(), rest = List<Tap>()
+  for position, tap in taps {
+    if position == index { continue }
+    var again = copy tap
+    if arrivals[position] is some(arrival) {
+      place = lines.standing(tap.line).find_where(person => person.arrived_by == arrival)
+      again.act = if tap.act is :reach_from(window, _) {
+        :reach_from(window, try place)
+      } else {
+        :give_up(place)
+      }
+    }
+
+    _ = lines.record(position, again)
+    rest.push(again)
+  }
+
+  rest
+}
+
+test "removing any tap changes no other, and never pins a walkout or a call on someone else" (
+  seed: u32,
+) {
+  set_time_limit(120s)
   taps = restless_office(Int(seed), 2).taps
-  arrivals = slow_arrivals_of_walkouts(taps)
+  arrivals = slow_arrivals_of_picked(taps)
   for index in 0..taps.size {
-    // Whether the counts still make sense doesn't depend on who gave up.
+    // Whether the counts still make sense doesn't depend on who was picked.
     others = taps[..index] + taps[index + 1..]
-    counted = some(Office.of(with_walkouts_unseen(others))) catch _ { none }
-    if counted is none or arrivals.has(index) {
+    counted = some(Office.of(with_nobody_picked(others))) catch _ { none }
+    expected = if counted is none or arrivals.has(index) {
+      none
+    } else {
+      slow_without(taps, arrivals, index)
+    }
+
+    if expected is none {
       expect without(taps, index) fails BadTap { .. }
       continue
     }
 
     rest = without(taps, index)
-    expect with_walkouts_unseen(rest) == with_walkouts_unseen(others)
-    for position, arrival in slow_arrivals_of_walkouts(rest) {
+    expect rest == expected
+    expect with_nobody_picked(rest) == with_nobody_picked(others)
+    for position, arrival in slow_arrivals_of_picked(rest) {
       earlier = arrival else continue
       in_original = [position, earlier].map(it => if it < index { it } else { it + 1 })
       expect arrivals[in_original[0]] == in_original[1]

@@ -14,6 +14,9 @@ pub fn run(script: Script, shifts: [Shift]) -> Office {
   claim result.taps.filter(tap => tap.act.is_join()) == script.arrivals
   claim follows(result, script)
 
+  // Every call takes the front of its line.
+  claim result.calls_out_of_turn() == 0
+
   var office = Office()
   for index, arrival in script.arrivals {
     invariant follows(office, script) and office.visitors == index
@@ -29,15 +32,17 @@ pub fn run(script: Script, shifts: [Shift]) -> Office {
 }
 
 // Every stay is at the line that its visitor's route has at that stop, and whoever was served took
-// their own time over it, and then joined the next line if they had one.
+// their own time over it, and then joined the next line if they had one. Nobody is called out of
+// turn.
 pub spec fn follows(office: Office, script: Script) -> Bool {
   every line: Line {
-    (every visitor: Int {
-      every stop: Int {
-        office.queue(line).visits(visitor, stop) <= 0
-          or script.errand_at(visitor, stop)?.line == line
-      }
-    })
+    office.queue(line).calls_out_of_turn == 0
+      and (every visitor: Int {
+        every stop: Int {
+          office.queue(line).visits(visitor, stop) <= 0
+            or script.errand_at(visitor, stop)?.line == line
+        }
+      })
       and every stay in office.queue(line).served {
         script.errand_at(stay.visitor, stay.earlier.size)?.service == stay.service
           and if script.errand_at(stay.visitor, stay.earlier.size + 1) is some(next) {
@@ -55,6 +60,7 @@ spec fn is_scripted(office: Office, script: Script, at: Int, line: Line, act: Ac
       and script.errand_at(stay.visitor, stay.earlier.size) is some(errand)
       and at == stay.joined + stay.waited + errand.service
       and next == script.errand_at(stay.visitor, stay.earlier.size + 1)?.line
+    :reach_from(_, _) => false
     else => true
   }
 }

@@ -569,7 +569,7 @@ fn was_cleared(office: Office, line: Line, second: Int) -> Bool {
     if tap.at > second { break }
     if tap.arrives_at(line) { waiting += 1 }
     if tap.line != line { continue }
-    if tap.act is :reach(_) | :give_up(_) { waiting -= 1 }
+    if tap.act is :reach(_) | :reach_from(_, _) | :give_up(_) { waiting -= 1 }
     if tap.act is :open(_) { open += 1 }
     if tap.act is :close(_) {
       open -= 1

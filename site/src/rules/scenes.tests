@@ -84,11 +84,11 @@ pub fn at_one_line(line: Line, acts: [(Int, Act)]) -> List<Tap> {
 }
 
 // A is called at once. B joins at minute 1, and P and Q with priority at minutes 2 and 3. Everyone
-// takes 4 minutes at the window.
-pub fn two_with_priority() -> List<Tap> {
+// takes 4 minutes at the window. The line reads P, Q, B at the second call.
+pub fn two_with_priority(second_call: Act = :reach(0)) -> List<Tap> {
   at_one_line(:reception, [
     (0, :join), (0, :reach(0)), (1, :join), (2, :join_with_priority), (3, :join_with_priority),
-    (4, :leave(0, none)), (4, :reach(0)), (8, :leave(0, none)), (8, :reach(0)),
+    (4, :leave(0, none)), (4, second_call), (8, :leave(0, none)), (8, :reach(0)),
     (12, :leave(0, none)), (12, :reach(0)), (16, :leave(0, none)),
   ])
 }
@@ -117,9 +117,23 @@ pub fn walkout_among_priority() -> List<Tap> {
   ])
 }
 
-// As the seed has it, nobody joins with priority, or one in seven do, or over half.
+// A, B, C and D join at minutes 0 to 3, and P with priority at 4. C is called out of turn, and B is
+// seen to give up.
+pub fn called_from_the_middle() -> List<Tap> {
+  at_one_line(:filing, [
+    (0, :join), (1, :join), (2, :join), (3, :join), (4, :join_with_priority),
+    (5, :reach_from(0, 3)), (6, :give_up(2)),
+  ])
+}
+
+// As the seed has it, nobody joins with priority, or one in seven do, or over half. With an odd
+// seed, some calls are for a place in line.
 fn varied(act: Act, seed: Int, edit rng: Rng) -> Act {
-  if act == :join and rng.below(7) < [0, 1, 4][seed % 3] { :join_with_priority } else { act }
+  match act {
+    :join if rng.below(7) < [0, 1, 4][seed % 3] => :join_with_priority
+    :reach(window) if seed % 2 == 1 and rng.chance(0.3) => :reach_from(window, rng.below(4))
+    else => act
+  }
 }
 
 // Whether someone with priority would step in front of a person whose window is already free.
@@ -136,8 +150,8 @@ fn cuts_a_pause_short(office: Office, line: Line, act: Act) -> Bool {
 }
 
 // A long tally in which every kind of tap is made, and those that can't have happened are dropped.
-// In a plain one, nobody gives up, no window closes, no pause is cut short, and no two taps are in
-// the same second.
+// In a plain one, nobody gives up or is called out of turn, no window closes, no pause is cut
+// short, and no two taps are in the same second.
 pub fn random_office(seed: Int, windows: Int = 2, is_plain: Bool = false) -> Office {
   var rng = random.new(seed), variety = random.new(seed + 1), office = Office()
   for _ in 0..200 {
@@ -154,7 +168,7 @@ pub fn random_office(seed: Int, windows: Int = 2, is_plain: Bool = false) -> Off
     }
 
     act = varied(usual, seed, edit variety)
-    if is_plain and act is :give_up(_) | :close(_) { continue }
+    if is_plain and act is :give_up(_) | :close(_) | :reach_from(_, _) { continue }
     if is_plain and cuts_a_pause_short(office, line, act) { continue }
     gap = rng.below(4) * rng.below(30) + (if is_plain { 1 } else { 0 })
     office.record(Tap { at: office.now + gap, line, act }) catch _ { continue }

@@ -35,6 +35,10 @@ pub fn SlowLines.record(edit self, position: Int, tap: Tap) -> Person? {
       taken = standing[0]
       @at_windows[(line, window)] = standing[0]
     }
+    :reach_from(window, place) => {
+      taken = standing[place]
+      @at_windows[(line, window)] = standing[place]
+    }
     :give_up(some(place)) => taken = standing[place]
     :give_up(none) if others.is_empty() => taken = standing[standing.size / 2]
     :give_up(none) => taken = others[others.size / 2]

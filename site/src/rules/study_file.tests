@@ -23,6 +23,22 @@ test "a file whose taps can't have happened is refused, with the reason" {
   }
 }
 
+test "a file with an impossible call is refused" {
+  (call, reason) = each(
+    ("[0,2]", "nobody is waiting there"),
+    ("[0,-1]", "nobody is waiting there"),
+    ("[0,9007199254740991]", "nobody is waiting there"),
+    ("[1,1]", "that window isn't free"),
+  )
+
+  start = `{"at":0,"line":"filing","act":{"open":0}},{"at":0,"line":"filing","act":"join"},`
+    + `{"at":0,"line":"filing","act":"join_with_priority"},{"at":1,"line":"filing","act":`
+  expect read(file_with(start + `{"reach_from":[0,1]}}`)).taps[3].act == :reach_from(0, 1)
+  expect read(file_with(start + `{"reach_from":` + call + "}}")) fails Unreadable {
+    reason: "tap 4 can't have happened, as {reason}",
+  }
+}
+
 test "anything else is refused too" {
   text = each(
     "",

@@ -17,11 +17,13 @@ pub table Line | label: Str  | spanish: Str {
 }
 
 // Someone who leaves a window joins the `next` line at that moment, or else goes home. For someone
-// who gives up, `place` is where they stood, with 0 at the front, or none if nobody saw who it was.
+// who gives up or is picked for a window, `place` is where they stood, with 0 at the front. It's
+// none if nobody saw who gave up.
 pub type Act =
   | join
   | join_with_priority
   | reach(window: WindowIndex)
+  | reach_from(window: WindowIndex, place: Int)
   | leave(window: WindowIndex, next: Line?)
   | give_up(place: Int?)
   | open(window: WindowIndex)
@@ -29,6 +31,9 @@ pub type Act =
 
 // Whether a new visitor comes in from the street.
 pub fn Act.is_join(self) -> Bool { self is :join | :join_with_priority }
+
+// Picking the person at the front is an ordinary call.
+pub fn Act.is_out_of_turn(self) -> Bool { self is :reach_from(_, place) and place != 0 }
 
 pub data Tap { at: Second, line: Line, act: Act }
 pub Tap is Json
