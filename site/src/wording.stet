@@ -54,6 +54,11 @@ pub fn percent(part: Int, whole: Int) -> Text {
   if whole == 0 { "0%" } else { "{(part * 200 + whole) / (whole * 2)}%" }
 }
 
+// `place` has 0 at the front.
+pub fn person(place: Int, has_priority: Bool) -> Text {
+  if has_priority { "number {place + 1} in line (priority)" } else { "number {place + 1} in line" }
+}
+
 pub fn act(done: Act) -> Text {
   match done {
     :join => "Someone joined"

@@ -2,17 +2,26 @@
 // its meaning, and is disabled while its tap would be impossible.
 import icons { Icon }
 import widgets/menus
-import ../rules/queue { Queue, Stay }
+import ../rules/queue { Queue }
 import ../rules/tap { Line, WindowIndex }
-import ../rules/trips
 import ../shelf
-import ../wording { marked, stopwatch }
+import ../wording { stopwatch }
+import ./person { Person }
 
 pub view Pad(queue: Queue, line: Line) {
   <section class="card pad line-{line.name}" aria-label={line.label}>
     <header>
-      <h2>{line.label}</h2>
-      <p class="count"><b>{queue.waiting.size}</b> " waiting"</p>
+      <hgroup>
+        <h2>{line.label}</h2>
+        <p class="count"><b>{queue.waiting.size}</b> " waiting"</p>
+      </hgroup>
+      <button
+        class="key priority"
+        aria-label="{line.label}: someone joins with priority"
+        on.click={shelf.tap(line, :join_with_priority)}
+      >
+        <Icon name={icons.star}/>"Priority"
+      </button>
       <WindowsMenu queue={queue} line={line}/>
     </header>
     <div class="door">
@@ -24,7 +33,15 @@ pub view Pad(queue: Queue, line: Line) {
         <Icon name={icons.plus}/>"Joins"
       </button>
       <ol class="people" aria-label="{line.label}: the line, front first" tabindex="-1">
-        for place, stay in queue.waiting key stay.visitor { <Person stay={stay} place={place}/> }
+        for place, stay in queue.waiting key stay.visitor {
+          <li>
+            <Person
+              stay={stay}
+              aria-label="{line.label}: {wording.person(place, stay.has_priority)} gave up"
+              on.click={shelf.tap(line, :give_up(place))}
+            />
+          </li>
+        }
       </ol>
       <button
         class="key"
@@ -42,20 +59,6 @@ pub view Pad(queue: Queue, line: Line) {
   </section>
 }
 
-view Person(stay: Stay, place: Int) {
-  <li>
-    <button
-      class="plain person"
-      class.loss={trips.trip_of(stay) == :repeat}
-      aria-label="{stay.line.label}: number {place + 1} in line gave up"
-      on.click={shelf.tap(stay.line, :give_up(place))}
-    >
-      <Icon name={icons.user_round}/>
-      {marked(stopwatch(stay.waited), stay.is_estimate)}
-    </button>
-  </li>
-}
-
 view WindowRow(queue: Queue, line: Line, index: WindowIndex) {
   name = "{line.label} window {index + 1}"
   is_serving = queue.windows[index] is :serving(_)
@@ -69,7 +72,12 @@ view WindowRow(queue: Queue, line: Line, index: WindowIndex) {
     >
       <b>"Window {index + 1}"</b>
       match queue.windows[index] {
-        :serving(stay) => "Serving {stopwatch(stay.service)}"
+        :serving(stay) => <span>
+          if stay.has_priority {
+            <Icon class="star" name={icons.star} role="img" aria-label="With priority"/>
+          }
+          "Serving {stopwatch(stay.service)}"
+        </span>
         else => if queue.waiting.is_empty() { "Idle" } else { "Next reaches it" }
       }
     </button>
@@ -96,7 +104,7 @@ view WindowRow(queue: Queue, line: Line, index: WindowIndex) {
 }
 
 view WindowsMenu(queue: Queue, line: Line) {
-  <menus.Menu class="ghost small" aria-label="{line.label}: open or close windows">
+  <menus.Menu class="ghost small windows" aria-label="{line.label}: open or close windows">
     view label() { "Windows" <Icon name={icons.chevron_down}/> }
     if queue.windows.find(:closed) is some(index) {
       <menus.MenuItem on.click={shelf.tap(line, :open(index))}>

@@ -76,3 +76,26 @@ test "only someone who is back in a line that they've been through is shown in r
   tab.click("Filing: someone joins")
   expect tab.attribute(css(".person.loss"), "aria-label") == "Filing: number 1 in line gave up"
 }
+
+test "someone with priority is marked, goes ahead, and keeps it where they're sent" {
+  tab = start_tally()
+  for label in ["joins", "joins with priority", "joins with priority"] {
+    tab.click("Filing: someone {label}")
+    wait(10s)
+  }
+
+  expect tab.texts(css(".person")) == ["0:20", "0:10", "0:30"]
+  expect tab.texts(css(".person:has(.star)")) == ["0:20", "0:10"]
+  expect tab.texts(css("tbody td:nth-child(3)"))[..3]
+    == ["Someone joined with priority", "Someone joined with priority", "Someone joined"]
+
+  tab.click("Cashier: someone joins")
+  tab.click("Filing window 1: next person reaches it")
+  expect tab.count(css(".serving .star")) == 1
+  wait(5s)
+  tab.click("Filing window 1: sent to Cashier")
+  expect tab.texts(css(".line-cashier .person")) == ["0:00", "0:05"]
+  tab.click("Cashier: number 1 in line (priority) gave up")
+  tab.click("Cashier window 1: next person reaches it")
+  expect tab.count(css(".serving")) == 1 and tab.count(css(".serving .star")) == 0
+}

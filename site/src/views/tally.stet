@@ -25,13 +25,16 @@ task keep_screen_on {
   }
 }
 
-pub type Shortcut = join(Line) | undo | redo
+pub type Shortcut = join(Line) | join_with_priority(Line) | undo | redo
 
 pub fn commands() -> List<Command<Shortcut>> {
   [
     Command { id: :join(:reception), label: "Joins Reception", keys: "1" },
     Command { id: :join(:cashier), label: "Joins Cashier", keys: "2" },
     Command { id: :join(:filing), label: "Joins Filing", keys: "3" },
+    Command { id: :join_with_priority(:reception), label: "Priority at Reception", keys: "4" },
+    Command { id: :join_with_priority(:cashier), label: "Priority at Cashier", keys: "5" },
+    Command { id: :join_with_priority(:filing), label: "Priority at Filing", keys: "6" },
     Command { id: :undo, label: "Undo", keys: "mod+z" },
     Command { id: :redo, label: "Redo", keys: "mod+shift+z" },
   ]
@@ -40,6 +43,7 @@ pub fn commands() -> List<Command<Shortcut>> {
 pub fn run(shortcut: Shortcut) {
   match shortcut {
     :join(line) => shelf.tap(line, :join)
+    :join_with_priority(line) => shelf.tap(line, :join_with_priority)
     :undo => shelf.undo()
     :redo => shelf.redo()
   }
@@ -59,7 +63,7 @@ pub view Tally(office: Office, on.end) {
           "When someone leaves a window, tap where they're sent, and they join that line by themselves. "
           "If you saw who gave up, tap that person, so that no wait has to be estimated. If you didn't, tap "
           <b>"Gave up"</b>
-          ". The front of each line is on the left, and someone in red has been through it before."
+          ". The front of each line is on the left. A star is someone with priority, and someone in red has been through it before."
         </p>
         <button on.click={@is_ending = true}>
           <Icon name={icons.flag}/>"End the tally · {wording.stopwatch(office.now)}"
@@ -81,7 +85,7 @@ view LastTap() {
         <b>"{tap.line.label}: "</b> "{wording.act(tap.act)} "
         <small class="muted">{wording.exact_clock(shelf.current.start_of_day() + tap.at)}</small>
       } else {
-        "Tap " <b>"Joins"</b> " for each person who comes in."
+        "Tap " <b>"Joins"</b> " or " <b>"Priority"</b> " for each person who comes in."
       }
     </p>
     <button disabled={not shelf.can_undo} on.click={shelf.undo()}>

@@ -150,3 +150,14 @@ test "a yes removes nothing if the tally has changed since the question, and the
   expect other.texts(css("tbody tr")) == changed
   expect tab.is_visible("The tally changed while you were deciding, so nothing was removed.")
 }
+
+test "each line has a key for priority, whose tap is undone, redone and saved like any other" {
+  tab = start_tally()
+  for key in ["4", "5", "5", "6", "6", "6", "6", "ctrl+z", "ctrl+z", "ctrl+shift+z"] {
+    tab.press(key)
+  }
+
+  tab.reload()
+  expect tab.texts(css(".count")) == ["1 waiting", "2 waiting", "3 waiting"]
+  expect tab.count(css(".person .star")) == 6
+}
