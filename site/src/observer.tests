@@ -5,12 +5,12 @@ import ./rules/scenes
 import ./rules/study { Study }
 import ./rules/tap { Second, Tap }
 
-// Starts a tally with two windows at reception, and one at each of the other lines.
-pub fn start_tally(name: Str = "Tuesday") -> BrowserTab {
+// Starts a tally with one window at each line but reception.
+pub fn start_tally(name: Str = "Tuesday", at_reception: Int = 2) -> BrowserTab {
   tab = open_tab("/")
   tab.click("New tally")
   tab.type("Name", name)
-  tab.type("Reception", "2")
+  tab.type("Reception", "{at_reception}")
   tab.click("Start the clock")
   tab
 }
@@ -18,15 +18,35 @@ pub fn start_tally(name: Str = "Tuesday") -> BrowserTab {
 // Taps in the half hour that rules/scenes.tests works out by hand, as an observer would.
 pub fn tally_half_hour(place: Int? = 0) -> BrowserTab {
   tab = start_tally()
+  tap_in(tab, scenes.half_hour(place: place), 30m)
+  tab
+}
+
+// Tallies a study of twenty minutes, with one window at each line, and ends it.
+pub fn tally_twenty_minutes(taps: [Tap]) -> BrowserTab {
+  tab = start_tally(at_reception: 1)
+  tap_in(tab, taps, 20m)
+  tab.click("End the tally · 20:00")
+  tab.click("End now")
+  tab
+}
+
+// The windows were opened as the tally started.
+fn tap_in(tab: BrowserTab, taps: [Tap], length: Duration) {
   var now = 0
-  for tap in scenes.half_hour(place: place)[4..] {
+  for tap in taps {
+    if tap.act is :open(_) { continue }
     look_away(tab, 1s * (tap.at - now))
     now = tap.at
+    if tap.act is :reach_from(_, place) {
+      tab.click("{tap.line.label}: someone is called out of turn")
+      tab.click(css(".everyone li:nth-child({place + 1}) button"))
+    }
+
     tab.click(button_for(tap))
   }
 
-  look_away(tab, 30m - 1s * now)
-  tab
+  look_away(tab, length - 1s * now)
 }
 
 // Opens a finished study from a file.
@@ -55,7 +75,7 @@ fn button_for(tap: Tap) -> Text {
     :leave(window, none) => "{line} window {window + 1}: done"
     :give_up(some(place)) => "{line}: number {place + 1} in line gave up"
     :give_up(none) => "{line}: someone unidentified gave up"
-    :reach_from(_, _) => panic("a call out of turn takes three taps")
+    :reach_from(window, _) => "Called to window {window + 1}"
     :open(_) | :close(_) => panic("windows are opened and closed from a menu")
   }
 }

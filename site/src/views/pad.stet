@@ -7,8 +7,16 @@ import ../rules/tap { Line, WindowIndex }
 import ../shelf
 import ../wording { stopwatch }
 import ./person { Person }
+import ./whole_line { WholeLine }
+
+// How many people show in a line without scrolling it. pad.css gives each their share of its width.
+const people_shown = 5
 
 pub view Pad(queue: Queue, line: Line) {
+  var is_picking = false
+
+  more = queue.waiting.size - people_shown
+
   <section class="card pad line-{line.name}" aria-label={line.label}>
     <header>
       <hgroup>
@@ -22,6 +30,23 @@ pub view Pad(queue: Queue, line: Line) {
       >
         <Icon name={icons.star}/>"Priority"
       </button>
+      <button
+        class="key"
+        aria-label="{line.label}: someone is called out of turn"
+        disabled={queue.waiting.size < 2 or queue.idle() == 0}
+        on.click={@is_picking = true}
+      >
+        <Icon name={icons.shuffle}/>"Out of turn"
+      </button>
+      if more > 0 {
+        <button
+          class="key more"
+          aria-label="{line.label}: {more} more in line"
+          on.click={@is_picking = true}
+        >
+          <b>"+{more}"</b> "more"
+        </button>
+      }
       <WindowsMenu queue={queue} line={line}/>
     </header>
     <div class="door">
@@ -32,7 +57,13 @@ pub view Pad(queue: Queue, line: Line) {
       >
         <Icon name={icons.plus}/>"Joins"
       </button>
-      <ol class="people" aria-label="{line.label}: the line, front first" tabindex="-1">
+      <ol
+        class="people"
+        class.has-more={more > 0}
+        style.--people-shown={people_shown}
+        aria-label="{line.label}: the line, front first"
+        tabindex="-1"
+      >
         for place, stay in queue.waiting key stay.visitor {
           <li>
             <Person
@@ -56,6 +87,9 @@ pub view Pad(queue: Queue, line: Line) {
       <WindowRow queue={queue} line={line} index={index}/>
     }
     if queue.clerks() == 0 { <p class="muted">"No window is open."</p> }
+    if @is_picking {
+      <WholeLine queue={queue} on.close={@is_picking = false}/>
+    }
   </section>
 }
 

@@ -61,6 +61,7 @@ pub view Tally(office: Office, on.end) {
       <footer>
         <p class="muted">
           "When someone leaves a window, tap where they're sent, and they join that line by themselves. "
+          "If a clerk takes anyone but the front of the line, tap " <b>"Out of turn"</b> ". "
           "If you saw who gave up, tap that person, so that no wait has to be estimated. If you didn't, tap "
           <b>"Gave up"</b>
           ". The front of each line is on the left. A star is someone with priority, and someone in red has been through it before."
