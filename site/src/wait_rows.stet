@@ -19,6 +19,7 @@ pub data WaitRow {
   outcome: Text,
   // Whether `visitor` and `trip` are certain, which they may not be even if the wait is.
   trip_certainty: Text,
+  priority: Text,
 }
 
 pub WaitRow is fields.Fields
@@ -105,6 +106,7 @@ fn row_for(stay: Stay, outcome: Outcome, start_of_day: Int, first_unseen: Second
     trip: trips.trip_of(stay).label,
     outcome: outcome.label,
     trip_certainty: certainty(is_guess),
+    priority: if stay.has_priority { "Yes" } else { "No" },
   }
 }
 
@@ -116,7 +118,7 @@ pub fn to_csv(rows: [WaitRow]) -> Text {
   var sheet = csv.Writer.for_people(',')
   sheet.write_row([
     "Visitor", "Line", "Joined", "Seconds waited", "Wait is", "Seconds at window", "Trip",
-    "Outcome", "Visitor and trip are",
+    "Outcome", "Visitor and trip are", "Priority",
   ])
   for row in rows {
     service = row.service.map(seconds => "{seconds}") else ""
@@ -130,6 +132,7 @@ pub fn to_csv(rows: [WaitRow]) -> Text {
       row.trip,
       row.outcome,
       row.trip_certainty,
+      row.priority,
     ])
   }
 

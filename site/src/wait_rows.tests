@@ -1,4 +1,5 @@
 import ./rules/scenes { one_possible_truth, restless_office }
+import ./rules/waits
 
 fn csv_cells(office: Office) -> List<List<Text>> {
   sheet = to_csv(of(office, 0)).replace("\"", "")
@@ -15,6 +16,12 @@ test "the CSV has each wait once, in order, and adds up to each line's total" (s
     (queue, here) = (office.queue(line), cells.filter(row => row[1] == line.label))
     expect here.sum(row => row[3].to_int() else panic("that's a number")) == queue.total_wait()
     expect here.count(row => row[4] == "Estimate") == queue.stays().count(stay => stay.is_estimate)
+    with_priority = here.filter(row => row[9] == "Yes")
+    expect waits.by_priority(queue).with_it == waits.Group {
+      arrivals: with_priority.size,
+      waited: with_priority.sum(row => row[3].to_int() else panic("that's a number")),
+    }
+
     expect ["Served", "Gave up", "Still at the window", "Still waiting"].map(
       outcome => here.count(row => row[7] == outcome)
     ) == [queue.served.size, queue.walkouts.size, queue.busy(), queue.waiting.size]
@@ -31,6 +38,6 @@ test "whatever the CSV doesn't call an estimate is right, whoever in the guessed
     expect row.has(estimate) or truth.has(row)
 
     // A visitor and their trip can be certain even if their wait isn't.
-    expect row.last() == estimate or truth.any(real => real[..3] == row[..3] and real[6] == row[6])
+    expect row[8] == estimate or truth.any(real => real[..3] == row[..3] and real[6] == row[6])
   }
 }

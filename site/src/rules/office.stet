@@ -192,6 +192,10 @@ pub fn Office.has_unseen_walkouts(self) -> Bool {
   @queues.any(queue => not queue.unseen_walkouts.is_empty())
 }
 
+pub fn Office.has_priority_visitors(self) -> Bool {
+  @taps.any(tap => tap.act is :join_with_priority)
+}
+
 // The visitors who were served at their last window and went home.
 pub fn Office.finished(self) -> Int { @taps.count(tap => tap.act is :leave(_, none)) }
 

@@ -17,6 +17,32 @@ pub fn average_wait(queue: Queue) -> Int? {
   if queue.arrivals == 0 { none } else { queue.total_wait() / queue.arrivals }
 }
 
+// Some of a line's arrivals, and their total waiting.
+pub data Group { arrivals: Int, waited: Int }
+
+pub fn Group.average_wait(self) -> Int? {
+  if @arrivals == 0 { none } else { @waited / @arrivals }
+}
+
+pub data ByPriority { with_it: Group, without: Group }
+
+pub fn by_priority(queue: Queue) -> ByPriority {
+  claim result.with_it.waited + result.without.waited == queue.total_wait()
+  claim result.with_it.arrivals + result.without.arrivals == queue.arrivals
+  claim result.with_it.arrivals == queue.stays().count(stay => stay.has_priority)
+  claim result.with_it.waited
+    == queue.stays().sum(stay => if stay.has_priority { stay.waited } else { 0 })
+
+  var with_it = Group { arrivals: 0, waited: 0 }, without = Group { arrivals: 0, waited: 0 }
+  for stay in queue.stays() {
+    edit group = if stay.has_priority { with_it } else { without }
+    group.arrivals += 1
+    group.waited += stay.waited
+  }
+
+  ByPriority { with_it, without }
+}
+
 // This counts only the people who reached a window.
 pub fn median_wait(queue: Queue) -> Figure? {
   claim (result is none) == (queue.served.size + queue.busy() == 0)

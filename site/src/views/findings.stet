@@ -5,6 +5,7 @@ import ../rules/trips
 import ../rules/waits
 import ../wording { duration, marked }
 import ./line_card { LineCard }
+import ./priority { Priority }
 import ./runaround { Runaround }
 
 pub view Findings(office: Office, start_of_day: Int) {
@@ -34,6 +35,7 @@ pub view Findings(office: Office, start_of_day: Int) {
       }
     </div>
   </section>
+  <Priority office={office}/>
   <Runaround office={office}/>
 }
 

@@ -65,10 +65,10 @@ test "a walkout who was seen is still the same person once an earlier tap is rem
   tab.click("Remove")
   tab.reload()
   tab.click("Waits")
-  expect tab.texts(css("tbody td")).chunks(8).list().map(cells => cells.join(", ")) == [
-    "1, Filing, 09:00:00, 3 min, Exact, –, First line, Still waiting",
-    "2, Filing, 09:01:00, 2 min, Exact, –, First line, Gave up",
-    "3, Filing, 09:02:00, 1 min, Exact, –, First line, Still waiting",
+  expect tab.texts(css("tbody td")).chunks(9).list().map(cells => cells.join(", ")) == [
+    "1, Filing, 09:00:00, 3 min, Exact, –, First line, Still waiting, No",
+    "2, Filing, 09:01:00, 2 min, Exact, –, First line, Gave up, No",
+    "3, Filing, 09:02:00, 1 min, Exact, –, First line, Still waiting, No",
   ]
 }
 

@@ -17,6 +17,7 @@ pub view WaitTable(office: Office, start_of_day: Int, file_name: Str) {
     data_table.column("service", "At the window", numeric: true, searchable: false),
     data_table.column("trip", "Trip", filter: true),
     data_table.column("outcome", "Outcome", filter: true),
+    data_table.column("priority", "Priority", filter: true),
   ]
   live table = data_table.table(@rows, row => row.id, @columns)
 
@@ -25,7 +26,7 @@ pub view WaitTable(office: Office, start_of_day: Int, file_name: Str) {
       <hgroup>
         <h2>"Every wait"</h2>
         <p>
-          "Visitors are numbered as they come in, and taken to be served in turn. A wait is an estimate if someone unidentified left the line during it."
+          "Visitors are numbered as they come in, and taken to be served in turn unless a call was tapped as out of turn. A wait is an estimate if someone unidentified left the line during it."
           if office.has_unseen_walkouts() { " Who went where after that is a guess too." }
         </p>
       </hgroup>

@@ -1,37 +1,112 @@
-import test_tabs { css }
-import ../observer { start_tally, tally_half_hour }
+import test_tabs { BrowserTab, css, wait }
+import ../observer { start_tally, tally_half_hour, tally_twenty_minutes }
+import ../rules/scenes
 
 with test_tabs
 
 test "every wait is listed, and those that an unidentified walkout touched are estimates" {
   tab = tally_half_hour(place: none)
   tab.click("Waits")
-  expect tab.texts(css("tbody td")).chunks(8).list().map(cells => cells.join(", ")) == [
-    "1, Reception, 09:00:00, 0 s, Exact, 2 min, First line, Served",
-    "2, Reception, 09:01:00, 1 min, Exact, 2 min, First line, Served",
-    "1, Filing, 09:02:00, 0 s, Exact, 4 min, Sent on, Served",
-    "2, Cashier, 09:04:00, 0 s, Exact, 5 min, Sent on, Served",
-    "3, Cashier, 09:05:00, ≈ 4 min, Estimate, 5 min, First line, Served",
-    "1, Cashier, 09:06:00, ≈ 2 min, Estimate, –, Sent on, Gave up",
-    "2, Filing, 09:09:00, 0 s, Exact, 7 min, Sent on, Served",
-    "3, Filing, 09:14:00, 2 min, Exact, 7 min, Sent on, Served",
-    "4, Filing, 09:20:00, 3 min, Exact, 7 min, First line, Still at the window",
-    "5, Filing, 09:26:00, 4 min, Exact, –, First line, Still waiting",
+  expect tab.texts(css("tbody td")).chunks(9).list().map(cells => cells.join(", ")) == [
+    "1, Reception, 09:00:00, 0 s, Exact, 2 min, First line, Served, No",
+    "2, Reception, 09:01:00, 1 min, Exact, 2 min, First line, Served, No",
+    "1, Filing, 09:02:00, 0 s, Exact, 4 min, Sent on, Served, No",
+    "2, Cashier, 09:04:00, 0 s, Exact, 5 min, Sent on, Served, No",
+    "3, Cashier, 09:05:00, ≈ 4 min, Estimate, 5 min, First line, Served, No",
+    "1, Cashier, 09:06:00, ≈ 2 min, Estimate, –, Sent on, Gave up, No",
+    "2, Filing, 09:09:00, 0 s, Exact, 7 min, Sent on, Served, No",
+    "3, Filing, 09:14:00, 2 min, Exact, 7 min, Sent on, Served, No",
+    "4, Filing, 09:20:00, 3 min, Exact, 7 min, First line, Still at the window, No",
+    "5, Filing, 09:26:00, 4 min, Exact, –, First line, Still waiting, No",
   ]
 
   tab.click("Download all as CSV")
   sheet = tab.downloads()[0]
   expect sheet.name == "Tuesday waits.csv"
   lines = sheet.text().replace("\"", "").lines().map(line => Text(line))
-  expect lines.size == 11 and lines[6] == "1,Cashier,09:06:00,120,Estimate,,Sent on,Gave up,Exact"
+  expect lines.size == 11
+    and lines[6] == "1,Cashier,09:06:00,120,Estimate,,Sent on,Gave up,Exact,No"
 
   // This wait is exact, but it was really visitor 1's, on a repeat trip.
-  expect lines[0].ends_with(",Visitor and trip are")
-  expect lines[8] == "3,Filing,09:14:00,120,Exact,420,Sent on,Served,Estimate"
+  expect lines[0].ends_with(",Visitor and trip are,Priority")
+  expect lines[8] == "3,Filing,09:14:00,120,Exact,420,Sent on,Served,Estimate,No"
 }
 
 test "there's nothing to download before anyone has come" {
   tab = start_tally()
   tab.click("Waits")
   expect tab.is_visible("Nobody has joined a line yet.") and tab.is_disabled("Download all as CSV")
+}
+
+fn rows_of(tab: BrowserTab) -> List<Text> {
+  tab.click("Waits")
+  tab.texts(css("tbody td")).chunks(9).list().map(cells => cells.join(", "))
+}
+
+test "those with priority wait less, and a column says who they are" {
+  tab = tally_twenty_minutes(scenes.two_with_priority())
+  expect rows_of(tab) == [
+    "1, Reception, 09:00:00, 0 s, Exact, 4 min, First line, Served, No",
+    "2, Reception, 09:01:00, 11 min, Exact, 4 min, First line, Served, No",
+    "3, Reception, 09:02:00, 2 min, Exact, 4 min, First line, Served, Yes",
+    "4, Reception, 09:03:00, 5 min, Exact, 4 min, First line, Served, Yes",
+  ]
+
+  tab.click("Download all as CSV")
+  lines = tab.downloads()[0].text().replace("\"", "").lines().map(line => Text(line))
+  expect lines.map(line => Text(line.cut_last(',').1 else ""))
+    == ["Priority", "No", "No", "Yes", "Yes"]
+
+  tab.click("Filter by Priority")
+  tab.click("Yes")
+  expect tab.texts(css("tbody td:first-child")) == ["3", "4"]
+}
+
+test "someone who is sent on keeps their priority" {
+  expect rows_of(tally_twenty_minutes(scenes.sent_on_with_priority()))[2..] == [
+    "3, Cashier, 09:00:00, 6 min, Exact, 14 min, First line, Still at the window, No",
+    "1, Cashier, 09:02:00, 3 min, Exact, 1 min, Sent on, Served, Yes",
+  ]
+}
+
+test "a call out of turn makes no wait an estimate" {
+  expect rows_of(
+    tally_twenty_minutes(scenes.two_with_priority(second_call: :reach_from(0, 2)))
+  )[1..]
+    == [
+      "2, Reception, 09:01:00, 3 min, Exact, 4 min, First line, Served, No",
+      "3, Reception, 09:02:00, 6 min, Exact, 4 min, First line, Served, Yes",
+      "4, Reception, 09:03:00, 9 min, Exact, 4 min, First line, Served, Yes",
+    ]
+}
+
+test "an unidentified walkout is taken not to have priority, and a later wait is exact" {
+  expect rows_of(tally_twenty_minutes(scenes.walkout_among_priority())) == [
+    "1, Filing, 09:00:00, ≈ 9 min, Estimate, 1 min, First line, Served, No",
+    "2, Filing, 09:01:00, ≈ 3 min, Estimate, –, First line, Gave up, No",
+    "3, Filing, 09:02:00, ≈ 4 min, Estimate, 1 min, First line, Served, Yes",
+    "4, Filing, 09:03:00, ≈ 4 min, Estimate, 1 min, First line, Served, Yes",
+    "5, Filing, 09:05:00, 3 min, Exact, 1 min, First line, Served, Yes",
+  ]
+}
+
+test "a call out of turn and a walkout stay with their people when a tap is removed" {
+  tab = tally_twenty_minutes(scenes.called_from_the_middle())
+  expect tab.texts(css(".line-filing .calls dd")) == ["1", "1"]
+  tab.click("Tally")
+  tab.click("Remove tap 6")
+  tab.click("Remove")
+  expect tab.is_visible("That tap has to stay, because a later one depends on it.")
+  wait(1s)
+  tab.click("Remove tap 8")
+  tab.click("Remove")
+  expect rows_of(tab) == [
+    "1, Filing, 09:00:00, 20 min, Exact, –, First line, Still waiting, No",
+    "2, Filing, 09:01:00, 5 min, Exact, –, First line, Gave up, No",
+    "3, Filing, 09:02:00, 3 min, Exact, 15 min, First line, Still at the window, No",
+    "4, Filing, 09:03:00, 17 min, Exact, –, First line, Still waiting, No",
+  ]
+
+  tab.click("Findings")
+  expect tab.texts(css(".line-filing .calls dd")) == ["1", "0"] and tab.count(css(".groups")) == 0
 }
