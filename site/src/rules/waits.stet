@@ -43,6 +43,10 @@ pub fn by_priority(queue: Queue) -> ByPriority {
   ByPriority { with_it, without }
 }
 
+pub fn total_with_priority(office: Office) -> Int {
+  Line.all.sum(line => by_priority(office.queue(line)).with_it.waited)
+}
+
 // This counts only the people who reached a window.
 pub fn median_wait(queue: Queue) -> Figure? {
   claim (result is none) == (queue.served.size + queue.busy() == 0)

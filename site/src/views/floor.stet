@@ -10,13 +10,19 @@ const lane_height = 62.0
 const window_width = 32.0
 const roomy_gap = 19.0
 
-data Figure { key visitor: Int, line: Line, x: F64, is_repeat: Bool }
+data Figure { key visitor: Int, line: Line, x: F64, is_repeat: Bool, has_priority: Bool }
 
 fn window_x(index: Int) -> F64 { window_width * (F64(index) + 0.5) + 4.0 }
 fn lane_y(line: Line) -> F64 { lane_height * F64(Int(line)) }
 
 fn figure_of(stay: Stay, x: F64) -> Figure {
-  Figure { visitor: stay.visitor, line: stay.line, x, is_repeat: trips.trip_of(stay) == :repeat }
+  Figure {
+    visitor: stay.visitor,
+    line: stay.line,
+    x,
+    is_repeat: trips.trip_of(stay) == :repeat,
+    has_priority: stay.has_priority,
+  }
 }
 
 // A long line bunches up to fit. The figures are kept in one order, since one that's moved among
@@ -63,8 +69,17 @@ pub view Floor(office: Office, window_count: Int, label: Str) {
         class.again={figure.is_repeat}
         style.translate="{figure.x}px {lane_y(figure.line) + 39.0}px"
       >
-        <circle cy="-7" r="4.5"/>
-        <path d="M-7,12 v-6 a7,7 0 0 1 14,0 v6 z"/>
+        if figure.has_priority {
+          <path
+            class="star"
+            role="img"
+            aria-label="With priority"
+            d="M0,-9 3.1,-2.3 10.5,-1.4 5,3.6 6.5,10.9 0,7.3 -6.5,10.9 -5,3.6 -10.5,-1.4 -3.1,-2.3 z"
+          />
+        } else {
+          <circle cy="-7" r="4.5"/>
+          <path d="M-7,12 v-6 a7,7 0 0 1 14,0 v6 z"/>
+        }
       </g>
     }
   </svg>

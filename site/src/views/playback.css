@@ -5,3 +5,4 @@
 .scene { --gap: 0.5rem }
 .idle { background: var(--idle) }
 .again { background: var(--loss) }
+.legend :global(.star) { display: inline; width: 1em; height: 1em; margin-inline-end: 0.375em; vertical-align: -0.125em; fill: currentColor }

@@ -51,6 +51,9 @@ pub view Playback(before: Office, after: Office, start_of_day: Int) {
       <ul class="legend">
         <li><i class="swatch idle"></i>"Idle window"</li>
         <li><i class="swatch again"></i>"On a repeat trip"</li>
+        if before.has_priority_visitors() {
+          <li><Icon class="star" name={icons.star}/>"With priority"</li>
+        }
       </ul>
     </header>
     <div class="controls">

@@ -8,6 +8,7 @@ import ../rules/replay
 import ../rules/roster { Move, Period }
 import ../rules/script { Script }
 import ../rules/tap { Line }
+import ../rules/waits
 import ../wording { duration }
 import ./move_picker { MovePicker }
 import ./other_days { OtherDays }
@@ -67,6 +68,11 @@ view Comparison(office: Office, day: Script, start_of_day: Int) {
             "Someone unidentified left a line, so both replays rest on a guess of who gave up and who went where."
           </p>
         }
+        if office.calls_out_of_turn() > 0 {
+          <p class="estimate-note left-out">
+            "Every call in a replay takes the front of the line, so both replays leave out {office.calls_out_of_turn().with_noun("call", "calls")} out of turn."
+          </p>
+        }
         <OtherDays
           day={day}
           shifts={@shifts}
@@ -83,7 +89,11 @@ view Comparison(office: Office, day: Script, start_of_day: Int) {
   if @after is some(after) {
     <Playback before={@before} after={after} start_of_day={start_of_day}/>
   }
-  <Assumptions recorded={office.total_wait()} replayed={@before.total_wait()}/>
+  <Assumptions
+    recorded={office.total_wait()}
+    replayed={@before.total_wait()}
+    has_priority={office.has_priority_visitors()}
+  />
 }
 
 view Verdict(trial: Trial, recorded: Int, before: Office, after: Office) {
@@ -132,6 +142,13 @@ view Verdict(trial: Trial, recorded: Int, before: Office, after: Office) {
     <Change label="Finished" before="{before.finished()}" after="{after.finished()}"/>
     <Change label="Gave up" before="{before.walkouts()}" after="{after.walkouts()}"/>
     <Change label="Still there" before="{before.still_there()}" after="{after.still_there()}"/>
+    if before.has_priority_visitors() {
+      <Change
+        label="Waiting with priority"
+        before={duration(waits.total_with_priority(before))}
+        after={duration(waits.total_with_priority(after))}
+      />
+    }
   </dl>
 }
 
@@ -182,7 +199,7 @@ view LineChanges(before: Office, after: Office, start_of_day: Int) {
   </div>
 }
 
-view Assumptions(recorded: Int, replayed: Int) {
+view Assumptions(recorded: Int, replayed: Int, has_priority: Bool) {
   <section class="stack assumptions">
     <h2>"How far to trust a replay"</h2>
     <p class="fit">
@@ -196,6 +213,11 @@ view Assumptions(recorded: Int, replayed: Int) {
       <li>
         "The same people come at the same times, take the same routes and need as long at each window. Any pause before they were called is kept too."
       </li>
+      if has_priority {
+        <li>
+          "Each visitor keeps their priority, on the other days too. Someone who comes in with it in the very second of a call is too late for that call."
+        </li>
+      }
       <li>
         "A moved clerk is as quick as the others, finishes with their visitor first, and goes back whenever their own line would have nobody. A line that had nobody always opens on time, so a clerk whom it needs calls only those they can finish with first."
       </li>

@@ -372,3 +372,36 @@ test "the pointer reads off a line's length without and with the move" {
   tab.point_at(css(".line-changes .line-filing svg"), 90, -1)
   expect tab.texts(css(".line-filing .caption")) == ["Filing 2 → 1 in line at 09:01"]
 }
+
+// Opens a study of twenty minutes, and brings in one more clerk at reception.
+fn one_more_at_reception(taps: [Tap]) -> BrowserTab {
+  page = open_study([tap_at(0, :cashier, :open(0)), tap_at(0, :filing, :open(0))] + taps, 20 * 60)
+  page.click("Move a clerk")
+  page.click(css(".move span", text: "At Reception"))
+  page
+}
+
+test "the verdict gives the waiting of those with priority, and the playback marks them" {
+  tab = one_more_at_reception(scenes.two_with_priority())
+  expect tab.texts(css(".fit b")) == ["18 min", "18 min"]
+  expect tab.texts(css(".verdict"))
+    == ["One more clerk at Reception would likely save 14 min of waiting, or 78%."]
+  expect tab.texts(css(".changes dt")).last() == "Waiting with priority"
+  expect tab.texts(css(".changes dd"))[8..] == ["4 min", "7 min with nobody moved"]
+  expect tab.count(css(".left-out")) == 0
+
+  // With nobody moved, P is at the window by minute 5, and Q is first in line, ahead of B.
+  tab.type("Time", "300")
+  expect tab.count(css(".scene:first-child .figure")) == 3
+  expect tab.count(css(".scene:first-child .star")) == 2
+  expect tab.has_text(css(".playback .legend"), "With priority")
+}
+
+test "a replay leaves out the calls out of turn, and says how many" {
+  tab = one_more_at_reception(scenes.two_with_priority(second_call: :reach_from(0, 2)))
+  expect tab.texts(css(".left-out")) == [
+    "Every call in a replay takes the front of the line, so both replays leave out 1 call out of turn.",
+  ]
+
+  expect tab.texts(css(".changes dd"))[8..] == ["4 min", "7 min with nobody moved"]
+}
