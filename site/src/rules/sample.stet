@@ -1,11 +1,12 @@
 // A made-up morning, so that the page has something to show before anyone has kept a tally.
 import random { Rng }
 import time
+import ./office { Office }
 import ./replay
 import ./roster { Shift }
 import ./script { Errand, Script }
 import ./study { Study }
-import ./tap { Line, Tap }
+import ./tap { Act, Line, Tap }
 
 const seed = 3
 const length = 4 * 3600
@@ -15,6 +16,14 @@ const shifts = [
   Shift(0, 9000, [2, 1, 2]),
   Shift(9000, 9900, [2, 1, 1]),
   Shift(9900, length, [2, 1, 2]),
+]
+
+// From each of these times, the next call at that line that could take its third person does.
+const lapses = [
+  (3000, Line.filing),
+  (6600, Line.cashier),
+  (7800, Line.filing),
+  (9600, Line.cashier),
 ]
 
 // Each route is given a share of a hundred visitors.
@@ -46,7 +55,7 @@ pub fn morning() -> Study {
     name: "Sample morning",
     started: time.parse("2026-11-16T08:15:00-05:00") else panic("that's a time"),
     utc_offset_minutes: -300,
-    taps: with_some_unseen(replay.run(made_up_script(), shifts).taps),
+    taps: with_some_out_of_turn(with_some_unseen(replay.run(made_up_script(), shifts).taps)),
     ended: length,
   }
 }
@@ -56,7 +65,10 @@ fn made_up_script() -> Script {
   var at = 20
   while at < length {
     route = route_for(rng.below(100))
-    script.arrivals.push(Tap { at, line: route[0], act: :join })
+
+    // One visitor in seven has priority.
+    act: Act = if script.arrivals.size % 7 == 5 { :join_with_priority } else { :join }
+    script.arrivals.push(Tap { at, line: route[0], act })
     script.errands.push(route.map(line => made_up_errand(edit rng, line)))
     at += 5 + rng.below(usual_gap(at)) + rng.below(usual_gap(at))
   }
@@ -80,4 +92,23 @@ fn with_some_unseen(taps: [Tap]) -> List<Tap> {
   } else {
     tap
   })
+}
+
+// A replay always calls the front, so these calls are changed afterward.
+fn with_some_out_of_turn(taps: [Tap]) -> List<Tap> {
+  var office = Office()
+  for tap in taps {
+    var made = copy tap
+    if tap.act is :reach(window)
+        and lapses.get(office.calls_out_of_turn()) is some((from, line))
+        and tap.at >= from
+        and tap.line == line
+        and office.queue(line).waiting.size >= 3 {
+      made.act = :reach_from(window, 2)
+    }
+
+    office.record(made) catch _ { panic("the lines are as long as they were") }
+  }
+
+  office.taps
 }
