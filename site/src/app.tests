@@ -3,6 +3,9 @@ import ./observer { start_tally }
 
 with test_tabs
 
+// The page wrote this before it knew of priority, and showed the figures in the test below.
+const old_file: [u8] = embed "golden/before_priority.json"
+
 test "the page opens on the sample's findings" {
   tab = open_tab("/")
   expect tab.texts(css("h1")) == ["Sample morning"]
@@ -81,4 +84,31 @@ test "every screen fits a phone" {
     tab.click(label)
     expect not tab.overflows_horizontally(css("html"))
   }
+}
+
+test "a study from before priority has the same findings and moves, and nothing on priority" {
+  tab = open_tab("/")
+  expect tab.screen().contains("priority")
+  tab.add_file("old.json", "application/json", old_file)
+  tab.type(css("input[type=file]"), "old.json")
+  expect tab.texts(css(".totals dd:nth-child(2)")) == ["5", "16 min", "≈ 0 s", "1 h 21 min"]
+  expect tab.texts(css(".line-cashier .waits dd")) == ["2 min", "≈ 2 min", "≈ 4 min", "2"]
+  findings = tab.screen()
+
+  tab.click("Move a clerk")
+  wait(1s)
+  expect tab.texts(css(".move b")) == [
+    "might save 5 min 1 s",
+    "might add 3 min 59 s",
+    "might save 7 min 1 s",
+    "no change",
+    "no change",
+  ]
+  expect tab.texts(css(".extremes")) == ["Worst day: no change. Best day: saves 9 min 6 s."]
+  for text in [findings, tab.screen()] {
+    expect not text.lower_ascii().contains("priority") and not text.contains("out of turn")
+  }
+
+  tab.click("Waits")
+  expect tab.texts(css("tbody td:last-child")) == List.filled(10, Text("No"))
 }

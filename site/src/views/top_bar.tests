@@ -1,5 +1,6 @@
 import test_tabs { css, open_blank_tab, open_tab }
-import ../observer { look_away, start_tally }
+import ../observer { look_away, start_tally, tally_twenty_minutes }
+import ../rules/scenes
 
 with test_tabs
 
@@ -20,6 +21,18 @@ test "a downloaded tally opens on another device, on the office's own clock" {
   other.type(css("input[type=file]"), "visit.json")
   expect other.has_text(css(".study-heading"), "04:00 to 04:05")
   expect other.texts(css(".line-cashier .total strong")) == ["5 min"]
+}
+
+test "priority and a call out of turn are in a download" {
+  tab = tally_twenty_minutes(scenes.two_with_priority(second_call: :reach_from(0, 2)))
+  tab.click("Studies")
+  tab.click("Download this study")
+
+  other = open_tab("/", browser: "laptop")
+  other.add_file("visit.json", "application/json", tab.downloads()[0].body)
+  other.type(css("input[type=file]"), "visit.json")
+  expect other.texts(css(".line-reception .groups dd"))[..2] == ["2", "15 min"]
+  expect other.texts(css(".line-reception .calls dd")) == ["1", "1"]
 }
 
 test "a file that isn't a study is refused, and changes nothing" {
