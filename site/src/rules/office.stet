@@ -121,6 +121,37 @@ pub spec fn Office.has_served(self, before: Office, tap: Tap) -> Bool {
   }
 }
 
+// Whoever arrives has priority just if they came in with it, or had it at the window that sent
+// them.
+spec fn Office.has_kept_priority(self, before: Office, tap: Tap) -> Bool {
+  has_priority = match tap.act {
+    :leave(window, _) =>
+      before.queue(tap.line).windows[window] is :serving(sent) and sent.has_priority
+    else => tap.act is :join_with_priority
+  }
+
+  every line: Line {
+    if tap.arrives_at(line) {
+      any stay in @queue(line).waiting {
+        stay.ticket == before.queue(line).arrivals and stay.has_priority == has_priority
+      }
+    }
+  }
+}
+
+// A window's usual tap takes nobody ahead of their turn, and a pick takes the person who was
+// picked.
+spec fn Office.has_called(self, before: Office, tap: Tap) -> Bool {
+  queue = @queue(tap.line)
+  match tap.act {
+    :reach(window) => queue.windows[window] is :serving(called)
+      and queue.waiting.all(stay => called.is_due_before(stay))
+    :reach_from(window, place) => queue.windows[window] is :serving(called)
+      and called.continues(before.queue(tap.line).waiting[place])
+    else => true
+  }
+}
+
 // Whether the tap could have happened, as the office stands.
 pub spec fn Office.allows(self, tap: Tap) -> Bool {
   queue = @queue(tap.line)
@@ -153,6 +184,8 @@ fn Office.apply(edit self, tap: Tap) {
   claim succeeds == (old self).allows(tap)
   claim if succeeds { @has_moved_on(old self, tap) }
   claim if succeeds { @has_served(old self, tap) }
+  claim if succeeds { @has_kept_priority(old self, tap) }
+  claim if succeeds { @has_called(old self, tap) }
 
   here = Int(tap.line)
   match tap.act {

@@ -409,6 +409,12 @@ pub fn Queue.give_up(edit self, place: Int?) {
     @waiting.all(stay => stay.is_estimate) and @walkouts[@walkouts.size - 1].is_estimate
   }
 
+  // The guess is halfway from the first without priority, or else the front, to the end.
+  claim if succeeds and place is none {
+    first = (old @waiting).find_where(stay => not stay.has_priority) else 0
+    @walkouts[@walkouts.size - 1].ticket == (old @waiting)[(first + old @waiting.size) / 2].ticket
+  }
+
   // The guess is someone with priority only if there's nobody else.
   claim if succeeds and place is none {
     @walkouts[@walkouts.size - 1].has_priority == (old @waiting).all(stay => stay.has_priority)

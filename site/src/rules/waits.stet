@@ -34,7 +34,10 @@ pub fn by_priority(queue: Queue) -> ByPriority {
     == queue.stays().sum(stay => if stay.has_priority { stay.waited } else { 0 })
 
   var with_it = Group { arrivals: 0, waited: 0 }, without = Group { arrivals: 0, waited: 0 }
-  for stay in queue.stays() {
+  stays = queue.stays()
+  for index, stay in stays {
+    invariant with_it.waited + without.waited == stays[..index].sum(it => it.waited)
+
     edit group = if stay.has_priority { with_it } else { without }
     group.arrivals += 1
     group.waited += stay.waited
