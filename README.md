@@ -7,8 +7,9 @@ Studies stay in the browser. It opens on a made-up morning, so there's something
 - **Tally.** Press *New tally*, then tap as people join a line, reach a window, and are sent on or
   go home. Tap *Priority* for someone who joins with priority, and *Out of turn* when a clerk takes
   anyone but the front of the line. If someone gives up, tap that person, or *Gave up* if you didn't
-  see who. Close a window when its clerk leaves. A wrong tap can be undone, or removed from the log
-  unless a later one depends on it.
+  see who. A line shows five people at a time, and *+7 more* lets you pick from all of it. Close a
+  window when its clerk leaves. A wrong tap can be undone, or removed from the log unless a later
+  one depends on it. Keys 1, 2 and 3 are for joining each line, and 4, 5 and 6 for priority.
 - **Findings** draws each line's arrivals against its departures, and reports waits, idle windows,
   the waiting with priority and without, calls out of turn, and the time lost to being sent between
   windows. To read a chart, point at it, or Tab to it and use ←, →, Page Up, Page Down, Home and
@@ -45,14 +46,15 @@ The first three hold for every tally and every replay (site/src/rules/queue.stet
    by the order of the taps, even within one second, and a label stays for good. It's also proved
    that the rows for *Waits* keep those labels, that the line's median and longest waits are
    labeled, and that such a walkout at any line raises the flag by which routes and repeat trips
-   are marked. It's only tested that an unlabeled wait is right whoever it really was.
+   are marked. It's only tested that an unlabeled wait is right whoever it really was, so long as
+   the guess is right about whether they had priority.
 4. **A replay has the same arrivals, routes and service times.** It's proved that people come in
-   from the street at just the recorded times and lines. A replay works from a script of each
-   visitor's errands. For any windows, move and walkouts, it's proved that nobody joins a line out
-   of their script's order, and that whoever is served takes just the script's time and is sent on
-   to their next line. Copying those routes and times from the study into the script is only tested.
-   So is when people are called, and when they give up. The twenty other days are proved to keep the
-   arrivals and routes.
+   from the street at just the recorded times and lines, with priority just if they had it. A replay
+   works from a script of each visitor's errands. For any windows, move and walkouts, it's proved
+   that nobody joins a line out of their script's order, and that whoever is served takes just the
+   script's time and is sent on to their next line. Copying those routes and times from the study
+   into the script is only tested. So is when people are called, and when they give up. The twenty
+   other days are proved to keep the arrivals, their priority and their routes.
 5. **A move takes on no clerk, and leaves no line without one.** This is proved of the number of
    clerks that a move gives each line, and it's proved that those numbers apply to just the chosen
    period. The step that follows them is proved to close a window only at a line with a clerk too
@@ -65,10 +67,10 @@ The first three hold for every tally and every replay (site/src/rules/queue.stet
 6. **A study is deleted, or a tap removed from the log, only after a yes.** It's proved, on Stet's
    experimental model of a page, that `shelf.delete` and `shelf.remove` are only called after one.
    No claim says that the question was about that study or tap, or that there's no other way.
-7. **Removing a tap never pins a walkout or a call out of turn on someone else.** It's proved that every other tap stays,
-   with its time and its line, and that nothing changes but the place of a walkout who was seen.
-   That the new place holds the same person, and which removals are refused, are only tested,
-   against a plain model.
+7. **Removing a tap never pins a walkout or a call out of turn on someone else.** It's proved that
+   every other tap stays, with its time and its line, and that nothing changes but the place of a
+   walkout who was seen or of someone who was picked for a window. That the new place holds the same
+   person, and which removals are refused, are only tested, against a plain model.
 8. **A move's difference is called likely only if the record bears it out, and it doesn't rest on
    waiting at a closed line.** It's proved that a likely saving is no more than the waiting that was
    recorded, that a likely difference points the same way against the record, and that added waiting
@@ -85,9 +87,17 @@ The first three hold for every tally and every replay (site/src/rules/queue.stet
     raised just if the page opens to a clock that's further than that behind the last tap. That the
     page takes those readings, saves the correction and stamps its taps by it, is only tested.
 11. **In a tally or a replay, those with priority are called first, and each group in the order that
-    it joined, except by a call out of turn.**
+    it joined, except by a call out of turn.** It's proved that every line always stands in that
+    order, that a window's usual tap takes nobody ahead of their turn, and that a replay makes no
+    call out of turn. It's proved that an arrival has priority just if they came in with it or had
+    it at the window that sent them, and that a call out of turn takes the place that was picked and
+    leaves the others as they were. So are each line's two counts of such calls, and whom an
+    unidentified walkout is taken to be. That the page records the place of the person whom the
+    observer picked is only tested.
 12. **At each line, the waiting with priority and without adds up to the total from the recorded
-    queue lengths.**
+    queue lengths.** Proved, and so is that the two groups' arrivals add up to the line's, and that
+    each wait is counted in its own group. The averages, the Priority column and a replay's total
+    with priority are only tested.
 
 A proof says nothing of a call that panics. Two things are checked on every replay, and would panic:
 that the script starts each visitor at the line they came in to, and that each tap of the replay
@@ -114,6 +124,10 @@ curves. Keeping the screen awake, and the notice for a browser that has no stora
   again, except by undoing everything since, while the tally is running.
 - **One tally is tapped from one tab at a time.** If two tap within a few hundredths of a second,
   one tap can be lost, with no warning.
+- A visitor's pause, which a replay keeps, is the time before their call when a window was free and
+  they were next. It starts over when someone steps ahead of them or is called from behind them, and
+  a replay doesn't keep the part before that. Someone who comes in with priority in the very second
+  of a replay's call is too late for that call.
 - A line's only clerk stays put, so an office with one window to each line is only offered an extra
   clerk.
 - An unidentified walkout is taken to be the middle one of those without priority, or of the whole
@@ -161,6 +175,7 @@ curves. Keeping the screen awake, and the notice for a browser that has no stora
   in its file or its CSV, and waits still say *Exact*. If the clock is set back while the page is
   closed, but not as far as the last tap, that time is lost with no warning. So is time asleep, if
   the clock is set back before the browser has let the page run again.
+- A study that has priority or a call out of turn can't be opened by an earlier version of the page.
 - A saved study that can't be read is left as it is, and the page says how many there are.
 - A tap isn't removed if another tab changes the tally while the question is up.
 
