@@ -90,7 +90,7 @@ The first three hold for every tally and every replay (site/src/rules/queue.stet
     it joined, except by a call out of turn.** It's proved that every line always stands in that
     order, that a window's usual tap takes nobody ahead of their turn, and that a replay makes no
     call out of turn. It's proved that an arrival has priority just if they came in with it or had
-    it at the window that sent them, and that a call out of turn takes the place that was picked and
+    it at the window that sent them, and that a call out of turn takes whoever is at its place and
     leaves the others as they were. So are each line's two counts of such calls, and whom an
     unidentified walkout is taken to be. That the page records the place of the person whom the
     observer picked is only tested.
