@@ -9,7 +9,8 @@ Studies stay in the browser. It opens on a made-up morning, so there's something
   anyone but the front of the line. If someone gives up, tap that person, or *Gave up* if you didn't
   see who. A line shows five people at a time, and *+7 more* lets you pick from all of it. Close a
   window when its clerk leaves. A wrong tap can be undone, or removed from the log unless a later
-  one depends on it. Keys 1, 2 and 3 are for joining each line, and 4, 5 and 6 for priority.
+  one depends on it. To change where someone was sent, press the pencil on that "Left window" row,
+  and pick a line or *Done*. Keys 1, 2 and 3 are for joining each line, and 4, 5 and 6 for priority.
 - **Findings** draws each line's arrivals against its departures, and reports waits, idle windows,
   the waiting with priority and without, calls out of turn, and the time lost to being sent between
   windows. To read a chart, point at it, or Tab to it and use ←, →, Page Up, Page Down, Home and
@@ -120,8 +121,12 @@ curves. Keeping the screen awake, and the notice for a browser that has no stora
   keeps each visitor's priority, always calls the front, and says how many such calls it left out.
 - The waits of people who were there before the tally began count from when they're tapped in, and
   say *Exact*.
-- An old tap can't be edited. A wrong "sent to" can't be removed once that window has been used
-  again, except by undoing everything since, while the tally is running.
+- A "Left window" tap can be changed to any line or to done, in a running tally or an ended one. No
+  other kind of tap can be changed, nor can the sample morning. The tap keeps its time, its window
+  and its row. The person joins the new line at that time, with their priority, and everything after
+  it is worked out again. If a later tap then can't have happened, the change is refused, and the
+  page names that tap. Undo still takes back the last tap, and after a change there's nothing to
+  redo. Choosing what the tap already says changes nothing.
 - **One tally is tapped from one tab at a time.** If two tap within a few hundredths of a second,
   one tap can be lost, with no warning.
 - A visitor's pause, which a replay keeps, is the time before their call when a window was free and
@@ -162,6 +167,10 @@ curves. Keeping the screen awake, and the notice for a browser that has no stora
 - Someone called out of turn is also the person who arrived by a certain tap, and a removal that
   would leave them out of the line at that call is refused. If a removal puts them at the front, the
   call counts as an ordinary one, but it stays theirs.
+- A change of where someone was sent follows those two rules too, so a later row may give the same
+  person another number in line. It's refused if that tap brought someone who was then seen to give
+  up, or if someone called out of turn would be out of the line at that call. If it makes a walkout
+  unidentified, the page asks first, and changing the tap back doesn't identify them again.
 - A line has up to six windows, and times are in whole seconds. A tally that's left running for over
   a day ends at its last tap. A file over 2 MB is refused, and a very busy day takes about 0.3 MB.
   A made-up file near that limit, with 47,000 people in one line, takes 15 seconds to open.
@@ -177,7 +186,7 @@ curves. Keeping the screen awake, and the notice for a browser that has no stora
   the clock is set back before the browser has let the page run again.
 - A study that has priority or a call out of turn can't be opened by an earlier version of the page.
 - A saved study that can't be read is left as it is, and the page says how many there are.
-- A tap isn't removed if another tab changes the tally while the question is up.
+- A tap isn't removed or changed if another tab changes the tally while the question is up.
 
 ## The code
 
