@@ -1,8 +1,8 @@
 // A study as it's saved: its taps, and the clock that they're counted from.
 import json { Json }
 import time
+import ./correction
 import ./office { Office }
-import ./removal
 import ./tap { Act, Line, Second, Tap }
 
 pub type Name = Text where 1 <= it.char_count() <= 80, "must be 1 to 80 characters"
@@ -75,14 +75,14 @@ pub fn Study.remove(edit self, index: Int) {
   claim if fails { identical(self, old self) } else { @taps.size == old @taps.size - 1 }
   claim if succeeds {
     every position, kept in @taps {
-      removal.is_retelling(
+      correction.is_retelling(
         kept,
         (old @taps)[if position < index { position } else { position + 1 }],
       )
     }
   }
 
-  @taps = removal.without(@taps, index)
+  @taps = correction.without(@taps, index)
 }
 
 // The windows that were open at the start are taps too, but they weren't the observer's.

@@ -3,7 +3,7 @@ import fields
 import icons { Icon }
 import extra/data_table { DataTable }
 import widgets/dialog
-import ../rules/removal
+import ../rules/correction
 import ../rules/study { Study }
 import ../shelf
 import ../wording
@@ -33,7 +33,7 @@ action ask_to_remove(entry: Entry) {
   taps = copy shelf.current.taps
   var detail =
     "{entry.time}, {entry.line}: {entry.what}. Everything after it will be worked out again."
-  if removal.loses_track(taps, entry.number - 1) {
+  if correction.loses_track(taps, entry.number - 1) {
     detail += " Someone who was seen to give up would no longer be in line by then, so that walkout will become unidentified."
   }
 
