@@ -1,9 +1,9 @@
-// Takes a wrong tap out of a tally. A walkout who was seen, or someone called out of turn, is saved
-// as a place in line, and taking out an earlier tap can put someone else in that place. So each is
-// found again by their ticket.
+// Takes a wrong tap out of a tally, or changes where it sent someone. A walkout who was seen, or
+// someone called out of turn, is saved as a place in line, and correcting an earlier tap can put
+// someone else in that place. So each is found again by their ticket.
 import ./office { BadTap, Office }
 import ./queue { Stay }
-import ./tap { Tap }
+import ./tap { Line, Tap }
 
 // Fails if a later tap depends on this one, as a walkout who was seen does on their own arrival.
 pub fn without(taps: [Tap], index: Int) -> List<Tap> {
@@ -16,14 +16,33 @@ pub fn without(taps: [Tap], index: Int) -> List<Tap> {
     }
   }
 
+  replaced(taps, index, none)
+}
+
+// The tap at `index` sends its person to `next`, or else home. Fails as `without` does.
+pub fn redirected(taps: [Tap], index: Int, next: Line?) -> List<Tap> {
+  require 0 <= index < taps.size
+
+  :leave(window, _) = taps[index].act else panic("only someone who left a window was sent")
+  replaced(taps, index, Tap { ..taps[index], act: :leave(window, next) })
+}
+
+// The tap at `index` gives way to `instead`, or to nothing.
+fn replaced(taps: [Tap], index: Int, instead: Tap?) -> List<Tap> {
   var as_tapped = Office(), corrected = Office()
   for position, tap in taps {
-    invariant corrected.taps.size == if position <= index { position } else { position - 1 }
+    invariant corrected.taps.size
+      == if position <= index or instead is not none { position } else { position - 1 }
 
-    if position != index {
+    if position != index or instead is not none {
       number = corrected.taps.size + 1
-      again = retold(tap, as_tapped, corrected, taps, index)
-        else fail BadTap { number, refusal: :nobody_there }
+      told = if position == index {
+        instead
+      } else {
+        retold(tap, as_tapped, corrected, taps, index, instead)
+      }
+
+      again = told else fail BadTap { number, refusal: :nobody_there }
       corrected.record(again) catch refusal { fail BadTap { number, refusal } }
     }
 
@@ -45,12 +64,19 @@ pub spec fn is_retelling(again: Tap, tap: Tap) -> Bool {
 // The tap that says of `corrected` what `tap` said of `as_tapped`. If the person who was seen to
 // give up is no longer in line by then, all that's known is that someone did. A call has no such
 // fallback.
-fn retold(tap: Tap, as_tapped: Office, corrected: Office, taps: [Tap], index: Int) -> Tap? {
+fn retold(
+  tap: Tap,
+  as_tapped: Office,
+  corrected: Office,
+  taps: [Tap],
+  index: Int,
+  instead: Tap?,
+) -> Tap? {
   claim if result is some(again) { is_retelling(again, tap) }
 
   // A walkout is pinned on nobody but the same person, and is unidentified only if they're gone.
   claim if tap.act is :give_up(some(place)) and result is some(again) {
-    ticket = ticket_without(as_tapped.queue(tap.line).waiting[place], taps, index)
+    ticket = new_ticket(as_tapped.queue(tap.line).waiting[place], taps, index, instead)
     waiting = corrected.queue(tap.line).waiting
     if again.act is :give_up(some(found)) {
       0 <= found < waiting.size and ticket == waiting[found].ticket
@@ -62,7 +88,7 @@ fn retold(tap: Tap, as_tapped: Office, corrected: Office, taps: [Tap], index: In
   // A call stays with the same person, and is refused just if they're gone.
   claim if tap.act is :reach_from(_, place)
       and as_tapped.queue(tap.line).waiting.get(place) is some(called) {
-    ticket = ticket_without(called, taps, index)
+    ticket = new_ticket(called, taps, index, instead)
     waiting = corrected.queue(tap.line).waiting
     if result is some(again) {
       again.act is :reach_from(_, found)
@@ -79,7 +105,7 @@ fn retold(tap: Tap, as_tapped: Office, corrected: Office, taps: [Tap], index: In
   }
 
   seen = try as_tapped.queue(tap.line).waiting.get(place)
-  ticket = try ticket_without(seen, taps, index)
+  ticket = try new_ticket(seen, taps, index, instead)
   new_place = corrected.queue(tap.line).waiting.find_where(stay => stay.ticket == ticket)
   if tap.act is :reach_from(window, _) {
     Tap { ..tap, act: :reach_from(window, try new_place) }
@@ -88,18 +114,26 @@ fn retold(tap: Tap, as_tapped: Office, corrected: Office, taps: [Tap], index: In
   }
 }
 
-// A stay's ticket once the tap at `index` is gone, or none if that's the tap which began it.
-fn ticket_without(stay: Stay, taps: [Tap], index: Int) -> Int? {
-  if not taps[index].arrives_at(stay.line) { return stay.ticket }
-  lost = taps[..index].count(tap => tap.arrives_at(stay.line))
-  if stay.ticket == lost { return none }
-  if stay.ticket > lost { stay.ticket - 1 } else { stay.ticket }
+// A stay's ticket once the tap at `index` has given way, or none if that undoes their arrival.
+fn new_ticket(stay: Stay, taps: [Tap], index: Int, instead: Tap?) -> Int? {
+  now_arrives = instead is some(tap) and tap.arrives_at(stay.line)
+  if now_arrives == taps[index].arrives_at(stay.line) { return stay.ticket }
+  earlier = taps[..index].count(tap => tap.arrives_at(stay.line))
+  if stay.ticket < earlier { return stay.ticket }
+  if now_arrives { return stay.ticket + 1 }
+  if stay.ticket == earlier { none } else { stay.ticket - 1 }
 }
 
 // Whether removing this tap would turn a walkout who was seen into an unidentified one.
 pub fn loses_track(taps: [Tap], index: Int) -> Bool {
   rest = without(taps, index) catch _ { return false }
   seen_walkouts(rest) < seen_walkouts(taps[..index]) + seen_walkouts(taps[index + 1..])
+}
+
+// Whether this change would.
+pub fn redirect_loses_track(taps: [Tap], index: Int, next: Line?) -> Bool {
+  changed = redirected(taps, index, next) catch _ { return false }
+  seen_walkouts(changed) < seen_walkouts(taps)
 }
 
 fn seen_walkouts(taps: [Tap]) -> Int { taps.count(tap => tap.act is :give_up(some(_))) }

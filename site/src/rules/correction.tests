@@ -1,4 +1,4 @@
-import ./scenes { at_one_line, restless_office, tap_at }
+import ./scenes { at_one_line, restless_office, sent_before, tap_at }
 import ./slow_lines { SlowLines }
 import ./tap { Act }
 
@@ -103,6 +103,49 @@ test "a call that a removal brings to the front is in turn, but is still that pe
   expect without(taps, 1) fails BadTap { .. }
 }
 
+test "someone who is sent to a line takes nobody's walkout or call, with priority or without" {
+  later: List<(Int, Act)> = [
+    (2, :join), (3, :join), (4, :join), (5, :reach_from(0, 2)), (6, :give_up(0)),
+  ]
+  taps = sent_before(none, later, first: each(Act.join, Act.join_with_priority))
+  changed = redirected(taps, 3, :filing)
+  queue = Office.of(changed).queue(:filing)
+  expect queue.at_windows().map(stay => stay.joined / 60) == [4]
+  expect walkouts(changed) == [(2, 4, false)]
+  expect queue.waiting.map(stay => stay.joined / 60) == [1, 3]
+  expect redirected(changed, 3, none) == taps
+  expect not redirect_loses_track(taps, 3, :filing) and not redirect_loses_track(changed, 3, none)
+}
+
+test "a change is refused if that tap brought someone who was picked later" {
+  picked = each(Act.give_up(1), Act.reach_from(0, 1))
+  taps = sent_before(:filing, [(2, :join_with_priority), (2, :join), (3, picked)])
+  expect redirected(taps, 3, each(none, some(Line.cashier))) fails BadTap {
+    number: 8,
+    refusal: :nobody_there,
+  }
+
+  expect redirected(taps, 3, :filing) == taps
+}
+
+test "a walkout who would have been called, but for a wrong arrival, becomes unidentified" {
+  taps = sent_before(:filing, [(2, :join), (3, :join), (4, :reach(0)), (5, :give_up(0))])
+  expect walkouts(redirected(taps, 3, none)) == [(3, 2, true)]
+  expect redirect_loses_track(taps, 3, none) and not redirect_loses_track(taps, 3, :filing)
+}
+
+test "a change that carries priority to a third line keeps a walkout there with their person" {
+  taps = sent_before(none, [(2, :join), (3, :reach(0))], first: :join_with_priority) + [
+    tap_at(4, :cashier, :join),
+    tap_at(5, :filing, :leave(0, :cashier)),
+    tap_at(6, :cashier, :give_up(0)),
+  ]
+
+  queue = Office.of(redirected(taps, 3, :filing)).queue(:cashier)
+  expect queue.walkouts.map(stay => (stay.joined / 60, stay.has_priority)) == [(4, false)]
+  expect queue.waiting.map(stay => (stay.joined / 60, stay.has_priority)) == [(5, true)]
+}
+
 // For each tap that picks someone, the position of the tap by which they had arrived.
 fn slow_arrivals_of_picked(taps: [Tap]) -> List<Int?> {
   var lines = SlowLines(), found = List<Int?>()
@@ -124,11 +167,12 @@ fn with_nobody_picked(taps: [Tap]) -> List<Tap> {
   })
 }
 
-// The other taps, each picking the same person, or none if someone who's called isn't there.
-fn slow_without(taps: [Tap], arrivals: [Int?], index: Int) -> List<Tap>? {
+// The taps but for `removed`, each picking the person who came by the tap that `arrivals` gives, or
+// none if someone who's called isn't there.
+fn slow_retelling(taps: [Tap], arrivals: [Int?], removed: Int?) -> List<Tap>? {
   var lines = SlowLines(), rest = List<Tap>()
   for position, tap in taps {
-    if position == index { continue }
+    if removed == position { continue }
     var again = copy tap
     if arrivals[position] is some(arrival) {
       place = lines.standing(tap.line).find_where(person => person.arrived_by == arrival)
@@ -159,7 +203,7 @@ test "removing any tap changes no other, and never pins a walkout or a call on s
     expected = if counted is none or arrivals.has(index) {
       none
     } else {
-      slow_without(taps, arrivals, index)
+      slow_retelling(taps, arrivals, index)
     }
 
     if expected is none {
@@ -174,6 +218,42 @@ test "removing any tap changes no other, and never pins a walkout or a call on s
       earlier = arrival else continue
       in_original = [position, earlier].map(it => if it < index { it } else { it + 1 })
       expect arrivals[in_original[0]] == in_original[1]
+    }
+  }
+}
+
+test "any change keeps every tap, and never pins a walkout or a call on someone else" (seed: u32) {
+  set_time_limit(120s)
+  taps = restless_office(Int(seed), 2).taps
+  arrivals = slow_arrivals_of_picked(taps)
+  for index, tap in taps {
+    :leave(window, was) = tap.act else continue
+    expect redirected(taps, index, was) == taps
+    for next in [none, some(Line.reception), some(Line.cashier), some(Line.filing)] {
+      if next == was { continue }
+      var edited = copy taps
+      edited[index].act = :leave(window, next)
+      counted = some(Office.of(with_nobody_picked(edited))) catch _ { none }
+      expected = if counted is none or arrivals.has(index) {
+        none
+      } else {
+        slow_retelling(edited, arrivals, none)
+      }
+
+      if expected is none {
+        expect redirected(taps, index, next) fails BadTap { refusal: :nobody_there, .. }
+        continue
+      }
+
+      changed = redirected(taps, index, next)
+      expect changed == expected
+      expect with_nobody_picked(changed) == with_nobody_picked(edited)
+      picked = slow_arrivals_of_picked(changed)
+      for position, arrival in picked { expect arrival is none or arrival == arrivals[position] }
+
+      // The observer is warned of just the changes that can't be changed back.
+      expect redirect_loses_track(taps, index, next) == (picked != arrivals)
+      if picked == arrivals { expect redirected(changed, index, was) == taps }
     }
   }
 }

@@ -126,6 +126,28 @@ pub fn called_from_the_middle() -> List<Tap> {
   ])
 }
 
+// A is tapped as done at reception at minute 2, but really went to the cashier. B is served at
+// reception next, and C joins the cashier at minute 4.
+pub fn wrongly_done() -> List<Tap> {
+  at_one_line(:cashier, [])
+    + at_one_line(:reception, [
+      (0, :join), (0, :reach(0)), (2, :leave(0, none)), (3, :join), (3, :reach(0)),
+    ])
+    + [
+      tap_at(4, :cashier, :join),
+      tap_at(5, :cashier, :reach(0)),
+      tap_at(6, :reception, :leave(0, none)),
+      tap_at(8, :cashier, :leave(0, none)),
+    ]
+}
+
+// Someone leaves reception for `next` at minute 1, by the fourth tap. The rest is at filing.
+pub fn sent_before(next: Line?, at_filing: [(Int, Act)], first: Act = :join) -> List<Tap> {
+  at_one_line(:reception, [(0, first), (0, :reach(0)), (1, :leave(0, next))])
+    + [tap_at(1, :filing, :open(0))]
+    + at_filing.map(((minute, act)) => tap_at(minute, :filing, act))
+}
+
 // As the seed has it, nobody joins with priority, or one in seven do, or over half. With an odd
 // seed, some calls are for a place in line.
 fn varied(act: Act, seed: Int, edit rng: Rng) -> Act {

@@ -85,6 +85,11 @@ pub fn Study.remove(edit self, index: Int) {
   @taps = correction.without(@taps, index)
 }
 
+// Changes where a tap sent someone. Fails if a later tap depends on where they went.
+pub fn Study.redirect(edit self, index: Int, next: Line?) {
+  @taps = correction.redirected(@taps, index, next)
+}
+
 // The windows that were open at the start are taps too, but they weren't the observer's.
 pub fn Study.first_observed(self) -> Int {
   @taps.find_where(tap => tap.at > 0 or tap.act is not :open(_)) else @taps.size

@@ -1,4 +1,5 @@
 import ./office { BadTap }
+import ./scenes
 
 fn quarter_past_eight() -> Moment {
   time.parse("2027-01-08T08:15:00-05:00") else panic("that's a time")
@@ -36,4 +37,15 @@ test "a tap can be removed only if the rest still make sense" {
   expect study.remove(3) fails BadTap { number: 4, refusal: :nobody_there }
   expect study.add(:filing, :reach(0), quarter_past_eight()) fails BadTap { .. }
   expect study.taps.size == 5
+}
+
+test "an ended study can be changed, and a refusal leaves it as it was" {
+  var study = Study { ..morning(), taps: scenes.wrongly_done(), ended: 1200 }
+  study.redirect(4, :cashier)
+
+  // Without C's join, the cashier's call depends on A.
+  study.remove(7)
+  before = copy study
+  expect study.redirect(4, :filing) fails BadTap { number: 8, refusal: :nobody_there }
+  expect study == before and study.ended == 1200
 }
