@@ -32,7 +32,7 @@ pub fn tally_twenty_minutes(taps: [Tap]) -> BrowserTab {
 }
 
 // The windows were opened as the tally started.
-fn tap_in(tab: BrowserTab, taps: [Tap], length: Duration) {
+pub fn tap_in(tab: BrowserTab, taps: [Tap], length: Duration) {
   var now = 0
   for tap in taps {
     if tap.act is :open(_) { continue }

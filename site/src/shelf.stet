@@ -8,6 +8,7 @@ import ./rules/office { Office }
 import ./rules/sample
 import ./rules/study { Name, Study }
 import ./rules/tap { Act, Line, Second, Tap }
+import ./wording
 
 pub const sample_id = "sample"
 
@@ -141,6 +142,26 @@ pub fn remove(index: Int, as_asked: [Tap]) {
 
   @saved.change(@open_id, it => it.remove(index)) catch _ {
     toasts.show("That tap has to stay, because a later one depends on it.", kind: :warning)
+    return
+  }
+
+  @undone.clear()
+}
+
+// Changes where the tap at `index` sent someone. `as_asked` is as for `remove`.
+pub fn redirect(index: Int, next: Line?, as_asked: [Tap]) {
+  if @current.taps != as_asked {
+    toasts.show(
+      "The tally changed while you were deciding, so that tap was left as it is.",
+      kind: :warning,
+    )
+    return
+  }
+
+  if as_asked[index].act is :leave(_, was) and was == next { return }
+  @saved.change(@open_id, it => it.redirect(index, next)) catch bad {
+    reason = wording.why_unchanged(as_asked[bad.number - 1], @current.start_of_day())
+    toasts.show(reason, kind: :warning, duration: 10s)
     return
   }
 

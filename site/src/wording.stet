@@ -1,5 +1,5 @@
 // How times and figures are put into words.
-import ./rules/tap { Act, seconds_in_a_day }
+import ./rules/tap { Act, Tap, seconds_in_a_day }
 import ./rules/waits { Figure }
 
 // From an hour up, this rounds to the nearest minute.
@@ -73,6 +73,19 @@ pub fn act(done: Act) -> Text {
     :open(window) => "Window {window + 1} opened"
     :close(window) => "Window {window + 1} closed"
   }
+}
+
+// `later` is the tap that a change would leave without its person.
+pub fn why_unchanged(later: Tap, start_of_day: Int) -> Text {
+  place = "at {later.line.label} at {exact_clock(start_of_day + later.at)}"
+  reason = match later.act {
+    :reach(_) => "the call {place} would find nobody in line"
+    :reach_from(_, _) => "the person who was picked for a window {place} wouldn't be in that line"
+    :give_up(_) => "the person who gave up {place} wouldn't be in that line"
+    else => panic("no other tap depends on who is in a line")
+  }
+
+  "That tap can't be changed, because {reason}."
 }
 
 expect [0, 59, 60, 61, 3599].map(duration) == ["0 s", "59 s", "1 min", "1 min 1 s", "59 min 59 s"]

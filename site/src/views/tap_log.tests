@@ -1,0 +1,219 @@
+import test_tabs { BrowserTab, css, open_tab }
+import ../observer { start_tally, tally_twenty_minutes, tap_in }
+import ../rules/scenes { at_one_line, sent_before, tap_at }
+import ../rules/tap { Act }
+
+with test_tabs
+
+// The page's own log starts with three windows opening, so a scene's first other tap is number 4.
+fn log_of(tab: BrowserTab) -> List<Text> {
+  tab.click("Tally")
+  tab.texts(css("tbody td")).chunks(4).list().map(cells => cells[..3].join(", ")).reversed()
+}
+
+fn waits_of(tab: BrowserTab) -> List<Text> {
+  tab.click("Waits")
+  tab.texts(css("tbody td")).chunks(9).list().map(cells => cells.join(", "))
+}
+
+// The visitors, and then a line's ledger and its total waiting.
+fn figures_of(tab: BrowserTab, line: Line) -> List<Text> {
+  tab.click("Findings")
+  tab.texts(css(".totals dd"))[..1]
+    + tab.texts(css(".line-{line.name} .ledger"))
+    + tab.texts(css(".line-{line.name} .total strong"))
+}
+
+fn send(tab: BrowserTab, number: Int, choice: Str) {
+  tab.click("Tally")
+  tab.click("Change tap {number}")
+  tab.click(css("dialog button", text: choice))
+}
+
+test "someone who was tapped as done is sent to the cashier, after the tally has ended" {
+  tab = tally_twenty_minutes(scenes.wrongly_done())
+  expect figures_of(tab, :cashier)[2] == "1 min"
+  var log = log_of(tab)
+  tab.click("Change tap 6")
+  expect tab.has_text(css("dialog"), "09:02:00, Reception: Left window 1, done.")
+  expect tab.texts(css("dialog button")) == ["Reception", "Cashier", "Filing", "Done", "Cancel"]
+  expect tab.texts(css("dialog [aria-pressed=true]")) == ["Done"]
+  tab.click(css("dialog button", text: "Cashier"))
+
+  log[5] = "09:02:00, Reception, Left window 1, sent to Cashier"
+  expect tab.count(css("dialog")) == 0 and log_of(tab) == log
+  expect waits_of(tab).filter(row => row.contains("Cashier")) == [
+    "1, Cashier, 09:02:00, 3 min, Exact, 3 min, Sent on, Served, No",
+    "3, Cashier, 09:04:00, 16 min, Exact, –, First line, Still waiting, No",
+  ]
+
+  expect figures_of(tab, :cashier)
+    == ["3", "2 arrived = 1 served + 0 gave up + 1 still there", "19 min"]
+
+  // The replay calls C at 09:11, after the same 3 min pause as A had.
+  tab.click("Move a clerk")
+  expect tab.texts(css(".fit b")) == ["10 min", "19 min"]
+}
+
+test "a change is saved and downloaded, and can be changed back" {
+  tab = tally_twenty_minutes(scenes.wrongly_done())
+  at_first = (log_of(tab), waits_of(tab), figures_of(tab, :cashier))
+  send(tab, 6, "Cashier")
+  changed = (log_of(tab), waits_of(tab), figures_of(tab, :cashier))
+  expect changed.2[2] == "19 min"
+  tab.reload()
+  expect (log_of(tab), waits_of(tab), figures_of(tab, :cashier)) == changed
+
+  tab.click("Studies")
+  tab.click("Download this study")
+  other = open_tab("/", browser: "laptop")
+  other.add_file("visit.json", "application/json", tab.downloads()[0].body)
+  other.type(css("input[type=file]"), "visit.json")
+  expect (log_of(other), waits_of(other), figures_of(other, :cashier)) == changed
+
+  send(tab, 6, "Done")
+  expect (log_of(tab), waits_of(tab), figures_of(tab, :cashier)) == at_first
+}
+
+test "someone with priority takes it to the new line, and no longer joins the old one" {
+  tab = tally_twenty_minutes([
+    tap_at(0, :reception, :join_with_priority),
+    tap_at(0, :reception, :reach(0)),
+    tap_at(1, :filing, :join),
+    tap_at(2, :reception, :leave(0, :cashier)),
+    tap_at(4, :filing, :reach(0)),
+    tap_at(6, :filing, :leave(0, none)),
+  ])
+
+  expect figures_of(tab, :cashier)[2] == "18 min"
+  send(tab, 7, "Filing")
+  expect figures_of(tab, :cashier)
+    == ["2", "0 arrived = 0 served + 0 gave up + 0 still there", "0 s"]
+  expect waits_of(tab)[1..] == [
+    "2, Filing, 09:01:00, 19 min, Exact, –, First line, Still waiting, No",
+    "1, Filing, 09:02:00, 2 min, Exact, 2 min, Sent on, Served, Yes",
+  ]
+}
+
+test "a change to the same line makes a repeat trip" {
+  tab = tally_twenty_minutes(at_one_line(:filing, [
+    (0, :join), (0, :reach(0)), (5, :leave(0, none)),
+  ]))
+  send(tab, 6, "Filing")
+  expect waits_of(tab)[1] == "1, Filing, 09:05:00, 15 min, Exact, –, Repeat trip, Still waiting, No"
+  tab.click("Findings")
+  expect tab.texts(css(".totals div:nth-child(3) dd"))
+    == ["15 min", "1 trip, in line and at the window"]
+}
+
+test "a change that a later call depends on is refused with the reason, and keeps Redo" {
+  tab = start_tally(at_reception: 1)
+  sent = at_one_line(:reception, [(0, :join), (0, :reach(0)), (2, :leave(0, :cashier))])
+  tap_in(tab, sent + [tap_at(3, :cashier, :reach(0)), tap_at(4, :filing, :join)], 5m)
+  tab.click("Undo")
+  log = log_of(tab)
+  send(tab, 6, each("Filing", "Done"))
+  expect tab.is_visible(
+    "That tap can't be changed, because the call at Cashier at 09:03:00 would find nobody in line."
+  )
+  expect log_of(tab) == log and not tab.is_disabled("Redo")
+  tab.reload()
+  expect log_of(tab) == log
+}
+
+test "only a real change leaves nothing to redo, and Undo then takes back the last tap" {
+  tab = start_tally(at_reception: 1)
+  tap_in(tab, scenes.wrongly_done(), 10m)
+  tab.click("Undo")
+  var log = log_of(tab)
+  expect log.last() == "09:06:00, Reception, Left window 1, done"
+  for choice in ["Cancel", "Done"] {
+    send(tab, 6, choice)
+    expect log_of(tab) == log and not tab.is_disabled("Redo")
+  }
+
+  tab.click("Change tap 6")
+  tab.press(each("escape", "enter"))
+  expect tab.count(css("dialog")) == 0 and log_of(tab) == log and not tab.is_disabled("Redo")
+
+  send(tab, 6, "Cashier")
+  expect tab.is_disabled("Redo")
+  tab.click("Undo")
+  log[5] = "09:02:00, Reception, Left window 1, sent to Cashier"
+  expect log_of(tab) == log[..log.size - 1]
+}
+
+test "just the rows for leaving a window offer a change, and none of the sample's" {
+  tab = tally_twenty_minutes(scenes.wrongly_done())
+  tab.click("Tally")
+  expect tab.texts(css("tbody tr:has([aria-label^=Change]) td:first-child"))
+    == ["09:08:00", "09:06:00", "09:02:00"]
+  tab.click("Studies")
+  tab.click("Sample morning")
+  expect log_of(tab).any(row => row.contains("Left window")) and tab.count(css("tbody button")) == 0
+}
+
+test "a change is refused if it takes away someone who was picked later" {
+  (act, person) =
+    each((Act.reach_from(0, 1), "was picked for a window"), (Act.give_up(1), "gave up"))
+
+  tab = tally_twenty_minutes(sent_before(:filing, [(2, :join_with_priority), (3, act)]))
+  log = log_of(tab)
+  send(tab, 6, "Done")
+  expect tab.is_visible(
+    "That tap can't be changed, because the person who {person} at Filing at 09:03:00 wouldn't be in that line."
+  )
+  expect log_of(tab) == log
+}
+
+test "the observer is asked before a change makes a walkout unidentified" {
+  tab = tally_twenty_minutes(sent_before(:filing, [
+    (2, :join), (3, :join), (4, :reach(0)), (5, :give_up(0)),
+  ]))
+
+  var log = log_of(tab)
+  send(tab, 6, "Cashier")
+  expect tab.has_text(css("dialog"), "that walkout will become unidentified")
+  if each(true, false) {
+    tab.click("Change")
+    log[5] = "09:01:00, Reception, Left window 1, sent to Cashier"
+    log[9] = "09:05:00, Filing, Someone unidentified gave up"
+  } else {
+    tab.click("Cancel")
+  }
+
+  expect log_of(tab) == log
+}
+
+test "nothing is changed if another tab has changed the tally meanwhile, and the page says so" {
+  set_time_limit(120s)
+  clicks: List<Text> = each(
+    ["Filing: someone joins"],
+    ["Undo"],
+    ["Remove tap 4", "Remove"],
+    ["Change tap 7", "Reception"],
+  )
+
+  tab = start_tally(at_reception: 1)
+  served = at_one_line(:cashier, [(0, :join), (0, :reach(0)), (0, :leave(0, none))])
+  tap_in(tab, [tap_at(0, :filing, :join)] + served, 1m)
+  other = open_tab("/")
+  tab.click("Change tap 7")
+  for label in clicks { other.click(label) }
+  log = log_of(other)
+  tab.click(css("dialog button", text: "Filing"))
+  expect tab.is_visible("The tally changed while you were deciding, so that tap was left as it is.")
+  expect log_of(other) == log and log_of(tab) == log
+}
+
+test "another tab sees a change, and has nothing to redo after it" {
+  tab = start_tally(at_reception: 1)
+  tap_in(tab, scenes.wrongly_done(), 10m)
+  other = open_tab("/")
+  other.click("Undo")
+  send(tab, 6, "Done")
+  expect not other.is_disabled("Redo")
+  send(tab, 6, "Filing")
+  expect other.is_disabled("Redo")
+  expect other.texts(css(".line-filing .count")) == ["1 waiting"]
+}
