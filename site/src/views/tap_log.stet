@@ -72,7 +72,7 @@ pub view TapLog() {
   live columns = [
     data_table.column("time", "Time"),
     data_table.column("line", "Line", filter: true),
-    data_table.column("what", "What happened"),
+    data_table.column("what", "What happened", cell_class: "wrap"),
     data_table.actions_column("Change or remove", width: 88),
   ].filter(column => @is_editable or not column.is_actions)
   live table = data_table.table(entries_of(shelf.current), entry => "{entry.number}", @columns)

@@ -1,4 +1,4 @@
-import test_tabs { BrowserTab, css, open_tab }
+import test_tabs { BrowserTab, css, open_blank_tab, open_tab }
 import ../observer { start_tally, tally_twenty_minutes, tap_in }
 import ../rules/scenes { at_one_line, sent_before, tap_at }
 import ../rules/tap { Act }
@@ -216,4 +216,36 @@ test "another tab sees a change, and has nothing to redo after it" {
   send(tab, 6, "Filing")
   expect other.is_disabled("Redo")
   expect other.texts(css(".line-filing .count")) == ["1 waiting"]
+}
+
+test "on a phone, long rows show whole with their buttons, and nothing scrolls sideways" {
+  set_time_limit(120s)
+  tab = open_blank_tab()
+  if each(true, false) { tab.add_touch_screen() }
+  tab.visit("/")
+  tab.click("New tally")
+  tab.click("Start the clock")
+  for _ in 0..13 { tab.press("1") }
+  acts: List<Act> = [:reach_from(0, 11), :leave(0, :reception), :give_up(none)]
+  tap_in(tab, acts.map(act => tap_at(0, :reception, act)), 1s)
+  expect tab.texts(css("tbody td:nth-child(3)"))[1..3]
+    == ["Left window 1, sent to Reception", "Number 12 called out of turn to window 1"]
+
+  for width in [390, 360, 320, 800] {
+    tab.resize(width, 800)
+
+    // The page's top bar needs more than 320 on a touch screen, but the log doesn't.
+    expect width == 320 or not tab.overflows_horizontally(css("html"))
+    for box in tab.bounding_boxes(css("table, tbody td, tbody button")) {
+      expect box.x >= 0.0 and box.x + box.width <= F64(width - 12)
+    }
+
+    for row in 1..=3 {
+      for column in 1..=4 {
+        expect not tab.overflows_horizontally(
+          css("tbody tr:nth-child({row}) td:nth-child({column})")
+        )
+      }
+    }
+  }
 }
