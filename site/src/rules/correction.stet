@@ -22,13 +22,39 @@ pub fn without(taps: [Tap], index: Int) -> List<Tap> {
 // The tap at `index` sends its person to `next`, or else home. Fails as `without` does.
 pub fn redirected(taps: [Tap], index: Int, next: Line?) -> List<Tap> {
   require 0 <= index < taps.size
+  claim if succeeds { is_redirection(result, taps, index, next) }
 
   :leave(window, _) = taps[index].act else panic("only someone who left a window was sent")
   replaced(taps, index, Tap { ..taps[index], act: :leave(window, next) })
 }
 
+// The tap at `index` leaves the same window for `next`, and every other says what it did.
+pub spec fn is_redirection(changed: [Tap], taps: [Tap], index: Int, next: Line?) -> Bool {
+  changed.size == taps.size and every position, tap in changed {
+    was = taps[position]
+    if position == index {
+      was.act is :leave(window, _) and tap == Tap { ..was, act: :leave(window, next) }
+    } else {
+      is_retelling(tap, was)
+    }
+  }
+}
+
 // The tap at `index` gives way to `instead`, or to nothing.
 fn replaced(taps: [Tap], index: Int, instead: Tap?) -> List<Tap> {
+  require 0 <= index < taps.size
+  claim if succeeds and instead is none {
+    result.size == taps.size - 1 and every position, tap in result {
+      is_retelling(tap, taps[if position < index { position } else { position + 1 }])
+    }
+  }
+
+  claim if succeeds and instead is not none {
+    result.size == taps.size and every position, tap in result {
+      if position == index { instead == tap } else { is_retelling(tap, taps[position]) }
+    }
+  }
+
   var as_tapped = Office(), corrected = Office()
   for position, tap in taps {
     invariant corrected.taps.size

@@ -87,6 +87,14 @@ pub fn Study.remove(edit self, index: Int) {
 
 // Changes where a tap sent someone. Fails if a later tap depends on where they went.
 pub fn Study.redirect(edit self, index: Int, next: Line?) {
+  claim if fails { identical(self, old self) }
+  claim if succeeds { correction.is_redirection(@taps, old @taps, index, next) }
+
+  // No tap is added, dropped or moved in time, and the study starts and ends when it did.
+  claim @taps.size == old @taps.size
+  claim every position, was in old @taps { @taps[position].at == was.at }
+  claim identical(self, Study { ..old self, taps: @taps })
+
   @taps = correction.redirected(@taps, index, next)
 }
 
