@@ -55,6 +55,8 @@ fn replaced(taps: [Tap], index: Int, instead: Tap?) -> List<Tap> {
     }
   }
 
+  earlier = Line.all.map(line => taps[..index].count(tap => tap.arrives_at(line)))
+  change = Change { was: taps[index], instead, earlier }
   var as_tapped = Office(), corrected = Office()
   for position, tap in taps {
     invariant corrected.taps.size
@@ -62,12 +64,7 @@ fn replaced(taps: [Tap], index: Int, instead: Tap?) -> List<Tap> {
 
     if position != index or instead is not none {
       number = corrected.taps.size + 1
-      told = if position == index {
-        instead
-      } else {
-        retold(tap, as_tapped, corrected, taps, index, instead)
-      }
-
+      told = if position == index { instead } else { retold(tap, as_tapped, corrected, change) }
       again = told else fail BadTap { number, refusal: :nobody_there }
       corrected.record(again) catch refusal { fail BadTap { number, refusal } }
     }
@@ -90,19 +87,12 @@ pub spec fn is_retelling(again: Tap, tap: Tap) -> Bool {
 // The tap that says of `corrected` what `tap` said of `as_tapped`. If the person who was seen to
 // give up is no longer in line by then, all that's known is that someone did. A call has no such
 // fallback.
-fn retold(
-  tap: Tap,
-  as_tapped: Office,
-  corrected: Office,
-  taps: [Tap],
-  index: Int,
-  instead: Tap?,
-) -> Tap? {
+fn retold(tap: Tap, as_tapped: Office, corrected: Office, change: Change) -> Tap? {
   claim if result is some(again) { is_retelling(again, tap) }
 
   // A walkout is pinned on nobody but the same person, and is unidentified only if they're gone.
   claim if tap.act is :give_up(some(place)) and result is some(again) {
-    ticket = new_ticket(as_tapped.queue(tap.line).waiting[place], taps, index, instead)
+    ticket = change.ticket_of(as_tapped.queue(tap.line).waiting[place])
     waiting = corrected.queue(tap.line).waiting
     if again.act is :give_up(some(found)) {
       0 <= found < waiting.size and ticket == waiting[found].ticket
@@ -114,7 +104,7 @@ fn retold(
   // A call stays with the same person, and is refused just if they're gone.
   claim if tap.act is :reach_from(_, place)
       and as_tapped.queue(tap.line).waiting.get(place) is some(called) {
-    ticket = new_ticket(called, taps, index, instead)
+    ticket = change.ticket_of(called)
     waiting = corrected.queue(tap.line).waiting
     if result is some(again) {
       again.act is :reach_from(_, found)
@@ -131,7 +121,7 @@ fn retold(
   }
 
   seen = try as_tapped.queue(tap.line).waiting.get(place)
-  ticket = try new_ticket(seen, taps, index, instead)
+  ticket = try change.ticket_of(seen)
   new_place = corrected.queue(tap.line).waiting.find_where(stay => stay.ticket == ticket)
   if tap.act is :reach_from(window, _) {
     Tap { ..tap, act: :reach_from(window, try new_place) }
@@ -140,11 +130,14 @@ fn retold(
   }
 }
 
-// A stay's ticket once the tap at `index` has given way, or none if that undoes their arrival.
-fn new_ticket(stay: Stay, taps: [Tap], index: Int, instead: Tap?) -> Int? {
-  now_arrives = instead is some(tap) and tap.arrives_at(stay.line)
-  if now_arrives == taps[index].arrives_at(stay.line) { return stay.ticket }
-  earlier = taps[..index].count(tap => tap.arrives_at(stay.line))
+// `earlier` has the number who had arrived at each line before the tap that gives way.
+data Change { was: Tap, instead: Tap?, earlier: List<Int> }
+
+// A stay's ticket after the change, or none if it undoes their arrival.
+fn Change.ticket_of(self, stay: Stay) -> Int? {
+  now_arrives = @instead is some(tap) and tap.arrives_at(stay.line)
+  if now_arrives == @was.arrives_at(stay.line) { return stay.ticket }
+  earlier = @earlier[Int(stay.line)]
   if stay.ticket < earlier { return stay.ticket }
   if now_arrives { return stay.ticket + 1 }
   if stay.ticket == earlier { none } else { stay.ticket - 1 }
