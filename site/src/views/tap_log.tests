@@ -1,5 +1,5 @@
 import test_tabs { BrowserTab, css, open_blank_tab, open_tab }
-import ../observer { start_tally, tally_twenty_minutes, tap_in }
+import ../observer { open_study, start_tally, tally_twenty_minutes, tap_in }
 import ../rules/scenes { at_one_line, sent_before, tap_at }
 import ../rules/tap { Act }
 
@@ -216,6 +216,17 @@ test "another tab sees a change, and has nothing to redo after it" {
   send(tab, 6, "Filing")
   expect other.is_disabled("Redo")
   expect other.texts(css(".line-filing .count")) == ["1 waiting"]
+}
+
+test "in a long log, the right row is changed, and it stays in view with the focus" {
+  visits = List.filled(12, [Act.join, :reach(0), :leave(0, none)].map(act => (1, act)))
+  tab = open_study(at_one_line(:filing, visits.flatten()), 1200)
+  tab.click("Tally")
+  tab.click("Next page")
+  var log = log_of(tab)
+  send(tab, 7, "Cashier")
+  log[6] = "09:01:00, Filing, Left window 1, sent to Cashier"
+  expect tab.is_focused("Change tap 7") and log_of(tab) == log
 }
 
 test "on a phone, long rows show whole with their buttons, and nothing scrolls sideways" {
