@@ -99,6 +99,14 @@ The first three hold for every tally and every replay (site/src/rules/queue.stet
     queue lengths.** Proved, and so is that the two groups' arrivals add up to the line's, and that
     each wait is counted in its own group. The averages, the Priority column and a replay's total
     with priority are only tested.
+13. **Changing where someone was sent never adds a tap, drops one, or moves one in time.** Proved,
+    and so is that the changed tap names the chosen line at the same window, that no other tap
+    changes but for the place of someone who was picked, and that the study starts and ends when it
+    did. That such a place holds the same person is only tested, against a plain model.
+14. **A change that's refused, or backed out of, leaves the study as it was.** It's proved that a
+    study which refuses a change is unchanged. Which changes are refused is only tested, against the
+    same model. So are backing out, that the page changes the row that was pressed, and what Undo
+    and Redo do afterward.
 
 A proof says nothing of a call that panics. Two things are checked on every replay, and would panic:
 that the script starts each visitor at the line they came in to, and that each tap of the replay
