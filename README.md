@@ -31,91 +31,89 @@ The page is written in Stet, whose pages are experimental. It has been tried onl
 
 ## The rules, and what's proved
 
-The first three hold for every tally and every replay (site/src/rules/queue.stet and office.stet).
+Each rule says which part of it is proved. The first three hold for every tally and every replay.
+Most of the claims are in site/src/rules.
+
+No proof covers what the page draws, the ≈ signs included, or that a button records the tap or
+corrects the row that it should. Those are only tested, for every rule.
 
 1. **Arrivals at each line equal those served, those who left and those still there.** Proved, and
-   so is that each of those counts agrees with the taps. It's also proved that the office refuses a
-   tap just if it can't have happened, and that a study adds a tap at the time on its clock.
-2. **Total waiting comes from the recorded queue lengths.** It's proved that a line's total grows by
-   its length times the time that passes, that it follows from the taps' times alone, and that the
-   individual waits add up to exactly that total, even when some are estimates. The three parts that
-   the findings split waiting into add up to the whole office's total. So do the rows for *Waits*,
-   of which each line has one for each arrival. That each line's rows add up to its own total, which
-   part a wait goes in, and writing the rows as CSV, are only tested.
-3. **Individual waits are labeled as estimates whenever an unidentified person left the line.** It's
-   proved that the leaver and everyone else then in the line are labeled, and nobody else. That goes
-   by the order of the taps, even within one second, and a label stays for good. It's also proved
-   that the rows for *Waits* keep those labels, that the line's median and longest waits are
-   labeled, and that such a walkout at any line raises the flag by which routes and repeat trips
-   are marked. It's only tested that an unlabeled wait is right whoever it really was, so long as
-   the guess is right about whether they had priority.
-4. **A replay has the same arrivals, routes and service times.** It's proved that people come in
-   from the street at just the recorded times and lines, with priority just if they had it. A replay
-   works from a script of each visitor's errands. For any windows, move and walkouts, it's proved
-   that nobody joins a line out of their script's order, and that whoever is served takes just the
-   script's time and is sent on to their next line. Copying those routes and times from the study
-   into the script is only tested. So is when people are called, and when they give up. The twenty
-   other days are proved to keep the arrivals, their priority and their routes.
-5. **A move takes on no clerk, and leaves no line without one.** This is proved of the number of
-   clerks that a move gives each line, and it's proved that those numbers apply to just the chosen
-   period. The step that follows them is proved to close a window only at a line with a clerk too
-   many, and to open one only when a clerk is left over, and never a further one while a line has
-   nobody where the study had someone. Of a whole replay, the rule is only tested, on generated
-   tallies: a line has a clerk in every second that it had one in the study, and no window opens for
-   a clerk who wasn't at work then. So is that a clerk clears a line that the study cleared, and is
-   held back only for a line that needs them. Reading the clerks from the study, and which moves are
-   possible, are only tested too. *Bring in one more* adds a clerk, and says so.
-6. **A study is deleted, or a tap removed from the log, only after a yes.** It's proved, on Stet's
-   experimental model of a page, that `shelf.delete` and `shelf.remove` are only called after one.
-   No claim says that the question was about that study or tap, or that there's no other way.
-7. **Removing a tap never pins a walkout or a call out of turn on someone else.** It's proved that
-   every other tap stays, with its time and its line, and that nothing changes but the place of a
-   walkout who was seen or of someone who was picked for a window. That the new place holds the same
+   so is that each count agrees with the taps. It's also proved that a tap is refused just if it
+   can't have happened, and that a new tap gets the time on the study's clock.
+2. **Total waiting comes from the recorded queue lengths.** Proved: a line's total is each length
+   times how long it lasted, and the individual waits add up to exactly that, even when some are
+   estimates. *Waits* has one row for each arrival. Its rows add up to the whole office's total, and
+   so do the waiting in a first line, after being sent on and after being sent back. Only tested:
+   that each line's rows add up to its own total, which of those three a wait counts in, and the
+   CSV.
+3. **Individual waits are labeled as estimates whenever an unidentified person left the line.**
+   Proved: the leaver and everyone else then in the line are labeled for good, in *Waits* too, and
+   nobody else is. That line's median and longest waits are labeled as well, and all routes and
+   repeat trips then count as estimates. **A wait that says *Exact* can still be wrong,** if the
+   page guessed wrongly whether the leaver had priority. That nothing else in the guess can make it
+   wrong is only tested.
+4. **A replay has the same arrivals, routes and service times.** Proved: people come in at just the
+   recorded times and lines, with the same priority. Each keeps to the route that the replay was
+   given for them, and takes just the time that it was given for each window. The twenty other days
+   keep the arrivals and routes too. Only tested: copying those routes and times from the study,
+   when people are called, and when they give up.
+5. **A move takes on no clerk, and leaves no line without one.** Proved of the plan: the number of
+   clerks that a move gives each line, for just the chosen period. Also proved: a replay closes a
+   window only at a line with a clerk too many, and opens one only when a clerk is left over. It
+   opens no further window while a line that should have a clerk has none. That a whole replay keeps
+   the rule in every second is only tested. So are reading the clerks from the study, which moves
+   are possible, and when a clerk stays on or is held back. *Bring in one more* adds a clerk, and
+   says so.
+6. **Deleting a study, or removing a tap from the log, needs a yes.** Proved, on Stet's
+   experimental model of a page: the code behind *Delete* and *Remove* runs only after a yes. No
+   claim says that the question was about that study or tap, or that there's no other way to lose
+   one. Undo takes back the last tap without asking.
+7. **Removing a tap never pins a walkout or a call out of turn on someone else.** Proved: every
+   other tap stays, with its time and its line. All that can change is a picked person's number in
+   line, or that a walkout who was seen becomes unidentified. That the new number is the same
    person, and which removals are refused, are only tested, against a plain model.
-8. **A move's difference is called likely only if the record bears it out, and it doesn't rest on
-   waiting at a closed line.** It's proved that a likely saving is no more than the waiting that was
-   recorded, that a likely difference points the same way against the record, and that added waiting
-   at closed lines is half of it at most. Short of that, a replay which matches the record's total
-   is believed. Counting those totals, and that the page otherwise says "might" and warns, are only
-   tested.
+8. **A saving or a loss is called likely only if the record bears it out, and it doesn't rest on
+   waiting at a closed line.** Proved: a likely saving is no more than the recorded waiting. A move
+   that likely helps beats the real day too, and one that likely hurts is worse than it. Added
+   waiting at closed lines is at most half of a likely difference. If that's so, and the replay with
+   nobody moved matches the record's total, the difference is called likely. Only tested: counting
+   those totals, and how near a replay has to come. **"No change" is called likely however far the
+   replay is from the record,** unless the move adds waiting at closed lines.
 9. **A move is called likely in the list just when its verdict is.** Otherwise the list says
    "might", with no color and in the same order, and the twenty other days say that they share the
-   doubt. All three read one answer, and it's only tested that they agree, on generated tallies.
-10. **Setting the clock back while the page is open never shortens a wait.** It's proved that each
-    reading of a tally's time is at least the last one plus the time that the page has counted, that
-    it's no less than the device's corrected clock, and that it's one of the two. It's also proved
-    that a reload would carry on from there to within a quarter of a second, and that the warning is
-    raised just if the page opens to a clock that's further than that behind the last tap. That the
-    page takes those readings, saves the correction and stamps its taps by it, is only tested.
+   doubt. This is only tested.
+10. **Setting the clock back while the page is open never shortens a wait,** though time that the
+    device slept can be lost, as the limits below say. Proved: each reading of a tally's time is the
+    page's own count or the device's corrected clock, whichever is ahead. A reload would carry on
+    from it to within a quarter of a second. The warning of missing time is raised just if the page
+    opens to a clock that's further than that behind the last tap. Only tested: that the page takes
+    those readings, times its taps by them, and saves how far the clock was set back.
 11. **In a tally or a replay, those with priority are called first, and each group in the order that
-    it joined, except by a call out of turn.** It's proved that every line always stands in that
-    order, that a window's usual tap takes nobody ahead of their turn, and that a replay makes no
-    call out of turn. It's proved that an arrival has priority just if they came in with it or had
-    it at the window that sent them, and that a call out of turn takes whoever is at its place and
-    leaves the others as they were. So are each line's two counts of such calls, and whom an
-    unidentified walkout is taken to be. That the page records the place of the person whom the
-    observer picked is only tested.
+    it joined, except by a call out of turn.** Proved, and so is that people keep their priority
+    from line to line. Also proved: a call out of turn takes the person at the recorded place and
+    leaves the others as they were, each line counts such calls rightly, and a replay makes none.
+    It's proved too that an unidentified walkout is guessed as the limits below say.
 12. **At each line, the waiting with priority and without adds up to the total from the recorded
     queue lengths.** Proved, and so is that the two groups' arrivals add up to the line's, and that
     each wait is counted in its own group. The averages, the Priority column and a replay's total
     with priority are only tested.
 13. **Changing where someone was sent never adds a tap, drops one, or moves one in time.** Proved,
-    and so is that the changed tap names the chosen line at the same window, that no other tap
-    changes but for the place of someone who was picked, and that the study starts and ends when it
-    did. That such a place holds the same person is only tested, against a plain model.
-14. **A change that's refused, or backed out of, leaves the study as it was.** It's proved that a
-    study which refuses a change is unchanged. Which changes are refused is only tested, against the
-    same model. So are backing out, that the page changes the row that was pressed, and what Undo
-    and Redo do afterward.
+    and so is that the changed tap names the chosen line at the same window, and that the study
+    starts and ends when it did. Of the other taps, all that can change is a picked person's number
+    in line, or that a walkout who was seen becomes unidentified. As in rule 7, it's only tested
+    that the new number is the same person.
+14. **A change that's refused, or backed out of, leaves the study as it was.** Proved of a change
+    that's refused. Only tested: which changes are refused, backing out, and what Undo and Redo do
+    afterward.
 
 A proof says nothing of a call that panics. Two things are checked on every replay, and would panic:
-that the script starts each visitor at the line they came in to, and that each tap of the replay
-could have happened.
+that each visitor's route starts at the line they came in to, and that each tap of the replay could
+have happened.
 
 Everything else is only tested: the other figures, who is followed to which line, the replay's
-results, saving, files, and all that the page draws, the ≈ signs included. The page tests tap in a
-half hour that's worked out by hand in site/src/rules/scenes.tests, and read back its figures and
-curves. Keeping the screen awake, and the notice for a browser that has no storage, aren't tested.
+results, saving and files. The page tests tap in a half hour that's worked out by hand in
+site/src/rules/scenes.tests, and read back its figures and curves. Keeping the screen awake, and the
+notice for a browser that has no storage, aren't tested.
 
 ## What it assumes, and its limits
 
@@ -155,10 +153,10 @@ curves. Keeping the screen awake, and the notice for a browser that has no stora
 - A repeat trip is a return to a line that the visitor has been through. The time lost to it is the
   wait and the time at the window. Someone who leaves the building and comes back is a new visitor.
 - A replay stops when the study did, and is compared with a replay in which nobody moves. Its own
-  assumptions are listed under it on the page. A difference isn't called likely if the replay with
-  nobody moved misses the record by more than half of that difference. Nor is it if the move adds
-  waiting at lines that have no clerk, and that's over half of the difference. The verdict tells of
-  any such added waiting, and the figures count it.
+  assumptions are listed under it on the page. A saving or a loss isn't called likely if the replay
+  with nobody moved misses the record by more than half of it. No difference is called likely if the
+  move adds waiting at lines that have no clerk, and that's over half of the difference. The verdict
+  tells of any such added waiting, and the figures count it.
 - In a replay, a clerk finishes with their visitor before they go, even if that keeps them past
   their time. But a line that had nobody always opens when it did in the study. So a clerk is held
   back from a visitor just if taking them would leave such a line without anyone, counting only on
