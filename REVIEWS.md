@@ -46,3 +46,51 @@ count them as bugs, but each could hurt a user. The worst comes first.
    1 h 50 min of waiting to 10 min.
 
 Also, on a touch screen 320 wide the page is 342 wide, so it scrolls sideways.
+
+## 2027-01-09, at 752f1fb: no bug found
+
+I tried the released page in Chromium, and looked where the review above didn't.
+
+- Findings and the CSV, on 200 drawn studies, against a separate model that I wrote. The totals,
+  waits, idle time, priority, transfers, routes and their ≈ signs all matched. So did the areas of
+  the charts, and 6,679 rows of CSV.
+- Whether a replay's advice is right, on studies with a known answer and on 25 drawn mornings. Also
+  the period's slider at its ends, playback, reading a chart, and sorting and paging Waits.
+- Reloading, closing the tab and killing the browser just after a tap. No tap was lost. A tally that
+  an earlier version began carried on in this one, and the old tab did it no harm.
+- The two things that README.md calls untested: keeping the screen awake, and a browser with no
+  storage. Both work. So do plain HTTP, a subfolder, and a device set to Peru's time and language.
+- Files with a byte-order mark, extreme dates or impossible places. With the processor slowed four
+  times, a day that ends with 800 people in line replayed in 1.5 s, and a tap took 0.05 s with 100
+  busy days saved.
+
+### For the owner to decide
+
+I saw each of these. None breaks a rule as README.md details it, but each could mislead a user or
+cost them a study. The worst comes first.
+
+1. **A saving is called likely even when the twenty other days say that it's luck.** Reception has
+   two windows and Cashier one, from 08:00 to 09:00. Two people join each at 08:00, and one more
+   joins Cashier at 08:20, 08:30, 08:40 and 08:50. The first at Cashier takes 10 min, and everyone
+   else 1 min. Reception → Cashier "would likely save 9 min of waiting, or 90%", and the next line
+   says that it helps on 4 days of 20. On the drawn mornings, five of the ten top moves that "would
+   likely save" helped on half of the other days or fewer.
+2. **Ending a study with people in line flatters a clerk at their line.** Twenty people join
+   Reception at 08:00. Each takes 4 min there, and then 4 min at Cashier, with one window at each.
+   Tallied until all have gone, one more clerk at Reception changes nothing, which is right. Ended at
+   08:20, that clerk "would likely save 36 min", and 9 finish in place of 4. By their real routes it
+   would save 20 min, and 4 would finish. A replay sends home those who were still waiting, once
+   that line has served them. Only the last of the page's assumptions says so.
+3. **A likely saving can come wholly from opening the office early.** Five people join Reception at
+   08:00. Its window opens at 08:30, and takes 1 min over each. One more clerk "would likely save
+   2 h 30 min of waiting, or 94%", and nothing says that this clerk starts half an hour before the
+   office opens. Rule 8's heading says that a likely saving doesn't rest on waiting at a closed
+   line, but its details cover only waiting that a move adds there.
+4. **A backup can't be told from its tally.** Download a running tally, tap some more, and open the
+   file in the same browser. *Studies* has two rows with the same name, date and time, and doesn't
+   mark the one that's running. *Delete* asks by name alone, so the fuller one could go.
+5. **A reload with no signal stops the tallying.** Taps work offline, but the page doesn't load
+   again until the network is back. The earlier taps are kept. README.md doesn't give this limit.
+6. **One person can block every replay.** Filing is closed all morning, and someone joins it and
+   gives up 10 s later. *Move a clerk* then offers nothing for any line, since "nobody has finished
+   at Filing". README.md doesn't give this limit either.
