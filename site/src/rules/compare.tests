@@ -12,6 +12,7 @@ test "moves are ranked by the waiting that they save, with extra clerks last" {
 
   expect trials[0].move == Move { from: :reception, to: :filing }
   expect trials[1].move == Move { from: :reception, to: :cashier }
-  expect trials[0].saved - trials[1].saved == (13 - 7) * 60
-  expect trials[4] == Trial { move: Move { from: none, to: :reception }, saved: 0, is_likely: true }
+  expect trials[0].saved() - trials[1].saved() == (13 - 7) * 60
+  expect trials[4].move == Move { from: none, to: :reception }
+  expect trials[4].saved() == 0 and trials[4].is_likely()
 }

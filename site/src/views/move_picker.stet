@@ -61,12 +61,12 @@ view Moves(trials: [Trial], chosen: Move?, on.choose: Move, children: view()) {
             "At {trial.move.to.label}"
           }
         </span>
-        if trial.is_likely {
-          <b class.success={trial.saved > 0} class.loss={trial.saved < 0}>
-            {wording.saving(trial.saved)}
+        if trial.is_likely() {
+          <b class.success={trial.saved() > 0} class.loss={trial.saved() < 0}>
+            {wording.saving(trial.saved())}
           </b>
         } else {
-          <b>{wording.doubtful_saving(trial.saved)}</b>
+          <b>{wording.doubtful_saving(trial.saved())}</b>
         }
       </button>
     }

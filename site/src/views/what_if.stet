@@ -2,7 +2,7 @@
 import locale
 import widgets/range_slider { Range }
 import ../curves
-import ../rules/compare { Trial }
+import ../rules/compare { Doubt, Trial }
 import ../rules/office { Office }
 import ../rules/replay
 import ../rules/roster { Move, Period }
@@ -62,7 +62,7 @@ view Comparison(office: Office, day: Script, start_of_day: Int) {
     />
     if @chosen is some(trial) and @after is some(after) {
       <div class="stack">
-        <Verdict trial={trial} recorded={office.total_wait()} before={@before} after={after}/>
+        <Verdict trial={trial} before={@before} after={after}/>
         if office.has_unseen_walkouts() {
           <p class="estimate-note">
             "Someone unidentified left a line, so both replays rest on a guess of who gave up and who went where."
@@ -78,7 +78,7 @@ view Comparison(office: Office, day: Script, start_of_day: Int) {
           shifts={@shifts}
           move={trial.move}
           period={@period}
-          is_likely={trial.is_likely}
+          is_likely={trial.is_likely()}
         />
         <LineChanges before={@before} after={after} start_of_day={start_of_day}/>
       </div>
@@ -96,10 +96,9 @@ view Comparison(office: Office, day: Script, start_of_day: Int) {
   />
 }
 
-view Verdict(trial: Trial, recorded: Int, before: Office, after: Office) {
-  Trial { move, saved, is_likely } = trial
+view Verdict(trial: Trial, before: Office, after: Office) {
+  (move, saved, more_closed) = (trial.move, trial.saved(), trial.more_closed)
   amount = "{duration(saved.abs())} of waiting"
-  more_closed = compare.more_while_closed(before, after)
   at_closed_line = "{duration(more_closed)} more waiting at a closed line"
   stop = if more_closed > 0 { "," } else { "." }
 
@@ -109,7 +108,7 @@ view Verdict(trial: Trial, recorded: Int, before: Office, after: Office) {
     } else {
       "One more clerk at {move.to.label}"
     }
-    if is_likely { " would likely" } else { " might" }
+    if trial.is_likely() { " would likely" } else { " might" }
     if saved > 0 {
       " save "
       <span class="success">
@@ -122,15 +121,10 @@ view Verdict(trial: Trial, recorded: Int, before: Office, after: Office) {
     }
     if more_closed > 0 { " with {at_closed_line}." }
   </h2>
-  if not is_likely {
+  if not trial.is_likely() {
     <p class="alert warning">
       "Don't rely on this."
-      if compare.rests_on_closed_lines(saved, more_closed) {
-        " The move leaves {at_closed_line}, which is over half of the difference, and a real office might not leave people there."
-      }
-      if compare.misses_record(recorded, before.total_wait(), after.total_wait()) {
-        " Even with nobody moved, the replay has {duration(before.total_wait())} of waiting where {duration(recorded)} was recorded, so the difference may come from the replay itself."
-      }
+      for doubt in trial.doubts() { " {reason(doubt, trial)}" }
     </p>
   }
   <dl class="stats changes">
@@ -150,6 +144,13 @@ view Verdict(trial: Trial, recorded: Int, before: Office, after: Office) {
       />
     }
   </dl>
+}
+
+fn reason(doubt: Doubt, trial: Trial) -> Text {
+  match doubt {
+    :leaves_people_at_closed_line => "The move leaves {duration(trial.more_closed)} more waiting at a closed line, which is over half of the difference, and a real office might not leave people there."
+    :misses_record => "Even with nobody moved, the replay has {duration(trial.before)} of waiting where {duration(trial.recorded)} was recorded, so the difference may come from the replay itself."
+  }
 }
 
 view Change(label: Str, before: Str, after: Str) {
