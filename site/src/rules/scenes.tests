@@ -148,6 +148,24 @@ pub fn sent_before(next: Line?, at_filing: [(Int, Act)], first: Act = :join) -> 
     + at_filing.map(((minute, act)) => tap_at(minute, :filing, act))
 }
 
+// Twenty people join reception at once. Each takes 4 minutes there, and then 4 at the cashier, with
+// one window at each. These are the taps up to and including that minute's.
+pub fn twenty_at_reception(until_minute: Int) -> List<Tap> {
+  var taps = at_one_line(:cashier, []) + at_one_line(:reception, List.filled(20, (0, Act.join)))
+  for turn in 0..=21 {
+    minute = turn * 4
+    if turn >= 2 { taps.push(tap_at(minute, :cashier, :leave(0, none))) }
+    if 1 <= turn <= 20 {
+      taps.push(tap_at(minute, :reception, :leave(0, :cashier)))
+      taps.push(tap_at(minute, :cashier, :reach(0)))
+    }
+
+    if turn < 20 { taps.push(tap_at(minute, :reception, :reach(0))) }
+  }
+
+  taps.filter(tap => tap.at <= until_minute * 60)
+}
+
 // As the seed has it, nobody joins with priority, or one in seven do, or over half. With an odd
 // seed, some calls are for a place in line.
 fn varied(act: Act, seed: Int, edit rng: Rng) -> Act {

@@ -405,3 +405,40 @@ test "a replay leaves out the calls out of turn, and says how many" {
 
   expect tab.texts(css(".changes dd"))[8..] == ["4 min", "7 min with nobody moved"]
 }
+
+// Opens a study, chooses a move by its name in the list, and lets the other days be tried.
+fn tried(name: Str, taps: [Tap], minutes: Int) -> BrowserTab {
+  page = open_study(taps, minutes * 60)
+  page.click("Move a clerk")
+  page.click(css(".move span", text: name))
+  wait(3s)
+  page
+}
+
+// With the clerk, the ten who were still at reception finish there in pairs, 16, 12, 8, 4 and 0
+// minutes before the end.
+test "a saving isn't likely if those who were still there might have waited elsewhere instead" {
+  tab = tried("At Reception", scenes.twenty_at_reception(40), 40)
+  expect tab.texts(css(".verdict")) == [
+    "One more clerk at Reception might save 2 h of waiting, or 21%, with 1 h 20 min more unknown time.",
+  ]
+
+  expect tab.texts(css(".alert")) == [
+    "Don't rely on this. The move has 1 h 20 min more unknown time, which is over half of the saving, and these people might have gone on to wait elsewhere.",
+  ]
+
+  expect tab.texts(css(".move[aria-pressed=true] b")) == ["might save 2 h"]
+  expect tab.has_text(css(".other-days"), shared_doubt)
+}
+
+test "unknown time is told but not doubted at just half of the saving, and isn't told without one" {
+  (minutes, verdict) = each(
+    (24, "would likely save 48 min of waiting, or 12%, with 24 min more unknown time."),
+    (90, "would likely leave total waiting as it is."),
+  )
+
+  tab = tried("At Reception", scenes.twenty_at_reception(minutes), minutes)
+  expect tab.texts(css(".verdict")) == ["One more clerk at Reception {verdict}"]
+  expect tab.count(css(".alert")) == 0
+  expect tab.screen().lower_ascii().contains("unknown time") == (minutes == 24)
+}
