@@ -4,6 +4,7 @@ import ./office { Office }
 import ./replay
 import ./roster { Move, Period, Shift }
 import ./script { Script }
+import ./tap { Line }
 
 // All that the page says of how sure a move's difference is comes from its trial. Times are in
 // seconds.
@@ -15,16 +16,29 @@ pub data Trial {
   after: Int,
   // How much more waiting there is at lines that have no clerk, which is negative if there's less.
   more_closed: Int,
+  // How much more unknown time there is, likewise.
+  more_unknown: Int,
 } where recorded >= 0 and after >= 0
 
-fn Trial.new(move: Move, recorded: Int, before: Office, after: Office) -> Trial {
+fn Trial.new(move: Move, recorded: Int, script: Script, before: Office, after: Office) -> Trial {
   Trial {
     move,
     recorded,
     before: before.total_wait(),
     after: after.total_wait(),
     more_closed: after.wait_while_closed() - before.wait_while_closed(),
+    more_unknown: unknown_time(after, script) - unknown_time(before, script),
   }
+}
+
+// A replay sends home those who were still there when the study stopped, once they finish that
+// stay. This is their time from then to its end, which they might really have spent in another
+// line.
+fn unknown_time(replayed: Office, script: Script) -> Int {
+  Line.all.sum(line => replayed.queue(line).served.sum(stay => {
+    finished = stay.wait_ended() + stay.service
+    if script.errand(stay).is_cut_short { replayed.now - finished } else { 0 }
+  }))
 }
 
 // This is negative if the move makes things worse.
@@ -41,7 +55,7 @@ pub fn with_move(script: Script, shifts: [Shift], move: Move, period: Period) ->
 pub fn try_moves(script: Script, shifts: [Shift], period: Period, recorded: Int) -> List<Trial> {
   before = replay.run(script, shifts)
   roster.possible_moves(shifts, period)
-    .map(move => Trial(move, recorded, before, with_move(script, shifts, move, period)))
+    .map(move => Trial(move, recorded, script, before, with_move(script, shifts, move, period)))
     .sorted_by(trial => (trial.move.from is none, -trial.saved()))
 }
 
@@ -74,6 +88,10 @@ pub fn Trial.is_likely(self) -> Bool {
   // that likely changes nothing adds none.
   claim if result and saved < 0 { @after - @more_closed > @before }
   claim if result and saved == 0 { @more_closed <= 0 }
+
+  // A move that likely helps would keep half of its saving, even if all of the unknown time that it
+  // adds was spent waiting.
+  claim if result and saved > 0 { 2 * (@before - (@after + @more_unknown)) >= saved }
 
   // A replay that matches the record is believed, just if closed lines are half of it at most.
   claim if result { 2 * @more_closed <= saved.abs() }

@@ -7,8 +7,16 @@ import ./tap { Line, Second, Tap }
 import ./trips
 import ./waits { median }
 
-// One thing that a visitor has to do. `patience` is how long they'll wait, if they'd ever give up.
-pub data Errand { line: Line, pause: Int, service: Int, patience: Int? = none }
+// One thing that a visitor has to do.
+pub data Errand {
+  line: Line,
+  pause: Int,
+  service: Int,
+  // How long they'll wait, if they'd ever give up.
+  patience: Int? = none,
+  // The study stopped during this errand, so nobody knows where they went next.
+  is_cut_short: Bool = false,
+}
 
 pub data Script {
   arrivals: List<Tap>,
@@ -55,6 +63,7 @@ fn add_errands(edit by_stay: Map<(Int, Int), Errand>, line: Line, queue: Queue) 
       line,
       pause: stay.pause,
       service: max(usual.service, stay.service + 1),
+      is_cut_short: true,
     }
   }
 
@@ -62,7 +71,7 @@ fn add_errands(edit by_stay: Map<(Int, Int), Errand>, line: Line, queue: Queue) 
     by_stay[stay.id()] = Errand { ..usual, patience: stay.waited }
   }
 
-  for stay in queue.waiting { by_stay[stay.id()] = usual }
+  for stay in queue.waiting { by_stay[stay.id()] = Errand { ..usual, is_cut_short: true } }
 }
 
 // Each visitor's first errand is at the line that they come in to.
