@@ -60,7 +60,7 @@ pub fn try_moves(script: Script, shifts: [Shift], period: Period, recorded: Int)
 }
 
 // A reason not to rely on a move's difference.
-pub type Doubt = leaves_people_at_closed_line | misses_record
+pub type Doubt = leaves_people_at_closed_line | misses_record | rests_on_unknown_time
 
 // Each thing that a replay may have wrong can account for half of the difference at most.
 fn Trial.has(self, doubt: Doubt) -> Bool {
@@ -69,6 +69,7 @@ fn Trial.has(self, doubt: Doubt) -> Bool {
     :leaves_people_at_closed_line => 2 * @more_closed > saved.abs()
     :misses_record =>
       saved != 0 and (saved > @recorded or 2 * (@before - @recorded).abs() > saved.abs())
+    :rests_on_unknown_time => saved > 0 and 2 * @more_unknown > saved
   }
 }
 
@@ -93,9 +94,12 @@ pub fn Trial.is_likely(self) -> Bool {
   // adds was spent waiting.
   claim if result and saved > 0 { 2 * (@before - (@after + @more_unknown)) >= saved }
 
-  // A replay that matches the record is believed, just if closed lines are half of it at most.
   claim if result { 2 * @more_closed <= saved.abs() }
-  claim if @before == @recorded and 2 * @more_closed <= saved.abs() { result }
+
+  // A replay that matches the record is believed, if nothing else accounts for over half of it.
+  claim if @before == @recorded and 2 * @more_closed <= saved.abs() {
+    if saved <= 0 or 2 * @more_unknown <= saved { result }
+  }
 
   @doubts().is_empty()
 }

@@ -34,8 +34,8 @@ test "a served visitor keeps their own times, even if their wait is an estimate"
 test "those who didn't finish get the line's median, or what they've had so far" {
   errands = half_hour_script().errands
   expect errands[2] == [Errand { line: :cashier, pause: 0, service: 300, patience: 180 }]
-  expect errands[3] == [Errand { line: :filing, pause: 0, service: 421 }]
-  expect errands[4] == [Errand { line: :filing, pause: 0, service: 420 }]
+  expect errands[3] == [Errand { line: :filing, pause: 0, service: 421, is_cut_short: true }]
+  expect errands[4] == [Errand { line: :filing, pause: 0, service: 420, is_cut_short: true }]
 }
 
 test "there's no script until every line that's in use has served someone" {

@@ -97,10 +97,10 @@ view Comparison(office: Office, day: Script, start_of_day: Int) {
 }
 
 view Verdict(trial: Trial, before: Office, after: Office) {
-  (move, saved, more_closed) = (trial.move, trial.saved(), trial.more_closed)
+  (move, saved) = (trial.move, trial.saved())
   amount = "{duration(saved.abs())} of waiting"
-  at_closed_line = "{duration(more_closed)} more waiting at a closed line"
-  stop = if more_closed > 0 { "," } else { "." }
+  told = caveats(trial)
+  stop = if told.is_empty() { "." } else { "," }
 
   <h2 class="verdict" aria-live="polite">
     if move.from is some(from) {
@@ -119,8 +119,13 @@ view Verdict(trial: Trial, before: Office, after: Office) {
     } else {
       " leave total waiting as it is{stop}"
     }
-    if more_closed > 0 { " with {at_closed_line}." }
+    if not told.is_empty() { " with {told.join(" and ")}." }
   </h2>
+  if saves_with_unknown_time(trial) {
+    <p class="estimate-note">
+      "Nobody knows where those who were still there at the end would have gone next. Once a replay has served them, their time until its end is unknown time."
+    </p>
+  }
   if not trial.is_likely() {
     <p class="alert warning">
       "Don't rely on this."
@@ -146,10 +151,27 @@ view Verdict(trial: Trial, before: Office, after: Office) {
   </dl>
 }
 
+// What the verdict tells beside the difference, whether or not it's enough to cast doubt on it.
+fn caveats(trial: Trial) -> List<Text> {
+  var told = List<Text>()
+  if trial.more_closed > 0 {
+    told.push("{duration(trial.more_closed)} more waiting at a closed line")
+  }
+
+  if saves_with_unknown_time(trial) {
+    told.push("{duration(trial.more_unknown)} more unknown time")
+  }
+
+  told
+}
+
+fn saves_with_unknown_time(trial: Trial) -> Bool { trial.saved() > 0 and trial.more_unknown > 0 }
+
 fn reason(doubt: Doubt, trial: Trial) -> Text {
   match doubt {
     :leaves_people_at_closed_line => "The move leaves {duration(trial.more_closed)} more waiting at a closed line, which is over half of the difference, and a real office might not leave people there."
     :misses_record => "Even with nobody moved, the replay has {duration(trial.before)} of waiting where {duration(trial.recorded)} was recorded, so the difference may come from the replay itself."
+    :rests_on_unknown_time => "The move has {duration(trial.more_unknown)} more unknown time for those who were still there at the end, which is over half of the saving, and these people might have gone on to wait elsewhere."
   }
 }
 

@@ -424,7 +424,7 @@ test "a saving isn't likely if those who were still there might have waited else
   ]
 
   expect tab.texts(css(".alert")) == [
-    "Don't rely on this. The move has 1 h 20 min more unknown time, which is over half of the saving, and these people might have gone on to wait elsewhere.",
+    "Don't rely on this. The move has 1 h 20 min more unknown time for those who were still there at the end, which is over half of the saving, and these people might have gone on to wait elsewhere.",
   ]
 
   expect tab.texts(css(".move[aria-pressed=true] b")) == ["might save 2 h"]
