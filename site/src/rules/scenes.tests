@@ -166,6 +166,18 @@ pub fn twenty_at_reception(until_minute: Int) -> List<Tap> {
   taps.filter(tap => tap.at <= until_minute * 60)
 }
 
+// Some people join reception at minute 0, before its one window opens. Each takes `minutes` there.
+pub fn before_opening(people: Int, opens: Int, minutes: Int) -> List<Tap> {
+  var taps = List.filled(people, tap_at(0, :reception, :join))
+  taps.push(tap_at(opens, :reception, :open(0)))
+  for turn in 0..people {
+    taps.push(tap_at(opens + turn * minutes, :reception, :reach(0)))
+    taps.push(tap_at(opens + (turn + 1) * minutes, :reception, :leave(0, none)))
+  }
+
+  taps
+}
+
 // As the seed has it, nobody joins with priority, or one in seven do, or over half. With an odd
 // seed, some calls are for a place in line.
 fn varied(act: Act, seed: Int, edit rng: Rng) -> Act {

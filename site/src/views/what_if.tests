@@ -442,3 +442,32 @@ test "unknown time is told but not doubted at just half of the saving, and isn't
   expect tab.count(css(".alert")) == 0
   expect tab.screen().lower_ascii().contains("unknown time") == (minutes == 24)
 }
+
+test "a saving isn't likely if it comes from opening a line early" {
+  tab = tried("At Reception", scenes.before_opening(5, 30, 1), 60)
+  expect tab.texts(css(".verdict")) == [
+    "One more clerk at Reception might save 2 h 30 min of waiting, or 94%, with 2 h 30 min less waiting at a closed line.",
+  ]
+
+  expect tab.texts(css(".alert")) == [
+    "Don't rely on this. The move has 2 h 30 min less waiting at a closed line, which is over half of the saving, so it depends on opening a line that was closed.",
+  ]
+
+  expect tab.texts(css(".move[aria-pressed=true] b")) == ["might save 2 h 30 min"]
+  expect tab.has_text(css(".other-days"), shared_doubt)
+}
+
+// With one window, two people wait until it opens, and the second 10 minutes more. With two, the
+// second waits until it opens, or the first is done.
+test "less waiting at a closed line is told, and is doubted only if it's over half of the saving" {
+  (people, opens, verdict, warnings) = each(
+    (4, 1, "would likely save 42 min of waiting, or 66%, with 4 min", 0),
+    (2, 3, "would likely save 13 min of waiting, or 81%, with 6 min", 0),
+    (2, 4, "might save 14 min of waiting, or 78%, with 8 min", 1),
+  )
+
+  tab = tried("At Reception", scenes.before_opening(people, opens, 10), 60)
+  expect tab.texts(css(".verdict"))
+    == ["One more clerk at Reception {verdict} less waiting at a closed line."]
+  expect tab.count(css(".alert")) == warnings
+}
