@@ -94,6 +94,9 @@ pub fn Trial.is_likely(self) -> Bool {
   // adds was spent waiting.
   claim if result and saved > 0 { 2 * (@before - (@after + @more_unknown)) >= saved }
 
+  // Waiting at closed lines accounts for half of a likely saving at most, whichever way it changes,
+  // and adds no more than half of any other likely difference.
+  claim if result and saved > 0 { 2 * @more_closed.abs() <= saved }
   claim if result { 2 * @more_closed <= saved.abs() }
 
   // A replay that matches the record is believed, if nothing else accounts for over half of it.

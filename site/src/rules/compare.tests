@@ -51,14 +51,16 @@ fn slow_unknown_time(study: Office, replayed: Office) -> Int {
   total
 }
 
-test "a likely saving owes half at most to what a replay can't know" (seed: u32) {
+test "a likely saving owes half at most to unknown time, or to closed lines" (seed: u32) {
   Drawn { office, script, shifts, period } = drawn(seed)
   before = replay.run(script, shifts)
   for trial in try_moves(script, shifts, period, office.total_wait()) {
     after = with_move(script, shifts, trial.move, period)
     saved = before.total_wait() - after.total_wait()
     more_unknown = slow_unknown_time(office, after) - slow_unknown_time(office, before)
-    expect (trial.saved(), trial.more_unknown) == (saved, more_unknown)
-    if saved > 0 and trial.is_likely() { expect 2 * more_unknown <= saved }
+    less_closed = before.wait_while_closed() - after.wait_while_closed()
+    expect (trial.saved(), trial.more_unknown, -trial.more_closed)
+      == (saved, more_unknown, less_closed)
+    if saved > 0 and trial.is_likely() { expect 2 * max(more_unknown, less_closed) <= saved }
   }
 }
