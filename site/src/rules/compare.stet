@@ -60,7 +60,11 @@ pub fn try_moves(script: Script, shifts: [Shift], period: Period, recorded: Int)
 }
 
 // A reason not to rely on a move's difference.
-pub type Doubt = leaves_people_at_closed_line | misses_record | rests_on_unknown_time
+pub type Doubt =
+  | leaves_people_at_closed_line
+  | misses_record
+  | rests_on_unknown_time
+  | opens_closed_line
 
 // Each thing that a replay may have wrong can account for half of the difference at most.
 fn Trial.has(self, doubt: Doubt) -> Bool {
@@ -70,6 +74,7 @@ fn Trial.has(self, doubt: Doubt) -> Bool {
     :misses_record =>
       saved != 0 and (saved > @recorded or 2 * (@before - @recorded).abs() > saved.abs())
     :rests_on_unknown_time => saved > 0 and 2 * @more_unknown > saved
+    :opens_closed_line => saved > 0 and 2 * -@more_closed > saved
   }
 }
 
@@ -101,7 +106,7 @@ pub fn Trial.is_likely(self) -> Bool {
 
   // A replay that matches the record is believed, if nothing else accounts for over half of it.
   claim if @before == @recorded and 2 * @more_closed <= saved.abs() {
-    if saved <= 0 or 2 * @more_unknown <= saved { result }
+    if saved <= 0 or 2 * max(@more_unknown, -@more_closed) <= saved { result }
   }
 
   @doubts().is_empty()

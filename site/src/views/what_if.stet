@@ -156,6 +156,8 @@ fn caveats(trial: Trial) -> List<Text> {
   var told = List<Text>()
   if trial.more_closed > 0 {
     told.push("{duration(trial.more_closed)} more waiting at a closed line")
+  } else if trial.more_closed < 0 and trial.saved() > 0 {
+    told.push("{duration(-trial.more_closed)} less waiting at a closed line")
   }
 
   if saves_with_unknown_time(trial) {
@@ -172,6 +174,7 @@ fn reason(doubt: Doubt, trial: Trial) -> Text {
     :leaves_people_at_closed_line => "The move leaves {duration(trial.more_closed)} more waiting at a closed line, which is over half of the difference, and a real office might not leave people there."
     :misses_record => "Even with nobody moved, the replay has {duration(trial.before)} of waiting where {duration(trial.recorded)} was recorded, so the difference may come from the replay itself."
     :rests_on_unknown_time => "The move has {duration(trial.more_unknown)} more unknown time for those who were still there at the end, which is over half of the saving, and these people might have gone on to wait elsewhere."
+    :opens_closed_line => "The move has {duration(-trial.more_closed)} less waiting at a closed line, which is over half of the saving, so it depends on opening a line that was closed."
   }
 }
 
@@ -248,7 +251,7 @@ view Assumptions(recorded: Int, replayed: Int, has_priority: Bool) {
         "If a line was empty when its last window closed in the study, its last clerk stays until it's empty here too, and serves those who join meanwhile. That can make a further window open late elsewhere, but they stop in time for a line that would have nobody."
       </li>
       <li>
-        "Other windows close when they did in the study. Anyone who's left in line, or comes later, goes on waiting until it reopens. The figures count that waiting. If what a move adds to it is over half of the move's difference, the difference isn't called likely."
+        "Other windows close when they did in the study. Anyone who's left in line, or comes later, goes on waiting until it reopens. The figures count that waiting. If what a move adds to it is over half of the move's difference, the difference isn't called likely. Nor is a saving, if over half of it is waiting of that kind."
       </li>
       <li>
         "Someone who gave up does so again after waiting as long. If they reach a window first, they take its median time and go home. Nobody else gives up, and whoever was still there at the end goes home after that line."

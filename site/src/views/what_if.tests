@@ -87,11 +87,13 @@ test "a saving that comes from the replay's own error isn't called likely" {
   tab = open_study(taps, 3 * 3600)
   tab.click("Move a clerk")
   expect tab.texts(css(".fit b")) == ["2 h 56 min", "8 min"]
-  expect tab.texts(css(".verdict"))
-    == ["Moving a clerk from Reception to Cashier might save 2 h 52 min of waiting, or 98%."]
+  expect tab.texts(css(".verdict")) == [
+    "Moving a clerk from Reception to Cashier might save 2 h 52 min of waiting, or 98%, with 2 h 50 min less waiting at a closed line.",
+  ]
+
   expect tab.texts(css(".move b"))[0] == "might save 2 h 52 min"
   expect tab.texts(css(".alert")) == [
-    "Don't rely on this. Even with nobody moved, the replay has 2 h 56 min of waiting where 8 min was recorded, so the difference may come from the replay itself.",
+    "Don't rely on this. Even with nobody moved, the replay has 2 h 56 min of waiting where 8 min was recorded, so the difference may come from the replay itself. The move has 2 h 50 min less waiting at a closed line, which is over half of the saving, so it depends on opening a line that was closed.",
   ]
 }
 
@@ -457,8 +459,7 @@ test "a saving isn't likely if it comes from opening a line early" {
   expect tab.has_text(css(".other-days"), shared_doubt)
 }
 
-// With one window, two people wait until it opens, and the second 10 minutes more. With two, the
-// second waits until it opens, or the first is done.
+// Of two people, the extra clerk takes the first at once, and the second goes in at the opening.
 test "less waiting at a closed line is told, and is doubted only if it's over half of the saving" {
   (people, opens, verdict, warnings) = each(
     (4, 1, "would likely save 42 min of waiting, or 66%, with 4 min", 0),
