@@ -178,6 +178,25 @@ pub fn before_opening(people: Int, opens: Int, minutes: Int) -> List<Tap> {
   taps
 }
 
+// Reception has two windows and the cashier one. Two people join each at once, and four more come
+// to the cashier later. The first there takes 10 minutes, and everyone else takes one.
+pub fn one_slow_visitor() -> List<Tap> {
+  var taps = at_one_line(:reception, [
+    (0, :open(1)), (0, :join), (0, :reach(0)), (0, :join), (0, :reach(1)),
+  ])
+
+  taps += at_one_line(:cashier, [(0, :join), (0, :reach(0)), (0, :join)])
+  for window in 0..2 { taps.push(tap_at(1, :reception, :leave(window, none))) }
+  taps.push(tap_at(10, :cashier, :leave(0, none)))
+  for minute in 10..=50 by 10 {
+    if minute > 10 { taps.push(tap_at(minute, :cashier, :join)) }
+    taps.push(tap_at(minute, :cashier, :reach(0)))
+    taps.push(tap_at(minute + 1, :cashier, :leave(0, none)))
+  }
+
+  taps
+}
+
 // As the seed has it, nobody joins with priority, or one in seven do, or over half. With an odd
 // seed, some calls are for a place in line.
 fn varied(act: Act, seed: Int, edit rng: Rng) -> Act {

@@ -1,4 +1,4 @@
-import test_tabs { BrowserTab, css, wait }
+import test_tabs { BrowserTab, css, open_tab, wait }
 import ../observer { look_away, open_study, start_tally, tally_half_hour }
 import ../rules/scenes { tap_at, two_sent_to_cashier }
 import ../rules/tap { Tap }
@@ -471,4 +471,28 @@ test "less waiting at a closed line is told, and is doubted only if it's over ha
   expect tab.texts(css(".verdict"))
     == ["One more clerk at Reception {verdict} less waiting at a closed line."]
   expect tab.count(css(".alert")) == warnings
+}
+
+test "a saving that helps on few other days may be luck, which casts no doubt on those days" {
+  tab = tried("Reception → Cashier", scenes.one_slow_visitor(), 60)
+  expect tab.texts(css(".other-days b")) == ["helps on 4"]
+  expect tab.texts(css(".verdict"))
+    == ["Moving a clerk from Reception to Cashier might save 9 min of waiting, or 90%."]
+  expect tab.texts(css(".alert"))
+    == ["Don't rely on this. The move helps on 4 of the 20 other days, so the saving may be luck."]
+  expect not tab.has_text(css(".other-days"), shared_doubt)
+  listed: List<Text> = ["might save 9 min", "adds 1 min", "saves 10 min", "no change", "no change"]
+  expect tab.texts(css(".move b")) == listed
+  tab.click(css(".move span", text: "At Filing"))
+  expect tab.texts(css(".move b")) == listed
+}
+
+test "the sample's best move is likely, once its other days have been tried" {
+  set_time_limit(120s)
+  tab = open_tab("/")
+  tab.click("Move a clerk")
+  expect tab.has_text(css(".verdict"), "Reception to Filing might save 20 h 10 min")
+  wait(1s)
+  expect tab.has_text(css(".verdict"), "Reception to Filing would likely save 20 h 10 min")
+  expect tab.texts(css(".move b"))[0] == "saves 20 h 10 min"
 }
