@@ -18,6 +18,8 @@ pub data Trial {
   more_closed: Int,
   // How much more unknown time there is, likewise.
   more_unknown: Int,
+  // What the move saves on each of the other days that have been tried so far.
+  other_days: List<Int> = [],
 } where recorded >= 0 and after >= 0
 
 fn Trial.new(move: Move, recorded: Int, script: Script, before: Office, after: Office) -> Trial {
@@ -98,6 +100,11 @@ pub fn Trial.is_likely(self) -> Bool {
   // A move that likely helps would keep half of its saving, even if all of the unknown time that it
   // adds was spent waiting.
   claim if result and saved > 0 { 2 * (@before - (@after + @more_unknown)) >= saved }
+
+  // A move that likely helps has been tried on all twenty other days, and helps on most of them.
+  claim if result and saved > 0 {
+    @other_days.size >= 20 and @other_days.count(that_day => that_day > 0) >= 11
+  }
 
   // Waiting at closed lines accounts for half of a likely saving at most, whichever way it changes,
   // and adds no more than half of any other likely difference.

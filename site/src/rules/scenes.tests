@@ -1,6 +1,9 @@
 // Tallies that several tests share.
 import random { Rng }
 import ./office { Office }
+import ./replay
+import ./roster { Shift }
+import ./script { Errand, Script }
 import ./tap { Act, Line, Tap }
 
 pub fn tap_at(minute: Int, line: Line, act: Act) -> Tap { Tap { at: minute * 60, line, act } }
@@ -281,6 +284,22 @@ pub fn restless_office(seed: Int, windows: Int) -> Office {
   }
 
   office
+}
+
+// An hour that a replay matches, so that its savings can be likely. Eight people come, of whom some
+// are slow, and some are sent on. Reception has two windows, and the other lines one.
+pub fn quiet_office(seed: Int) -> Office {
+  var rng = random.new(seed), day = Script { arrivals: [], errands: [], until: 3600 }, minute = 0
+  for _ in 0..8 {
+    minute += rng.below(3) * rng.below(4)
+    route = List.filled_by(1 + rng.below(2), _ => Line.all[rng.below(3)])
+    day.arrivals.push(tap_at(minute, route[0], :join))
+    day.errands.push(
+      route.map(line => Errand { line, pause: 0, service: if rng.chance(0.2) { 480 } else { 60 } })
+    )
+  }
+
+  replay.run(day, [Shift(0, 3600, [2, 1, 1])])
 }
 
 // The same taps, but someone is picked at random for each walkout who wasn't seen. The guess

@@ -496,3 +496,21 @@ test "the sample's best move is likely, once its other days have been tried" {
   expect tab.has_text(css(".verdict"), "Reception to Filing would likely save 20 h 10 min")
   expect tab.texts(css(".move b"))[0] == "saves 20 h 10 min"
 }
+
+test "whatever the list calls a likely saving helps on most other days, in any study and period" {
+  set_time_limit(180s)
+  office = scenes.quiet_office(each(0..8))
+  tab = open_study(office.taps, office.now)
+  tab.click("Move a clerk")
+  for start in ["0", "6"] {
+    tab.type("Minute that the move starts", start)
+    wait(3s)
+    listed = tab.texts(css(".move b"))
+    for index, name in tab.texts(css(".move span")) {
+      if not listed[index].starts_with("saves ") { continue }
+      tab.click(css(".move span", text: name))
+      wait(1s)
+      expect tab.count(css(".strip i:not(.worse)")) >= 11
+    }
+  }
+}
