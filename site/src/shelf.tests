@@ -41,6 +41,7 @@ test "a very busy day can be tapped, read and replayed" {
   page.click("Waits")
   expect page.count(css("tbody tr")) > 0
   page.click("Move a clerk")
+  wait(1s)
   expect page.has_text(css(".verdict"), "from Reception to Filing would likely save")
 }
 

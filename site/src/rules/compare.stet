@@ -6,6 +6,9 @@ import ./roster { Move, Period, Shift }
 import ./script { Script }
 import ./tap { Line }
 
+// A move is tried on this many other days, and its saving may be luck unless it helps on most.
+pub const day_count = 20
+
 // All that the page says of how sure a move's difference is comes from its trial. Times are in
 // seconds.
 pub data Trial {
@@ -46,6 +49,12 @@ fn unknown_time(replayed: Office, script: Script) -> Int {
 // This is negative if the move makes things worse.
 pub fn Trial.saved(self) -> Int { @before - @after }
 
+pub fn Trial.has_tried_every_day(self) -> Bool { @other_days.size >= day_count }
+pub fn Trial.days_helped(self) -> Int { @other_days.count(saved => saved > 0) }
+
+// Only a saving has to wait for the other days.
+pub fn Trial.is_being_checked(self) -> Bool { @saved() > 0 and not @has_tried_every_day() }
+
 pub fn with_move(script: Script, shifts: [Shift], move: Move, period: Period) -> Office {
   claim result.taps.filter(tap => tap.act.is_join()) == script.arrivals
   claim replay.follows(result, script)
@@ -67,6 +76,7 @@ pub type Doubt =
   | misses_record
   | rests_on_unknown_time
   | opens_closed_line
+  | may_be_luck
 
 // Each thing that a replay may have wrong can account for half of the difference at most.
 fn Trial.has(self, doubt: Doubt) -> Bool {
@@ -77,6 +87,7 @@ fn Trial.has(self, doubt: Doubt) -> Bool {
       saved != 0 and (saved > @recorded or 2 * (@before - @recorded).abs() > saved.abs())
     :rests_on_unknown_time => saved > 0 and 2 * @more_unknown > saved
     :opens_closed_line => saved > 0 and 2 * -@more_closed > saved
+    :may_be_luck => saved > 0 and @has_tried_every_day() and 2 * @days_helped() <= day_count
   }
 }
 
@@ -84,6 +95,7 @@ pub fn Trial.doubts(self) -> List<Doubt> { Doubt.all.filter(doubt => @has(doubt)
 
 pub fn Trial.is_likely(self) -> Bool {
   spec saved = @before - @after
+  spec helps_most_days = @other_days.size >= 20 and @other_days.count(day => day > 0) >= 11
 
   // No move is likely to save more waiting than there was.
   claim if result { saved <= @recorded }
@@ -102,31 +114,53 @@ pub fn Trial.is_likely(self) -> Bool {
   claim if result and saved > 0 { 2 * (@before - (@after + @more_unknown)) >= saved }
 
   // A move that likely helps has been tried on all twenty other days, and helps on most of them.
-  claim if result and saved > 0 {
-    @other_days.size >= 20 and @other_days.count(that_day => that_day > 0) >= 11
-  }
+  claim if result and saved > 0 { helps_most_days }
 
   // Waiting at closed lines accounts for half of a likely saving at most, whichever way it changes,
   // and adds no more than half of any other likely difference.
   claim if result and saved > 0 { 2 * @more_closed.abs() <= saved }
   claim if result { 2 * @more_closed <= saved.abs() }
 
-  // A replay that matches the record is believed, if nothing else accounts for over half of it.
+  // A replay that matches the record is believed, if the difference passes the other checks.
   claim if @before == @recorded and 2 * @more_closed <= saved.abs() {
-    if saved <= 0 or 2 * max(@more_unknown, -@more_closed) <= saved { result }
+    if saved <= 0 or (2 * max(@more_unknown, -@more_closed) <= saved and helps_most_days) { result }
   }
 
-  @doubts().is_empty()
+  not @is_being_checked() and @doubts().is_empty()
 }
 
-// What the move saves on another day like this one. Each seed gives a different day.
-pub fn saved_on_other_day(
+// What moves save on other days like the study's, as far as they've been tried. Each day has the
+// service times that its number draws.
+pub type Days {
   script: Script,
-  shifts: [Shift],
-  move: Move,
+  shifts: List<Shift>,
   period: Period,
-  seed: Int,
-) -> Int {
-  day = script.redrawn(seed)
-  replay.run(day, shifts).total_wait() - with_move(day, shifts, move, period).total_wait()
+  // Each day's total waiting with nobody moved, which all of the moves share.
+  unmoved: List<Int> = [],
+  savings: Map<Move, List<Int>> = Map(),
+}
+
+pub fn Days.new(take script: Script, take shifts: List<Shift>, period: Period) -> Days {
+  Days { script, shifts, period }
+}
+
+// They say nothing of a move in any other study or period.
+pub fn Days.are_for(self, script: Script, shifts: [Shift], period: Period) -> Bool {
+  @period == period and @shifts == shifts and @script == script
+}
+
+// Runs just one replay toward the move's next day, so that the page is never held up for long.
+pub fn Days.work_on(edit self, move: Move) {
+  edit saved = @savings.get_or_insert(move, [])
+  number = saved.size
+  day = @script.redrawn(number)
+  if @unmoved.get(number) is some(before) {
+    saved.push(before - with_move(day, @shifts, move, @period).total_wait())
+  } else {
+    @unmoved.push(replay.run(day, @shifts).total_wait())
+  }
+}
+
+pub fn Trial.with_days(self, days: Days) -> Trial {
+  Trial { ..self, other_days: days.savings.get(@move) else [] }
 }

@@ -1,3 +1,4 @@
+import random
 import ./scenes { half_hour_office, restless_office }
 import ./tap { Line }
 
@@ -61,6 +62,51 @@ test "a likely saving owes half at most to unknown time, or to closed lines" (se
     less_closed = before.wait_while_closed() - after.wait_while_closed()
     expect (trial.saved(), trial.more_unknown, -trial.more_closed)
       == (saved, more_unknown, less_closed)
-    if saved > 0 and trial.is_likely() { expect 2 * max(more_unknown, less_closed) <= saved }
+    is_likely = Trial { ..trial, other_days: List.filled(20, 1) }.is_likely()
+    if saved > 0 and is_likely { expect 2 * max(more_unknown, less_closed) <= saved }
   }
+}
+
+test "each move gets its own other days, in whatever order they're worked on" (seed: u32) {
+  set_time_limit(120s)
+  office = scenes.quiet_office(Int(seed))
+  (script, shifts) = (Script.of(office) else return, roster.recorded(office))
+  period = Period { from: Int(seed) % 600, until: office.now }
+  trials = try_moves(script, shifts, period, office.total_wait())[..2]
+  var days = Days(script, shifts, period), rng = random.new(Int(seed))
+  while trials.any(trial => not trial.with_days(days).has_tried_every_day()) {
+    trial = trials[rng.below(2)].with_days(days)
+    if not trial.has_tried_every_day() { days.work_on(trial.move) }
+  }
+
+  for trial in trials {
+    expect trial.with_days(days).other_days == List.filled_by(20, number => {
+      day = script.redrawn(number)
+      replay.run(day, shifts).total_wait() - with_move(day, shifts, trial.move, period).total_wait()
+    })
+  }
+}
+
+test "other days are only for the study and the period that they were tried for" {
+  (one, other) = (drawn(1), drawn(2))
+  days = Days(one.script, one.shifts, one.period)
+  expect days.are_for(one.script, one.shifts, one.period)
+  expect not days.are_for(other.script, one.shifts, one.period)
+  expect not days.are_for(one.script, other.shifts, one.period)
+  expect not days.are_for(one.script, one.shifts, other.period)
+}
+
+test "every doubt that applies is given, and a loss has none of a saving's" {
+  move = Move { from: none, to: :filing }
+  saving = Trial { move, recorded: 50, before: 100, after: 90, more_closed: -6, more_unknown: 6 }
+  doubts: List<Doubt> = [:misses_record, :rests_on_unknown_time, :opens_closed_line]
+  expect saving.is_being_checked() and saving.doubts() == doubts
+  for helped in 0..=20 {
+    tried = Trial { ..saving, other_days: List.filled(helped, 1) + List.filled(20 - helped, 0) }
+    expect tried.doubts() == if helped >= 11 { doubts } else { doubts + [Doubt.may_be_luck] }
+  }
+
+  loss = Trial { ..saving, recorded: 100, after: 110 }
+  expect loss.is_likely() and not loss.is_being_checked()
+  expect Trial { ..loss, other_days: List.filled(20, 0) }.is_likely()
 }

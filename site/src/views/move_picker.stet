@@ -68,6 +68,7 @@ view Moves(trials: [Trial], chosen: Move?, on.choose: Move, children: view()) {
         } else {
           <b>{wording.doubtful_saving(trial.saved())}</b>
         }
+        if trial.is_being_checked() { <small>"still being checked…"</small> }
       </button>
     }
     if trials.is_empty() { <p class="muted">children()</p> }

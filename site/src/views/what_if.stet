@@ -2,7 +2,7 @@
 import locale
 import widgets/range_slider { Range }
 import ../curves
-import ../rules/compare { Doubt, Trial }
+import ../rules/compare { Days, Doubt, Trial }
 import ../rules/office { Office }
 import ../rules/replay
 import ../rules/roster { Move, Period }
@@ -37,6 +37,7 @@ pub view WhatIf(office: Office, start_of_day: Int, is_running: Bool) {
 view Comparison(office: Office, day: Script, start_of_day: Int) {
   var range = Range { low: 0, high: office.now.ceil_div(60) }
   var picked: Move? = none
+  var days: Days? = none
 
   live shifts = roster.recorded(office)
   live period = Period {
@@ -45,10 +46,36 @@ view Comparison(office: Office, day: Script, start_of_day: Int) {
   }
 
   live before = replay.run(day, @shifts)
-  live trials = compare.try_moves(day, @shifts, @period, office.total_wait())
+  live replayed = compare.try_moves(day, @shifts, @period, office.total_wait())
+  live trials: List<Trial> = if @days is some(days) and days.are_for(day, @shifts, @period) {
+    @replayed.map(trial => trial.with_days(days))
+  } else {
+    @replayed
+  }
+
   live chosen: Trial? = @trials.first_where(trial => @picked == trial.move) else @trials.first()
   live move: Move? = @chosen?.move
   live after: Office? = @move.map(it => compare.with_move(day, @shifts, it, @period))
+
+  // The chosen move's days are shown, so they come first, whether or not it saves anything.
+  live next_to_try: Move? = if @chosen is some(trial) and not trial.has_tried_every_day() {
+    trial.move
+  } else {
+    @trials.first_where(trial => trial.is_being_checked())?.move
+  }
+
+  // It rests before it starts and after each replay, so that the page stays free meanwhile.
+  task try_other_days {
+    run while @next_to_try is not none
+    restart on day, @shifts, @period
+
+    await sleep(200ms)
+    if @days?.are_for(day, @shifts, @period) != true { @days = Days(day, @shifts, @period) }
+    while @next_to_try is some(next) {
+      if edit @days is some(days) { days.work_on(next) }
+      await sleep(10ms)
+    }
+  }
 
   <div class="comparison">
     <MovePicker
@@ -73,13 +100,7 @@ view Comparison(office: Office, day: Script, start_of_day: Int) {
             "Every call in a replay takes the front of the line, so both replays leave out {office.calls_out_of_turn().with_noun("call", "calls")} out of turn."
           </p>
         }
-        <OtherDays
-          day={day}
-          shifts={@shifts}
-          move={trial.move}
-          period={@period}
-          is_likely={trial.is_likely()}
-        />
+        <OtherDays trial={trial}/>
         <LineChanges before={@before} after={after} start_of_day={start_of_day}/>
       </div>
     } else {
@@ -126,7 +147,7 @@ view Verdict(trial: Trial, before: Office, after: Office) {
       "Nobody knows where those who were still there at the end would have gone next. Once a replay has served them, their time until its end is unknown time."
     </p>
   }
-  if not trial.is_likely() {
+  if not trial.doubts().is_empty() {
     <p class="alert warning">
       "Don't rely on this."
       for doubt in trial.doubts() { " {reason(doubt, trial)}" }
@@ -175,6 +196,7 @@ fn reason(doubt: Doubt, trial: Trial) -> Text {
     :misses_record => "Even with nobody moved, the replay has {duration(trial.before)} of waiting where {duration(trial.recorded)} was recorded, so the difference may come from the replay itself."
     :rests_on_unknown_time => "The move has {duration(trial.more_unknown)} more unknown time for those who were still there at the end, which is over half of the saving, and these people might have gone on to wait elsewhere."
     :opens_closed_line => "The move has {duration(-trial.more_closed)} less waiting at a closed line, which is over half of the saving, so it depends on opening a line that was closed."
+    :may_be_luck => "The move helps on {trial.days_helped()} of the {compare.day_count} other days, so the saving may be luck."
   }
 }
 

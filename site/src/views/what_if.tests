@@ -17,6 +17,7 @@ fn three_at_filing() -> BrowserTab {
   }
 
   tab.click("Move a clerk")
+  wait(1s)
   tab
 }
 
@@ -188,12 +189,12 @@ const shared_doubt = "These days share the doubt above, so don't rely on them ei
 
 test "the list and the other days share a verdict's doubt" {
   tab = too_late_for_the_cashier()
+  wait(1s)
   expect tab.texts(css(".move span"))[..3]
     == ["Reception → Cashier", "Reception → Filing", "At Cashier"]
   expect tab.texts(css(".move b"))
     == ["adds 2 min", "might add 54 min", "saves 2 min", "no change", "no change"]
   expect tab.texts(css(".move .loss, .move .success")) == ["adds 2 min", "saves 2 min"]
-  wait(1s)
   expect tab.has_text(css(".other-days"), shared_doubt)
   tab.click(css(".move span", text: "At Cashier"))
   expect not tab.has_text(css(".other-days"), shared_doubt)
@@ -242,18 +243,21 @@ test "a move that only trades waiting for a closed line might change nothing" {
 
 test "the list, the verdict and the other days agree on which moves are likely" {
   set_time_limit(180s)
-  office = scenes.restless_office(each(0..4), 2)
+  (seed, is_quiet) = (each(0..4), each(false, true))
+  office = if is_quiet { scenes.quiet_office(seed) } else { scenes.restless_office(seed, 2) }
   tab = open_study(office.taps, office.now)
   tab.click("Move a clerk")
   for start in ["0", "6"] {
     tab.type("Minute that the move starts", start)
+    wait(3s)
     for name in tab.texts(css(".move span")) {
       tab.click(css(".move span", text: name))
       listed = tab.texts(css(".move[aria-pressed=true] b"))[0]
       is_doubted = not tab.has_text(css(".verdict"), "would likely")
+      is_only_luck = tab.has_text(css(".comparison"), "Don't rely on this. The move helps on")
       expect listed.starts_with("might ") == is_doubted
       expect tab.has_text(css(".comparison"), "Don't rely on this.") == is_doubted
-      expect tab.has_text(css(".other-days"), shared_doubt) == is_doubted
+      expect tab.has_text(css(".other-days"), shared_doubt) == (is_doubted and not is_only_luck)
       colored = tab.count(css(".move[aria-pressed=true] .loss, .move[aria-pressed=true] .success"))
       expect (colored == 0) == (is_doubted or listed == "no change")
     }
@@ -303,7 +307,6 @@ test "a clerk who is moved later saves less, and a period of no length moves nob
 
 test "the move is tried on other days, afresh for each choice" {
   tab = three_at_filing()
-  wait(1s)
 
   // Service times a, b and c make waits of 2a + b with one window, and the less of a and b with
   // two. Of the pairs that these seeds draw, 2 and 3 save the least, and any where a is 4 the most.
@@ -380,6 +383,7 @@ fn one_more_at_reception(taps: [Tap]) -> BrowserTab {
   page = open_study([tap_at(0, :cashier, :open(0)), tap_at(0, :filing, :open(0))] + taps, 20 * 60)
   page.click("Move a clerk")
   page.click(css(".move span", text: "At Reception"))
+  wait(1s)
   page
 }
 
@@ -513,4 +517,27 @@ test "whatever the list calls a likely saving helps on most other days, in any s
       expect tab.count(css(".strip i:not(.worse)")) >= 11
     }
   }
+}
+
+test "a saving is still being checked until its days have been tried, and again for a new period" {
+  tab = three_at_filing()
+  expect not tab.screen().contains("still being checked")
+  tab.type("Minute that the move starts", "1")
+  for _ in 0..2 {
+    expect tab.texts(css(".verdict"))
+      == ["Moving a clerk from Reception to Filing might save 6 min of waiting, or 60%."]
+    expect tab.has_text(css(".other-days"), "This saving is still being checked.")
+    expect tab.texts(css(".move b"))
+      == ["might save 6 min", "no change", "might save 6 min", "no change", "no change"]
+    expect tab.texts(css(".move small")) == ["still being checked…", "still being checked…"]
+    expect not tab.screen().contains("rely on")
+    wait(400ms)
+  }
+
+  // The savings are checked while another move is chosen too.
+  tab.click(css(".move span", text: "At Cashier"))
+  wait(1s)
+  expect tab.texts(css(".move b"))
+    == ["saves 6 min", "no change", "saves 6 min", "no change", "no change"]
+  expect not tab.screen().contains("still being checked")
 }
