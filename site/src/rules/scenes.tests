@@ -120,6 +120,19 @@ pub fn walkout_among_priority() -> List<Tap> {
   ])
 }
 
+// At filing, A and then P join, someone gives up, and Q joins. B comes to the cashier meanwhile, and
+// C to filing once the office has been empty. P and Q join by `later`.
+pub fn walkout_before_q(later: Act = :join_with_priority, place: Int? = none) -> List<Tap> {
+  at_filing = at_one_line(:filing, [
+    (0, :join), (1, later), (2, :give_up(place)), (3, later), (4, :reach(0)),
+    (14, :leave(0, none)), (14, :reach(0)), (15, :leave(0, none)),
+    (16, :join), (17, :reach(0)), (18, :leave(0, none)),
+  ])
+
+  at_cashier = at_one_line(:cashier, [(10, :join), (11, :reach(0)), (12, :leave(0, none))])
+  (at_one_line(:reception, []) + at_filing + at_cashier).sorted_by(tap => tap.at)
+}
+
 // A, B, C and D join at minutes 0 to 3, and P with priority at 4. C is called out of turn, and B is
 // seen to give up.
 pub fn called_from_the_middle() -> List<Tap> {

@@ -1,5 +1,6 @@
 import test_tabs { css }
-import ../observer { start_tally, tally_half_hour }
+import ../observer { open_study, start_tally, tally_half_hour }
+import ../rules/scenes
 
 with test_tabs
 
@@ -51,6 +52,17 @@ test "an unidentified walkout marks the individual waits, but not the totals" {
   expect tab.texts(css(".line-card .estimate-note"))
     == ["≈ marks an estimate: 1 unidentified person left this line."]
   expect tab.texts(css(".totals dd:nth-child(2)")) == ["5", "16 min", "≈ 0 s", "1 h 21 min"]
+}
+
+test "a walkout who may have had priority marks another line's waits, and the page says why" {
+  tab = open_study(scenes.walkout_before_q(), 20 * 60)
+  expect tab.texts(css(".line-cashier .waits dd")) == ["1 min", "≈ 1 min", "≈ 1 min", "1"]
+  expect tab.texts(css(".totals dd:nth-child(2)"))[1] == "18 min"
+  why = "someone unidentified left a line, and whether they had priority can change any wait until the office is next empty."
+  expect tab.texts(css(".line-card .estimate-note")) == [
+    "≈ marks an estimate: {why}",
+    "≈ marks an estimate: 1 unidentified person left this line. Also, {why}",
+  ]
 }
 
 test "a tally with no visitors has findings too" {

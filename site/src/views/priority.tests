@@ -36,3 +36,16 @@ test "an unidentified walkout at any line marks the split at every line" {
   tab = open_study(scenes.two_with_priority() + walkout, 20 * 60)
   expect tab.texts(css(".line-reception .groups dd"))[..3] == ["≈ 2", "≈ 7 min", "≈ 3 min 30 s"]
 }
+
+test "after an unidentified walkout, calls that passed over priority are estimates if anyone had it" {
+  (taps, counts) = each(
+    (scenes.two_with_priority(second_call: :reach_from(0, 2)), "1, ≈ 1, 0, ≈ 0, 0, ≈ 0"),
+    (
+      scenes.at_one_line(:reception, [(0, :join), (0, :join), (1, :reach_from(0, 1))]),
+      "1, 0, 0, 0, 0, 0",
+    ),
+  )
+
+  walkout = [tap_at(17, :filing, :join), tap_at(18, :filing, :give_up(none))]
+  expect open_study(taps + walkout, 20 * 60).texts(css(".calls dd")).join(", ") == counts
+}

@@ -1,5 +1,5 @@
 import test_tabs { BrowserTab, css, wait }
-import ../observer { start_tally, tally_half_hour, tally_twenty_minutes }
+import ../observer { open_study, start_tally, tally_half_hour, tally_twenty_minutes }
 import ../rules/scenes
 
 with test_tabs
@@ -109,4 +109,35 @@ test "a call out of turn and a walkout stay with their people when a tap is remo
 
   tab.click("Findings")
   expect tab.texts(css(".line-filing .calls dd")) == ["1", "0"] and tab.count(css(".groups")) == 0
+}
+
+test "a walkout who may have had priority makes estimates at every line, until the office is empty" {
+  tab = open_study(scenes.walkout_before_q(), 20 * 60)
+  expect rows_of(tab) == [
+    "1, Filing, 09:00:00, ≈ 2 min, Estimate, –, First line, Gave up, No",
+    "2, Filing, 09:01:00, ≈ 3 min, Estimate, 10 min, First line, Served, Yes",
+    "3, Filing, 09:03:00, ≈ 11 min, Estimate, 1 min, First line, Served, Yes",
+    "4, Cashier, 09:10:00, ≈ 1 min, Estimate, 1 min, First line, Served, No",
+    "5, Filing, 09:16:00, 1 min, Exact, 1 min, First line, Served, No",
+  ]
+
+  tab.click("Download all as CSV")
+  lines = tab.downloads()[0].text().replace("\"", "").lines().map(line => Text(line))
+  expect lines[1..].map(line => line.split(',').list()[3..5].join(" "))
+    == ["120 Estimate", "180 Estimate", "660 Estimate", "60 Estimate", "60 Exact"]
+}
+
+fn waits_of(tab: BrowserTab) -> List<Text> {
+  tab.click("Waits")
+  tab.texts(css("tbody td")).chunks(9).list().map(cells => cells[3..5].join(" "))
+}
+
+test "with no priority in the line, an unidentified walkout labels only those who were in it" {
+  expect waits_of(open_study(scenes.walkout_before_q(later: :join), 20 * 60))
+    == ["≈ 4 min Estimate", "≈ 1 min Estimate", "11 min Exact", "1 min Exact", "1 min Exact"]
+}
+
+test "someone with priority who is seen to give up leaves every wait exact" {
+  expect waits_of(open_study(scenes.walkout_before_q(place: 0), 20 * 60))
+    == ["14 min Exact", "1 min Exact", "1 min Exact", "1 min Exact", "1 min Exact"]
 }
