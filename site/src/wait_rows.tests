@@ -1,4 +1,4 @@
-import ./rules/scenes { one_possible_truth, restless_office }
+import ./rules/scenes { ebbing_office, one_possible_truth, restless_office }
 import ./rules/waits
 
 fn csv_cells(office: Office) -> List<List<Text>> {
@@ -28,10 +28,8 @@ test "the CSV has each wait once, in order, and adds up to each line's total" (s
   }
 }
 
-test "whatever the CSV doesn't call an estimate is right, whoever in the guessed group left" (
-  seed: u32,
-) {
-  office = restless_office(Int(seed), 2)
+test "whatever the CSV doesn't call an estimate is right, whoever left" (seed: u32, ebbs: Bool) {
+  office = if ebbs { ebbing_office(Int(seed)) } else { restless_office(Int(seed), 2) }
   truth = csv_cells(one_possible_truth(office, Int(seed)))
   expect not truth.any(row => row.has(estimate))
   for row in csv_cells(office) {

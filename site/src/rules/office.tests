@@ -72,15 +72,52 @@ test "total waiting matches a count of the queue at every second" {
   }
 }
 
-test "a wait that isn't called an estimate is right, whoever in the guessed group left" {
+test "a wait that isn't called an estimate is right, whoever left" {
   seed = each(0..60)
-  office = random_office(seed)
-  truth = one_possible_truth(office, seed)
-  for line in Line.all {
-    true_waits = truth.queue(line).stays().map(stay => (stay.joined, stay.waited))
-    for index, stay in office.queue(line).stays() {
-      expect stay.is_estimate or true_waits[index] == (stay.joined, stay.waited)
+  office = each(random_office(seed), scenes.ebbing_office(seed))
+  for other_seed in 0..5 {
+    truth = one_possible_truth(office, seed * 5 + other_seed)
+    for line in Line.all {
+      true_stays = truth.queue(line).stays().sorted_by(stay => stay.ticket)
+      for stay in office.queue(line).stays() {
+        real = true_stays[stay.ticket]
+        expect stay.is_estimate or (real.joined, real.waited) == (stay.joined, stay.waited)
+      }
     }
+  }
+}
+
+// Whether each wait is an estimate, by the position of the tap that began it.
+fn slow_labels(taps: [Tap]) -> Map<Int, Bool> {
+  var model = SlowLines(), labels = Map<Int, Bool>(), inside = 0, is_in_doubt = false
+  for position, tap in taps {
+    if tap.act is :give_up(none) {
+      here = model.standing(tap.line)
+      for person in here { labels[person.arrived_by] = true }
+      if Set.of(here.map(person => person.has_priority)).size == 2 {
+        is_in_doubt = true
+        for person in Line.all.flat_map(line => model.standing(line)) {
+          labels[person.arrived_by] = true
+        }
+      }
+    }
+
+    _ = model.record(position, tap)
+    if Line.all.any(line => tap.arrives_at(line)) { labels[position] = is_in_doubt }
+    if tap.act.is_join() { inside += 1 }
+    if tap.act is :leave(_, none) | :give_up(_) { inside -= 1 }
+    if inside == 0 { is_in_doubt = false }
+  }
+
+  labels
+}
+
+test "the estimates are just those of a plain model" (seed: u32) {
+  office = scenes.ebbing_office(Int(seed))
+  labels = slow_labels(office.taps)
+  for line in Line.all {
+    expect office.queue(line).stays().sorted_by(stay => stay.ticket).map(stay => stay.is_estimate)
+      == labels.keys().filter(began => office.taps[began].arrives_at(line)).map(it => labels[it])
   }
 }
 

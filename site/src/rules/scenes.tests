@@ -315,16 +315,38 @@ pub fn quiet_office(seed: Int) -> Office {
   replay.run(day, [Shift(0, 3600, [2, 1, 1])])
 }
 
-// The same taps, but someone is picked at random for each walkout who wasn't seen. The guess
-// settles whether they had priority, so they have it only if everyone in the line does.
+// A tally in which lines build up and drain by turns, so that the office is often empty. Two in five
+// have priority, and many taps share a second.
+pub fn ebbing_office(seed: Int) -> Office {
+  var rng = random.new(seed)
+  var office = Office.of(Line.all.map(line => tap_at(0, line, :open(0))))
+  for step in 0..240 {
+    is_building = step % 40 < 12
+    act: Act = match rng.below(12) {
+      0..=5 if is_building => if rng.chance(0.4) { :join_with_priority } else { :join }
+      0..=2 | 6 => :reach(0)
+      7 => :reach_from(0, rng.below(3))
+      8 => :give_up(none)
+      9 => :give_up(rng.below(2))
+      else => :leave(0, Line.all.get(rng.below(9)))
+    }
+
+    busy = Line.all.filter(line => is_building or office.queue(line).still_there() > 0)
+    if busy.is_empty() { continue }
+    tap = Tap { at: office.now + rng.below(2) * rng.below(90), line: busy[rng.below(busy.size)], act }
+    office.record(tap) catch _ { continue }
+  }
+
+  office
+}
+
+// The same taps, but anyone in the line is picked at random for each walkout who wasn't seen.
 pub fn one_possible_truth(office: Office, seed: Int) -> Office {
   var rng = random.new(seed), truth = Office()
   for tap in office.taps {
-    waiting = truth.queue(tap.line).waiting
-    first = waiting.find_where(stay => not stay.has_priority) else 0
     truth.record(
       if tap.act is :give_up(none) {
-        Tap { ..tap, act: :give_up(first + rng.below(waiting.size - first)) }
+        Tap { ..tap, act: :give_up(rng.below(truth.queue(tap.line).waiting.size)) }
       } else {
         tap
       }

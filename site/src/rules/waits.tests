@@ -37,3 +37,14 @@ test "idle time is counted for each window" {
   expect window_time(office, :filing)
     == WindowTime { busy: 25 * 60, idle: 5 * 60, idle_while_needed: 4 * 60 }
 }
+
+test "a median or longest wait that isn't called an estimate is right, whoever left" (seed: u32) {
+  tallied = scenes.ebbing_office(Int(seed))
+  office = tallied.as_of(Int(seed) % 1200)
+  truth = scenes.one_possible_truth(office, Int(seed))
+  for line in Line.all {
+    (queue, real) = (office.queue(line), truth.queue(line))
+    expect median_wait(queue)?.is_estimate == true or median_wait(queue) == median_wait(real)
+    expect longest_wait(queue)?.is_estimate == true or longest_wait(queue) == longest_wait(real)
+  }
+}
