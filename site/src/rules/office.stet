@@ -11,6 +11,7 @@ pub type Office {
 } where queues.size == 3
   claim every queue in @queues { queue.now == @now }
   claim every line: Line { @queues[Int(line)].line == line }
+  claim every queue in @queues { queue.is_in_doubt == @queues[0].is_in_doubt }
   // Each line's counts are just what was tapped, so no tap is lost or counted twice.
   claim every line: Line {
     @queues[Int(line)].arrivals == @taps.count(tap => tap.arrives_at(line))
@@ -152,6 +153,19 @@ spec fn Office.has_called(self, before: Office, tap: Tap) -> Bool {
   }
 }
 
+// If someone unidentified leaves from among people with priority and without, either kind may be
+// left, and may go on to any line. So every line is in doubt, until the office is next empty.
+spec fn Office.has_kept_doubt(self, before: Office, tap: Tap) -> Bool {
+  waiting = before.queue(tap.line).waiting
+  begins = tap.act is :give_up(none)
+    and waiting.any(stay => stay.has_priority)
+    and waiting.any(stay => not stay.has_priority)
+
+  every line: Line {
+    @queue(line).is_in_doubt == ((begins or before.queue(line).is_in_doubt) and not @is_empty())
+  }
+}
+
 // Whether the tap could have happened, as the office stands.
 pub spec fn Office.allows(self, tap: Tap) -> Bool {
   queue = @queue(tap.line)
@@ -186,6 +200,7 @@ fn Office.apply(edit self, tap: Tap) {
   claim if succeeds { @has_served(old self, tap) }
   claim if succeeds { @has_kept_priority(old self, tap) }
   claim if succeeds { @has_called(old self, tap) }
+  claim if succeeds { @has_kept_doubt(old self, tap) }
 
   here = Int(tap.line)
   match tap.act {
@@ -201,12 +216,31 @@ fn Office.apply(edit self, tap: Tap) {
         @queues[Int(line)].join(stay.visitor, stay.route(), has_priority: stay.has_priority)
       }
     }
-    :give_up(place) => @queues[here].give_up(place)
+    :give_up(place) => {
+      if place is none and @queues[here].is_mixed() {
+        @queues[0].begin_doubt()
+        @queues[1].begin_doubt()
+        @queues[2].begin_doubt()
+      }
+
+      @queues[here].give_up(place)
+    }
     :open(window) => @queues[here].open(window)
     :close(window) => @queues[here].close(window)
   }
 
   @taps.push(tap)
+  if @queues[0].is_in_doubt and @is_empty() {
+    @queues[0].end_doubt()
+    @queues[1].end_doubt()
+    @queues[2].end_doubt()
+  }
+}
+
+fn Office.is_empty(self) -> Bool {
+  claim result == every line: Line { @queue(line).waiting.is_empty() and @queue(line).busy() == 0 }
+
+  @queues[0].still_there() + @queues[1].still_there() + @queues[2].still_there() == 0
 }
 
 pub fn Office.total_wait(self) -> Int {

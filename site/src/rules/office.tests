@@ -1,5 +1,6 @@
 import ./scenes { half_hour, half_hour_office, one_possible_truth, random_office, tap_at }
 import ./slow_lines { SlowLines }
+import ./tap { Act }
 
 fn counts(queue: Queue) -> (Int, Int, Int, Int) {
   (queue.arrivals, queue.served.size, queue.walkouts.size, queue.still_there())
@@ -165,9 +166,31 @@ test "a visitor keeps their priority at the line that they're sent to" {
   expect waits_at(scenes.sent_on_with_priority(), :cashier) == [(0, false), (6, false), (3, false)]
 }
 
-test "an unidentified walkout labels everyone in line, but not someone who joins ahead of them later" {
+test "an unidentified walkout from a mixed line labels someone who joins ahead of it later" {
   expect waits_at(scenes.walkout_among_priority(), :filing)
-    == [(9, true), (3, true), (4, true), (4, true), (3, false)]
+    == [(9, true), (3, true), (4, true), (4, true), (3, true)]
+}
+
+test "one from a line of one kind labels everyone in it, but not someone who joins ahead later" {
+  taps = scenes.at_one_line(:filing, [
+    (0, :join), (1, :join), (2, :give_up(none)), (3, :join_with_priority), (4, :reach(0)),
+  ])
+
+  expect waits_at(taps, :filing) == [(4, true), (1, true), (1, false)]
+}
+
+test "the doubt ends when the office is empty by the order of the taps, and not on being sent on" {
+  (then, is_estimate) = each(
+    ([(3, Act.leave(0, none)), (3, Act.join)], false),
+    ([(3, Act.join), (3, Act.leave(0, none))], true),
+    ([(3, Act.leave(0, :filing)), (3, Act.open(1))], true),
+  )
+
+  mixed: List<(Int, Act)> = [
+    (0, :join), (0, :join_with_priority), (1, :give_up(none)), (2, :reach(0)),
+  ]
+  expect waits_at(scenes.at_one_line(:filing, mixed + then), :filing)
+    == [(1, true), (2, true), (0, is_estimate)]
 }
 
 test "a call out of turn leaves the others in order, and every wait exact" {

@@ -21,6 +21,8 @@ pub data Stay {
   // times, these put the taps of one second in order.
   unseen_at_start: Int,
   unseen_at_end: Int,
+  // Whether the line was in doubt during the wait.
+  was_in_doubt: Bool,
 }
 
 // No two stays have the same visitor and the same number of earlier lines.
@@ -31,10 +33,10 @@ pub fn Stay.route(self) -> List<Line> { @earlier + [@line] }
 
 pub fn Stay.wait_ended(self) -> Int { @joined + @waited }
 
-// A wait is an estimate just if someone unidentified left during it. The first part goes by the
-// order of the taps, and the second by the clock.
+// A wait is an estimate just if someone unidentified left during it, or the line was in doubt. The
+// first part goes by the order of the taps, and the second by the clock.
 spec fn Stay.is_labeled_for(self, unseen_walkouts: [Second]) -> Bool {
-  @is_estimate == (@unseen_at_start < @unseen_at_end)
+  @is_estimate == (@unseen_at_start < @unseen_at_end or @was_in_doubt)
     and (@is_estimate or every at in unseen_walkouts { not @joined < at < @joined + @waited })
 }
 
@@ -83,6 +85,8 @@ pub type Queue {
   pub readonly spans: List<Span> = [],
   // The times at which someone gave up, and nobody saw who it was.
   pub readonly unseen_walkouts: List<Second> = [],
+  // Whether it's only a guess who has priority in the office, and so who is called when.
+  pub readonly is_in_doubt: Bool = false,
   // When the person at the front got there, or when someone was last called from behind them.
   pub readonly front_since: Second = 0,
   // Whether nobody was waiting, the last time that a window closed.
@@ -109,11 +113,14 @@ pub type Queue {
       and (stay.is_estimate or every at in @unseen_walkouts { at <= stay.joined })
   }
   // By the order of the taps, the estimates are just the waits that an unidentified walkout
-  // touched.
+  // touched, or the doubt that it left.
   claim every stay in @waiting {
     stay.unseen_at_start <= stay.unseen_at_end == @unseen_walkouts.size
-      and stay.is_estimate == (stay.unseen_at_start < stay.unseen_at_end)
+      and stay.was_in_doubt == @is_in_doubt
+      and stay.is_estimate == (stay.unseen_at_start < stay.unseen_at_end or stay.was_in_doubt)
   }
+  claim every method except [begin_doubt, end_doubt] { @is_in_doubt == old @is_in_doubt }
+  claim @unseen_walkouts.is_empty() or @walkouts.any(stay => stay.is_estimate)
   claim every window in @windows {
     if window is :serving(stay) {
       stay.wait_ended() <= @now and stay.is_labeled_for(@unseen_walkouts)
@@ -221,6 +228,8 @@ pub fn Queue.stays(self) -> List<Stay> {
   @served + @walkouts + @at_windows() + @waiting
 }
 
+pub fn Queue.has_estimates(self) -> Bool { @stays().any(stay => stay.is_estimate) }
+
 // Total waiting is each recorded queue length times how long it lasted. It doesn't ask who was who.
 pub fn Queue.total_wait(self) -> Int {
   claim result == @area()
@@ -308,7 +317,7 @@ pub fn Queue.join(edit self, visitor: Int, take earlier: List<Line>, has_priorit
   claim @waiting.size == old @waiting.size + 1
   claim identical(@waiting[..behind], (old @waiting)[..behind])
   claim identical(@waiting[behind + 1..], (old @waiting)[behind..])
-  claim @waiting[behind].ticket == old @arrivals and not @waiting[behind].is_estimate
+  claim @waiting[behind].ticket == old @arrivals and @waiting[behind].is_estimate == @is_in_doubt
   claim @waiting[behind].visitor == visitor and @waiting[behind].has_priority == has_priority
 
   // Nobody at a window is interrupted.
@@ -330,8 +339,10 @@ pub fn Queue.join(edit self, visitor: Int, take earlier: List<Line>, has_priorit
     has_priority,
     ticket: @arrivals,
     joined: @now,
+    is_estimate: @is_in_doubt,
     unseen_at_start: @unseen_walkouts.size,
     unseen_at_end: @unseen_walkouts.size,
+    was_in_doubt: @is_in_doubt,
   })
 
   @arrivals += 1
@@ -432,6 +443,28 @@ pub fn Queue.give_up(edit self, place: Int?) {
 
   @walkouts.push(@waiting.remove(leaver))
   if leaver == 0 { @front_since = @now }
+}
+
+// Whether the line holds people both with priority and without.
+pub fn Queue.is_mixed(self) -> Bool { 0 < @priority_count() < @waiting.size }
+
+// Every wait that's under way becomes an estimate, and so is each that begins before `end_doubt`.
+pub fn Queue.begin_doubt(edit self) {
+  claim @is_in_doubt and @waiting.size == old @waiting.size
+  claim identical(self, Queue { ..old self, is_in_doubt: true, waiting: @waiting })
+
+  @is_in_doubt = true
+  for edit stay in @waiting {
+    stay.is_estimate = true
+    stay.was_in_doubt = true
+  }
+}
+
+pub fn Queue.end_doubt(edit self) {
+  proved require @waiting.is_empty()
+  claim identical(self, Queue { ..old self, is_in_doubt: false })
+
+  @is_in_doubt = false
 }
 
 pub fn Queue.open(edit self, window: WindowIndex) {

@@ -120,8 +120,8 @@ pub fn walkout_among_priority() -> List<Tap> {
   ])
 }
 
-// At filing, A and then P join, someone gives up, and Q joins. B comes to the cashier meanwhile, and
-// C to filing once the office has been empty. P and Q join by `later`.
+// At filing, A and then P join, someone gives up, and Q joins. B comes to the cashier meanwhile,
+// and C to filing once the office has been empty. P and Q join by `later`.
 pub fn walkout_before_q(later: Act = :join_with_priority, place: Int? = none) -> List<Tap> {
   at_filing = at_one_line(:filing, [
     (0, :join), (1, later), (2, :give_up(place)), (3, later), (4, :reach(0)),
@@ -197,9 +197,8 @@ pub fn before_opening(people: Int, opens: Int, minutes: Int) -> List<Tap> {
 // Reception has two windows and the cashier one. Two people join each at once, and four more come
 // to the cashier later. The first there takes 10 minutes, and everyone else takes one.
 pub fn one_slow_visitor() -> List<Tap> {
-  var taps = at_one_line(:reception, [
-    (0, :open(1)), (0, :join), (0, :reach(0)), (0, :join), (0, :reach(1)),
-  ])
+  var taps =
+    at_one_line(:reception, [(0, :open(1)), (0, :join), (0, :reach(0)), (0, :join), (0, :reach(1))])
 
   taps += at_one_line(:cashier, [(0, :join), (0, :reach(0)), (0, :join)])
   for window in 0..2 { taps.push(tap_at(1, :reception, :leave(window, none))) }
@@ -307,16 +306,18 @@ pub fn quiet_office(seed: Int) -> Office {
     minute += rng.below(3) * rng.below(4)
     route = List.filled_by(1 + rng.below(2), _ => Line.all[rng.below(3)])
     day.arrivals.push(tap_at(minute, route[0], :join))
-    day.errands.push(
-      route.map(line => Errand { line, pause: 0, service: if rng.chance(0.2) { 480 } else { 60 } })
-    )
+    day.errands.push(route.map(line => Errand {
+      line,
+      pause: 0,
+      service: if rng.chance(0.2) { 480 } else { 60 },
+    }))
   }
 
   replay.run(day, [Shift(0, 3600, [2, 1, 1])])
 }
 
-// A tally in which lines build up and drain by turns, so that the office is often empty. Two in five
-// have priority, and many taps share a second.
+// A tally in which lines build up and drain by turns, so that the office is often empty. Two in
+// five have priority, and many taps share a second.
 pub fn ebbing_office(seed: Int) -> Office {
   var rng = random.new(seed)
   var office = Office.of(Line.all.map(line => tap_at(0, line, :open(0))))
@@ -333,7 +334,12 @@ pub fn ebbing_office(seed: Int) -> Office {
 
     busy = Line.all.filter(line => is_building or office.queue(line).still_there() > 0)
     if busy.is_empty() { continue }
-    tap = Tap { at: office.now + rng.below(2) * rng.below(90), line: busy[rng.below(busy.size)], act }
+    tap = Tap {
+      at: office.now + rng.below(2) * rng.below(90),
+      line: busy[rng.below(busy.size)],
+      act,
+    }
+
     office.record(tap) catch _ { continue }
   }
 

@@ -6,6 +6,13 @@ import ./tap { Line }
 // A length of time that depends on who was who, and so may only be an estimate.
 pub data Figure { seconds: Int, is_estimate: Bool }
 
+// A line's figure is an estimate just if any of its waits is, as after any unidentified walkout
+// there.
+spec fn Figure.is_labeled_for(self, queue: Queue) -> Bool {
+  @is_estimate == queue.stays().any(stay => stay.is_estimate)
+    and (@is_estimate or queue.unseen_walkouts.is_empty())
+}
+
 pub fn median(numbers: [Int]) -> Int? {
   if numbers.is_empty() { return none }
   in_order = numbers.sorted()
@@ -53,19 +60,19 @@ pub fn total_with_priority(office: Office) -> Int {
 // This counts only the people who reached a window.
 pub fn median_wait(queue: Queue) -> Figure? {
   claim (result is none) == (queue.served.size + queue.busy() == 0)
-  claim if result is some(figure) { figure.is_estimate == (queue.unseen_walkouts.size > 0) }
+  claim if result is some(figure) { figure.is_labeled_for(queue) }
 
   seconds = try median((queue.served + queue.at_windows()).map(stay => stay.waited))
-  Figure { seconds, is_estimate: not queue.unseen_walkouts.is_empty() }
+  Figure { seconds, is_estimate: queue.has_estimates() }
 }
 
 // This counts everyone, including those who gave up or are still waiting.
 pub fn longest_wait(queue: Queue) -> Figure? {
   claim (result is none) == (queue.arrivals == 0)
-  claim if result is some(figure) { figure.is_estimate == (queue.unseen_walkouts.size > 0) }
+  claim if result is some(figure) { figure.is_labeled_for(queue) }
 
   seconds = try queue.stays().map(stay => stay.waited).max()
-  Figure { seconds, is_estimate: not queue.unseen_walkouts.is_empty() }
+  Figure { seconds, is_estimate: queue.has_estimates() }
 }
 
 pub fn longest_queue(queue: Queue) -> Int {

@@ -66,7 +66,7 @@ view Ledger(queue: Queue) {
 }
 
 view Waits(queue: Queue) {
-  unseen = queue.unseen_walkouts.size
+  live reasons = why_estimated(queue)
 
   <div class="waits">
     <dl>
@@ -77,12 +77,26 @@ view Waits(queue: Queue) {
       <div><dt>"Longest wait"</dt><dd>{wording.figure(waits.longest_wait(queue))}</dd></div>
       <div><dt>"Most in line"</dt><dd>{waits.longest_queue(queue)}</dd></div>
     </dl>
-    if unseen > 0 {
-      <p class="estimate-note">
-        "≈ marks an estimate: {unseen.with_noun("unidentified person", "unidentified people")} left this line."
-      </p>
+    if not @reasons.is_empty() {
+      <p class="estimate-note">"≈ marks an estimate: {@reasons.join(" Also, ")}"</p>
     }
   </div>
+}
+
+fn why_estimated(queue: Queue) -> List<Text> {
+  var reasons = List<Text>()
+  unseen = queue.unseen_walkouts.size
+  if unseen > 0 {
+    reasons.push("{unseen.with_noun("unidentified person", "unidentified people")} left this line.")
+  }
+
+  if queue.stays().any(stay => stay.was_in_doubt) {
+    reasons.push(
+      "someone unidentified left a line, and whether they had priority can change any wait until the office is next empty."
+    )
+  }
+
+  reasons
 }
 
 view Windows(office: Office, line: Line, edit cursor: Int?) {

@@ -40,7 +40,9 @@ pub view Priority(office: Office) {
                 <div><dt>"Calls out of turn"</dt><dd>{queue.calls_out_of_turn}</dd></div>
                 <div>
                   <dt>"Of those, passed over priority"</dt>
-                  <dd class.loss={queue.calls_past_priority > 0}>{queue.calls_past_priority}</dd>
+                  <dd class.loss={queue.calls_past_priority > 0}>
+                    {marked("{queue.calls_past_priority}", @has_priority and @is_estimate)}
+                  </dd>
                 </div>
               </dl>
             }

@@ -80,13 +80,13 @@ test "a call out of turn makes no wait an estimate" {
     ]
 }
 
-test "an unidentified walkout is taken not to have priority, and a later wait is exact" {
+test "an unidentified walkout is taken not to have priority, so a later wait is an estimate" {
   expect rows_of(tally_twenty_minutes(scenes.walkout_among_priority())) == [
     "1, Filing, 09:00:00, ≈ 9 min, Estimate, 1 min, First line, Served, No",
     "2, Filing, 09:01:00, ≈ 3 min, Estimate, –, First line, Gave up, No",
     "3, Filing, 09:02:00, ≈ 4 min, Estimate, 1 min, First line, Served, Yes",
     "4, Filing, 09:03:00, ≈ 4 min, Estimate, 1 min, First line, Served, Yes",
-    "5, Filing, 09:05:00, 3 min, Exact, 1 min, First line, Served, Yes",
+    "5, Filing, 09:05:00, ≈ 3 min, Estimate, 1 min, First line, Served, Yes",
   ]
 }
 
