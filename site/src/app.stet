@@ -1,4 +1,5 @@
 import locale
+import site
 import widgets/dialog
 import widgets/shortcuts
 import widgets/tabs
@@ -13,6 +14,9 @@ import ./views/top_bar { TopBar }
 import ./views/wait_table { WaitTable }
 import ./views/what_if { WhatIf }
 import ./wording
+
+// An observer may have no signal, so the browser keeps a copy of the page.
+const config = site.Config { offline: site.Offline { routes: ["", "index.html"] } }
 
 with DeviceClock = BrowserClock {}
 
