@@ -4,7 +4,7 @@ import ./office { Office }
 import ./replay
 import ./roster { Move, Period, Shift }
 import ./script { Script }
-import ./tap { Line }
+import ./tap { Line, Second, Tap }
 
 // A move is tried on this many other days, and its saving may be luck unless it helps on most.
 pub const day_count = 20
@@ -132,32 +132,35 @@ pub fn Trial.is_likely(self) -> Bool {
 // What moves save on other days like the study's, as far as they've been tried. Each day has the
 // service times that its number draws.
 pub type Days {
-  script: Script,
-  shifts: List<Shift>,
+  // These say which study it is. Keeping its script in a page's var would make replays twice as
+  // slow.
+  taps: List<Tap>,
+  until: Second,
   period: Period,
   // Each day's total waiting with nobody moved, which all of the moves share.
   unmoved: List<Int> = [],
   savings: Map<Move, List<Int>> = Map(),
 }
 
-pub fn Days.new(take script: Script, take shifts: List<Shift>, period: Period) -> Days {
-  Days { script, shifts, period }
+pub fn Days.new(office: Office, period: Period) -> Days {
+  Days { taps: office.taps, until: office.now, period }
 }
 
 // They say nothing of a move in any other study or period.
-pub fn Days.are_for(self, script: Script, shifts: [Shift], period: Period) -> Bool {
-  @period == period and @shifts == shifts and @script == script
+pub fn Days.are_for(self, office: Office, period: Period) -> Bool {
+  @period == period and @until == office.now and @taps == office.taps
 }
 
-// Runs just one replay toward the move's next day, so that the page is never held up for long.
-pub fn Days.work_on(edit self, move: Move) {
+// Runs just one replay toward the move's next day, so that the page is never held up for long. The
+// script and the shifts are the study's.
+pub fn Days.work_on(edit self, move: Move, script: Script, shifts: [Shift]) {
   edit saved = @savings.get_or_insert(move, [])
   number = saved.size
-  day = @script.redrawn(number)
+  day = script.redrawn(number)
   if @unmoved.get(number) is some(before) {
-    saved.push(before - with_move(day, @shifts, move, @period).total_wait())
+    saved.push(before - with_move(day, shifts, move, @period).total_wait())
   } else {
-    @unmoved.push(replay.run(day, @shifts).total_wait())
+    @unmoved.push(replay.run(day, shifts).total_wait())
   }
 }
 

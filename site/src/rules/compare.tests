@@ -73,10 +73,10 @@ test "each move gets its own other days, in whatever order they're worked on" (s
   (script, shifts) = (Script.of(office) else return, roster.recorded(office))
   period = Period { from: Int(seed) % 600, until: office.now }
   trials = try_moves(script, shifts, period, office.total_wait())[..2]
-  var days = Days(script, shifts, period), rng = random.new(Int(seed))
+  var days = Days(office, period), rng = random.new(Int(seed))
   while trials.any(trial => not trial.with_days(days).has_tried_every_day()) {
     trial = trials[rng.below(2)].with_days(days)
-    if not trial.has_tried_every_day() { days.work_on(trial.move) }
+    if not trial.has_tried_every_day() { days.work_on(trial.move, script, shifts) }
   }
 
   for trial in trials {
@@ -88,12 +88,12 @@ test "each move gets its own other days, in whatever order they're worked on" (s
 }
 
 test "other days are only for the study and the period that they were tried for" {
-  (one, other) = (drawn(1), drawn(2))
-  days = Days(one.script, one.shifts, one.period)
-  expect days.are_for(one.script, one.shifts, one.period)
-  expect not days.are_for(other.script, one.shifts, one.period)
-  expect not days.are_for(one.script, other.shifts, one.period)
-  expect not days.are_for(one.script, one.shifts, other.period)
+  (office, period) = (half_hour_office(), Period { from: 0, until: 600 })
+  days = Days(office, period)
+  expect days.are_for(office, period)
+  expect not days.are_for(half_hour_office(place: 1), period)
+  expect not days.are_for(office.as_of(29 * 60), period)
+  expect not days.are_for(office, Period { ..period, from: 60 })
 }
 
 test "every doubt that applies is given, and a loss has none of a saving's" {

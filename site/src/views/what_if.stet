@@ -47,7 +47,7 @@ view Comparison(office: Office, day: Script, start_of_day: Int) {
 
   live before = replay.run(day, @shifts)
   live replayed = compare.try_moves(day, @shifts, @period, office.total_wait())
-  live trials: List<Trial> = if @days is some(days) and days.are_for(day, @shifts, @period) {
+  live trials: List<Trial> = if @days is some(days) and days.are_for(office, @period) {
     @replayed.map(trial => trial.with_days(days))
   } else {
     @replayed
@@ -67,12 +67,12 @@ view Comparison(office: Office, day: Script, start_of_day: Int) {
   // It rests before it starts and after each replay, so that the page stays free meanwhile.
   task try_other_days {
     run while @next_to_try is not none
-    restart on day, @shifts, @period
+    restart on office, @period
 
     await sleep(200ms)
-    if @days?.are_for(day, @shifts, @period) != true { @days = Days(day, @shifts, @period) }
+    if @days?.are_for(office, @period) != true { @days = Days(office, @period) }
     while @next_to_try is some(next) {
-      if edit @days is some(days) { days.work_on(next) }
+      if edit @days is some(days) { days.work_on(next, day, @shifts) }
       await sleep(10ms)
     }
   }
