@@ -217,7 +217,7 @@ fn Office.apply(edit self, tap: Tap) {
       }
     }
     :give_up(place) => {
-      if place is none and @queues[here].is_mixed() {
+      if place is none and not @queues[here].is_in_doubt and @queues[here].is_mixed() {
         @queues[0].begin_doubt()
         @queues[1].begin_doubt()
         @queues[2].begin_doubt()
