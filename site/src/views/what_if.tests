@@ -1,5 +1,5 @@
 import test_tabs { BrowserTab, css, open_tab, wait }
-import ../observer { look_away, open_study, start_tally, tally_half_hour }
+import ../observer { look_away, open_study, start_tally, tally_half_hour, tap_in }
 import ../rules/scenes { tap_at, two_sent_to_cashier }
 import ../rules/tap { Tap }
 
@@ -540,4 +540,28 @@ test "a saving is still being checked until its days have been tried, and again 
   expect tab.texts(css(".move b"))
     == ["saves 6 min", "no change", "saves 6 min", "no change", "no change"]
   expect not tab.screen().contains("still being checked")
+}
+
+// The replay stops at the last tap, at minute 40. With the clerk from minute 20, five of the ten
+// who were still at reception finish there, 8, 4, 4, 0 and 0 minutes before that.
+test "unknown time is counted in a running tally, and for a move in part of it" {
+  set_time_limit(120s)
+  tab = start_tally(at_reception: 1)
+  tap_in(tab, scenes.twenty_at_reception(40), 45m)
+  tab.click("Move a clerk")
+  wait(1s)
+  expect tab.has_text(css(".verdict"), "might save 2 h of waiting, or 21%, with 1 h 20 min more")
+  tab.type("Minute that the move starts", "20")
+  wait(1s)
+  expect tab.texts(css(".verdict")) == [
+    "One more clerk at Reception would likely save 36 min of waiting, or 6%, with 16 min more unknown time.",
+  ]
+}
+
+// The waits fall from 4, 14 and 22 minutes to 0, 4 and 10. The last two then finish at 14 and 20.
+test "a verdict tells of a closed line and unknown time together, and weighs each alone" {
+  tab = tried("At Reception", scenes.before_opening(3, 4, 10).filter(tap => tap.at <= 14 * 60), 22)
+  expect tab.texts(css(".verdict")) == [
+    "One more clerk at Reception would likely save 26 min of waiting, or 65%, with 12 min less waiting at a closed line and 10 min more unknown time.",
+  ]
 }
