@@ -16,16 +16,17 @@ Studies stay in the browser. It opens on a made-up morning, so there's something
   windows. To read a chart, point at it, or Tab to it and use ←, →, Page Up, Page Down, Home and
   End.
 - **Waits** lists every individual wait, and downloads them as CSV.
-- **Move a clerk** replays the same arrivals under each possible move, tries the chosen one on
-  twenty more days to show how much is luck, and plays both days side by side.
+- **Move a clerk** replays the same arrivals under each possible move, tries the chosen one and
+  every saving on twenty more days to show how much is luck, and plays both days side by side.
 
 A study can be downloaded from the *Studies* menu, and opened on another device. Each tab keeps its
-own study open, and a new tab starts on the last that was opened.
+own study open, and a new tab starts on the last that was opened. Once the page has loaded on a
+device, it opens there with no network too.
 
 The page is written in Stet, whose pages are experimental. It has been tried only in Chromium.
 
     stet run --watch    # serves it at http://127.0.0.1:8080, and needs Node 22.15 or later
-    stet test           # runs the tests, some of them in Chromium
+    stet test           # runs the tests, some of them in Chromium; --scripts adds the offline one
     stet prove          # proves the claims
     stet release        # writes the site to site/dist
 
@@ -46,12 +47,14 @@ corrects the row that it should. Those are only tested, for every rule.
    so do the waiting in a first line, after being sent on and after being sent back. Only tested:
    that each line's rows add up to its own total, which of those three a wait counts in, and the
    CSV.
-3. **Individual waits are labeled as estimates whenever an unidentified person left the line.**
-   Proved: the leaver and everyone else then in the line are labeled for good, in *Waits* too, and
-   nobody else is. That line's median and longest waits are labeled as well, and all routes and
-   repeat trips then count as estimates. **A wait that says *Exact* can still be wrong,** if the
-   page guessed wrongly whether the leaver had priority. That nothing else in the guess can make it
-   wrong is only tested.
+3. **Individual waits are labeled as estimates whenever an unidentified person left the line, and a
+   wait that says *Exact* is the same whoever that was.** The leaver and everyone else then in the
+   line are labeled. If that line held people both with priority and without, so is every wait
+   that's under way at any line, and every one that begins before the office is next empty. Proved:
+   just those are labeled, for good and in *Waits* too. A line's median and longest waits are
+   labeled just if any of its waits is, and all routes and repeat trips count as estimates after any
+   unidentified walkout. That these labels are enough, so that no other leaver would change an
+   *Exact* wait, is only tested, on drawn tallies.
 4. **A replay has the same arrivals, routes and service times.** Proved: people come in at just the
    recorded times and lines, with the same priority. Each keeps to the route that the replay was
    given for them, and takes just the time that it was given for each window. The twenty other days
@@ -72,16 +75,20 @@ corrects the row that it should. Those are only tested, for every rule.
    other tap stays, with its time and its line. All that can change is a picked person's number in
    line, or that a walkout who was seen becomes unidentified. That the new number is the same
    person, and which removals are refused, are only tested, against a plain model.
-8. **A saving or a loss is called likely only if the record bears it out, and it doesn't rest on
-   waiting at a closed line.** Proved: a likely saving is no more than the recorded waiting. A move
-   that likely helps beats the real day too, and one that likely hurts is worse than it. Added
-   waiting at closed lines is at most half of a likely difference. If that's so, and the replay with
-   nobody moved matches the record's total, the difference is called likely. Only tested: counting
-   those totals, and how near a replay has to come. **"No change" is called likely however far the
-   replay is from the record,** unless the move adds waiting at closed lines.
-9. **A move is called likely in the list just when its verdict is.** Otherwise the list says
-   "might", with no color and in the same order, and the twenty other days say that they share the
-   doubt. This is only tested.
+8. **A saving is called likely only if the record bears it out, it doesn't rest on closed lines or
+   unknown time, and it isn't luck.** Proved: a likely saving is no more than the recorded waiting.
+   A move that likely helps beats the real day too, and one that likely hurts is worse than it.
+   Added waiting at closed lines is at most half of any likely difference. The waiting that a move
+   takes off closed lines is at most half of a likely saving, and so is the unknown time that it
+   adds. A move that likely helps has been tried on all twenty other days, and helps on at least 11.
+   If all that's so, and the replay with nobody moved matches the record's total, the difference is
+   called likely. Only tested: counting those totals and the unknown time, that the days are that
+   move's in that study and period, and how near a replay has to come. **"No change" is called
+   likely however far the replay is from the record,** unless the move adds waiting at closed lines.
+9. **A move is called likely in the list just when its verdict is.** Otherwise both say "might", and
+   the list has no color and the same order. The warning gives every reason that applies, and the
+   twenty other days say that they share the doubt, unless it's only that the saving may be luck. A
+   saving whose days haven't all been tried is marked as still being checked. This is only tested.
 10. **Setting the clock back while the page is open never shortens a wait,** though time that the
     device slept can be lost, as the limits below say. Proved: each reading of a tally's time is the
     page's own count or the device's corrected clock, whichever is ahead. A reload would carry on
@@ -105,6 +112,9 @@ corrects the row that it should. Those are only tested, for every rule.
 14. **A change that's refused, or backed out of, leaves the study as it was.** Proved of a change
     that's refused. Only tested: which changes are refused, backing out, and what Undo and Redo do
     afterward.
+15. **Once the page has loaded on a device, every screen works there with no network.** A newer
+    version arrives the next time that it's opened online. This is only tested, by test/offline.py,
+    which runs the built site in Chromium and stops its server.
 
 A proof says nothing of a call that panics. Two things are checked on every replay, and would panic:
 that each visitor's route starts at the line they came in to, and that each tap of the replay could
@@ -142,12 +152,15 @@ notice for a browser that has no storage, aren't tested.
 - A line's only clerk stays put, so an office with one window to each line is only offered an extra
   clerk.
 - An unidentified walkout is taken to be the middle one of those without priority, or of the whole
-  line if all have it. Of two middles it's the one further back. Everyone then in the line is
-  labeled, and nobody who joins later. **The guess settles whether the leaver had priority, and
-  unlabeled waits rest on that.** So do the Priority column and the count of calls that passed over
-  priority. Routes, repeat trips and the figures with priority and without are marked as estimates
-  after any such walkout, as are visitors and trips in the CSV, and a replay says that it rests on
-  that guess.
+  line if all have it. Of two middles it's the one further back. **The guess settles whether the
+  leaver had priority, and the Priority column rests on that with no mark.** Routes, repeat trips
+  and the figures with priority and without are marked as estimates after any such walkout, as are
+  visitors and trips in the CSV. So are the counts of calls that passed over priority, if anyone had
+  it. A replay says that it rests on that guess.
+- The office is empty when nobody is in a line or at a window, going by the order of the taps.
+  Someone who is sent on is still in it. So in an office that never empties, one unidentified
+  walkout from a line with both kinds of people makes every later wait an estimate, even those that
+  it couldn't have changed. Labels are worked out from the taps, so old studies get them too.
 - "Still there" includes whoever is at a window. Waiting ends on reaching the window or giving up,
   and the average wait counts every arrival, with unfinished waits as they stand.
 - A repeat trip is a return to a line that the visitor has been through. The time lost to it is the
@@ -157,6 +170,17 @@ notice for a browser that has no storage, aren't tested.
   with nobody moved misses the record by more than half of it. No difference is called likely if the
   move adds waiting at lines that have no clerk, and that's over half of the difference. The verdict
   tells of any such added waiting, and the figures count it.
+- Nobody knows where those who were in a line or at a window when the study stopped would have gone
+  next, so a replay sends them home after that stay. Their time from then to the replay's end is
+  *unknown time*. For a running tally, the study stops at its last tap. If a move saves waiting, the
+  verdict tells of any more unknown time, and of any less waiting at lines with no clerk. The saving
+  isn't likely if either is over half of it. Each is weighed alone, over the whole office, so
+  together they can be more than half of a likely saving. Unknown time doesn't count the waiting
+  that those people would have caused others, and neither check applies to a loss or "no change".
+- The twenty other days draw only the service times afresh, from those in the study, and are the
+  same days each time. A day with no change doesn't count as helping. Savings are checked one after
+  another while *Move a clerk* is open, the chosen move first, and again for each new period. That
+  takes a second or two for the sample, and about 7 seconds for a study of 30,000 taps.
 - In a replay, a clerk finishes with their visitor before they go, even if that keeps them past
   their time. But a line that had nobody always opens when it did in the study. So a clerk is held
   back from a visitor just if taking them would leave such a line without anyone, counting only on
@@ -191,6 +215,11 @@ notice for a browser that has no storage, aren't tested.
   closed, but not as far as the last tap, that time is lost with no warning. So is time asleep, if
   the clock is set back before the browser has let the page run again.
 - A study that has priority or a call out of turn can't be opened by an earlier version of the page.
+- The copy that opens with no network is saved a second or two after the page first loads, by a
+  service worker. A browser allows that only over HTTPS or on localhost, and may drop the copy along
+  with the site's other data. Without it, the page needs the network to load, and then works as
+  usual. If the server hasn't answered in about 3 seconds, the copy opens, and may be an older
+  version. A tab that's open keeps its version until it's reloaded.
 - A saved study that can't be read is left as it is, and the page says how many there are.
 - A tap isn't removed or changed if another tab changes the tally while the question is up.
 
