@@ -1,8 +1,11 @@
 #!/usr/bin/env python3
 """Opens the built site in Chromium, and takes its server away. Page tests have no service worker."""
-import functools, http.server, json, os, pathlib, shutil, signal, subprocess, tempfile, threading, time
+import functools, http.server, json, os, pathlib, shutil, signal, socket, subprocess, tempfile
+import threading, time
 
-PORT = int(os.environ["PORT"])
+with socket.create_server(("127.0.0.1", 0)) as probe:
+    PORT = probe.getsockname()[1]
+
 HOME = f"http://127.0.0.1:{PORT}/"
 CHROME = os.environ.get("CHROME") or os.environ.get("CHROME_PATH") or "chromium"
 
