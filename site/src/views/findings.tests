@@ -58,7 +58,7 @@ test "a walkout who may have had priority marks another line's waits, and the pa
   tab = open_study(scenes.walkout_before_q(), 20 * 60)
   expect tab.texts(css(".line-cashier .waits dd")) == ["1 min", "≈ 1 min", "≈ 1 min", "1"]
   expect tab.texts(css(".totals dd:nth-child(2)"))[1] == "18 min"
-  why = "someone unidentified left a line, and whether they had priority can change any wait until the office is next empty."
+  why = "it's a guess whether someone unidentified who left a line had priority, and that can change any wait until the office is next empty."
   expect tab.texts(css(".line-card .estimate-note")) == [
     "≈ marks an estimate: {why}",
     "≈ marks an estimate: 1 unidentified person left this line. Also, {why}",

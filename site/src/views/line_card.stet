@@ -92,7 +92,7 @@ fn why_estimated(queue: Queue) -> List<Text> {
 
   if queue.stays().any(stay => stay.was_in_doubt) {
     reasons.push(
-      "someone unidentified left a line, and whether they had priority can change any wait until the office is next empty."
+      "it's a guess whether someone unidentified who left a line had priority, and that can change any wait until the office is next empty."
     )
   }
 
