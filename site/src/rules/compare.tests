@@ -19,6 +19,16 @@ test "moves are ranked by the waiting that they save, with extra clerks last" {
   expect trials[4].saved() == 0 and trials[4].is_likely()
 }
 
+test "a loss is likely, whatever unknown time it adds" {
+  var office = Office.of(scenes.late_at_filing())
+  office.pass_until(30 * 60)
+  script = Script.of(office) else panic("every line was measured")
+  period = Period { from: 0, until: office.now }
+  best = try_moves(script, roster.recorded(office), period, office.total_wait())[0]
+  expect best.move == Move { from: :reception, to: :filing }
+  expect (best.saved(), best.more_unknown) == (-8 * 60, 60) and best.is_likely()
+}
+
 // A tally that stops with people still there, and a part of it in which a clerk is moved.
 data Drawn { office: Office, script: Script, shifts: List<Shift>, period: Period }
 

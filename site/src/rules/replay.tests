@@ -1,3 +1,4 @@
+import ../wording
 import ./roster { Move, Period, Standing }
 import ./script { Errand }
 import ./scenes { half_hour_office, random_office, restless_office, tap_at }
@@ -246,6 +247,34 @@ test "a clerk who stays on counts on a line that will open during their pause" {
   script.errands[1][0].pause = 4 * 60
   again = run(script, cashier_closes([(11, [1, 1, 0]), (12, [1, 1, 1]), (13, [1, 0, 1])]))
   expect again.queue(:cashier).served.map(stay => stay.wait_ended() / 60) == [0, 14]
+}
+
+// The replay serves the walkout, so the next two come to the cashier and filing a minute late. Both
+// clerks there are sitting out a pause when reception opens again.
+test "of two clerks who would clear their lines, one goes if another line needs them" {
+  taps: List<(Int, Line, Act)> = [
+    (0, :reception, :open(0)), (0, :cashier, :open(0)), (0, :filing, :open(0)),
+    (0, :reception, :join), (60, :reception, :give_up(0)),
+    (60, :reception, :join), (60, :reception, :reach(0)), (180, :reception, :leave(0, :cashier)),
+    (180, :reception, :join), (180, :reception, :reach(0)), (300, :reception, :leave(0, :filing)),
+    (420, :reception, :close(0)),
+    (590, :cashier, :reach(0)), (590, :filing, :reach(0)),
+    (600, :cashier, :leave(0, none)), (600, :filing, :leave(0, none)),
+    (600, :cashier, :close(0)), (600, :filing, :close(0)),
+    (620, :reception, :open(0)), (620, :reception, :open(1)),
+    (620, :reception, :join), (620, :reception, :reach(0)), (740, :reception, :leave(0, none)),
+  ]
+
+  var office = Office.of(taps.map(((at, line, act)) => Tap { at, line, act }))
+  office.pass_until(3600)
+  again = run(script_of(office), roster.recorded(office))
+  expect again.taps.has(Tap { at: 620, line: :filing, act: :close(0) })
+  expect again.taps.has(Tap { at: 620, line: :reception, act: :open(0) })
+  expect again.queue(:reception).served.last().map(stay => (stay.visitor, stay.waited)) == (4, 0)
+  expect again.queue(:cashier).served.map(stay => (stay.visitor, stay.wait_ended())) == [(2, 650)]
+  expect again.queue(:filing).waiting.map(stay => stay.visitor) == [3]
+  expect wording.duration(again.total_wait()) == "1 h 3 min"
+  expect wording.duration(office.total_wait()) == "12 min 40 s"
 }
 
 // Each closing finds someone at the front, who is called just after it.

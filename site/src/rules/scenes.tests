@@ -212,6 +212,21 @@ pub fn one_slow_visitor() -> List<Tap> {
   taps
 }
 
+// Two people take 10 minutes at reception's two windows. Two join filing at minute 27, and the
+// second is called at minute 29.
+pub fn late_at_filing() -> List<Tap> {
+  (
+    at_one_line(:cashier, [])
+      + at_one_line(:reception, [
+        (0, :open(1)), (0, :join), (0, :reach(0)), (0, :join), (0, :reach(1)),
+        (10, :leave(0, none)), (10, :leave(1, none)),
+      ])
+      + at_one_line(:filing, [
+        (27, :join), (27, :join), (27, :reach(0)), (29, :leave(0, none)), (29, :reach(0)),
+      ])
+  ).sorted_by(tap => tap.at)
+}
+
 // As the seed has it, nobody joins with priority, or one in seven do, or over half. With an odd
 // seed, some calls are for a place in line.
 fn varied(act: Act, seed: Int, edit rng: Rng) -> Act {

@@ -161,3 +161,14 @@ test "each line has a key for priority, whose tap is undone, redone and saved li
   expect tab.texts(css(".count")) == ["1 waiting", "2 waiting", "3 waiting"]
   expect tab.count(css(".person .star")) == 6
 }
+
+test "a new tally in the same tab has nobody waiting, and nothing to redo" {
+  tab = start_tally()
+  tab.click("Filing: someone joins")
+  tab.click("Undo")
+  expect not tab.is_disabled("Redo")
+  tab.click("New tally")
+  tab.click("Start the clock")
+  expect tab.texts(css(".count")) == ["0 waiting", "0 waiting", "0 waiting"]
+  expect tab.is_disabled("Redo")
+}

@@ -1,5 +1,5 @@
-import test_tabs { BrowserTab, css, open_blank_tab, open_tab }
-import ../observer { open_study, start_tally, tally_twenty_minutes, tap_in }
+import test_tabs { BrowserTab, css, open_blank_tab, open_tab, wait }
+import ../observer { look_away, open_study, start_tally, tally_twenty_minutes, tap_in }
 import ../rules/scenes { at_one_line, sent_before, tap_at }
 import ../rules/tap { Act }
 
@@ -259,4 +259,58 @@ test "on a phone, long rows show whole with their buttons, and nothing scrolls s
       }
     }
   }
+}
+
+test "another line's estimates come and go with Undo, Redo and the removal of a priority" {
+  tab = start_tally(at_reception: 1)
+  at_filing = at_one_line(:filing, [(0, :join), (0, :join_with_priority), (1, :give_up(none))])
+  tap_in(tab, [tap_at(0, :cashier, :join)] + at_filing, 1m)
+  expect tab.texts(css(".line-cashier .person")) == ["≈ 1:00"]
+  tab.click("Undo")
+  expect tab.texts(css(".line-cashier .person")) == ["1:00"]
+  tab.click("Redo")
+  expect tab.texts(css(".line-cashier .person")) == ["≈ 1:00"]
+  tab.click("Remove tap 6")
+  tab.click("Remove")
+  expect tab.texts(css(".line-cashier .person")) == ["1:00"]
+  expect waits_of(tab) == [
+    "1, Cashier, 09:00:00, 1 min, Exact, –, First line, Still waiting, No",
+    "2, Filing, 09:00:00, ≈ 1 min, Estimate, –, First line, Gave up, No",
+  ]
+}
+
+test "only a removal that's made leaves nothing to redo" {
+  tab = start_tally(at_reception: 1)
+  at_filing = at_one_line(:filing, [(0, :join), (0, :reach(0))])
+  tap_in(tab, at_filing + [tap_at(0, :cashier, :join), tap_at(0, :reception, :join)], 0s)
+  tab.click("Undo")
+  log = log_of(tab)
+  tab.click("Remove tap 6")
+  tab.click("Cancel")
+  expect log_of(tab) == log and not tab.is_disabled("Redo")
+
+  tab.click("Remove tap 4")
+  tab.click("Remove")
+  expect tab.is_visible("That tap has to stay, because a later one depends on it.")
+  expect log_of(tab) == log and not tab.is_disabled("Redo")
+
+  wait(1s)
+  tab.click("Remove tap 6")
+  tab.click("Remove")
+  expect log_of(tab) == log[..5] and tab.is_disabled("Redo")
+}
+
+test "removing the last tap of a tally that was left running for over a day moves its end" {
+  tab = start_tally(at_reception: 1)
+  joins = [tap_at(0, :filing, :join), tap_at(10, :cashier, :join), tap_at(60, :reception, :join)]
+  tap_in(tab, joins, 1h)
+  look_away(tab, 25h)
+  expect tab.has_text(css(".study-heading"), "09:00 to 10:00")
+  expect tab.texts(css(".totals dd:nth-child(2)"))[1] == "1 h 50 min"
+  tab.click("Tally")
+  tab.click("Remove tap 6")
+  tab.click("Remove")
+  tab.click("Findings")
+  expect tab.has_text(css(".study-heading"), "09:00 to 09:10")
+  expect tab.texts(css(".totals dd:nth-child(2)"))[1] == "10 min"
 }

@@ -1,7 +1,7 @@
 import test_tabs { BrowserTab, css, open_tab, wait }
 import ../observer { look_away, open_study, start_tally, tally_half_hour, tap_in }
-import ../rules/scenes { tap_at, two_sent_to_cashier }
-import ../rules/tap { Tap }
+import ../rules/scenes { at_one_line, tap_at, two_sent_to_cashier }
+import ../rules/tap { Act, Tap }
 
 with test_tabs
 
@@ -564,4 +564,26 @@ test "a verdict tells of a closed line and unknown time together, and weighs eac
   expect tab.texts(css(".verdict")) == [
     "One more clerk at Reception would likely save 26 min of waiting, or 65%, with 12 min less waiting at a closed line and 10 min more unknown time.",
   ]
+}
+
+test "a loss says nothing of the unknown time that it adds" {
+  tab = tried("Reception → Filing", scenes.late_at_filing(), 30)
+  expect tab.texts(css(".verdict"))
+    == ["Moving a clerk from Reception to Filing would likely add 8 min of waiting."]
+  expect not tab.screen().lower_ascii().contains("unknown time")
+}
+
+// Two clerks who each spent those 4 minutes would save 2 h 5 min, but a replay gives the pause to
+// the visitor, so no two overlap.
+test "paperwork between visitors makes a replay understate what another clerk would save" {
+  var acts = List.filled(10, (0, Act.join))
+  for call in 4..50 by 5 {
+    acts += [(call, Act.reach(0)), (call + 1, Act.leave(0, none))]
+  }
+
+  elsewhere = at_one_line(:reception, []) + at_one_line(:filing, [])
+  tab = tried("At Cashier", elsewhere + at_one_line(:cashier, acts), 60)
+  expect tab.texts(css(".fit b")) == ["4 h 25 min", "4 h 25 min"]
+  expect tab.texts(css(".verdict"))
+    == ["One more clerk at Cashier would likely save 45 min of waiting, or 17%."]
 }
