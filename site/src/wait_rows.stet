@@ -60,8 +60,8 @@ pub fn of(office: Office, start_of_day: Int) -> List<WaitRow> {
     in_order.map(((stay, _)) => (stay.visitor, stay.waited, stay.is_estimate)),
     facts,
   )
-  first_unseen = office.taps.first_where(tap => tap.act is :give_up(none))?.at
-  rows = in_order.map(((stay, outcome)) => row_for(stay, outcome, start_of_day, first_unseen))
+  first_unidentified = office.taps.first_where(tap => tap.act is :give_up(none))?.at
+  rows = in_order.map(((stay, outcome)) => row_for(stay, outcome, start_of_day, first_unidentified))
   prove rows.map(row => (row.visitor, row.waited, row.certainty == estimate))
     == in_order.map(((stay, _)) => (stay.visitor, stay.waited, stay.is_estimate))
   prove every line: Line {
@@ -88,13 +88,18 @@ table Outcome | label: Str            | has_reached_window: Bool {
   waiting     | "Still waiting"       | false
 }
 
-// `first_unseen` is when someone unidentified first left any line.
-fn row_for(stay: Stay, outcome: Outcome, start_of_day: Int, first_unseen: Second?) -> WaitRow {
+// `first_unidentified` is when someone unidentified first left any line.
+fn row_for(
+  stay: Stay,
+  outcome: Outcome,
+  start_of_day: Int,
+  first_unidentified: Second?,
+) -> WaitRow {
   claim result.visitor == stay.visitor and result.line == stay.line.label
   claim result.waited == stay.waited and (result.certainty == estimate) == stay.is_estimate
 
   // From then on, whoever is sent on may really be someone else.
-  is_guess = not stay.earlier.is_empty() and first_unseen is some(at) and at <= stay.joined
+  is_guess = not stay.earlier.is_empty() and first_unidentified is some(at) and at <= stay.joined
   WaitRow {
     id: "{stay.visitor}-{stay.earlier.size}",
     visitor: stay.visitor,

@@ -104,11 +104,6 @@ pub fn Trial.is_likely(self) -> Bool {
   claim if result and saved > 0 { @after < @recorded }
   claim if result and saved < 0 { @after > @recorded }
 
-  // A move that likely hurts would still hurt without the added waiting at closed lines, and one
-  // that likely changes nothing adds none.
-  claim if result and saved < 0 { @after - @more_closed > @before }
-  claim if result and saved == 0 { @more_closed <= 0 }
-
   // A move that likely helps would keep half of its saving, even if all of the unknown time that it
   // adds was spent waiting.
   claim if result and saved > 0 { 2 * (@before - (@after + @more_unknown)) >= saved }
@@ -117,7 +112,8 @@ pub fn Trial.is_likely(self) -> Bool {
   claim if result and saved > 0 { helps_most_days }
 
   // Waiting at closed lines accounts for half of a likely saving at most, whichever way it changes,
-  // and adds no more than half of any other likely difference.
+  // and adds no more than half of any other likely difference. So a likely loss would be a loss
+  // without it, and a move that likely changes nothing adds none.
   claim if result and saved > 0 { 2 * @more_closed.abs() <= saved }
   claim if result { 2 * @more_closed <= saved.abs() }
 

@@ -25,7 +25,7 @@ pub type Office {
       == @taps.count(tap => tap.line == line and tap.act is :give_up(_))
   }
   claim every line: Line {
-    @queues[Int(line)].unseen_walkouts.size
+    @queues[Int(line)].unidentified_walkouts.size
       == @taps.count(tap => tap.line == line and tap.act is :give_up(none))
   }
   claim every line: Line {
@@ -253,10 +253,10 @@ pub fn Office.calls_out_of_turn(self) -> Int { @queues.sum(queue => queue.calls_
 pub fn Office.still_there(self) -> Int { @queues.sum(queue => queue.still_there()) }
 
 // If so, whatever follows visitors from line to line is an estimate.
-pub fn Office.has_unseen_walkouts(self) -> Bool {
+pub fn Office.has_unidentified_walkouts(self) -> Bool {
   claim result == @taps.any(tap => tap.act is :give_up(none))
 
-  @queues.any(queue => not queue.unseen_walkouts.is_empty())
+  @queues.any(queue => not queue.unidentified_walkouts.is_empty())
 }
 
 pub fn Office.has_priority_visitors(self) -> Bool {

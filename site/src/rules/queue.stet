@@ -19,8 +19,8 @@ pub data Stay {
   is_estimate: Bool = false,
   // How many unidentified people had left this line when the wait began, and by its end. Unlike
   // times, these put the taps of one second in order.
-  unseen_at_start: Int,
-  unseen_at_end: Int,
+  unidentified_at_start: Int,
+  unidentified_at_end: Int,
   // Whether the line was in doubt during the wait.
   was_in_doubt: Bool,
 }
@@ -35,9 +35,9 @@ pub fn Stay.wait_ended(self) -> Int { @joined + @waited }
 
 // A wait is an estimate just if someone unidentified left during it, or the line was in doubt. The
 // first part goes by the order of the taps, and the second by the clock.
-spec fn Stay.is_labeled_for(self, unseen_walkouts: [Second]) -> Bool {
-  @is_estimate == (@unseen_at_start < @unseen_at_end or @was_in_doubt)
-    and (@is_estimate or every at in unseen_walkouts { not @joined < at < @joined + @waited })
+spec fn Stay.is_labeled_for(self, unidentified_walkouts: [Second]) -> Bool {
+  @is_estimate == (@unidentified_at_start < @unidentified_at_end or @was_in_doubt)
+    and (@is_estimate or every at in unidentified_walkouts { not @joined < at < @joined + @waited })
 }
 
 pub spec fn Stay.is_for(self, visitor: Int, stop: Int) -> Bool {
@@ -84,7 +84,7 @@ pub type Queue {
   pub readonly walkouts: List<Stay> = [],
   pub readonly spans: List<Span> = [],
   // The times at which someone gave up, and nobody saw who it was.
-  pub readonly unseen_walkouts: List<Second> = [],
+  pub readonly unidentified_walkouts: List<Second> = [],
   // Whether it's only a guess who has priority in the office, and so who is called when.
   pub readonly is_in_doubt: Bool = false,
   // When the person at the front got there, or when someone was last called from behind them.
@@ -110,29 +110,30 @@ pub type Queue {
   // Nobody's wait is passed off as exact if someone unidentified left the line during it.
   claim every stay in @waiting {
     stay.wait_ended() == @now
-      and (stay.is_estimate or every at in @unseen_walkouts { at <= stay.joined })
+      and (stay.is_estimate or every at in @unidentified_walkouts { at <= stay.joined })
   }
   // By the order of the taps, the estimates are just the waits that an unidentified walkout
   // touched, or the doubt that it left.
   claim every stay in @waiting {
-    stay.unseen_at_start <= stay.unseen_at_end == @unseen_walkouts.size
+    stay.unidentified_at_start <= stay.unidentified_at_end == @unidentified_walkouts.size
       and stay.was_in_doubt == @is_in_doubt
-      and stay.is_estimate == (stay.unseen_at_start < stay.unseen_at_end or stay.was_in_doubt)
+      and stay.is_estimate
+        == (stay.unidentified_at_start < stay.unidentified_at_end or stay.was_in_doubt)
   }
   claim every method except [begin_doubt, end_doubt] { @is_in_doubt == old @is_in_doubt }
-  claim @unseen_walkouts.is_empty() or @walkouts.any(stay => stay.is_estimate)
+  claim @unidentified_walkouts.is_empty() or @walkouts.any(stay => stay.is_estimate)
   claim every window in @windows {
     if window is :serving(stay) {
-      stay.wait_ended() <= @now and stay.is_labeled_for(@unseen_walkouts)
+      stay.wait_ended() <= @now and stay.is_labeled_for(@unidentified_walkouts)
     }
   }
   claim every stay in @served {
-    stay.wait_ended() <= @now and stay.is_labeled_for(@unseen_walkouts)
+    stay.wait_ended() <= @now and stay.is_labeled_for(@unidentified_walkouts)
   }
   claim every stay in @walkouts {
-    stay.wait_ended() <= @now and stay.is_labeled_for(@unseen_walkouts)
+    stay.wait_ended() <= @now and stay.is_labeled_for(@unidentified_walkouts)
   }
-  claim every at in @unseen_walkouts { at <= @now }
+  claim every at in @unidentified_walkouts { at <= @now }
   // Time at a window is counted from the end of the wait.
   claim every stay in @waiting { stay.service == 0 }
   claim every window in @windows {
@@ -340,8 +341,8 @@ pub fn Queue.join(edit self, visitor: Int, take earlier: List<Line>, has_priorit
     ticket: @arrivals,
     joined: @now,
     is_estimate: @is_in_doubt,
-    unseen_at_start: @unseen_walkouts.size,
-    unseen_at_end: @unseen_walkouts.size,
+    unidentified_at_start: @unidentified_walkouts.size,
+    unidentified_at_end: @unidentified_walkouts.size,
     was_in_doubt: @is_in_doubt,
   })
 
@@ -409,13 +410,16 @@ pub fn Queue.give_up(edit self, place: Int?) {
   claim succeeds == (0 <= (place else 0) < old @waiting.size)
   claim if fails { identical(self, old self) }
   claim if succeeds { @walkouts.size == old @walkouts.size + 1 }
-  claim if place is not none { @unseen_walkouts == old @unseen_walkouts }
+  claim if place is not none { @unidentified_walkouts == old @unidentified_walkouts }
   claim if succeeds and place is some(seen) {
     identical(@walkouts, old @walkouts + [(old @waiting)[seen]])
       and identical(@waiting, (old @waiting)[..seen] + (old @waiting)[seen + 1..])
   }
 
-  claim if succeeds and place is none { @unseen_walkouts == old @unseen_walkouts + [@now] }
+  claim if succeeds and place is none {
+    @unidentified_walkouts == old @unidentified_walkouts + [@now]
+  }
+
   claim if succeeds and place is none {
     @waiting.all(stay => stay.is_estimate) and @walkouts[@walkouts.size - 1].is_estimate
   }
@@ -434,10 +438,10 @@ pub fn Queue.give_up(edit self, place: Int?) {
   leaver = place else @likeliest_leaver()
   if not 0 <= leaver < @waiting.size { fail Refusal.nobody_there }
   if place is none {
-    @unseen_walkouts.push(@now)
+    @unidentified_walkouts.push(@now)
     for edit stay in @waiting {
       stay.is_estimate = true
-      stay.unseen_at_end = @unseen_walkouts.size
+      stay.unidentified_at_end = @unidentified_walkouts.size
     }
   }
 

@@ -52,7 +52,7 @@ test "a walkout who was seen leaves every wait exact" {
   expect not queue.waiting.any(stay => stay.is_estimate)
 }
 
-test "a walkout who wasn't seen makes estimates of those in line, but not of those who come later" {
+test "an unidentified walkout makes estimates of those in line, but not of those who come later" {
   var queue = line_of_three()
   queue.give_up(none)
   queue.join(4, [])

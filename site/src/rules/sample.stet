@@ -55,7 +55,7 @@ pub fn morning() -> Study {
     name: "Sample morning",
     started: time.parse("2026-11-16T08:15:00-05:00") else panic("that's a time"),
     utc_offset_minutes: -300,
-    taps: with_some_out_of_turn(with_some_unseen(replay.run(made_up_script(), shifts).taps)),
+    taps: with_some_out_of_turn(with_some_unidentified(replay.run(made_up_script(), shifts).taps)),
     ended: length,
   }
 }
@@ -86,7 +86,7 @@ fn made_up_errand(edit rng: Rng, line: Line) -> Errand {
 }
 
 // The observer can't see who leaves the filing line, which bends round a corner.
-fn with_some_unseen(taps: [Tap]) -> List<Tap> {
+fn with_some_unidentified(taps: [Tap]) -> List<Tap> {
   taps.map(tap => if tap.line == :filing and tap.act is :give_up(_) {
     Tap { ..tap, act: :give_up(none) }
   } else {

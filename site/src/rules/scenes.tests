@@ -361,7 +361,7 @@ pub fn ebbing_office(seed: Int) -> Office {
   office
 }
 
-// The same taps, but anyone in the line is picked at random for each walkout who wasn't seen.
+// The same taps, but anyone in the line is picked at random for each unidentified walkout.
 pub fn one_possible_truth(office: Office, seed: Int) -> Office {
   var rng = random.new(seed), truth = Office()
   for tap in office.taps {

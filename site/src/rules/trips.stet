@@ -36,15 +36,11 @@ pub fn waiting_by_trip(office: Office) -> WaitingByTrip {
 }
 
 // `seconds` is the time that those trips took, in line and at the window.
-pub data Repeats { trips: Int, visitors: Int, seconds: Int }
+pub data Repeats { trips: Int, seconds: Int }
 
 pub fn repeats(office: Office) -> Repeats {
   stays = office.stays().filter(stay => trip_of(stay) == :repeat)
-  Repeats {
-    trips: stays.size,
-    visitors: Set.of(stays.map(stay => stay.visitor)).size,
-    seconds: stays.sum(stay => stay.waited + stay.service),
-  }
+  Repeats { trips: stays.size, seconds: stays.sum(stay => stay.waited + stay.service) }
 }
 
 // How often people were sent from one line to another, and how long they then waited in all.

@@ -4,7 +4,7 @@ import ./tap { Act, Tap }
 test "waiting is split by why people were in the line" {
   office = half_hour_office()
   expect waiting_by_trip(office) == WaitingByTrip { first: 11 * 60, onward: 3 * 60, repeat: 2 * 60 }
-  expect repeats(office) == Repeats { trips: 1, visitors: 1, seconds: 9 * 60 }
+  expect repeats(office) == Repeats { trips: 1, seconds: 9 * 60 }
 }
 
 test "transfers are listed with the costliest first" {
@@ -38,7 +38,7 @@ test "visitors who took the same route are averaged, and the same line twice is 
   ]
 
   expect routes(office) == [Route { visitors: 2, seconds: 420, stops }]
-  expect repeats(office) == Repeats { trips: 2, visitors: 2, seconds: 480 }
+  expect repeats(office) == Repeats { trips: 2, seconds: 480 }
 }
 
 test "every visitor is accounted for, and each of their stays starts as the last one ends" {

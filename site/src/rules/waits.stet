@@ -10,7 +10,7 @@ pub data Figure { seconds: Int, is_estimate: Bool }
 // there.
 spec fn Figure.is_labeled_for(self, queue: Queue) -> Bool {
   @is_estimate == queue.stays().any(stay => stay.is_estimate)
-    and (@is_estimate or queue.unseen_walkouts.is_empty())
+    and (@is_estimate or queue.unidentified_walkouts.is_empty())
 }
 
 pub fn median(numbers: [Int]) -> Int? {

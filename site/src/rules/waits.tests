@@ -13,7 +13,7 @@ test "a line's waits" {
   expect Line.all.map(line => longest_queue(office.queue(line))) == [1, 2, 1]
 }
 
-test "an unseen walkout makes estimates of its own line's figures only" {
+test "with no priority in the line, an unidentified walkout marks just that line's figures" {
   office = half_hour_office(place: none)
   expect longest_wait(office.queue(:cashier)) == Figure { seconds: 240, is_estimate: true }
   expect median_wait(office.queue(:cashier)) == Figure { seconds: 120, is_estimate: true }

@@ -43,7 +43,7 @@ view Totals(office: Office) {
   live repeats = trips.repeats(office)
   live window_times = Line.all.map(line => waits.window_time(office, line))
 
-  is_estimate = office.has_unseen_walkouts()
+  is_estimate = office.has_unidentified_walkouts()
 
   <dl class="stats totals">
     <div>

@@ -85,9 +85,11 @@ view Waits(queue: Queue) {
 
 fn why_estimated(queue: Queue) -> List<Text> {
   var reasons = List<Text>()
-  unseen = queue.unseen_walkouts.size
-  if unseen > 0 {
-    reasons.push("{unseen.with_noun("unidentified person", "unidentified people")} left this line.")
+  unidentified = queue.unidentified_walkouts.size
+  if unidentified > 0 {
+    reasons.push(
+      "{unidentified.with_noun("unidentified person", "unidentified people")} left this line."
+    )
   }
 
   if queue.stays().any(stay => stay.was_in_doubt) {

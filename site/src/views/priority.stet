@@ -6,7 +6,7 @@ import ../wording { duration, marked }
 
 pub view Priority(office: Office) {
   live has_priority = office.has_priority_visitors()
-  live is_estimate = office.has_unseen_walkouts()
+  live is_estimate = office.has_unidentified_walkouts()
 
   has_calls = office.calls_out_of_turn() > 0
 

@@ -7,7 +7,7 @@ import ./transfer_map { TransferMap }
 pub view Runaround(office: Office) {
   live transfers = trips.transfers(office)
 
-  is_estimate = office.has_unseen_walkouts()
+  is_estimate = office.has_unidentified_walkouts()
 
   <section class="stack runaround">
     <hgroup>
@@ -57,7 +57,7 @@ view WaitingSplit(office: Office) {
             <i class="swatch {kind}"></i>
             {marked(
               "{duration(seconds)}, or {percent(seconds, office.total_wait())}",
-              office.has_unseen_walkouts(),
+              office.has_unidentified_walkouts(),
             )}
           </b>
           " {words}"

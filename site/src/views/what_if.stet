@@ -90,7 +90,7 @@ view Comparison(office: Office, day: Script, start_of_day: Int) {
     if @chosen is some(trial) and @after is some(after) {
       <div class="stack">
         <Verdict trial={trial} before={@before} after={after}/>
-        if office.has_unseen_walkouts() {
+        if office.has_unidentified_walkouts() {
           <p class="estimate-note">
             "Someone unidentified left a line, so both replays rest on a guess of who gave up and who went where."
           </p>
