@@ -1,6 +1,7 @@
 // Every individual wait, as a row for the table and for a spreadsheet.
 import csv
 import fields
+import ./rules/estimates
 import ./rules/office { Office }
 import ./rules/queue { Queue, Stay }
 import ./rules/tap { Line, Second }
@@ -39,7 +40,7 @@ pub fn of(office: Office, start_of_day: Int) -> List<WaitRow> {
   // The rows have just the office's waits, each with its own label.
   claim is_permutation(
     result.map(row => (row.visitor, row.waited, row.certainty == estimate)),
-    office.stays().map(stay => (stay.visitor, stay.waited, stay.is_estimate)),
+    office.stays().map(stay => (stay.visitor, stay.waited, stay.is_estimate())),
   )
 
   stays = with_outcomes(office.queue(:reception))
@@ -53,17 +54,17 @@ pub fn of(office: Office, start_of_day: Int) -> List<WaitRow> {
   }
 
   prove stays.sum(((stay, _)) => stay.waited) == office.total_wait()
-  spec facts = stays.map(((stay, _)) => (stay.visitor, stay.waited, stay.is_estimate))
-  prove facts == office.stays().map(stay => (stay.visitor, stay.waited, stay.is_estimate))
+  spec facts = stays.map(((stay, _)) => (stay.visitor, stay.waited, stay.is_estimate()))
+  prove facts == office.stays().map(stay => (stay.visitor, stay.waited, stay.is_estimate()))
   in_order = stays.sorted_by(((stay, _)) => (stay.joined, stay.id()))
   prove is_permutation(
-    in_order.map(((stay, _)) => (stay.visitor, stay.waited, stay.is_estimate)),
+    in_order.map(((stay, _)) => (stay.visitor, stay.waited, stay.is_estimate())),
     facts,
   )
-  first_unidentified = office.taps.first_where(tap => tap.act is :give_up(none))?.at
-  rows = in_order.map(((stay, outcome)) => row_for(stay, outcome, start_of_day, first_unidentified))
+  guessed_from = estimates.visitors_guessed_from(office)
+  rows = in_order.map(((stay, outcome)) => row_for(stay, outcome, start_of_day, guessed_from))
   prove rows.map(row => (row.visitor, row.waited, row.certainty == estimate))
-    == in_order.map(((stay, _)) => (stay.visitor, stay.waited, stay.is_estimate))
+    == in_order.map(((stay, _)) => (stay.visitor, stay.waited, stay.is_estimate()))
   prove every line: Line {
     rows.count(row => row.line == line.label) == in_order.count(((stay, _)) => stay.line == line)
   }
@@ -88,29 +89,21 @@ table Outcome | label: Str            | has_reached_window: Bool {
   waiting     | "Still waiting"       | false
 }
 
-// `first_unidentified` is when someone unidentified first left any line.
-fn row_for(
-  stay: Stay,
-  outcome: Outcome,
-  start_of_day: Int,
-  first_unidentified: Second?,
-) -> WaitRow {
+fn row_for(stay: Stay, outcome: Outcome, start_of_day: Int, guessed_from: Second?) -> WaitRow {
   claim result.visitor == stay.visitor and result.line == stay.line.label
-  claim result.waited == stay.waited and (result.certainty == estimate) == stay.is_estimate
+  claim result.waited == stay.waited and (result.certainty == estimate) == stay.is_estimate()
 
-  // From then on, whoever is sent on may really be someone else.
-  is_guess = not stay.earlier.is_empty() and first_unidentified is some(at) and at <= stay.joined
   WaitRow {
     id: "{stay.visitor}-{stay.earlier.size}",
     visitor: stay.visitor,
     line: stay.line.label,
     joined: wording.exact_clock(start_of_day + stay.joined),
     waited: stay.waited,
-    certainty: certainty(stay.is_estimate),
+    certainty: certainty(stay.is_estimate()),
     service: if outcome.has_reached_window { stay.service } else { none },
     trip: trips.trip_of(stay).label,
     outcome: outcome.label,
-    trip_certainty: certainty(is_guess),
+    trip_certainty: certainty(estimates.marks_visitor(stay, guessed_from)),
     priority: if stay.has_priority { "Yes" } else { "No" },
   }
 }

@@ -15,7 +15,8 @@ test "the CSV has each wait once, in order, and adds up to each line's total" (s
   for line in Line.all {
     (queue, here) = (office.queue(line), cells.filter(row => row[1] == line.label))
     expect here.sum(row => row[3].to_int() else panic("that's a number")) == queue.total_wait()
-    expect here.count(row => row[4] == "Estimate") == queue.stays().count(stay => stay.is_estimate)
+    expect here.count(row => row[4] == "Estimate")
+      == queue.stays().count(stay => stay.is_estimate())
     with_priority = here.filter(row => row[9] == "Yes")
     expect waits.by_priority(queue).with_it == waits.Group {
       arrivals: with_priority.size,

@@ -11,7 +11,7 @@ fn four_and_a_walkout(place: Int) -> List<Tap> {
 fn walkouts(taps: [Tap]) -> List<(Int, Int, Bool)> {
   Office.of(taps)
     .queue(:filing).walkouts
-    .map(stay => (stay.joined / 60, stay.waited / 60, stay.is_estimate))
+    .map(stay => (stay.joined / 60, stay.waited / 60, stay.is_estimate()))
 }
 
 test "a walkout who was seen is the same person, whoever else is removed" {

@@ -1,5 +1,6 @@
 // The three lines together, as they're reconstructed from the taps. Visitors have no names. They're
 // numbered as they come in, and followed from line to line by the order of each queue.
+import ./estimates { Labeler }
 import ./queue { Queue, Stay }
 import ./tap { Line, Refusal, Second, Tap }
 
@@ -7,11 +8,14 @@ pub type Office {
   pub readonly now: Second = 0,
   pub readonly taps: List<Tap> = [],
   pub readonly visitors: Int = 0,
+  pub readonly labeler: Labeler = Labeler(),
   queues: List<Queue> = [Queue(:reception), Queue(:cashier), Queue(:filing)],
 } where queues.size == 3
   claim every queue in @queues { queue.now == @now }
   claim every line: Line { @queues[Int(line)].line == line }
-  claim every queue in @queues { queue.is_in_doubt == @queues[0].is_in_doubt }
+  claim every queue in @queues {
+    every stay in queue.waiting { @labeler.shared is none or stay.rests_on == @labeler.shared }
+  }
   // Each line's counts are just what was tapped, so no tap is lost or counted twice.
   claim every line: Line {
     @queues[Int(line)].arrivals == @taps.count(tap => tap.arrives_at(line))
@@ -153,19 +157,6 @@ spec fn Office.has_called(self, before: Office, tap: Tap) -> Bool {
   }
 }
 
-// If someone unidentified leaves from among people with priority and without, either kind may be
-// left, and may go on to any line. So every line is in doubt, until the office is next empty.
-spec fn Office.has_kept_doubt(self, before: Office, tap: Tap) -> Bool {
-  waiting = before.queue(tap.line).waiting
-  begins = tap.act is :give_up(none)
-    and waiting.any(stay => stay.has_priority)
-    and waiting.any(stay => not stay.has_priority)
-
-  every line: Line {
-    @queue(line).is_in_doubt == ((begins or before.queue(line).is_in_doubt) and not @is_empty())
-  }
-}
-
 // Whether the tap could have happened, as the office stands.
 pub spec fn Office.allows(self, tap: Tap) -> Bool {
   queue = @queue(tap.line)
@@ -200,47 +191,39 @@ fn Office.apply(edit self, tap: Tap) {
   claim if succeeds { @has_served(old self, tap) }
   claim if succeeds { @has_kept_priority(old self, tap) }
   claim if succeeds { @has_called(old self, tap) }
-  claim if succeeds { @has_kept_doubt(old self, tap) }
+  claim if succeeds { estimates.has_labeled(self, old self, tap) }
 
-  here = Int(tap.line)
+  @labeler.prepare_for(tap, edit @queues)
+  (here, rests_on) = (Int(tap.line), @labeler.shared)
   match tap.act {
     :join | :join_with_priority => {
       @visitors += 1
-      @queues[here].join(@visitors, [], has_priority: tap.act is :join_with_priority)
+      @queues[here].join(
+        @visitors,
+        [],
+        has_priority: tap.act is :join_with_priority,
+        rests_on: rests_on,
+      )
     }
     :reach(window) => @queues[here].reach(window)
     :reach_from(window, place) => @queues[here].reach(window, place: place)
     :leave(window, next) => {
       stay = @queues[here].leave(window)
       if next is some(line) {
-        @queues[Int(line)].join(stay.visitor, stay.route(), has_priority: stay.has_priority)
+        @queues[Int(line)].join(
+          stay.visitor,
+          stay.route(),
+          has_priority: stay.has_priority,
+          rests_on: rests_on,
+        )
       }
     }
-    :give_up(place) => {
-      if place is none and not @queues[here].is_in_doubt and @queues[here].is_mixed() {
-        @queues[0].begin_doubt()
-        @queues[1].begin_doubt()
-        @queues[2].begin_doubt()
-      }
-
-      @queues[here].give_up(place)
-    }
+    :give_up(place) => @queues[here].give_up(place)
     :open(window) => @queues[here].open(window)
     :close(window) => @queues[here].close(window)
   }
 
   @taps.push(tap)
-  if @queues[0].is_in_doubt and @is_empty() {
-    @queues[0].end_doubt()
-    @queues[1].end_doubt()
-    @queues[2].end_doubt()
-  }
-}
-
-fn Office.is_empty(self) -> Bool {
-  claim result == every line: Line { @queue(line).waiting.is_empty() and @queue(line).busy() == 0 }
-
-  @queues[0].still_there() + @queues[1].still_there() + @queues[2].still_there() == 0
 }
 
 pub fn Office.total_wait(self) -> Int {
@@ -251,13 +234,6 @@ pub fn Office.wait_while_closed(self) -> Int { @queues.sum(queue => queue.wait_w
 pub fn Office.walkouts(self) -> Int { @queues.sum(queue => queue.walkouts.size) }
 pub fn Office.calls_out_of_turn(self) -> Int { @queues.sum(queue => queue.calls_out_of_turn) }
 pub fn Office.still_there(self) -> Int { @queues.sum(queue => queue.still_there()) }
-
-// If so, whatever follows visitors from line to line is an estimate.
-pub fn Office.has_unidentified_walkouts(self) -> Bool {
-  claim result == @taps.any(tap => tap.act is :give_up(none))
-
-  @queues.any(queue => not queue.unidentified_walkouts.is_empty())
-}
 
 pub fn Office.has_priority_visitors(self) -> Bool {
   @taps.any(tap => tap.act is :join_with_priority)

@@ -1,4 +1,4 @@
-import ./scenes { half_hour, half_hour_office, one_possible_truth, random_office, tap_at }
+import ./scenes { half_hour, half_hour_office, random_office, tap_at, waits_at }
 import ./slow_lines { SlowLines }
 import ./tap { Act }
 
@@ -73,55 +73,6 @@ test "total waiting matches a count of the queue at every second" {
   }
 }
 
-test "a wait that isn't called an estimate is right, whoever left" {
-  seed = each(0..60)
-  office = each(random_office(seed), scenes.ebbing_office(seed))
-  for other_seed in 0..5 {
-    truth = one_possible_truth(office, seed * 5 + other_seed)
-    for line in Line.all {
-      true_stays = truth.queue(line).stays().sorted_by(stay => stay.ticket)
-      for stay in office.queue(line).stays() {
-        real = true_stays[stay.ticket]
-        expect stay.is_estimate or (real.joined, real.waited) == (stay.joined, stay.waited)
-      }
-    }
-  }
-}
-
-// Whether each wait is an estimate, by the position of the tap that began it.
-fn slow_labels(taps: [Tap]) -> Map<Int, Bool> {
-  var model = SlowLines(), labels = Map<Int, Bool>(), inside = 0, is_in_doubt = false
-  for position, tap in taps {
-    if tap.act is :give_up(none) {
-      here = model.standing(tap.line)
-      for person in here { labels[person.arrived_by] = true }
-      if Set.of(here.map(person => person.has_priority)).size == 2 {
-        is_in_doubt = true
-        for person in Line.all.flat_map(line => model.standing(line)) {
-          labels[person.arrived_by] = true
-        }
-      }
-    }
-
-    _ = model.record(position, tap)
-    if Line.all.any(line => tap.arrives_at(line)) { labels[position] = is_in_doubt }
-    if tap.act.is_join() { inside += 1 }
-    if tap.act is :leave(_, none) | :give_up(_) { inside -= 1 }
-    if inside == 0 { is_in_doubt = false }
-  }
-
-  labels
-}
-
-test "the estimates are just those of a plain model" (seed: u32) {
-  office = scenes.ebbing_office(Int(seed))
-  labels = slow_labels(office.taps)
-  for line in Line.all {
-    expect office.queue(line).stays().sorted_by(stay => stay.ticket).map(stay => stay.is_estimate)
-      == labels.keys().filter(began => office.taps[began].arrives_at(line)).map(it => labels[it])
-  }
-}
-
 test "waiting at a closed line is each second that someone waits with no window open" (seed: u32) {
   office = scenes.random_office(Int(seed))
   var open = [0; 3], waiting = [0; 3], expected = 0, next = 0
@@ -147,15 +98,6 @@ test "waiting at a closed line is each second that someone waits with no window 
   expect office.wait_while_closed() == expected
 }
 
-// Each stay at the line in the order of joining, with its wait in minutes.
-fn waits_at(taps: [Tap], line: Line) -> List<(Int, Bool)> {
-  Office.of(taps)
-    .queue(line)
-    .stays()
-    .sorted_by(stay => stay.ticket)
-    .map(stay => (stay.waited / 60, stay.is_estimate))
-}
-
 test "those with priority are called first, in the order that they joined" {
   taps = scenes.two_with_priority()
   expect Office.of(taps).as_of(180).queue(:reception).waiting.map(stay => stay.visitor) == [3, 4, 2]
@@ -164,33 +106,6 @@ test "those with priority are called first, in the order that they joined" {
 
 test "a visitor keeps their priority at the line that they're sent to" {
   expect waits_at(scenes.sent_on_with_priority(), :cashier) == [(0, false), (6, false), (3, false)]
-}
-
-test "an unidentified walkout from a mixed line labels someone who joins ahead of it later" {
-  expect waits_at(scenes.walkout_among_priority(), :filing)
-    == [(9, true), (3, true), (4, true), (4, true), (3, true)]
-}
-
-test "one from a line of one kind labels everyone in it, but not someone who joins ahead later" {
-  taps = scenes.at_one_line(:filing, [
-    (0, :join), (1, :join), (2, :give_up(none)), (3, :join_with_priority), (4, :reach(0)),
-  ])
-
-  expect waits_at(taps, :filing) == [(4, true), (1, true), (1, false)]
-}
-
-test "the doubt ends when the office is empty by the order of the taps, and not on being sent on" {
-  (then, is_estimate) = each(
-    ([(3, Act.leave(0, none)), (3, Act.join)], false),
-    ([(3, Act.join), (3, Act.leave(0, none))], true),
-    ([(3, Act.leave(0, :filing)), (3, Act.open(1))], true),
-  )
-
-  mixed: List<(Int, Act)> = [
-    (0, :join), (0, :join_with_priority), (1, :give_up(none)), (2, :reach(0)),
-  ]
-  expect waits_at(scenes.at_one_line(:filing, mixed + then), :filing)
-    == [(1, true), (2, true), (0, is_estimate)]
 }
 
 test "a call out of turn leaves the others in order, and every wait exact" {

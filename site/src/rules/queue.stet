@@ -1,5 +1,6 @@
 // One line and its windows. The claims on Queue are the study's rules, and nothing outside this
 // file can change a Queue.
+import ./estimates { Guess }
 import ./tap { Line, Refusal, Second, WindowIndex, max_windows }
 
 // One visitor's time in one line. Its durations are in seconds, and grow until the stay is over.
@@ -16,13 +17,8 @@ pub data Stay {
   // The last part of the wait, when they were next to be called and their window was already free.
   pause: Int = 0,
   service: Int = 0,
-  is_estimate: Bool = false,
-  // How many unidentified people had left this line when the wait began, and by its end. Unlike
-  // times, these put the taps of one second in order.
-  unidentified_at_start: Int,
-  unidentified_at_end: Int,
-  // Whether the line was in doubt during the wait.
-  was_in_doubt: Bool,
+  // The guess that makes the wait an estimate, if there is one. estimates.stet has the rule.
+  rests_on: Guess?,
 }
 
 // No two stays have the same visitor and the same number of earlier lines.
@@ -33,11 +29,11 @@ pub fn Stay.route(self) -> List<Line> { @earlier + [@line] }
 
 pub fn Stay.wait_ended(self) -> Int { @joined + @waited }
 
-// A wait is an estimate just if someone unidentified left during it, or the line was in doubt. The
-// first part goes by the order of the taps, and the second by the clock.
-spec fn Stay.is_labeled_for(self, unidentified_walkouts: [Second]) -> Bool {
-  @is_estimate == (@unidentified_at_start < @unidentified_at_end or @was_in_doubt)
-    and (@is_estimate or every at in unidentified_walkouts { not @joined < at < @joined + @waited })
+pub fn Stay.is_estimate(self) -> Bool { @rests_on is not none }
+
+// The wait isn't passed off as exact if it was under way at one of these times.
+spec fn Stay.is_labeled_for(self, walkouts: [Second]) -> Bool {
+  @is_estimate() or every at in walkouts { not @joined < at < @joined + @waited }
 }
 
 pub spec fn Stay.is_for(self, visitor: Int, stop: Int) -> Bool {
@@ -85,8 +81,6 @@ pub type Queue {
   pub readonly spans: List<Span> = [],
   // The times at which someone gave up, and nobody saw who it was.
   pub readonly unidentified_walkouts: List<Second> = [],
-  // Whether it's only a guess who has priority in the office, and so who is called when.
-  pub readonly is_in_doubt: Bool = false,
   // When the person at the front got there, or when someone was last called from behind them.
   pub readonly front_since: Second = 0,
   // Whether nobody was waiting, the last time that a window closed.
@@ -110,18 +104,9 @@ pub type Queue {
   // Nobody's wait is passed off as exact if someone unidentified left the line during it.
   claim every stay in @waiting {
     stay.wait_ended() == @now
-      and (stay.is_estimate or every at in @unidentified_walkouts { at <= stay.joined })
+      and (stay.is_estimate() or every at in @unidentified_walkouts { at <= stay.joined })
   }
-  // By the order of the taps, the estimates are just the waits that an unidentified walkout
-  // touched, or the doubt that it left.
-  claim every stay in @waiting {
-    stay.unidentified_at_start <= stay.unidentified_at_end == @unidentified_walkouts.size
-      and stay.was_in_doubt == @is_in_doubt
-      and stay.is_estimate
-        == (stay.unidentified_at_start < stay.unidentified_at_end or stay.was_in_doubt)
-  }
-  claim every method except [begin_doubt, end_doubt] { @is_in_doubt == old @is_in_doubt }
-  claim @unidentified_walkouts.is_empty() or @walkouts.any(stay => stay.is_estimate)
+  claim @unidentified_walkouts.is_empty() or @walkouts.any(stay => stay.is_estimate())
   claim every window in @windows {
     if window is :serving(stay) {
       stay.wait_ended() <= @now and stay.is_labeled_for(@unidentified_walkouts)
@@ -156,6 +141,12 @@ pub type Queue {
   claim every method except [join] {
     every visitor: Int {
       every stop: Int { @visits(visitor, stop) == old @visits(visitor, stop) }
+    }
+  }
+  // A wait's label is given as it begins, and only `label_waiting` changes it.
+  claim every method except [join, label_waiting] {
+    every ticket: Int {
+      every label: Guess? { @labeled(ticket, label) == old @labeled(ticket, label) }
     }
   }
   // A stay that's over is never changed or dropped.
@@ -193,6 +184,27 @@ pub spec fn Queue.visits(self, visitor: Int, stop: Int) -> Int {
     + @walkouts.count(stay => stay.is_for(visitor, stop))
 }
 
+// How many of its stays have that ticket and that label.
+pub spec fn Queue.labeled(self, ticket: Int, label: Guess?) -> Int {
+  opaque
+
+  @waiting.count(stay => stay.ticket == ticket and stay.rests_on == label)
+    + @windows.count(
+      window => window is :serving(stay) and stay.ticket == ticket and stay.rests_on == label
+    )
+    + @served.count(stay => stay.ticket == ticket and stay.rests_on == label)
+    + @walkouts.count(stay => stay.ticket == ticket and stay.rests_on == label)
+}
+
+// How many would, if everyone in line were labeled with `guess`.
+pub spec fn Queue.relabeled(self, guess: Guess, ticket: Int, label: Guess?) -> Int {
+  opaque
+
+  @labeled(ticket, label)
+    - @waiting.count(stay => stay.ticket == ticket and stay.rests_on == label)
+    + (if label == guess { @waiting.count(stay => stay.ticket == ticket) } else { 0 })
+}
+
 pub fn Queue.busy(self) -> Int { @windows.count(window => window is :serving(_)) }
 pub fn Queue.idle(self) -> Int { @windows.count(window => window is :free(_)) }
 pub fn Queue.clerks(self) -> Int { @busy() + @idle() }
@@ -228,8 +240,6 @@ pub fn Queue.stays(self) -> List<Stay> {
 
   @served + @walkouts + @at_windows() + @waiting
 }
-
-pub fn Queue.has_estimates(self) -> Bool { @stays().any(stay => stay.is_estimate) }
 
 // Total waiting is each recorded queue length times how long it lasted. It doesn't ask who was who.
 pub fn Queue.total_wait(self) -> Int {
@@ -308,7 +318,13 @@ fn Queue.priority_count(self) -> Int {
   @waiting.partition_point(stay => stay.has_priority)
 }
 
-pub fn Queue.join(edit self, visitor: Int, take earlier: List<Line>, has_priority: Bool = false) {
+pub fn Queue.join(
+  edit self,
+  visitor: Int,
+  take earlier: List<Line>,
+  has_priority: Bool = false,
+  rests_on: Guess? = none,
+) {
   spec behind = if has_priority {
     (old @waiting).count(stay => stay.has_priority)
   } else {
@@ -318,7 +334,7 @@ pub fn Queue.join(edit self, visitor: Int, take earlier: List<Line>, has_priorit
   claim @waiting.size == old @waiting.size + 1
   claim identical(@waiting[..behind], (old @waiting)[..behind])
   claim identical(@waiting[behind + 1..], (old @waiting)[behind..])
-  claim @waiting[behind].ticket == old @arrivals and @waiting[behind].is_estimate == @is_in_doubt
+  claim @waiting[behind].ticket == old @arrivals and @waiting[behind].rests_on == rests_on
   claim @waiting[behind].visitor == visitor and @waiting[behind].has_priority == has_priority
 
   // Nobody at a window is interrupted.
@@ -331,6 +347,14 @@ pub fn Queue.join(edit self, visitor: Int, take earlier: List<Line>, has_priorit
     }
   }
 
+  claim every ticket: Int {
+    every label: Guess? {
+      @labeled(ticket, label)
+        == old @labeled(ticket, label)
+          + (if ticket == old @arrivals and label == rests_on { 1 } else { 0 })
+    }
+  }
+
   place = if has_priority { @priority_count() } else { @waiting.size }
   if place == 0 { @front_since = @now }
   @waiting.insert(place, Stay {
@@ -340,10 +364,7 @@ pub fn Queue.join(edit self, visitor: Int, take earlier: List<Line>, has_priorit
     has_priority,
     ticket: @arrivals,
     joined: @now,
-    is_estimate: @is_in_doubt,
-    unidentified_at_start: @unidentified_walkouts.size,
-    unidentified_at_end: @unidentified_walkouts.size,
-    was_in_doubt: @is_in_doubt,
+    rests_on,
   })
 
   @arrivals += 1
@@ -404,9 +425,9 @@ fn Queue.likeliest_leaver(self) -> Int {
   if ahead == @waiting.size { ahead / 2 } else { ahead + (@waiting.size - ahead) / 2 }
 }
 
-// If nobody saw who left, it's guessed. That may be wrong, so the wait of everyone who was in the
-// line becomes an estimate.
+// If nobody saw who left, it's guessed. That may be wrong, so everyone in line is labeled first.
 pub fn Queue.give_up(edit self, place: Int?) {
+  proved require place is not none or @waiting.all(stay => stay.is_estimate())
   claim succeeds == (0 <= (place else 0) < old @waiting.size)
   claim if fails { identical(self, old self) }
   claim if succeeds { @walkouts.size == old @walkouts.size + 1 }
@@ -421,7 +442,7 @@ pub fn Queue.give_up(edit self, place: Int?) {
   }
 
   claim if succeeds and place is none {
-    @waiting.all(stay => stay.is_estimate) and @walkouts[@walkouts.size - 1].is_estimate
+    @waiting.all(stay => stay.is_estimate()) and @walkouts[@walkouts.size - 1].is_estimate()
   }
 
   // The guess is halfway from the first without priority, or else the front, to the end.
@@ -437,14 +458,7 @@ pub fn Queue.give_up(edit self, place: Int?) {
 
   leaver = place else @likeliest_leaver()
   if not 0 <= leaver < @waiting.size { fail Refusal.nobody_there }
-  if place is none {
-    @unidentified_walkouts.push(@now)
-    for edit stay in @waiting {
-      stay.is_estimate = true
-      stay.unidentified_at_end = @unidentified_walkouts.size
-    }
-  }
-
+  if place is none { @unidentified_walkouts.push(@now) }
   @walkouts.push(@waiting.remove(leaver))
   if leaver == 0 { @front_since = @now }
 }
@@ -452,23 +466,21 @@ pub fn Queue.give_up(edit self, place: Int?) {
 // Whether the line holds people both with priority and without.
 pub fn Queue.is_mixed(self) -> Bool { 0 < @priority_count() < @waiting.size }
 
-// Every wait that's under way becomes an estimate, and so is each that begins before `end_doubt`.
-pub fn Queue.begin_doubt(edit self) {
-  claim @is_in_doubt and @waiting.size == old @waiting.size
-  claim identical(self, Queue { ..old self, is_in_doubt: true, waiting: @waiting })
-
-  @is_in_doubt = true
-  for edit stay in @waiting {
-    stay.is_estimate = true
-    stay.was_in_doubt = true
+// Every wait that's under way becomes an estimate.
+pub fn Queue.label_waiting(edit self, guess: Guess) {
+  claim identical(self, Queue { ..old self, waiting: @waiting })
+  claim @waiting.size == old @waiting.size
+  claim every place, stay in @waiting {
+    identical(stay, Stay { ..(old @waiting)[place], rests_on: guess })
   }
-}
 
-pub fn Queue.end_doubt(edit self) {
-  proved require @waiting.is_empty()
-  claim identical(self, Queue { ..old self, is_in_doubt: false })
+  claim every ticket: Int {
+    every label: Guess? {
+      @labeled(ticket, label) == (old self).relabeled(guess, ticket, label)
+    }
+  }
 
-  @is_in_doubt = false
+  for edit stay in @waiting { stay.rests_on = guess }
 }
 
 pub fn Queue.open(edit self, window: WindowIndex) {

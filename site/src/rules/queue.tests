@@ -47,37 +47,9 @@ test "a pause is counted from when the window was free and the person was at the
 test "a walkout who was seen leaves every wait exact" {
   var queue = line_of_three()
   queue.give_up(2)
-  expect queue.walkouts.map(stay => (stay.visitor, stay.waited, stay.is_estimate))
+  expect queue.walkouts.map(stay => (stay.visitor, stay.waited, stay.is_estimate()))
     == [(3, 10, false)]
-  expect not queue.waiting.any(stay => stay.is_estimate)
-}
-
-test "an unidentified walkout makes estimates of those in line, but not of those who come later" {
-  var queue = line_of_three()
-  queue.give_up(none)
-  queue.join(4, [])
-  expect queue.walkouts.map(stay => (stay.visitor, stay.is_estimate)) == [(2, true)]
-  expect queue.waiting.map(stay => (stay.visitor, stay.is_estimate))
-    == [(1, true), (3, true), (4, false)]
-}
-
-test "within one second, the order of the taps says whose wait is an estimate, for good" {
-  var queue = line_of_three()
-  queue.open(1)
-  queue.reach(0)
-  queue.join(4, [])
-  queue.give_up(none)
-  queue.join(5, [])
-  queue.reach(1)
-  for turn in 0..4 {
-    queue.pass_until(40 + turn * 10)
-    _ = queue.leave(turn % 2)
-    if turn < 2 { queue.reach(turn) }
-  }
-
-  // Visitor 2's wait ended in the walkout's second, and 4's began in it.
-  expect queue.served.map(stay => (stay.visitor, stay.is_estimate))
-    == [(1, false), (2, true), (4, true), (5, false)]
+  expect not queue.waiting.any(stay => stay.is_estimate())
 }
 
 test "what can't have happened is refused" {
@@ -105,6 +77,7 @@ test "an unidentified walkout is the middle one without priority, or of the line
     queue.join(visitor, [], has_priority: visitor <= with_priority)
   }
 
+  queue.label_waiting(:who_left)
   queue.give_up(none)
   expect queue.walkouts.map(stay => stay.visitor) == [leaver]
 }

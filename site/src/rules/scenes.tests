@@ -1,4 +1,4 @@
-// Tallies that several tests share.
+// Tallies that several tests share, and ways to read them.
 import random { Rng }
 import ./office { Office }
 import ./replay
@@ -7,6 +7,16 @@ import ./script { Errand, Script }
 import ./tap { Act, Line, Tap }
 
 pub fn tap_at(minute: Int, line: Line, act: Act) -> Tap { Tap { at: minute * 60, line, act } }
+
+// Each stay at the line in the order of joining, with its wait in minutes, and whether that's an
+// estimate.
+pub fn waits_at(taps: [Tap], line: Line) -> List<(Int, Bool)> {
+  Office.of(taps)
+    .queue(line)
+    .stays()
+    .sorted_by(stay => stay.ticket)
+    .map(stay => (stay.waited / 60, stay.is_estimate()))
+}
 
 // Half an hour that's small enough to work out by hand. These are its stays, in minutes.
 //

@@ -23,7 +23,7 @@ test "a served visitor keeps their own times, even if their wait is an estimate"
     tap_at(12, :filing, :leave(0, none)),
   ])
 
-  expect office.stays().all(stay => stay.is_estimate)
+  expect office.stays().all(stay => stay.is_estimate())
   expect Script.of(office)?.errands == [
     [Errand { line: :filing, pause: 120, service: 60 }],
     [Errand { line: :filing, pause: 60, service: 300, patience: 60 }],

@@ -1,4 +1,5 @@
 // What one line's record says about its waits and its idle windows.
+import ./estimates
 import ./office { Office }
 import ./queue { Queue }
 import ./tap { Line }
@@ -9,7 +10,7 @@ pub data Figure { seconds: Int, is_estimate: Bool }
 // A line's figure is an estimate just if any of its waits is, as after any unidentified walkout
 // there.
 spec fn Figure.is_labeled_for(self, queue: Queue) -> Bool {
-  @is_estimate == queue.stays().any(stay => stay.is_estimate)
+  @is_estimate == queue.stays().any(stay => stay.is_estimate())
     and (@is_estimate or queue.unidentified_walkouts.is_empty())
 }
 
@@ -63,7 +64,7 @@ pub fn median_wait(queue: Queue) -> Figure? {
   claim if result is some(figure) { figure.is_labeled_for(queue) }
 
   seconds = try median((queue.served + queue.at_windows()).map(stay => stay.waited))
-  Figure { seconds, is_estimate: queue.has_estimates() }
+  Figure { seconds, is_estimate: estimates.marks_line(queue) }
 }
 
 // This counts everyone, including those who gave up or are still waiting.
@@ -72,7 +73,7 @@ pub fn longest_wait(queue: Queue) -> Figure? {
   claim if result is some(figure) { figure.is_labeled_for(queue) }
 
   seconds = try queue.stays().map(stay => stay.waited).max()
-  Figure { seconds, is_estimate: queue.has_estimates() }
+  Figure { seconds, is_estimate: estimates.marks_line(queue) }
 }
 
 pub fn longest_queue(queue: Queue) -> Int {

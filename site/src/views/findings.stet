@@ -1,4 +1,5 @@
 // The report on a study.
+import ../rules/estimates
 import ../rules/office { Office }
 import ../rules/tap { Line }
 import ../rules/trips
@@ -43,7 +44,7 @@ view Totals(office: Office) {
   live repeats = trips.repeats(office)
   live window_times = Line.all.map(line => waits.window_time(office, line))
 
-  is_estimate = office.has_unidentified_walkouts()
+  is_estimate = estimates.marks_routes(office)
 
   <dl class="stats totals">
     <div>

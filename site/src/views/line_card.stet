@@ -1,5 +1,6 @@
 // One line's findings: its arrivals against its departures, its count, its waits and its windows.
 import ../curves
+import ../rules/estimates { Guess }
 import ../rules/office { Office }
 import ../rules/queue { Queue }
 import ../rules/tap { Line }
@@ -66,7 +67,7 @@ view Ledger(queue: Queue) {
 }
 
 view Waits(queue: Queue) {
-  live reasons = why_estimated(queue)
+  live reasons = estimates.guesses_at(queue).map(guess => reason(guess, queue))
 
   <div class="waits">
     <dl>
@@ -83,22 +84,12 @@ view Waits(queue: Queue) {
   </div>
 }
 
-fn why_estimated(queue: Queue) -> List<Text> {
-  var reasons = List<Text>()
-  unidentified = queue.unidentified_walkouts.size
-  if unidentified > 0 {
-    reasons.push(
-      "{unidentified.with_noun("unidentified person", "unidentified people")} left this line."
-    )
+fn reason(guess: Guess, queue: Queue) -> Text {
+  leavers = queue.unidentified_walkouts.size
+  match guess {
+    :who_left => "{leavers.with_noun("unidentified person", "unidentified people")} left this line."
+    :who_has_priority => "it's a guess whether someone unidentified who left a line had priority, and that can change any wait until the office is next empty."
   }
-
-  if queue.stays().any(stay => stay.was_in_doubt) {
-    reasons.push(
-      "it's a guess whether someone unidentified who left a line had priority, and that can change any wait until the office is next empty."
-    )
-  }
-
-  reasons
 }
 
 view Windows(office: Office, line: Line, edit cursor: Int?) {

@@ -11,6 +11,6 @@ pub view Person(stay: Stay, ...button) {
     } else {
       <Icon name={icons.user_round}/>
     }
-    {marked(stopwatch(stay.waited), stay.is_estimate)}
+    {marked(stopwatch(stay.waited), stay.is_estimate())}
   </button>
 }

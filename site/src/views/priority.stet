@@ -1,4 +1,5 @@
 // Whether priority was honored: how long each group waited, and the calls that were out of turn.
+import ../rules/estimates
 import ../rules/office { Office }
 import ../rules/tap { Line }
 import ../rules/waits { Group }
@@ -6,7 +7,7 @@ import ../wording { duration, marked }
 
 pub view Priority(office: Office) {
   live has_priority = office.has_priority_visitors()
-  live is_estimate = office.has_unidentified_walkouts()
+  live is_estimate = estimates.marks_priority(office)
 
   has_calls = office.calls_out_of_turn() > 0
 
@@ -41,7 +42,7 @@ pub view Priority(office: Office) {
                 <div>
                   <dt>"Of those, passed over priority"</dt>
                   <dd class.loss={queue.calls_past_priority > 0}>
-                    {marked("{queue.calls_past_priority}", @has_priority and @is_estimate)}
+                    {marked("{queue.calls_past_priority}", @is_estimate)}
                   </dd>
                 </div>
               </dl>
@@ -49,7 +50,7 @@ pub view Priority(office: Office) {
           </article>
         }
       </div>
-      if @has_priority and @is_estimate {
+      if @is_estimate {
         <p class="estimate-note">
           "≈ marks an estimate: someone unidentified left a line, and it's a guess whether they had priority."
         </p>

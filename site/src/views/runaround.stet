@@ -1,4 +1,5 @@
 // The findings on being sent between windows.
+import ../rules/estimates
 import ../rules/office { Office }
 import ../rules/trips { Route }
 import ../wording { duration, marked, percent }
@@ -7,7 +8,7 @@ import ./transfer_map { TransferMap }
 pub view Runaround(office: Office) {
   live transfers = trips.transfers(office)
 
-  is_estimate = office.has_unidentified_walkouts()
+  is_estimate = estimates.marks_routes(office)
 
   <section class="stack runaround">
     <hgroup>
@@ -57,7 +58,7 @@ view WaitingSplit(office: Office) {
             <i class="swatch {kind}"></i>
             {marked(
               "{duration(seconds)}, or {percent(seconds, office.total_wait())}",
-              office.has_unidentified_walkouts(),
+              estimates.marks_routes(office),
             )}
           </b>
           " {words}"

@@ -2,6 +2,7 @@
 import browser
 import icons { Icon }
 import extra/data_table { DataTable }
+import ../rules/estimates
 import ../rules/office { Office }
 import ../wait_rows
 import ../wording { duration, marked }
@@ -27,11 +28,9 @@ pub view WaitTable(office: Office, start_of_day: Int, file_name: Str) {
         <h2>"Every wait"</h2>
         <p>
           "Visitors are numbered as they come in, and taken to be served in turn unless a call was tapped as out of turn. A wait is an estimate if someone unidentified left the line during it."
-          if office.has_unidentified_walkouts() {
-            " Who went where after that is a guess too."
-            if office.has_priority_visitors() {
-              " If that line held people both with priority and without, every wait at any line is an estimate, until the office is next empty."
-            }
+          if estimates.marks_routes(office) { " Who went where after that is a guess too." }
+          if estimates.marks_priority(office) {
+            " If that line held people both with priority and without, every wait at any line is an estimate, until the office is next empty."
           }
         </p>
       </hgroup>

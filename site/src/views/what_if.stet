@@ -3,6 +3,7 @@ import locale
 import widgets/range_slider { Range }
 import ../curves
 import ../rules/compare { Days, Doubt, Trial }
+import ../rules/estimates
 import ../rules/office { Office }
 import ../rules/replay
 import ../rules/roster { Move, Period }
@@ -90,7 +91,7 @@ view Comparison(office: Office, day: Script, start_of_day: Int) {
     if @chosen is some(trial) and @after is some(after) {
       <div class="stack">
         <Verdict trial={trial} before={@before} after={after}/>
-        if office.has_unidentified_walkouts() {
+        if estimates.marks_routes(office) {
           <p class="estimate-note">
             "Someone unidentified left a line, so both replays rest on a guess of who gave up and who went where."
           </p>
