@@ -77,6 +77,15 @@ test "the warning stays with its own study, and goes when that's deleted" {
   expect page.stored(:local, "clock-corrections") == "\{}"
 }
 
+test "an adjustment is saved as earlier versions of the page saved it" {
+  page = one_at_filing()
+  DeviceClock.ahead -= 1h
+  wait(2s)
+  expect page.stored(:local, "clock-corrections")
+      ?.ends_with(`":{"set_back_ms":3600000,"may_miss_time":false}}`)
+    == true
+}
+
 test "a clock that's set back just before a reload is made up for" {
   page = one_at_filing()
   wait(5s)
