@@ -21,7 +21,10 @@ const config = site.Config { offline: site.Offline { routes: ["", "index.html"] 
 with DeviceClock = BrowserClock {}
 
 claim before shelf.delete(_) { dialog.confirm returned true }
-claim before shelf.remove(_, _) { dialog.confirm returned true }
+
+claim before shelf.correct(_, correction, _) {
+  correction is not :remove or dialog.confirm returned true
+}
 
 // So the tests that set the clock back reach every reading of it.
 claim never uses Clock.now except [DeviceClock.now]

@@ -4,6 +4,7 @@ import storage
 import tab
 import widgets/toasts
 import ./device_clock { DeviceClock }
+import ./rules/correction { Correction }
 import ./rules/office { Office }
 import ./rules/sample
 import ./rules/study { Name, Study }
@@ -116,7 +117,7 @@ pub fn undo() {
   if not @can_undo { return }
   index = @current.taps.size - 1
   last = copy @current.taps[index]
-  @saved.change(@open_id, it => it.remove(index)) catch _ {
+  @saved.change(@open_id, it => it.correct(index, :remove)) catch _ {
     panic("no tap depends on the last one")
   }
 
@@ -131,37 +132,30 @@ pub fn redo() {
 }
 
 // `as_asked` has the taps that the observer was asked about, which another tab may have changed.
-pub fn remove(index: Int, as_asked: [Tap]) {
+pub fn correct(index: Int, correction: Correction, as_asked: [Tap]) {
   if @current.taps != as_asked {
-    toasts.show(
-      "The tally changed while you were deciding, so nothing was removed.",
-      kind: :warning,
-    )
+    outcome = match correction {
+      :remove => "nothing was removed"
+      :change(_) => "that tap was left as it is"
+    }
+
+    toasts.show("The tally changed while you were deciding, so {outcome}.", kind: :warning)
     return
   }
 
-  @saved.change(@open_id, it => it.remove(index)) catch _ {
-    toasts.show("That tap has to stay, because a later one depends on it.", kind: :warning)
-    return
-  }
+  // Choosing what the tap already says isn't a change, so it keeps Redo.
+  if correction.in_place_of(as_asked[index]) == [as_asked[index]] { return }
 
-  @undone.clear()
-}
+  @saved.change(@open_id, it => it.correct(index, correction)) catch bad {
+    match correction {
+      :remove =>
+        toasts.show("That tap has to stay, because a later one depends on it.", kind: :warning)
+      :change(_) => {
+        reason = wording.why_unchanged(as_asked[bad.number - 1], @current.start_of_day())
+        toasts.show(reason, kind: :warning, duration: 10s)
+      }
+    }
 
-// Changes where the tap at `index` sent someone. `as_asked` is as for `remove`.
-pub fn redirect(index: Int, next: Line?, as_asked: [Tap]) {
-  if @current.taps != as_asked {
-    toasts.show(
-      "The tally changed while you were deciding, so that tap was left as it is.",
-      kind: :warning,
-    )
-    return
-  }
-
-  if as_asked[index].act is :leave(_, was) and was == next { return }
-  @saved.change(@open_id, it => it.redirect(index, next)) catch bad {
-    reason = wording.why_unchanged(as_asked[bad.number - 1], @current.start_of_day())
-    toasts.show(reason, kind: :warning, duration: 10s)
     return
   }
 

@@ -2,6 +2,12 @@ import ./scenes { at_one_line, restless_office, sent_before, tap_at }
 import ./slow_lines { SlowLines }
 import ./tap { Act }
 
+fn without(taps: [Tap], index: Int) -> List<Tap> { corrected(taps, index, :remove) }
+
+fn with_change(taps: [Tap], index: Int, next: Line?) -> List<Tap> {
+  corrected(taps, index, :change(next))
+}
+
 // Four people join, at minutes 0, 0, 1 and 2. At minute 3, the one at `place` is seen to give up.
 fn four_and_a_walkout(place: Int) -> List<Tap> {
   [0, 0, 1, 2].map(minute => tap_at(minute, :filing, :join)) + [tap_at(3, :filing, :give_up(place))]
@@ -17,7 +23,7 @@ fn walkouts(taps: [Tap]) -> List<(Int, Int, Bool)> {
 test "a walkout who was seen is the same person, whoever else is removed" {
   index = each(0, 1, 3)
   expect walkouts(without(four_and_a_walkout(2), index)) == [(1, 2, false)]
-  expect not loses_track(four_and_a_walkout(2), index)
+  expect not loses_track(four_and_a_walkout(2), index, :remove)
 }
 
 test "the last in line can still give up once the line is shorter" {
@@ -58,7 +64,9 @@ test "a walkout who would already have reached a window becomes unidentified" {
   ]
 
   expect walkouts(without(taps, 1)) == [(2, 2, true)]
-  expect loses_track(taps, 1) and not loses_track(taps, 3) and not loses_track(taps, 5)
+  expect loses_track(taps, 1, :remove)
+    and not loses_track(taps, 3, :remove)
+    and not loses_track(taps, 5, :remove)
 }
 
 test "the arrival of someone who was called out of turn has to stay" {
@@ -108,30 +116,30 @@ test "someone who is sent to a line takes nobody's walkout or call, with priorit
     (2, :join), (3, :join), (4, :join), (5, :reach_from(0, 2)), (6, :give_up(0)),
   ]
   taps = sent_before(none, later, first: each(Act.join, Act.join_with_priority))
-  changed = redirected(taps, 3, :filing)
+  changed = with_change(taps, 3, :filing)
   queue = Office.of(changed).queue(:filing)
   expect queue.at_windows().map(stay => stay.joined / 60) == [4]
   expect walkouts(changed) == [(2, 4, false)]
   expect queue.waiting.map(stay => stay.joined / 60) == [1, 3]
-  expect redirected(changed, 3, none) == taps
-  expect not redirect_loses_track(taps, 3, :filing) and not redirect_loses_track(changed, 3, none)
+  expect with_change(changed, 3, none) == taps
+  expect not loses_track(taps, 3, :change(:filing)) and not loses_track(changed, 3, :change(none))
 }
 
 test "a change is refused if that tap brought someone who was picked later" {
   picked = each(Act.give_up(1), Act.reach_from(0, 1))
   taps = sent_before(:filing, [(2, :join_with_priority), (2, :join), (3, picked)])
-  expect redirected(taps, 3, each(none, some(Line.cashier))) fails BadTap {
+  expect with_change(taps, 3, each(none, some(Line.cashier))) fails BadTap {
     number: 8,
     refusal: :nobody_there,
   }
 
-  expect redirected(taps, 3, :filing) == taps
+  expect with_change(taps, 3, :filing) == taps
 }
 
 test "a walkout who would have been called, but for a wrong arrival, becomes unidentified" {
   taps = sent_before(:filing, [(2, :join), (3, :join), (4, :reach(0)), (5, :give_up(0))])
-  expect walkouts(redirected(taps, 3, none)) == [(3, 2, true)]
-  expect redirect_loses_track(taps, 3, none) and not redirect_loses_track(taps, 3, :filing)
+  expect walkouts(with_change(taps, 3, none)) == [(3, 2, true)]
+  expect loses_track(taps, 3, :change(none)) and not loses_track(taps, 3, :change(:filing))
 }
 
 test "a change that carries priority to a third line keeps a walkout there with their person" {
@@ -141,7 +149,7 @@ test "a change that carries priority to a third line keeps a walkout there with 
     tap_at(6, :cashier, :give_up(0)),
   ]
 
-  queue = Office.of(redirected(taps, 3, :filing)).queue(:cashier)
+  queue = Office.of(with_change(taps, 3, :filing)).queue(:cashier)
   expect queue.walkouts.map(stay => (stay.joined / 60, stay.has_priority)) == [(4, false)]
   expect queue.waiting.map(stay => (stay.joined / 60, stay.has_priority)) == [(5, true)]
 }
@@ -228,7 +236,7 @@ test "any change keeps every tap, and never pins a walkout or a call on someone 
   arrivals = slow_arrivals_of_picked(taps)
   for index, tap in taps {
     :leave(window, was) = tap.act else continue
-    expect redirected(taps, index, was) == taps
+    expect with_change(taps, index, was) == taps
     for next in [none, some(Line.reception), some(Line.cashier), some(Line.filing)] {
       if next == was { continue }
       var edited = copy taps
@@ -241,19 +249,19 @@ test "any change keeps every tap, and never pins a walkout or a call on someone 
       }
 
       if expected is none {
-        expect redirected(taps, index, next) fails BadTap { refusal: :nobody_there, .. }
+        expect with_change(taps, index, next) fails BadTap { refusal: :nobody_there, .. }
         continue
       }
 
-      changed = redirected(taps, index, next)
+      changed = with_change(taps, index, next)
       expect changed == expected
       expect with_nobody_picked(changed) == with_nobody_picked(edited)
       picked = slow_arrivals_of_picked(changed)
       for position, arrival in picked { expect arrival is none or arrival == arrivals[position] }
 
       // The observer is warned of just the changes that can't be changed back.
-      expect redirect_loses_track(taps, index, next) == (picked != arrivals)
-      if picked == arrivals { expect redirected(changed, index, was) == taps }
+      expect loses_track(taps, index, :change(next)) == (picked != arrivals)
+      if picked == arrivals { expect with_change(changed, index, was) == taps }
     }
   }
 }

@@ -1,7 +1,7 @@
 // A study as it's saved: its taps, and the clock that they're counted from.
 import json { Json }
 import time
-import ./correction
+import ./correction { Correction, corrected, is_corrected }
 import ./office { Office }
 import ./tap { Act, Line, Second, Tap }
 
@@ -70,32 +70,23 @@ pub fn Study.append(edit self, tap: Tap) {
   @taps.push(tap)
 }
 
-// Fails if a later tap depends on this one.
-pub fn Study.remove(edit self, index: Int) {
-  claim if fails { identical(self, old self) } else { @taps.size == old @taps.size - 1 }
-  claim if succeeds {
-    every position, kept in @taps {
-      correction.is_retelling(
-        kept,
-        (old @taps)[if position < index { position } else { position + 1 }],
-      )
-    }
+// Fails if a later tap depends on the one at `index`.
+pub fn Study.correct(edit self, index: Int, correction: Correction) {
+  claim if fails {
+    identical(self, old self)
+  } else {
+    is_corrected(@taps, old @taps, index, correction)
   }
 
-  @taps = correction.without(@taps, index)
-}
-
-// Changes where a tap sent someone. Fails if a later tap depends on where they went.
-pub fn Study.redirect(edit self, index: Int, next: Line?) {
-  claim if fails { identical(self, old self) }
-  claim if succeeds { correction.is_redirection(@taps, old @taps, index, next) }
-
-  // No tap is added, dropped or moved in time, and the study starts and ends when it did.
-  claim @taps.size == old @taps.size
-  claim every position, was in old @taps { @taps[position].at == was.at }
   claim identical(self, Study { ..old self, taps: @taps })
 
-  @taps = correction.redirected(@taps, index, next)
+  // A change adds no tap, drops none, and moves none in time.
+  claim if correction is :change(_) {
+    @taps.size == old @taps.size
+      and every position, was in old @taps { @taps[position].at == was.at }
+  }
+
+  @taps = corrected(@taps, index, correction)
 }
 
 // The windows that were open at the start are taps too, but they weren't the observer's.

@@ -33,19 +33,19 @@ test "a study that's forgotten ends at its last tap" {
 test "a tap can be removed only if the rest still make sense" {
   var study = morning()
   for act in [Act.join, :join, :reach(0)] { study.add(:filing, act, quarter_past_eight()) }
-  study.remove(3)
-  expect study.remove(3) fails BadTap { number: 4, refusal: :nobody_there }
+  study.correct(3, :remove)
+  expect study.correct(3, :remove) fails BadTap { number: 4, refusal: :nobody_there }
   expect study.add(:filing, :reach(0), quarter_past_eight()) fails BadTap { .. }
   expect study.taps.size == 5
 }
 
 test "an ended study can be changed, and a refusal leaves it as it was" {
   var study = Study { ..morning(), taps: scenes.wrongly_done(), ended: 1200 }
-  study.redirect(4, :cashier)
+  study.correct(4, :change(:cashier))
 
   // Without C's join, the cashier's call depends on A.
-  study.remove(7)
+  study.correct(7, :remove)
   before = copy study
-  expect study.redirect(4, :filing) fails BadTap { number: 8, refusal: :nobody_there }
+  expect study.correct(4, :change(:filing)) fails BadTap { number: 8, refusal: :nobody_there }
   expect study == before and study.ended == 1200
 }

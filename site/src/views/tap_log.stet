@@ -3,9 +3,9 @@ import fields
 import icons { Icon }
 import extra/data_table { DataTable }
 import widgets/dialog
-import ../rules/correction
+import ../rules/correction { Correction, loses_track }
 import ../rules/study { Study }
-import ../rules/tap { Line, Tap }
+import ../rules/tap { Tap }
 import ../shelf
 import ../wording
 import ./sent_to { SentTo }
@@ -15,10 +15,9 @@ Entry is fields.Fields
 
 fn Entry.summary(self) -> Text { "{@time}, {@line}: {@what}" }
 
-// The taps are those that the observer saw as they began, which another tab may since have changed.
-data Changing { entry: Entry, taps: List<Tap> }
-
-const loses_track = "Someone who was seen to give up would no longer be in line by then, so that walkout will become unidentified."
+// A row that's being corrected. The taps are those that the observer saw as they began, which
+// another tab may since have changed.
+data Picked { entry: Entry, taps: List<Tap> }
 
 // The newest comes first.
 fn entries_of(kept: Study) -> List<Entry> {
@@ -37,37 +36,39 @@ fn entries_of(kept: Study) -> List<Entry> {
   entries
 }
 
-action ask_to_remove(entry: Entry) {
+// A removal always needs a yes. A change needs one only if changing it back wouldn't undo it.
+action correct(picked: Picked, correction: Correction) {
   skip if running
 
-  taps = copy shelf.current.taps
-  var detail = "{entry.summary()}. Everything after it will be worked out again."
-  if correction.loses_track(taps, entry.number - 1) { detail += " {loses_track}" }
-
-  if await dialog.confirm(
-    "Remove this tap?",
-    detail: detail,
-    accept: "Remove",
-    is_destructive: true,
-  ) {
-    shelf.remove(entry.number - 1, taps)
-  }
-}
-
-action change(asked: Changing, next: Line?) {
-  skip if running
-
-  index = asked.entry.number - 1
-  if correction.redirect_loses_track(asked.taps, index, next) {
-    detail = "{asked.entry.summary()}. {loses_track}"
-    if not await dialog.confirm("Change this tap?", detail: detail, accept: "Change") { return }
+  (index, is_removal) = (picked.entry.number - 1, correction is :remove)
+  var warnings = List<Text>()
+  if is_removal {
+    warnings.push("Everything after it will be worked out again.")
   }
 
-  shelf.redirect(index, next, asked.taps)
+  if loses_track(picked.taps, index, correction) {
+    warnings.push(
+      "Someone who was seen to give up would no longer be in line by then, so that walkout will become unidentified."
+    )
+  }
+
+  if not warnings.is_empty() {
+    verb = if is_removal { "Remove" } else { "Change" }
+    is_sure = await dialog.confirm(
+      "{verb} this tap?",
+      detail: "{picked.entry.summary()}. {warnings.join(" ")}",
+      accept: verb,
+      is_destructive: is_removal,
+    )
+
+    if not is_sure { return }
+  }
+
+  shelf.correct(index, correction, picked.taps)
 }
 
 pub view TapLog() {
-  var changing: Changing? = none
+  var changing: Picked? = none
   live is_editable = shelf.open_id != shelf.sample_id
   live columns = [
     data_table.column("time", "Time"),
@@ -92,7 +93,7 @@ pub view TapLog() {
             <button
               class="ghost icon small"
               aria-label="Change tap {entry.number}"
-              on.click={@changing = Changing { entry, taps: shelf.current.taps }}
+              on.click={@changing = Picked { entry, taps: shelf.current.taps }}
             >
               <Icon name={icons.pencil}/>
             </button>
@@ -100,7 +101,7 @@ pub view TapLog() {
           <button
             class="ghost icon small"
             aria-label="Remove tap {entry.number}"
-            on.click={ask_to_remove(entry)}
+            on.click={correct(Picked { entry, taps: shelf.current.taps }, :remove)}
           >
             <Icon name={icons.trash_2}/>
           </button>
@@ -110,13 +111,13 @@ pub view TapLog() {
       }
     </DataTable>
   </section>
-  if @changing is some(asked) and asked.taps[asked.entry.number - 1].act is :leave(_, next) {
+  if @changing is some(picked) and picked.taps[picked.entry.number - 1].act is :leave(_, next) {
     <SentTo
-      summary={asked.entry.summary()}
+      summary={picked.entry.summary()}
       current={next}
       on.close={@changing = none}
       on.pick={
-        change(asked, value)
+        correct(picked, :change(value))
         @changing = none
       }
     />

@@ -1,7 +1,7 @@
 import test_tabs { BrowserTab, css, open_blank_tab, open_tab, wait }
 import ../observer { look_away, open_study, start_tally, tally_twenty_minutes, tap_in }
 import ../rules/scenes { at_one_line, sent_before, tap_at }
-import ../rules/tap { Act }
+import ../rules/tap { Act, Line }
 
 with test_tabs
 
