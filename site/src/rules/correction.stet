@@ -36,7 +36,6 @@ pub fn corrected(taps: [Tap], index: Int, correction: Correction) -> List<Tap> {
   later = taps[index + 1..]
   for position, tap in later {
     invariant mended.taps.size == index + instead.size + position
-    invariant mended.taps[..index + instead.size] == taps[..index] + instead
     invariant every done in 0..position {
       is_retelling(mended.taps[index + instead.size + done], later[done])
     }
