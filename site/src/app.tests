@@ -1,5 +1,5 @@
 import test_tabs { css, open_tab, wait }
-import ./observer { start_tally }
+import ./observer { open_file, start_tally }
 
 with test_tabs
 
@@ -89,8 +89,7 @@ test "every screen fits a phone" {
 test "a study from before priority has the same findings and moves, and nothing on priority" {
   tab = open_tab("/")
   expect tab.screen().contains("priority")
-  tab.add_file("old.json", "application/json", old_file)
-  tab.type(css("input[type=file]"), "old.json")
+  open_file(tab, old_file)
   expect tab.texts(css(".totals dd:nth-child(2)")) == ["5", "16 min", "≈ 0 s", "1 h 21 min"]
   expect tab.texts(css(".line-cashier .waits dd")) == ["2 min", "≈ 2 min", "≈ 4 min", "2"]
   findings = tab.screen()

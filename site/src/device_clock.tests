@@ -1,7 +1,7 @@
 import json
 import random
 import test_tabs { BrowserTab, css, open_tab, wait }
-import ./observer { look_away, start_tally }
+import ./observer { look_away, start_tally, wait_cells }
 import ./rules/study { Study }
 import ./wording
 
@@ -37,10 +37,7 @@ fn one_at_filing() -> BrowserTab {
 }
 
 // The cells in Waits from Joined to At the window.
-fn first_wait(page: BrowserTab) -> List<Text> {
-  page.click("Waits")
-  page.texts(css("tbody td"))[2..6]
-}
+fn first_wait(page: BrowserTab) -> List<Text> { wait_cells(page)[0][2..6] }
 
 test "a tally carries on when the clock is set back, and after a reload" {
   page = one_at_filing()

@@ -1,4 +1,4 @@
-// Steps that several page tests share.
+// Steps that several page tests share, and ways to read back what the page shows.
 import json
 import test_tabs { BrowserTab, css, open_tab, wait }
 import ./rules/scenes
@@ -53,9 +53,44 @@ pub fn tap_in(tab: BrowserTab, taps: [Tap], length: Duration) {
 pub fn open_study(take taps: List<Tap>, ended: Second) -> BrowserTab {
   kept = Study { name: "Kept", started: Clock.now(), utc_offset_minutes: 0, taps, ended }
   tab = open_tab("/")
-  tab.add_file("kept.json", "application/json", json.encode(kept).bytes)
-  tab.type(css("input[type=file]"), "kept.json")
+  open_file(tab, json.encode(kept).bytes)
   tab
+}
+
+// Downloads the tab's study, and opens that file in another browser.
+pub fn open_on_laptop(tab: BrowserTab) -> BrowserTab {
+  tab.click("Studies")
+  tab.click("Download this study")
+  other = open_tab("/", browser: "laptop")
+  open_file(other, tab.downloads()[0].body)
+  other
+}
+
+pub fn open_file(tab: BrowserTab, bytes: [u8]) {
+  tab.add_file("visit.json", "application/json", bytes)
+  tab.type(css("input[type=file]"), "visit.json")
+}
+
+// Opens a finished study, and chooses a move by its name in the list. The other days aren't tried
+// until the test waits.
+pub fn open_move(name: Str, taps: [Tap], minutes: Int) -> BrowserTab {
+  tab = open_study(taps, minutes * 60)
+  tab.click("Move a clerk")
+  tab.click(css(".move span", text: name))
+  tab
+}
+
+// The cells of each row in Waits.
+pub fn wait_cells(tab: BrowserTab) -> List<List<Text>> {
+  tab.click("Waits")
+  tab.texts(css("tbody td")).chunks(9).list().map(cells => cells.list())
+}
+
+pub fn waits_of(tab: BrowserTab) -> List<Text> { wait_cells(tab).map(cells => cells.join(", ")) }
+
+// The cells of each row, starting with the headings. None of the page's cells has a comma.
+pub fn csv_cells(sheet: Str) -> List<List<Text>> {
+  sheet.replace("\"", "").lines().map(row => row.split(',').list().map(cell => Text(cell)))
 }
 
 // The screen is off meanwhile, so the page isn't drawn every second, and has to catch up afterward.

@@ -1,16 +1,14 @@
+import ./observer { csv_cells }
 import ./rules/scenes { ebbing_office, one_possible_truth, restless_office }
 import ./rules/waits
 
-fn csv_cells(office: Office) -> List<List<Text>> {
-  sheet = to_csv(of(office, 0)).replace("\"", "")
-  sheet.lines()[1..].map(text => text.split(',').list().map(cell => Text(cell)))
-}
+fn csv_rows(office: Office) -> List<List<Text>> { csv_cells(to_csv(of(office, 0)))[1..] }
 
 test "the CSV has each wait once, in order, and adds up to each line's total" (seed: u32) {
   office = restless_office(Int(seed), 6)
   rows = of(office, 0)
   expect Set.of(rows.map(row => row.id)).size == rows.size
-  cells = csv_cells(office)
+  cells = csv_rows(office)
   expect cells.map(row => row[2]) == cells.map(row => row[2]).sorted()
   for line in Line.all {
     (queue, here) = (office.queue(line), cells.filter(row => row[1] == line.label))
@@ -31,9 +29,9 @@ test "the CSV has each wait once, in order, and adds up to each line's total" (s
 
 test "whatever the CSV doesn't call an estimate is right, whoever left" (seed: u32, ebbs: Bool) {
   office = if ebbs { ebbing_office(Int(seed)) } else { restless_office(Int(seed), 2) }
-  truth = csv_cells(one_possible_truth(office, Int(seed)))
+  truth = csv_rows(one_possible_truth(office, Int(seed)))
   expect not truth.any(row => row.has(estimate))
-  for row in csv_cells(office) {
+  for row in csv_rows(office) {
     expect row.has(estimate) or truth.has(row)
 
     // A visitor and their trip can be certain even if their wait isn't.

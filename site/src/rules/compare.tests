@@ -1,10 +1,10 @@
 import random
-import ./scenes { half_hour_office, restless_office }
+import ./scenes { half_hour_office, restless_office, script_of }
 import ./tap { Line }
 
 test "moves are ranked by the waiting that they save, with extra clerks last" {
   office = half_hour_office()
-  script = Script.of(office) else panic("every line was measured")
+  script = script_of(office)
   trials = try_moves(
     script,
     roster.recorded(office),
@@ -22,7 +22,7 @@ test "moves are ranked by the waiting that they save, with extra clerks last" {
 test "a loss is likely, whatever unknown time it adds" {
   var office = Office.of(scenes.late_at_filing())
   office.pass_until(30 * 60)
-  script = Script.of(office) else panic("every line was measured")
+  script = script_of(office)
   period = Period { from: 0, until: office.now }
   best = try_moves(script, roster.recorded(office), period, office.total_wait())[0]
   expect best.move == Move { from: :reception, to: :filing }
@@ -36,7 +36,7 @@ fn drawn(seed: u32) -> Drawn {
   office = restless_office(Int(seed), 2)
   Drawn {
     office,
-    script: Script.of(office) else panic("every line was measured"),
+    script: script_of(office),
     shifts: roster.recorded(office),
     period: Period { from: office.now * (Int(seed) % 4) / 4, until: office.now },
   }

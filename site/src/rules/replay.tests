@@ -1,9 +1,7 @@
 import ../wording
 import ./roster { Move, Period, Standing }
 import ./script { Errand }
-import ./scenes { half_hour_office, random_office, restless_office, tap_at }
-
-fn script_of(office: Office) -> Script { Script.of(office) else panic("every line was measured") }
+import ./scenes { half_hour_office, random_office, restless_office, script_of, tap_at }
 
 fn replayed(office: Office, move: Move, from: Int = 0) -> Office {
   run(

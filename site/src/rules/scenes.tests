@@ -8,6 +8,10 @@ import ./tap { Act, Line, Tap }
 
 pub fn tap_at(minute: Int, line: Line, act: Act) -> Tap { Tap { at: minute * 60, line, act } }
 
+pub fn script_of(office: Office) -> Script {
+  Script.of(office) else panic("every line was measured")
+}
+
 // Each stay at the line in the order of joining, with its wait in minutes, and whether that's an
 // estimate.
 pub fn waits_at(taps: [Tap], line: Line) -> List<(Int, Bool)> {
@@ -94,6 +98,12 @@ pub fn two_sent_to_cashier(then: [Tap]) -> List<Tap> {
 // A study of one line, whose one window opens at minute 0.
 pub fn at_one_line(line: Line, acts: [(Int, Act)]) -> List<Tap> {
   [tap_at(0, line, :open(0))] + acts.map(((minute, act)) => tap_at(minute, line, act))
+}
+
+// Each line that the taps leave out has one window open from the start.
+pub fn with_idle_windows(taps: [Tap]) -> List<Tap> {
+  unused = Line.all.filter(line => taps.all(tap => tap.line != line))
+  unused.map(line => tap_at(0, line, :open(0))) + taps
 }
 
 // A is called at once. B joins at minute 1, and P and Q with priority at minutes 2 and 3. Everyone

@@ -1,11 +1,7 @@
-import ./scenes { half_hour, half_hour_office, tap_at }
-
-fn half_hour_script() -> Script {
-  Script.of(half_hour_office()) else panic("every line was measured")
-}
+import ./scenes { half_hour, half_hour_office, script_of, tap_at }
 
 test "each visitor keeps their own route and service times" {
-  first = half_hour_script().errands[0]
+  first = script_of(half_hour_office()).errands[0]
   expect first.map(errand => (errand.line, errand.service / 60))
     == [(:reception, 2), (:filing, 4), (:cashier, 5), (:filing, 7)]
 }
@@ -32,7 +28,7 @@ test "a served visitor keeps their own times, even if their wait is an estimate"
 }
 
 test "those who didn't finish get the line's median, or what they've had so far" {
-  errands = half_hour_script().errands
+  errands = script_of(half_hour_office()).errands
   expect errands[2] == [Errand { line: :cashier, pause: 0, service: 300, patience: 180 }]
   expect errands[3] == [Errand { line: :filing, pause: 0, service: 421, is_cut_short: true }]
   expect errands[4] == [Errand { line: :filing, pause: 0, service: 420, is_cut_short: true }]
@@ -45,7 +41,7 @@ test "there's no script until every line that's in use has served someone" {
 }
 
 test "a redrawn day takes each service time from the same line" {
-  script = half_hour_script()
+  script = script_of(half_hour_office())
   for errand in script.redrawn(each(0..10)).errands.flatten() {
     expect script.errands.flatten()
       .any(seen => (seen.line, seen.service) == (errand.line, errand.service))

@@ -1,5 +1,7 @@
 import test_tabs { BrowserTab, css, open_blank_tab, open_tab, wait }
-import ../observer { look_away, open_study, start_tally, tally_twenty_minutes, tap_in }
+import ../observer {
+  look_away, open_on_laptop, open_study, start_tally, tally_twenty_minutes, tap_in, waits_of,
+}
 import ../rules/scenes { at_one_line, sent_before, tap_at }
 import ../rules/tap { Act, Line }
 
@@ -9,11 +11,6 @@ with test_tabs
 fn log_of(tab: BrowserTab) -> List<Text> {
   tab.click("Tally")
   tab.texts(css("tbody td")).chunks(4).list().map(cells => cells[..3].join(", ")).reversed()
-}
-
-fn waits_of(tab: BrowserTab) -> List<Text> {
-  tab.click("Waits")
-  tab.texts(css("tbody td")).chunks(9).list().map(cells => cells.join(", "))
 }
 
 // The visitors, and then a line's ledger and its total waiting.
@@ -28,6 +25,169 @@ fn send(tab: BrowserTab, number: Int, choice: Str) {
   tab.click("Tally")
   tab.click("Change tap {number}")
   tab.click(css("dialog button", text: choice))
+}
+
+test "an old tap can be removed, unless a later one depends on it" {
+  tab = start_tally()
+  tab.click("Cashier: someone joins")
+  tab.click("Cashier: someone joins")
+  wait(5s)
+  tab.click("Cashier window 1: next person reaches it")
+  expect tab.texts(css("tbody tr:first-child td"))[..3]
+    == ["09:00:05", "Cashier", "Reached window 1"]
+  tab.click("Remove tap 5")
+  tab.click("Cancel")
+  expect tab.count(css(".person")) == 1
+  tab.click("Remove tap 5")
+  tab.click("Remove")
+  expect tab.count(css(".person")) == 0
+  wait(1s)
+  tab.click("Remove tap 5")
+  tab.click("Remove")
+  expect tab.is_visible("That tap has to stay, because a later one depends on it.")
+  expect tab.count(css(".serving")) == 1
+}
+
+test "a walkout who was seen is still the same person once an earlier tap is removed" {
+  tab = start_tally()
+  tab.click("Filing: someone joins")
+  for _ in 0..3 {
+    tab.click("Filing: someone joins")
+    look_away(tab, 1m)
+  }
+
+  tab.click("Filing: number 3 in line gave up")
+  tab.click("Remove tap 5")
+  expect not tab.has_text(css("dialog"), "unidentified")
+  tab.click("Remove")
+  tab.reload()
+  expect waits_of(tab) == [
+    "1, Filing, 09:00:00, 3 min, Exact, –, First line, Still waiting, No",
+    "2, Filing, 09:01:00, 2 min, Exact, –, First line, Gave up, No",
+    "3, Filing, 09:02:00, 1 min, Exact, –, First line, Still waiting, No",
+  ]
+}
+
+test "a call out of turn and a walkout stay with their people when a tap is removed" {
+  tab = tally_twenty_minutes(scenes.called_from_the_middle())
+  expect tab.texts(css(".line-filing .calls dd")) == ["1", "1"]
+  tab.click("Tally")
+  tab.click("Remove tap 6")
+  tab.click("Remove")
+  expect tab.is_visible("That tap has to stay, because a later one depends on it.")
+  wait(1s)
+  tab.click("Remove tap 8")
+  tab.click("Remove")
+  expect waits_of(tab) == [
+    "1, Filing, 09:00:00, 20 min, Exact, –, First line, Still waiting, No",
+    "2, Filing, 09:01:00, 5 min, Exact, –, First line, Gave up, No",
+    "3, Filing, 09:02:00, 3 min, Exact, 15 min, First line, Still at the window, No",
+    "4, Filing, 09:03:00, 17 min, Exact, –, First line, Still waiting, No",
+  ]
+
+  tab.click("Findings")
+  expect tab.texts(css(".line-filing .calls dd")) == ["1", "0"] and tab.count(css(".groups")) == 0
+}
+
+test "the observer is told before a removal makes a walkout unidentified" {
+  tab = start_tally()
+  for _ in 0..4 { tab.click("Filing: someone joins") }
+  tab.click("Filing window 1: next person reaches it")
+  tab.click("Filing: number 1 in line gave up")
+  tab.click("Remove tap 5")
+  expect tab.has_text(css("dialog"), "that walkout will become unidentified")
+  tab.click("Remove")
+  expect tab.texts(css(".person")) == ["≈ 0:00"]
+}
+
+test "the sample's taps can be read but not removed" {
+  tab = open_tab("/")
+  tab.click("Tally")
+  expect tab.count(css("tbody tr")) > 0 and tab.count(css("tbody button")) == 0
+}
+
+test "two tabs that remove the same double tap don't remove the real one too" {
+  tab = start_tally()
+  for _ in 0..2 { tab.click("Filing: someone joins") }
+  tabs = [tab, open_tab("/")]
+  for asker in tabs { asker.click("Remove tap 5") }
+  for asker in tabs { asker.click("Remove") }
+  expect tab.count(css(".person")) == 1
+}
+
+test "a yes removes nothing if the tally has changed since the question, and the page says so" {
+  set_time_limit(180s)
+  clicks: List<Text> = each(
+    ["Filing: number 1 in line gave up"],
+    ["Filing: someone joins"],
+    ["Undo"],
+    ["Remove tap 6", "Remove"],
+  )
+
+  tab = start_tally()
+  for _ in 0..4 { tab.click("Filing: someone joins") }
+  tab.click("Filing window 1: next person reaches it")
+  other = open_tab("/")
+  tab.click("Remove tap {each(5, 8, 9)}")
+  for label in clicks { other.click(label) }
+  changed = other.texts(css("tbody tr"))
+  tab.click("Remove")
+  expect other.texts(css("tbody tr")) == changed
+  expect tab.is_visible("The tally changed while you were deciding, so nothing was removed.")
+}
+
+test "another line's estimates come and go with Undo, Redo and the removal of a priority" {
+  tab = start_tally(at_reception: 1)
+  at_filing = at_one_line(:filing, [(0, :join), (0, :join_with_priority), (1, :give_up(none))])
+  tap_in(tab, [tap_at(0, :cashier, :join)] + at_filing, 1m)
+  expect tab.texts(css(".line-cashier .person")) == ["≈ 1:00"]
+  tab.click("Undo")
+  expect tab.texts(css(".line-cashier .person")) == ["1:00"]
+  tab.click("Redo")
+  expect tab.texts(css(".line-cashier .person")) == ["≈ 1:00"]
+  tab.click("Remove tap 6")
+  tab.click("Remove")
+  expect tab.texts(css(".line-cashier .person")) == ["1:00"]
+  expect waits_of(tab) == [
+    "1, Cashier, 09:00:00, 1 min, Exact, –, First line, Still waiting, No",
+    "2, Filing, 09:00:00, ≈ 1 min, Estimate, –, First line, Gave up, No",
+  ]
+}
+
+test "only a removal that's made leaves nothing to redo" {
+  tab = start_tally(at_reception: 1)
+  at_filing = at_one_line(:filing, [(0, :join), (0, :reach(0))])
+  tap_in(tab, at_filing + [tap_at(0, :cashier, :join), tap_at(0, :reception, :join)], 0s)
+  tab.click("Undo")
+  log = log_of(tab)
+  tab.click("Remove tap 6")
+  tab.click("Cancel")
+  expect log_of(tab) == log and not tab.is_disabled("Redo")
+
+  tab.click("Remove tap 4")
+  tab.click("Remove")
+  expect tab.is_visible("That tap has to stay, because a later one depends on it.")
+  expect log_of(tab) == log and not tab.is_disabled("Redo")
+
+  wait(1s)
+  tab.click("Remove tap 6")
+  tab.click("Remove")
+  expect log_of(tab) == log[..5] and tab.is_disabled("Redo")
+}
+
+test "removing the last tap of a tally that was left running for over a day moves its end" {
+  tab = start_tally(at_reception: 1)
+  joins = [tap_at(0, :filing, :join), tap_at(10, :cashier, :join), tap_at(60, :reception, :join)]
+  tap_in(tab, joins, 1h)
+  look_away(tab, 25h)
+  expect tab.has_text(css(".study-heading"), "09:00 to 10:00")
+  expect tab.texts(css(".totals dd:nth-child(2)"))[1] == "1 h 50 min"
+  tab.click("Tally")
+  tab.click("Remove tap 6")
+  tab.click("Remove")
+  tab.click("Findings")
+  expect tab.has_text(css(".study-heading"), "09:00 to 09:10")
+  expect tab.texts(css(".totals dd:nth-child(2)"))[1] == "10 min"
 }
 
 test "someone who was tapped as done is sent to the cashier, after the tally has ended" {
@@ -64,11 +224,7 @@ test "a change is saved and downloaded, and can be changed back" {
   tab.reload()
   expect (log_of(tab), waits_of(tab), figures_of(tab, :cashier)) == changed
 
-  tab.click("Studies")
-  tab.click("Download this study")
-  other = open_tab("/", browser: "laptop")
-  other.add_file("visit.json", "application/json", tab.downloads()[0].body)
-  other.type(css("input[type=file]"), "visit.json")
+  other = open_on_laptop(tab)
   expect (log_of(other), waits_of(other), figures_of(other, :cashier)) == changed
 
   send(tab, 6, "Done")
@@ -259,58 +415,4 @@ test "on a phone, long rows show whole with their buttons, and nothing scrolls s
       }
     }
   }
-}
-
-test "another line's estimates come and go with Undo, Redo and the removal of a priority" {
-  tab = start_tally(at_reception: 1)
-  at_filing = at_one_line(:filing, [(0, :join), (0, :join_with_priority), (1, :give_up(none))])
-  tap_in(tab, [tap_at(0, :cashier, :join)] + at_filing, 1m)
-  expect tab.texts(css(".line-cashier .person")) == ["≈ 1:00"]
-  tab.click("Undo")
-  expect tab.texts(css(".line-cashier .person")) == ["1:00"]
-  tab.click("Redo")
-  expect tab.texts(css(".line-cashier .person")) == ["≈ 1:00"]
-  tab.click("Remove tap 6")
-  tab.click("Remove")
-  expect tab.texts(css(".line-cashier .person")) == ["1:00"]
-  expect waits_of(tab) == [
-    "1, Cashier, 09:00:00, 1 min, Exact, –, First line, Still waiting, No",
-    "2, Filing, 09:00:00, ≈ 1 min, Estimate, –, First line, Gave up, No",
-  ]
-}
-
-test "only a removal that's made leaves nothing to redo" {
-  tab = start_tally(at_reception: 1)
-  at_filing = at_one_line(:filing, [(0, :join), (0, :reach(0))])
-  tap_in(tab, at_filing + [tap_at(0, :cashier, :join), tap_at(0, :reception, :join)], 0s)
-  tab.click("Undo")
-  log = log_of(tab)
-  tab.click("Remove tap 6")
-  tab.click("Cancel")
-  expect log_of(tab) == log and not tab.is_disabled("Redo")
-
-  tab.click("Remove tap 4")
-  tab.click("Remove")
-  expect tab.is_visible("That tap has to stay, because a later one depends on it.")
-  expect log_of(tab) == log and not tab.is_disabled("Redo")
-
-  wait(1s)
-  tab.click("Remove tap 6")
-  tab.click("Remove")
-  expect log_of(tab) == log[..5] and tab.is_disabled("Redo")
-}
-
-test "removing the last tap of a tally that was left running for over a day moves its end" {
-  tab = start_tally(at_reception: 1)
-  joins = [tap_at(0, :filing, :join), tap_at(10, :cashier, :join), tap_at(60, :reception, :join)]
-  tap_in(tab, joins, 1h)
-  look_away(tab, 25h)
-  expect tab.has_text(css(".study-heading"), "09:00 to 10:00")
-  expect tab.texts(css(".totals dd:nth-child(2)"))[1] == "1 h 50 min"
-  tab.click("Tally")
-  tab.click("Remove tap 6")
-  tab.click("Remove")
-  tab.click("Findings")
-  expect tab.has_text(css(".study-heading"), "09:00 to 09:10")
-  expect tab.texts(css(".totals dd:nth-child(2)"))[1] == "10 min"
 }

@@ -1,5 +1,5 @@
-import test_tabs { css, open_blank_tab, open_tab }
-import ../observer { look_away, start_tally, tally_twenty_minutes }
+import test_tabs { css, open_blank_tab }
+import ../observer { look_away, open_file, open_on_laptop, start_tally, tally_twenty_minutes }
 import ../rules/scenes
 
 with test_tabs
@@ -13,24 +13,14 @@ test "a downloaded tally opens on another device, on the office's own clock" {
   tab.click("Cashier: someone joins")
   look_away(tab, 5m)
   expect tab.is_visible("Running since 04:00")
-  tab.click("Studies")
-  tab.click("Download this study")
-
-  other = open_tab("/", browser: "laptop")
-  other.add_file("visit.json", "application/json", tab.downloads()[0].body)
-  other.type(css("input[type=file]"), "visit.json")
+  other = open_on_laptop(tab)
   expect other.has_text(css(".study-heading"), "04:00 to 04:05")
   expect other.texts(css(".line-cashier .total strong")) == ["5 min"]
 }
 
 test "priority and a call out of turn are in a download" {
   tab = tally_twenty_minutes(scenes.two_with_priority(second_call: :reach_from(0, 2)))
-  tab.click("Studies")
-  tab.click("Download this study")
-
-  other = open_tab("/", browser: "laptop")
-  other.add_file("visit.json", "application/json", tab.downloads()[0].body)
-  other.type(css("input[type=file]"), "visit.json")
+  other = open_on_laptop(tab)
   expect other.texts(css(".line-reception .groups dd"))[..2] == ["2", "15 min"]
   expect other.texts(css(".line-reception .calls dd")) == ["1", "1"]
 }
@@ -42,9 +32,8 @@ test "a file that isn't a study is refused, and changes nothing" {
   )
 
   tab = start_tally()
-  tab.add_file("x.json", "application/json", bytes)
-  tab.type(css("input[type=file]"), "x.json")
-  expect tab.is_visible("“x.json” wasn't opened: {reason}.")
+  open_file(tab, bytes)
+  expect tab.is_visible("“visit.json” wasn't opened: {reason}.")
   expect tab.texts(css("h1")) == ["Tuesday"]
 }
 

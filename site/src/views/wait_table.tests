@@ -1,13 +1,19 @@
-import test_tabs { BrowserTab, css, wait }
-import ../observer { open_study, start_tally, tally_half_hour, tally_twenty_minutes }
+import test_tabs { BrowserTab, css }
+import ../observer {
+  csv_cells, open_study, start_tally, tally_half_hour, tally_twenty_minutes, wait_cells, waits_of,
+}
 import ../rules/scenes
 
 with test_tabs
 
+fn download_csv(tab: BrowserTab) -> List<List<Text>> {
+  tab.click("Download all as CSV")
+  csv_cells(tab.downloads()[0].text())
+}
+
 test "every wait is listed, and those that an unidentified walkout touched are estimates" {
   tab = tally_half_hour(place: none)
-  tab.click("Waits")
-  expect tab.texts(css("tbody td")).chunks(9).list().map(cells => cells.join(", ")) == [
+  expect waits_of(tab) == [
     "1, Reception, 09:00:00, 0 s, Exact, 2 min, First line, Served, No",
     "2, Reception, 09:01:00, 1 min, Exact, 2 min, First line, Served, No",
     "1, Filing, 09:02:00, 0 s, Exact, 4 min, Sent on, Served, No",
@@ -20,16 +26,13 @@ test "every wait is listed, and those that an unidentified walkout touched are e
     "5, Filing, 09:26:00, 4 min, Exact, –, First line, Still waiting, No",
   ]
 
-  tab.click("Download all as CSV")
-  sheet = tab.downloads()[0]
-  expect sheet.name == "Tuesday waits.csv"
-  lines = sheet.text().replace("\"", "").lines().map(line => Text(line))
-  expect lines.size == 11
-    and lines[6] == "1,Cashier,09:06:00,120,Estimate,,Sent on,Gave up,Exact,No"
+  rows = download_csv(tab).map(cells => cells.join(","))
+  expect tab.downloads()[0].name == "Tuesday waits.csv"
+  expect rows.size == 11 and rows[6] == "1,Cashier,09:06:00,120,Estimate,,Sent on,Gave up,Exact,No"
 
   // This wait is exact, but it was really visitor 1's, on a repeat trip.
-  expect lines[0].ends_with(",Visitor and trip are,Priority")
-  expect lines[8] == "3,Filing,09:14:00,120,Exact,420,Sent on,Served,Estimate,No"
+  expect rows[0].ends_with(",Visitor and trip are,Priority")
+  expect rows[8] == "3,Filing,09:14:00,120,Exact,420,Sent on,Served,Estimate,No"
 }
 
 test "there's nothing to download before anyone has come" {
@@ -38,23 +41,16 @@ test "there's nothing to download before anyone has come" {
   expect tab.is_visible("Nobody has joined a line yet.") and tab.is_disabled("Download all as CSV")
 }
 
-fn rows_of(tab: BrowserTab) -> List<Text> {
-  tab.click("Waits")
-  tab.texts(css("tbody td")).chunks(9).list().map(cells => cells.join(", "))
-}
-
 test "those with priority wait less, and a column says who they are" {
   tab = tally_twenty_minutes(scenes.two_with_priority())
-  expect rows_of(tab) == [
+  expect waits_of(tab) == [
     "1, Reception, 09:00:00, 0 s, Exact, 4 min, First line, Served, No",
     "2, Reception, 09:01:00, 11 min, Exact, 4 min, First line, Served, No",
     "3, Reception, 09:02:00, 2 min, Exact, 4 min, First line, Served, Yes",
     "4, Reception, 09:03:00, 5 min, Exact, 4 min, First line, Served, Yes",
   ]
 
-  tab.click("Download all as CSV")
-  lines = tab.downloads()[0].text().replace("\"", "").lines().map(line => Text(line))
-  expect lines.map(line => Text(line.cut_last(',').1 else ""))
+  expect download_csv(tab).map(cells => cells[cells.size - 1])
     == ["Priority", "No", "No", "Yes", "Yes"]
 
   tab.click("Filter by Priority")
@@ -63,14 +59,14 @@ test "those with priority wait less, and a column says who they are" {
 }
 
 test "someone who is sent on keeps their priority" {
-  expect rows_of(tally_twenty_minutes(scenes.sent_on_with_priority()))[2..] == [
+  expect waits_of(tally_twenty_minutes(scenes.sent_on_with_priority()))[2..] == [
     "3, Cashier, 09:00:00, 6 min, Exact, 14 min, First line, Still at the window, No",
     "1, Cashier, 09:02:00, 3 min, Exact, 1 min, Sent on, Served, Yes",
   ]
 }
 
 test "a call out of turn makes no wait an estimate" {
-  expect rows_of(
+  expect waits_of(
     tally_twenty_minutes(scenes.two_with_priority(second_call: :reach_from(0, 2)))
   )[1..]
     == [
@@ -81,7 +77,7 @@ test "a call out of turn makes no wait an estimate" {
 }
 
 test "an unidentified walkout is taken not to have priority, so a later wait is an estimate" {
-  expect rows_of(tally_twenty_minutes(scenes.walkout_among_priority())) == [
+  expect waits_of(tally_twenty_minutes(scenes.walkout_among_priority())) == [
     "1, Filing, 09:00:00, ≈ 9 min, Estimate, 1 min, First line, Served, No",
     "2, Filing, 09:01:00, ≈ 3 min, Estimate, –, First line, Gave up, No",
     "3, Filing, 09:02:00, ≈ 4 min, Estimate, 1 min, First line, Served, Yes",
@@ -90,30 +86,9 @@ test "an unidentified walkout is taken not to have priority, so a later wait is 
   ]
 }
 
-test "a call out of turn and a walkout stay with their people when a tap is removed" {
-  tab = tally_twenty_minutes(scenes.called_from_the_middle())
-  expect tab.texts(css(".line-filing .calls dd")) == ["1", "1"]
-  tab.click("Tally")
-  tab.click("Remove tap 6")
-  tab.click("Remove")
-  expect tab.is_visible("That tap has to stay, because a later one depends on it.")
-  wait(1s)
-  tab.click("Remove tap 8")
-  tab.click("Remove")
-  expect rows_of(tab) == [
-    "1, Filing, 09:00:00, 20 min, Exact, –, First line, Still waiting, No",
-    "2, Filing, 09:01:00, 5 min, Exact, –, First line, Gave up, No",
-    "3, Filing, 09:02:00, 3 min, Exact, 15 min, First line, Still at the window, No",
-    "4, Filing, 09:03:00, 17 min, Exact, –, First line, Still waiting, No",
-  ]
-
-  tab.click("Findings")
-  expect tab.texts(css(".line-filing .calls dd")) == ["1", "0"] and tab.count(css(".groups")) == 0
-}
-
 test "a walkout who may have had priority makes estimates at every line, until the office is empty" {
   tab = open_study(scenes.walkout_before_q(), 20 * 60)
-  expect rows_of(tab) == [
+  expect waits_of(tab) == [
     "1, Filing, 09:00:00, ≈ 2 min, Estimate, –, First line, Gave up, No",
     "2, Filing, 09:01:00, ≈ 3 min, Estimate, 10 min, First line, Served, Yes",
     "3, Filing, 09:03:00, ≈ 11 min, Estimate, 1 min, First line, Served, Yes",
@@ -121,23 +96,21 @@ test "a walkout who may have had priority makes estimates at every line, until t
     "5, Filing, 09:16:00, 1 min, Exact, 1 min, First line, Served, No",
   ]
 
-  tab.click("Download all as CSV")
-  lines = tab.downloads()[0].text().replace("\"", "").lines().map(line => Text(line))
-  expect lines[1..].map(line => line.split(',').list()[3..5].join(" "))
+  expect download_csv(tab)[1..].map(cells => cells[3..5].join(" "))
     == ["120 Estimate", "180 Estimate", "660 Estimate", "60 Estimate", "60 Exact"]
 }
 
-fn waits_of(tab: BrowserTab) -> List<Text> {
-  tab.click("Waits")
-  tab.texts(css("tbody td")).chunks(9).list().map(cells => cells[3..5].join(" "))
+// Just the columns Waited and Wait is.
+fn labeled_waits(tab: BrowserTab) -> List<Text> {
+  wait_cells(tab).map(cells => cells[3..5].join(" "))
 }
 
 test "with no priority in the line, an unidentified walkout labels only those who were in it" {
-  expect waits_of(open_study(scenes.walkout_before_q(later: :join), 20 * 60))
+  expect labeled_waits(open_study(scenes.walkout_before_q(later: :join), 20 * 60))
     == ["≈ 4 min Estimate", "≈ 1 min Estimate", "11 min Exact", "1 min Exact", "1 min Exact"]
 }
 
 test "someone with priority who is seen to give up leaves every wait exact" {
-  expect waits_of(open_study(scenes.walkout_before_q(place: 0), 20 * 60))
+  expect labeled_waits(open_study(scenes.walkout_before_q(place: 0), 20 * 60))
     == ["14 min Exact", "1 min Exact", "1 min Exact", "1 min Exact", "1 min Exact"]
 }

@@ -1,6 +1,6 @@
 import test_tabs { BrowserTab, css, open_tab, wait }
-import ../observer { look_away, open_study, start_tally, tally_half_hour, tap_in }
-import ../rules/scenes { at_one_line, tap_at, two_sent_to_cashier }
+import ../observer { look_away, open_move, open_study, start_tally, tally_half_hour, tap_in }
+import ../rules/scenes { at_one_line, tap_at, two_sent_to_cashier, with_idle_windows }
 import ../rules/tap { Act, Tap }
 
 with test_tabs
@@ -98,23 +98,16 @@ test "a saving that comes from the replay's own error isn't called likely" {
   ]
 }
 
-// Opens a study, and moves a clerk from reception to filing for all of it.
-fn moved_to_filing(taps: [Tap], minutes: Int = 60) -> BrowserTab {
-  page = open_study(taps, minutes * 60)
-  page.click("Move a clerk")
-  page.click(css(".move span", text: "Reception → Filing"))
-  page
-}
-
 test "a clerk clears their line before closing, if they did in the study" {
-  tab = moved_to_filing(two_sent_to_cashier([
+  taps = two_sent_to_cashier([
     tap_at(9, :cashier, :leave(0, none)),
     tap_at(9, :cashier, :join),
     tap_at(9, :cashier, :reach(0)),
     tap_at(10, :cashier, :leave(0, none)),
     tap_at(10, :cashier, :close(0)),
-  ]))
+  ])
 
+  tab = open_move("Reception → Filing", taps, 60)
   expect tab.texts(css(".fit b")) == ["2 min", "2 min"]
   expect tab.texts(css(".verdict"))
     == ["Moving a clerk from Reception to Filing would likely add 4 min of waiting."]
@@ -129,12 +122,13 @@ test "a clerk clears their line before closing, if they did in the study" {
 }
 
 test "a line that the study closed with people in it closes in a replay too" {
-  tab = moved_to_filing(two_sent_to_cashier([
+  taps = two_sent_to_cashier([
     tap_at(8, :cashier, :join),
     tap_at(9, :cashier, :leave(0, none)),
     tap_at(9, :cashier, :close(0)),
-  ]))
+  ])
 
+  tab = open_move("Reception → Filing", taps, 60)
   expect tab.texts(css(".fit b")) == ["54 min", "54 min"]
   expect tab.texts(css(".verdict"))
     == ["Moving a clerk from Reception to Filing would likely add 2 min of waiting."]
@@ -143,12 +137,13 @@ test "a line that the study closed with people in it closes in a replay too" {
 }
 
 test "nobody is held back for a line that the move has given a clerk" {
-  tab = moved_to_filing(two_sent_to_cashier([
+  taps = two_sent_to_cashier([
     tap_at(9, :cashier, :leave(0, none)),
     tap_at(10, :cashier, :close(0)),
     tap_at(10, :filing, :open(0)),
-  ]))
+  ])
 
+  tab = open_move("Reception → Filing", taps, 60)
   expect tab.texts(css(".verdict"))
     == ["Moving a clerk from Reception to Filing would likely add 2 min of waiting."]
   expect tab.texts(css(".line-cashier .caption")) == ["Cashier 2 min → 0 s of waiting"]
@@ -157,7 +152,7 @@ test "nobody is held back for a line that the move has given a clerk" {
 // The cashier closes at minute 7, so with the move, B finds it closed at minute 8.
 fn too_late_for_the_cashier(then: List<Tap> = []) -> BrowserTab {
   closing: List<Tap> = [tap_at(7, :cashier, :leave(0, none)), tap_at(7, :cashier, :close(0))]
-  moved_to_filing(two_sent_to_cashier(closing + then))
+  open_move("Reception → Filing", two_sent_to_cashier(closing + then), 60)
 }
 
 test "waiting at a closed line isn't called likely, though the replay matches the record" {
@@ -201,20 +196,18 @@ test "the list and the other days share a verdict's doubt" {
 }
 
 test "the list doubts a move whose replay misses the record" {
-  tab = moved_to_filing(
-    [
-      tap_at(0, :reception, :open(0)),
-      tap_at(0, :reception, :open(1)),
-      tap_at(0, :reception, :join),
-      tap_at(0, :reception, :join),
-      tap_at(0, :reception, :reach(0)),
-      tap_at(10, :reception, :leave(0, none)),
-      tap_at(10, :reception, :reach(0)),
-      tap_at(20, :reception, :leave(0, none)),
-    ],
-    minutes: 20,
-  )
+  taps = [
+    tap_at(0, :reception, :open(0)),
+    tap_at(0, :reception, :open(1)),
+    tap_at(0, :reception, :join),
+    tap_at(0, :reception, :join),
+    tap_at(0, :reception, :reach(0)),
+    tap_at(10, :reception, :leave(0, none)),
+    tap_at(10, :reception, :reach(0)),
+    tap_at(20, :reception, :leave(0, none)),
+  ]
 
+  tab = open_move("Reception → Filing", taps, 20)
   expect tab.texts(css(".fit b")) == ["0 s", "10 min"]
   expect tab.texts(css(".move span"))[..3]
     == ["Reception → Cashier", "Reception → Filing", "At Reception"]
@@ -378,17 +371,9 @@ test "the pointer reads off a line's length without and with the move" {
   expect tab.texts(css(".line-filing .caption")) == ["Filing 2 → 1 in line at 09:01"]
 }
 
-// Opens a study of twenty minutes, and brings in one more clerk at reception.
-fn one_more_at_reception(taps: [Tap]) -> BrowserTab {
-  page = open_study([tap_at(0, :cashier, :open(0)), tap_at(0, :filing, :open(0))] + taps, 20 * 60)
-  page.click("Move a clerk")
-  page.click(css(".move span", text: "At Reception"))
-  wait(1s)
-  page
-}
-
 test "the verdict gives the waiting of those with priority, and the playback marks them" {
-  tab = one_more_at_reception(scenes.two_with_priority())
+  tab = open_move("At Reception", with_idle_windows(scenes.two_with_priority()), 20)
+  wait(1s)
   expect tab.texts(css(".fit b")) == ["18 min", "18 min"]
   expect tab.texts(css(".verdict"))
     == ["One more clerk at Reception would likely save 14 min of waiting, or 78%."]
@@ -404,7 +389,12 @@ test "the verdict gives the waiting of those with priority, and the playback mar
 }
 
 test "a replay leaves out the calls out of turn, and says how many" {
-  tab = one_more_at_reception(scenes.two_with_priority(second_call: :reach_from(0, 2)))
+  tab = open_move(
+    "At Reception",
+    with_idle_windows(scenes.two_with_priority(second_call: :reach_from(0, 2))),
+    20,
+  )
+  wait(1s)
   expect tab.texts(css(".left-out")) == [
     "Every call in a replay takes the front of the line, so both replays leave out 1 call out of turn.",
   ]
@@ -412,19 +402,11 @@ test "a replay leaves out the calls out of turn, and says how many" {
   expect tab.texts(css(".changes dd"))[8..] == ["4 min", "7 min with nobody moved"]
 }
 
-// Opens a study, chooses a move by its name in the list, and lets the other days be tried.
-fn tried(name: Str, taps: [Tap], minutes: Int) -> BrowserTab {
-  page = open_study(taps, minutes * 60)
-  page.click("Move a clerk")
-  page.click(css(".move span", text: name))
-  wait(3s)
-  page
-}
-
 // With the clerk, the ten who were still at reception finish there in pairs, 16, 12, 8, 4 and 0
 // minutes before the end.
 test "a saving isn't likely if those who were still there might have waited elsewhere instead" {
-  tab = tried("At Reception", scenes.twenty_at_reception(40), 40)
+  tab = open_move("At Reception", scenes.twenty_at_reception(40), 40)
+  wait(3s)
   expect tab.texts(css(".verdict")) == [
     "One more clerk at Reception might save 2 h of waiting, or 21%, with 1 h 20 min more unknown time.",
   ]
@@ -443,14 +425,16 @@ test "unknown time is told but not doubted at just half of the saving, and isn't
     (90, "would likely leave total waiting as it is."),
   )
 
-  tab = tried("At Reception", scenes.twenty_at_reception(minutes), minutes)
+  tab = open_move("At Reception", scenes.twenty_at_reception(minutes), minutes)
+  wait(3s)
   expect tab.texts(css(".verdict")) == ["One more clerk at Reception {verdict}"]
   expect tab.count(css(".alert")) == 0
   expect tab.screen().lower_ascii().contains("unknown time") == (minutes == 24)
 }
 
 test "a saving isn't likely if it comes from opening a line early" {
-  tab = tried("At Reception", scenes.before_opening(5, 30, 1), 60)
+  tab = open_move("At Reception", scenes.before_opening(5, 30, 1), 60)
+  wait(3s)
   expect tab.texts(css(".verdict")) == [
     "One more clerk at Reception might save 2 h 30 min of waiting, or 94%, with 2 h 30 min less waiting at a closed line.",
   ]
@@ -471,14 +455,16 @@ test "less waiting at a closed line is told, and is doubted only if it's over ha
     (2, 4, "might save 14 min of waiting, or 78%, with 8 min", 1),
   )
 
-  tab = tried("At Reception", scenes.before_opening(people, opens, 10), 60)
+  tab = open_move("At Reception", scenes.before_opening(people, opens, 10), 60)
+  wait(3s)
   expect tab.texts(css(".verdict"))
     == ["One more clerk at Reception {verdict} less waiting at a closed line."]
   expect tab.count(css(".alert")) == warnings
 }
 
 test "a saving that helps on few other days may be luck, which casts no doubt on those days" {
-  tab = tried("Reception → Cashier", scenes.one_slow_visitor(), 60)
+  tab = open_move("Reception → Cashier", scenes.one_slow_visitor(), 60)
+  wait(3s)
   expect tab.texts(css(".other-days b")) == ["helps on 4"]
   expect tab.texts(css(".verdict"))
     == ["Moving a clerk from Reception to Cashier might save 9 min of waiting, or 90%."]
@@ -560,14 +546,20 @@ test "unknown time is counted in a running tally, and for a move in part of it" 
 
 // The waits fall from 4, 14 and 22 minutes to 0, 4 and 10. The last two then finish at 14 and 20.
 test "a verdict tells of a closed line and unknown time together, and weighs each alone" {
-  tab = tried("At Reception", scenes.before_opening(3, 4, 10).filter(tap => tap.at <= 14 * 60), 22)
+  tab = open_move(
+    "At Reception",
+    scenes.before_opening(3, 4, 10).filter(tap => tap.at <= 14 * 60),
+    22,
+  )
+  wait(3s)
   expect tab.texts(css(".verdict")) == [
     "One more clerk at Reception would likely save 26 min of waiting, or 65%, with 12 min less waiting at a closed line and 10 min more unknown time.",
   ]
 }
 
 test "a loss says nothing of the unknown time that it adds" {
-  tab = tried("Reception → Filing", scenes.late_at_filing(), 30)
+  tab = open_move("Reception → Filing", scenes.late_at_filing(), 30)
+  wait(3s)
   expect tab.texts(css(".verdict"))
     == ["Moving a clerk from Reception to Filing would likely add 8 min of waiting."]
   expect not tab.screen().lower_ascii().contains("unknown time")
@@ -581,8 +573,8 @@ test "paperwork between visitors makes a replay understate what another clerk wo
     acts += [(call, Act.reach(0)), (call + 1, Act.leave(0, none))]
   }
 
-  elsewhere = at_one_line(:reception, []) + at_one_line(:filing, [])
-  tab = tried("At Cashier", elsewhere + at_one_line(:cashier, acts), 60)
+  tab = open_move("At Cashier", with_idle_windows(at_one_line(:cashier, acts)), 60)
+  wait(3s)
   expect tab.texts(css(".fit b")) == ["4 h 25 min", "4 h 25 min"]
   expect tab.texts(css(".verdict"))
     == ["One more clerk at Cashier would likely save 45 min of waiting, or 17%."]
