@@ -64,12 +64,12 @@ fn slow_unknown_time(study: Office, replayed: Office) -> Int {
 
 test "a likely saving owes half at most to unknown time, or to closed lines" (seed: u32) {
   Drawn { office, script, shifts, period } = drawn(seed)
-  before = replay.run(script, shifts)
+  unmoved = replay.run(script, shifts)
   for trial in try_moves(script, shifts, period, office.total_wait()) {
-    after = with_move(script, shifts, trial.move, period)
-    saved = before.total_wait() - after.total_wait()
-    more_unknown = slow_unknown_time(office, after) - slow_unknown_time(office, before)
-    less_closed = before.wait_while_closed() - after.wait_while_closed()
+    moved = with_move(script, shifts, trial.move, period)
+    saved = unmoved.total_wait() - moved.total_wait()
+    more_unknown = slow_unknown_time(office, moved) - slow_unknown_time(office, unmoved)
+    less_closed = unmoved.wait_while_closed() - moved.wait_while_closed()
     expect (trial.saved(), trial.more_unknown, -trial.more_closed)
       == (saved, more_unknown, less_closed)
     is_likely = Trial { ..trial, other_days: List.filled(20, 1) }.is_likely()
@@ -83,7 +83,7 @@ test "each move gets its own other days, in whatever order they're worked on" (s
   (script, shifts) = (Script.of(office) else return, roster.recorded(office))
   period = Period { from: Int(seed) % 600, until: office.now }
   trials = try_moves(script, shifts, period, office.total_wait())[..2]
-  var days = Days(office, period), rng = random.new(Int(seed))
+  var days = TriedDays(office, period), rng = random.new(Int(seed))
   while trials.any(trial => not trial.with_days(days).has_tried_every_day()) {
     trial = trials[rng.below(2)].with_days(days)
     if not trial.has_tried_every_day() { days.work_on(trial.move, script, shifts) }
@@ -99,7 +99,7 @@ test "each move gets its own other days, in whatever order they're worked on" (s
 
 test "other days are only for the study and the period that they were tried for" {
   (office, period) = (half_hour_office(), Period { from: 0, until: 600 })
-  days = Days(office, period)
+  days = TriedDays(office, period)
   expect days.are_for(office, period)
   expect not days.are_for(half_hour_office(place: 1), period)
   expect not days.are_for(office.as_of(29 * 60), period)
@@ -108,7 +108,15 @@ test "other days are only for the study and the period that they were tried for"
 
 test "every doubt that applies is given, and a loss has none of a saving's" {
   move = Move { from: none, to: :filing }
-  saving = Trial { move, recorded: 50, before: 100, after: 90, more_closed: -6, more_unknown: 6 }
+  saving = Trial {
+    move,
+    recorded_wait: 50,
+    unmoved_wait: 100,
+    moved_wait: 90,
+    more_closed: -6,
+    more_unknown: 6,
+  }
+
   doubts: List<Doubt> = [:misses_record, :rests_on_unknown_time, :opens_closed_line]
   expect saving.is_being_checked() and saving.doubts() == doubts
   for helped in 0..=20 {
@@ -116,7 +124,7 @@ test "every doubt that applies is given, and a loss has none of a saving's" {
     expect tried.doubts() == if helped >= 11 { doubts } else { doubts + [Doubt.may_be_luck] }
   }
 
-  loss = Trial { ..saving, recorded: 100, after: 110 }
+  loss = Trial { ..saving, recorded_wait: 100, moved_wait: 110 }
   expect loss.is_likely() and not loss.is_being_checked()
   expect Trial { ..loss, other_days: List.filled(20, 0) }.is_likely()
 }

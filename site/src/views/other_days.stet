@@ -1,6 +1,6 @@
 // How much a move's saving depends on luck. One replay can flatter a move, so this shows it on more
 // days with the same arrivals, where the service times fall differently.
-import ../rules/compare { Trial, day_count }
+import ../rules/compare { Trial, other_day_count }
 import ../wording { saving }
 
 pub view OtherDays(trial: Trial) {
@@ -11,9 +11,9 @@ pub view OtherDays(trial: Trial) {
     <p>
       if not trial.has_tried_every_day() {
         if trial.is_being_checked() { <strong>"This saving is still being checked. "</strong> }
-        "Trying it on {day_count} more days, with the service times drawn afresh…"
+        "Trying it on {other_day_count} more days, with the service times drawn afresh…"
       } else {
-        "On {day_count} more days, with the service times drawn afresh, it "
+        "On {other_day_count} more days, with the service times drawn afresh, it "
         <b>"helps on {trial.days_helped()}"</b> ". "
         <span class="extremes">"Worst day: {saving(worst)}. Best day: {saving(best)}."</span>
       }

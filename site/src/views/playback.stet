@@ -22,14 +22,14 @@ fn windows_used(office: Office) -> Int {
   office.taps.map(tap => if tap.act is :open(index) { index + 1 } else { 0 }).max() else 0
 }
 
-pub view Playback(before: Office, after: Office, start_of_day: Int) {
-  var at: Second = busiest_time(before)
+pub view Playback(unmoved: Office, moved: Office, start_of_day: Int) {
+  var at: Second = busiest_time(unmoved)
   var is_playing = false
   var has_begun = false
-  live window_count = max(windows_used(before), windows_used(after))
+  live window_count = max(windows_used(unmoved), windows_used(moved))
 
   fn play_or_pause() {
-    if not @has_begun or @at == before.now { @at = 0 }
+    if not @has_begun or @at == unmoved.now { @at = 0 }
     @has_begun = true
     @is_playing = not @is_playing
   }
@@ -37,9 +37,9 @@ pub view Playback(before: Office, after: Office, start_of_day: Int) {
   task play {
     run while @is_playing
 
-    while @at < before.now {
+    while @at < unmoved.now {
       await sleep(frame_time)
-      @at = min(@at + before.now.ceil_div(frame_count), before.now)
+      @at = min(@at + unmoved.now.ceil_div(frame_count), unmoved.now)
     }
 
     @is_playing = false
@@ -51,7 +51,7 @@ pub view Playback(before: Office, after: Office, start_of_day: Int) {
       <ul class="legend">
         <li><i class="swatch idle"></i>"Idle window"</li>
         <li><i class="swatch again"></i>"On a repeat trip"</li>
-        if before.has_priority_visitors() {
+        if unmoved.has_priority_visitors() {
           <li><Icon class="star" name={icons.star}/>"With priority"</li>
         }
       </ul>
@@ -69,15 +69,15 @@ pub view Playback(before: Office, after: Office, start_of_day: Int) {
         aria-label="Time"
         aria-valuetext={wording.clock(start_of_day + @at)}
         min="0"
-        max={before.now}
+        max={unmoved.now}
         value={edit @at}
         on.input={@has_begun = true}
       />
       <b class="time">{wording.clock(start_of_day + @at)}</b>
     </div>
     <div class="pair">
-      <Scene title="Nobody moved" office={before.as_of(@at)} window_count={@window_count}/>
-      <Scene title="With the move" office={after.as_of(@at)} window_count={@window_count}/>
+      <Scene title="Nobody moved" office={unmoved.as_of(@at)} window_count={@window_count}/>
+      <Scene title="With the move" office={moved.as_of(@at)} window_count={@window_count}/>
     </div>
   </section>
 }

@@ -7,8 +7,8 @@
 .line-changes > :global(.time-axis) { margin-top: -0.625rem }
 .caption { margin-bottom: 0.375rem; font-size: 0.875rem; color: var(--muted-foreground) }
 .caption b { color: var(--line) }
-.before { fill: light-dark(#dcd6ca, #45413a); background: light-dark(#dcd6ca, #45413a) }
-.after { stroke: var(--line); background: var(--all-lines) }
+.unmoved { fill: light-dark(#dcd6ca, #45413a); background: light-dark(#dcd6ca, #45413a) }
+.moved { stroke: var(--line); background: var(--all-lines) }
 
 .assumptions { --gap: 0.5rem; max-width: 48rem }
 .assumptions ul { margin: 0; color: var(--muted-foreground) }

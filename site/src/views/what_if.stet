@@ -2,7 +2,8 @@
 import locale
 import widgets/range_slider { Range }
 import ../curves
-import ../rules/compare { Days, Doubt, Trial }
+import ../luck_check { check_for_luck }
+import ../rules/compare { Doubt, Trial }
 import ../rules/estimates
 import ../rules/office { Office }
 import ../rules/replay
@@ -25,7 +26,7 @@ pub view WhatIf(office: Office, start_of_day: Int, is_running: Bool) {
     if is_running {
       <p class="alert">"The tally is still running, so the replay stops at its last tap."</p>
     }
-    <Comparison key={office.now} office={office} day={found} start_of_day={start_of_day}/>
+    <Comparison key={office.now} office={office} script={found} start_of_day={start_of_day}/>
   } else if unmeasured.is_empty() {
     <p class="empty">"There's nothing to replay yet. Tally some visitors first."</p>
   } else {
@@ -35,10 +36,9 @@ pub view WhatIf(office: Office, start_of_day: Int, is_running: Bool) {
   }
 }
 
-view Comparison(office: Office, day: Script, start_of_day: Int) {
+view Comparison(office: Office, script: Script, start_of_day: Int) {
   var range = Range { low: 0, high: office.now.ceil_div(60) }
   var picked: Move? = none
-  var days: Days? = none
 
   live shifts = roster.recorded(office)
   live period = Period {
@@ -46,51 +46,29 @@ view Comparison(office: Office, day: Script, start_of_day: Int) {
     until: min(@range.high * 60, office.now),
   }
 
-  live before = replay.run(day, @shifts)
-  live replayed = compare.try_moves(day, @shifts, @period, office.total_wait())
-  live trials: List<Trial> = if @days is some(days) and days.are_for(office, @period) {
-    @replayed.map(trial => trial.with_days(days))
-  } else {
-    @replayed
-  }
+  live replayed = compare.try_moves(script, @shifts, @period, office.total_wait())
+  live chosen: Move? =
+    (@replayed.first_where(trial => @picked == trial.move) else @replayed.first())?.move
+  live checked = check_for_luck(office, script, @shifts, @period, @replayed, @chosen)
+  live trial: Trial? = @checked.trials.first_where(it => @chosen == it.move)
 
-  live chosen: Trial? = @trials.first_where(trial => @picked == trial.move) else @trials.first()
-  live move: Move? = @chosen?.move
-  live after: Office? = @move.map(it => compare.with_move(day, @shifts, it, @period))
-
-  // The chosen move's days are shown, so they come first, whether or not it saves anything.
-  live next_to_try: Move? = if @chosen is some(trial) and not trial.has_tried_every_day() {
-    trial.move
-  } else {
-    @trials.first_where(trial => trial.is_being_checked())?.move
-  }
-
-  // It rests before it starts and after each replay, so that the page stays free meanwhile.
-  task try_other_days {
-    run while @next_to_try is not none
-    restart on office, @period
-
-    await sleep(200ms)
-    if @days?.are_for(office, @period) != true { @days = Days(office, @period) }
-    while @next_to_try is some(next) {
-      if edit @days is some(days) { days.work_on(next, day, @shifts) }
-      await sleep(10ms)
-    }
-  }
+  // The two replays that are shown.
+  live unmoved = replay.run(script, @shifts)
+  live moved: Office? = @chosen.map(move => compare.with_move(script, @shifts, move, @period))
 
   <div class="comparison">
     <MovePicker
-      trials={@trials}
-      chosen={@move}
+      trials={@checked.trials}
+      chosen={@chosen}
       range={edit @range}
       period={@period}
       length={office.now}
       start_of_day={start_of_day}
       on.choose={@picked = value}
     />
-    if @chosen is some(trial) and @after is some(after) {
+    if @trial is some(trial) and @moved is some(moved) {
       <div class="stack">
-        <Verdict trial={trial} before={@before} after={after}/>
+        <Verdict trial={trial} unmoved={@unmoved} moved={moved}/>
         if estimates.marks_routes(office) {
           <p class="estimate-note">
             "Someone unidentified left a line, so both replays rest on a guess of who gave up and who went where."
@@ -102,23 +80,23 @@ view Comparison(office: Office, day: Script, start_of_day: Int) {
           </p>
         }
         <OtherDays trial={trial}/>
-        <LineChanges before={@before} after={after} start_of_day={start_of_day}/>
+        <LineChanges unmoved={@unmoved} moved={moved} start_of_day={start_of_day}/>
       </div>
     } else {
       <p class="empty">"Widen the period, so that there's time to move someone."</p>
     }
   </div>
-  if @after is some(after) {
-    <Playback before={@before} after={after} start_of_day={start_of_day}/>
+  if @moved is some(moved) {
+    <Playback unmoved={@unmoved} moved={moved} start_of_day={start_of_day}/>
   }
   <Assumptions
     recorded={office.total_wait()}
-    replayed={@before.total_wait()}
+    replayed={@unmoved.total_wait()}
     has_priority={office.has_priority_visitors()}
   />
 }
 
-view Verdict(trial: Trial, before: Office, after: Office) {
+view Verdict(trial: Trial, unmoved: Office, moved: Office) {
   (move, saved) = (trial.move, trial.saved())
   amount = "{duration(saved.abs())} of waiting"
   told = caveats(trial)
@@ -133,9 +111,7 @@ view Verdict(trial: Trial, before: Office, after: Office) {
     if trial.is_likely() { " would likely" } else { " might" }
     if saved > 0 {
       " save "
-      <span class="success">
-        "{amount}, or {wording.percent(saved, before.total_wait())}{stop}"
-      </span>
+      <span class="success">"{amount}, or {wording.percent(saved, trial.unmoved_wait)}{stop}"</span>
     } else if saved < 0 {
       " add " <span class="loss">"{amount}{stop}"</span>
     } else {
@@ -155,19 +131,19 @@ view Verdict(trial: Trial, before: Office, after: Office) {
     </p>
   }
   <dl class="stats changes">
-    <Change
+    <Compared
       label="Total waiting"
-      before={duration(before.total_wait())}
-      after={duration(after.total_wait())}
+      unmoved={duration(trial.unmoved_wait)}
+      moved={duration(trial.moved_wait)}
     />
-    <Change label="Finished" before="{before.finished()}" after="{after.finished()}"/>
-    <Change label="Gave up" before="{before.walkouts()}" after="{after.walkouts()}"/>
-    <Change label="Still there" before="{before.still_there()}" after="{after.still_there()}"/>
-    if before.has_priority_visitors() {
-      <Change
+    <Compared label="Finished" unmoved="{unmoved.finished()}" moved="{moved.finished()}"/>
+    <Compared label="Gave up" unmoved="{unmoved.walkouts()}" moved="{moved.walkouts()}"/>
+    <Compared label="Still there" unmoved="{unmoved.still_there()}" moved="{moved.still_there()}"/>
+    if unmoved.has_priority_visitors() {
+      <Compared
         label="Waiting with priority"
-        before={duration(waits.total_with_priority(before))}
-        after={duration(waits.total_with_priority(after))}
+        unmoved={duration(waits.total_with_priority(unmoved))}
+        moved={duration(waits.total_with_priority(moved))}
       />
     }
   </dl>
@@ -194,43 +170,43 @@ fn saves_with_unknown_time(trial: Trial) -> Bool { trial.saved() > 0 and trial.m
 fn reason(doubt: Doubt, trial: Trial) -> Text {
   match doubt {
     :leaves_people_at_closed_line => "The move leaves {duration(trial.more_closed)} more waiting at a closed line, which is over half of the difference, and a real office might not leave people there."
-    :misses_record => "Even with nobody moved, the replay has {duration(trial.before)} of waiting where {duration(trial.recorded)} was recorded, so the difference may come from the replay itself."
+    :misses_record => "Even with nobody moved, the replay has {duration(trial.unmoved_wait)} of waiting where {duration(trial.recorded_wait)} was recorded, so the difference may come from the replay itself."
     :rests_on_unknown_time => "The move has {duration(trial.more_unknown)} more unknown time for those who were still there at the end, which is over half of the saving, and these people might have gone on to wait elsewhere."
     :opens_closed_line => "The move has {duration(-trial.more_closed)} less waiting at a closed line, which is over half of the saving, so it depends on opening a line that was closed."
-    :may_be_luck => "The move helps on {trial.days_helped()} of the {compare.day_count} other days, so the saving may be luck."
+    :may_be_luck => "The move helps on {trial.days_helped()} of the {compare.other_day_count} other days, so the saving may be luck."
   }
 }
 
-view Change(label: Str, before: Str, after: Str) {
-  <div><dt>{label}</dt><dd>{after}</dd><dd>"{before} with nobody moved"</dd></div>
+view Compared(label: Str, unmoved: Str, moved: Str) {
+  <div><dt>{label}</dt><dd>{moved}</dd><dd>"{unmoved} with nobody moved"</dd></div>
 }
 
-view LineChanges(before: Office, after: Office, start_of_day: Int) {
+view LineChanges(unmoved: Office, moved: Office, start_of_day: Int) {
   var cursor: Int? = none
   live longest = Line.all
-      .flat_map(line => curves.waiting(before.queue(line)) + curves.waiting(after.queue(line)))
+      .flat_map(line => curves.waiting(unmoved.queue(line)) + curves.waiting(moved.queue(line)))
       .map(corner => corner.1)
       .max()
     else 0
-  live scale = Scale { seconds: before.now, top: curves.round_top(@longest) }
+  live scale = Scale { seconds: unmoved.now, top: curves.round_top(@longest) }
 
   <div class="card stack line-changes">
     <header class="section-heading">
       <h3>"People in each line"</h3>
       <ul class="legend">
-        <li><i class="swatch before"></i>"Nobody moved"</li>
-        <li><i class="stroke after"></i>"With the move"</li>
+        <li><i class="swatch unmoved"></i>"Nobody moved"</li>
+        <li><i class="stroke moved"></i>"With the move"</li>
       </ul>
     </header>
     for line in Line.all {
-      (was, now) = (before.queue(line), after.queue(line))
+      (without, with_move) = (unmoved.queue(line), moved.queue(line))
       <div class="line-{line.name}">
         <p class="caption">
           <b>"{line.label} "</b>
           if @cursor is some(at) {
-            "{curves.span_at(was, at).waiting} → {curves.span_at(now, at).waiting} in line at {wording.clock(start_of_day + at)}"
+            "{curves.span_at(without, at).waiting} → {curves.span_at(with_move, at).waiting} in line at {wording.clock(start_of_day + at)}"
           } else {
-            "{duration(was.total_wait())} → {duration(now.total_wait())} of waiting"
+            "{duration(without.total_wait())} → {duration(with_move.total_wait())} of waiting"
           }
         </p>
         <Plot
@@ -239,12 +215,12 @@ view LineChanges(before: Office, after: Office, start_of_day: Int) {
           levels={[@scale.top]}
           cursor={edit @cursor}
         >
-          <polygon class="before" points={curves.area_under(curves.waiting(was))}/>
-          <polyline class="after" points={curves.points(curves.waiting(now))}/>
+          <polygon class="unmoved" points={curves.area_under(curves.waiting(without))}/>
+          <polyline class="moved" points={curves.points(curves.waiting(with_move))}/>
         </Plot>
       </div>
     }
-    <TimeAxis start_of_day={start_of_day} seconds={before.now}/>
+    <TimeAxis start_of_day={start_of_day} seconds={unmoved.now}/>
   </div>
 }
 

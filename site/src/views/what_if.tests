@@ -32,9 +32,9 @@ test "the best move is shown first, with what it would save" {
   expect tab.texts(css(".changes dd"))[..4]
     == ["2 min", "10 min with nobody moved", "3", "3 with nobody moved"]
   expect tab.texts(css(".line-filing .caption")) == ["Filing 10 min → 2 min of waiting"]
-  expect tab.attribute(css(".line-filing polygon.before"), "points")
+  expect tab.attribute(css(".line-filing polygon.unmoved"), "points")
     == "0,0 0,2 240,2 240,1 360,1 360,0 540,0 540,0"
-  expect tab.attribute(css(".line-filing polyline.after"), "points") == "0,0 0,1 120,1 120,0 540,0"
+  expect tab.attribute(css(".line-filing polyline.moved"), "points") == "0,0 0,1 120,1 120,0 540,0"
   expect tab.texts(css(".fit b")) == ["10 min", "10 min"]
 }
 
