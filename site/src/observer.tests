@@ -31,6 +31,22 @@ pub fn tally_twenty_minutes(taps: [Tap]) -> BrowserTab {
   tab
 }
 
+// Three people join the filing line at once, and its one window takes 4, 2 and 3 minutes over them.
+// They wait 0, 4 and 6 minutes. Both reception clerks have nothing to do.
+pub fn three_at_filing() -> BrowserTab {
+  tab = start_tally()
+  for _ in 0..3 { tab.click("Filing: someone joins") }
+  for minutes in [4, 2, 3] {
+    tab.click("Filing window 1: next person reaches it")
+    look_away(tab, 1m * minutes)
+    tab.click("Filing window 1: done")
+  }
+
+  tab.click("Move a clerk")
+  wait(1s)
+  tab
+}
+
 // The windows were opened as the tally started.
 pub fn tap_in(tab: BrowserTab, taps: [Tap], length: Duration) {
   var now = 0
