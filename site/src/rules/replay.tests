@@ -1,5 +1,6 @@
 import ../wording
-import ./roster { Move, Period, Standing }
+import ./queue { Stay }
+import ./roster { Clerks, Move, Period, Standing }
 import ./script { Errand }
 import ./scenes { half_hour_office, random_office, restless_office, script_of, tap_at }
 

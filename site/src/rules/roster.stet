@@ -60,64 +60,6 @@ pub fn recorded(office: Office) -> List<Shift> {
   shifts
 }
 
-// The shifts that aren't over by `at`.
-pub fn remaining(shifts: [Shift], at: Int) -> [Shift] {
-  shifts[shifts.partition_point(shift => shift.until <= at)..]
-}
-
-// Whether a line that had a clerk in the study has none of `clerks`.
-fn Shift.lacks(self, clerks: Clerks, line: Line) -> Bool {
-  @in_study[Int(line)] == :open and clerks[Int(line)] == 0
-}
-
-// Where a window opens next, if `clerks` are at work and the shift has one left over.
-pub fn Shift.next_to_open(self, clerks: Clerks) -> Line? {
-  claim if result is some(line) {
-    clerks[Int(line)] < @clerks[Int(line)] and clerks.sum() < @clerks.sum()
-  }
-
-  // No further window opens ahead of a line that lacks a clerk.
-  claim every line: Line {
-    if @lacks(clerks, line) and @clerks[Int(line)] > 0 and clerks.sum() < @clerks.sum() {
-      result is some(first) and @lacks(clerks, first)
-    }
-  }
-
-  if clerks.sum() >= @clerks.sum() { return none }
-  short = Line.all.filter(line => clerks[Int(line)] < @clerks[Int(line)])
-  short.first_where(line => @lacks(clerks, line)) else short.first()
-}
-
-// A clerk who can't leave their line before `until`.
-pub data Tie { line: Line, until: Int }
-
-// Where `clerks` are by `at`, once all who are free have gone where the shift has them.
-fn Shift.settle(self, clerks: Clerks, ties: [Tie], at: Int) -> Clerks {
-  var settled = clerks
-  for line in Line.all {
-    tied = ties.count(tie => tie.line == line and tie.until > at)
-    settled[Int(line)] = min(clerks[Int(line)], max(@clerks[Int(line)], tied))
-  }
-
-  while @next_to_open(settled) is some(line) { settled[Int(line)] += 1 }
-  settled
-}
-
-// Whether every line would have a clerk whenever it had one in the study, if `clerks` are at work
-// at `from` and nobody is called after that.
-pub fn covers_every_line(shifts: [Shift], from: Int, clerks: Clerks, ties: [Tie]) -> Bool {
-  var at_work = clerks
-  for shift in remaining(shifts, from) {
-    starts = max(shift.from, from)
-    if ties.all(tie => tie.until <= starts) { break }
-    at_start = shift.settle(at_work, ties, starts)
-    if Line.all.any(line => shift.lacks(at_start, line)) { return false }
-    at_work = shift.settle(at_start, ties, shift.until - 1)
-  }
-
-  true
-}
-
 // A clerk only moves if they leave a colleague behind, and there's a window for them to move to.
 pub fn Move.is_possible(self, clerks: Clerks) -> Bool {
   if clerks[Int(@to)] >= max_windows { return false }
