@@ -2,7 +2,7 @@
 import random { Rng }
 import ./office { Office }
 import ./replay
-import ./roster { Shift }
+import ./roster { Move, Period, Shift }
 import ./script { Errand, Script }
 import ./tap { Act, Line, Tap }
 
@@ -10,6 +10,18 @@ pub fn tap_at(minute: Int, line: Line, act: Act) -> Tap { Tap { at: minute * 60,
 
 pub fn script_of(office: Office) -> Script {
   Script.of(office) else panic("every line was measured")
+}
+
+// The study's replay with a clerk moved, from that second to its end.
+pub fn replayed(office: Office, move: Move, from: Int = 0) -> Office {
+  replay.run(
+    script_of(office),
+    roster.with_move(roster.recorded(office), move, Period { from, until: office.now }),
+  )
+}
+
+pub fn minutes_waited(office: Office) -> List<Int> {
+  Line.all.map(line => office.queue(line).total_wait() / 60)
 }
 
 // Each stay at the line in the order of joining, with its wait in minutes, and whether that's an
