@@ -1,5 +1,5 @@
 import test_tabs { css, open_tab, wait }
-import ./observer { open_file, start_tally }
+import ./observer { open_file, start_tally, three_at_filing, wait_cells }
 
 with test_tabs
 
@@ -11,6 +11,20 @@ test "the page opens on the sample's findings" {
   expect tab.texts(css("h1")) == ["Sample morning"]
   expect tab.is_visible("Nov 16, 2026, 08:15 to 12:15")
   expect tab.count(css(".line-card")) == 3
+}
+
+test "the README's example runs as shown" {
+  tab = three_at_filing()
+  tab.click("Tally")
+  tab.click(css(".live > footer button"))
+  tab.click("End now")
+  expect tab.texts(css(".totals dd:nth-child(2)"))[..2] == ["3", "10 min"]
+  expect wait_cells(tab).map(cells => cells[3..5].join(" "))
+    == ["0 s Exact", "4 min Exact", "6 min Exact"]
+  tab.click("Move a clerk")
+  wait(1s)
+  expect tab.texts(css(".verdict"))
+    == ["Moving a clerk from Reception to Filing would likely save 8 min of waiting, or 80%."]
 }
 
 test "a new tally keeps running through a reload, and through a look at the sample" {
