@@ -3,8 +3,8 @@
 //
 // - The wait of everyone who was in that line, including the leaver.
 // - If that line held people both with priority and without, every wait that's under way at any
-//   line, or begins before the office is next empty. Either kind of person may be the one who's
-//   still there, and they may go on to any line, and go ahead of others there or not.
+//   line, or begins before the office is next empty. It's then a guess how many of those who
+//   stayed have priority, and they may be sent to any line, where it decides who is called when.
 // - A line's median and longest waits, if any of its waits is an estimate.
 // - Whatever follows visitors from line to line, or tells those with priority from the rest.
 import ./office { Office }
@@ -28,6 +28,7 @@ pub fn Labeler.prepare_for(edit self, tap: Tap, edit queues: List<Queue>) {
   proved require queues.size == 3
 
   if @shared is not none {
+    // Every wait is labeled already, so all that's left is to notice when the guess is over.
     if queues.all(queue => queue.still_there() == 0) { @shared = none }
   } else if tap.act is :give_up(none) {
     if queues[Int(tap.line)].is_mixed() {
